@@ -1,0 +1,52 @@
+// The classes that a caller passes in: Unicode's, with any changes of their own.
+
+import ./class { Class }
+import ./standard
+
+pub type Classes { assigned: Map<Char, Class> }
+
+// Line breaks and direction controls keep their classes, or a control could be left open.
+pub data FixedClass { char: Char }
+
+FixedClass is Shown {
+  fn text(self) -> Text {
+    "U+{Int(@char).hex(4).upper_ascii()} is a line break or a direction control, so its class is fixed"
+  }
+}
+
+pub fn Classes.standard() -> Classes { Classes { assigned: Map() } }
+
+pub fn Classes.of(self, c: Char) -> Class {
+  fixed_class(c) else @assigned.get(c) else standard.class_of(c)
+}
+
+// Gives a class to each character of `chars`. A call that fails changes nothing.
+pub fn Classes.assign(edit self, chars: Str, class: Class) fails FixedClass {
+  @assign_all(chars.char_list(), class)
+}
+
+// The same, for the characters from `first` to `last`, including both.
+pub fn Classes.assign_range(edit self, first: Char, last: Char, class: Class) fails FixedClass {
+  require first <= last
+
+  var chars = List<Char>()
+  for code in u32(first)..=u32(last) {
+    if Char.of(code) is some(c) { chars.push(c) }  // Surrogates aren't characters.
+  }
+
+  @assign_all(chars, class)
+}
+
+fn Classes.assign_all(edit self, chars: [Char], class: Class) fails FixedClass {
+  for char in chars {
+    if fixed_class(char) is some(fixed) and fixed != class { fail FixedClass { char } }
+  }
+
+  for char in chars { @assigned[char] = class }
+}
+
+table fixed_class(c: Char) -> Class? {
+  '\n'..='\r' or '\u{85}' or '\u{2028}' or '\u{2029}' => :line_break
+  '\u{202a}'..='\u{202e}' or '\u{2066}'..='\u{2069}' => :invisible
+  else => none
+}
