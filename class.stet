@@ -63,3 +63,16 @@ pub table Class        | is_hidden: Bool | is_letter: Bool | is_right_to_left: B
   // LRM, RLM and ALM. Unlike a direction control, a mark leaves nothing open.
   direction_mark       | true            | false           | false
 }
+
+pub fn Class.is_mark(self) -> Bool { self is :accent | :script_mark | :virama | :keycap }
+
+pub fn Class.is_emoji(self) -> Bool { self is :emoji | :black_flag }
+
+// Whether it would join a cursive letter that came after it.
+pub fn Class.joins_next(self) -> Bool { self is :dual_joining_letter | :mongolian_letter }
+
+// Whether it would join a cursive letter that came before it.
+pub fn Class.joins_previous(self) -> Bool { @joins_next() or self is :right_joining_letter }
+
+// A character together with its class.
+pub data Item { char: Char, class: Class }

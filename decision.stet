@@ -3,7 +3,13 @@
 pub type Action = kept | removed
 
 pub table Reason | action: Action | explanation: Str {
+  joins_emoji    | :kept          | "it joins two emoji into one"
+  shapes_letter  | :kept          | "it changes how a cursive letter joins"
+  forms_conjunct | :kept          | "it chooses how a letter and its mark combine"
+  sets_ligature  | :kept          | "it asks for a ligature or prevents one"
   no_purpose     | :removed       | "it serves no purpose where it stands"
+  not_allowed    | :removed       | "the policy doesn't allow it here"
+  repeated       | :removed       | "it repeats the one before it"
 }
 
 pub data Decision {

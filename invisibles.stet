@@ -7,10 +7,12 @@ import ./class
 import ./classes as class_sets
 import ./cleaner
 import ./decision
+import ./policy as policies
 
 pub type Class = class.Class
 pub type Classes = class_sets.Classes
 pub type FixedClass = class_sets.FixedClass
+pub type Policy = policies.Policy
 pub type Action = decision.Action
 pub type Reason = decision.Reason
 pub type Decision = decision.Decision
@@ -19,7 +21,11 @@ pub type Decision = decision.Decision
 pub data Report { text: Text, decisions: List<Decision> }
 
 // Returns the text without the hidden characters that serve no purpose.
-pub fn clean(text: Str, classes: Classes = Classes.standard()) -> Report {
-  outcome = cleaner.run(text.char_list(), classes)
+pub fn clean(
+  text: Str,
+  policy: Policy = Policy {},
+  classes: Classes = Classes.standard(),
+) -> Report {
+  outcome = cleaner.run(text.char_list(), policy, classes)
   Report { text: Text.from_chars(outcome.kept), decisions: outcome.decisions }
 }

@@ -1,0 +1,50 @@
+// What the rules may know about the text on each side of a character.
+//
+// A second cleaning has to see what the first one saw, or it could decide differently. So nothing
+// here may depend on a character that ends up being removed.
+
+import ./class { Class, Item }
+
+// Describes the text that has been kept so far. The defaults are for the start of a line.
+pub data Behind {
+  // The last character, whether it's visible or hidden.
+  last: Item = Item { char: '\n', class: :line_break },
+  // The last visible character.
+  visible: Class = :line_break,
+  // The last visible character that isn't a combining mark.
+  base: Class = :line_break,
+  // Whether a joiner has been kept since `base`.
+  has_joiner: Bool = false,
+}
+
+// Describes the text that is still to come. The defaults are for the end of a line.
+pub data Ahead {
+  // The next visible character.
+  visible: Class = :line_break,
+  // The next visible character that isn't a combining mark.
+  base: Class = :line_break,
+  // Whether a joiner comes before `base`. It only matters where that joiner is sure to be kept.
+  has_joiner: Bool = false,
+}
+
+// Returns what is behind once `item` has been kept.
+pub fn Behind.then(self, item: Item) -> Behind {
+  class = item.class
+  is_base = not class.is_hidden and not class.is_mark()
+  Behind {
+    last: item,
+    visible: if class.is_hidden { @visible } else { class },
+    base: if is_base { class } else { @base },
+    has_joiner: class is :joiner or (@has_joiner and not is_base),
+  }
+}
+
+// Returns what is ahead from one character earlier, where that character has this class.
+pub fn Ahead.preceded_by(self, class: Class) -> Ahead {
+  is_base = not class.is_hidden and not class.is_mark()
+  Ahead {
+    visible: if class.is_hidden { @visible } else { class },
+    base: if is_base { class } else { @base },
+    has_joiner: class is :joiner or (@has_joiner and not is_base),
+  }
+}

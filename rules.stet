@@ -1,0 +1,54 @@
+// Judges a hidden character by its neighbors.
+
+import ./class { Class, Item }
+import ./decision { Reason }
+import ./neighbors { Ahead, Behind }
+import ./policy { Policy }
+
+pub fn judge(item: Item, behind: Behind, ahead: Ahead, policy: Policy) -> Reason {
+  if item == behind.last { return :repeated }
+  if purpose(item.class, behind, ahead, policy) is some(reason) { return reason }
+  if purpose(item.class, behind, ahead, Policy.lenient()) is none {
+    :no_purpose
+  } else {
+    :not_allowed
+  }
+}
+
+// Returns a reason to keep a hidden character, if the policy allows one.
+fn purpose(class: Class, behind: Behind, ahead: Ahead, policy: Policy) -> Reason? {
+  match class {
+    :joiner | :non_joiner => joiner_purpose(class, behind, ahead, policy)
+    else => none
+  }
+}
+
+fn joiner_purpose(class: Class, behind: Behind, ahead: Ahead, policy: Policy) -> Reason? {
+  if policy.emoji and class is :joiner and is_between_emoji(behind, ahead) { return :joins_emoji }
+  if policy.cursive_joiners and shapes_letter(class, behind, ahead) { return :shapes_letter }
+  if policy.conjunct_joiners and is_in_conjunct(behind, ahead) { return :forms_conjunct }
+  if policy.ligature_joiners and is_between_letters(behind, ahead) { return :sets_ligature }
+  none
+}
+
+fn is_between_emoji(behind: Behind, ahead: Ahead) -> Bool {
+  (behind.visible.is_emoji() or behind.visible is :skin_tone) and ahead.visible.is_emoji()
+}
+
+// A joiner gives a joined shape to a letter on either side. A non-joiner only does something
+// between two things that would join, one of which may be a joiner.
+fn shapes_letter(class: Class, behind: Behind, ahead: Ahead) -> Bool {
+  from_behind = behind.base.joins_next()
+  from_ahead = ahead.base.joins_previous()
+  if class is :joiner { return from_behind or from_ahead }
+  (from_behind and (from_ahead or ahead.has_joiner)) or (behind.has_joiner and from_ahead)
+}
+
+// A joiner may end a word after a virama, as it does in Malayalam.
+fn is_in_conjunct(behind: Behind, ahead: Ahead) -> Bool {
+  behind.visible is :virama or (behind.base.is_letter and ahead.visible is :virama | :script_mark)
+}
+
+fn is_between_letters(behind: Behind, ahead: Ahead) -> Bool {
+  behind.base.is_letter and ahead.visible.is_letter
+}

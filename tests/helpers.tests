@@ -1,0 +1,30 @@
+// Tests write a hidden character by its name, as in "a<ZWJ>b", so that a reader can see it.
+
+import invisibles { Policy, Reason }
+
+const names: List<(Text, Text)> = [
+  ("<ZWSP>", "\u{200b}"),
+  ("<ZWNJ>", "\u{200c}"),
+  ("<ZWJ>", "\u{200d}"),
+  ("<WJ>", "\u{2060}"),
+]
+
+pub fn spell(named: Str) -> Text {
+  var text: Text = named
+  for (name, char) in names { text = text.replace(name, char) }
+  text
+}
+
+fn name_hidden(text: Str) -> Text {
+  var named: Text = text
+  for (name, char) in names { named = named.replace(char, name) }
+  named
+}
+
+pub fn cleaned(named: Str, policy: Policy = Policy {}) -> Text {
+  name_hidden(invisibles.clean(spell(named), policy).text)
+}
+
+pub fn reasons(named: Str, policy: Policy = Policy {}) -> List<Reason> {
+  invisibles.clean(spell(named), policy).decisions.map(decision => decision.reason)
+}
