@@ -2,14 +2,19 @@
 
 pub type Action = kept | removed
 
-pub table Reason | action: Action | explanation: Str {
-  joins_emoji    | :kept          | "it joins two emoji into one"
-  shapes_letter  | :kept          | "it changes how a cursive letter joins"
-  forms_conjunct | :kept          | "it chooses how a letter and its mark combine"
-  sets_ligature  | :kept          | "it asks for a ligature or prevents one"
-  no_purpose     | :removed       | "it serves no purpose where it stands"
-  not_allowed    | :removed       | "the policy doesn't allow it here"
-  repeated       | :removed       | "it repeats the one before it"
+pub table Reason  | action: Action | explanation: Str {
+  joins_emoji     | :kept          | "it joins two emoji into one"
+  shapes_letter   | :kept          | "it changes how a cursive letter joins"
+  forms_conjunct  | :kept          | "it chooses how a letter and its mark combine"
+  sets_ligature   | :kept          | "it asks for a ligature or prevents one"
+  styles_emoji    | :kept          | "it chooses between an emoji and its text style"
+  selects_variant | :kept          | "it chooses a variant of the character before it"
+  lays_out_script | :kept          | "its script needs it to lay out its neighbors"
+  bounds_word     | :kept          | "it says where words end in a script that has no spaces"
+  hyphenates      | :kept          | "it says where a word may be hyphenated"
+  no_purpose      | :removed       | "it serves no purpose where it stands"
+  not_allowed     | :removed       | "the policy doesn't allow it here"
+  repeated        | :removed       | "it repeats the one before it"
 }
 
 pub data Decision {

@@ -8,12 +8,27 @@ pub data Policy {
   conjunct_joiners: Bool = true,
   // Joiners between any two letters, which ask for a ligature or prevent one.
   ligature_joiners: Bool = false,
+  // Variation selectors on ideographs, mathematical signs and other characters that have variants.
+  variants: Bool = true,
+  // Mongolian's selectors, Hangul's fillers, the grapheme joiner and the like.
+  script_controls: Bool = true,
+  // Zero-width spaces and word joiners in scripts that have no spaces, such as Thai.
+  word_boundaries: Bool = true,
+  // Soft hyphens inside words.
+  soft_hyphens: Bool = false,
 }
 
 // Keeps no hidden character at all.
 pub fn Policy.strict() -> Policy {
-  Policy { emoji: false, cursive_joiners: false, conjunct_joiners: false }
+  Policy {
+    emoji: false,
+    cursive_joiners: false,
+    conjunct_joiners: false,
+    variants: false,
+    script_controls: false,
+    word_boundaries: false,
+  }
 }
 
 // Keeps every hidden character that could serve a purpose where it stands.
-pub fn Policy.lenient() -> Policy { Policy { ligature_joiners: true } }
+pub fn Policy.lenient() -> Policy { Policy { ligature_joiners: true, soft_hyphens: true } }

@@ -19,7 +19,16 @@ pub fn judge(item: Item, behind: Behind, ahead: Ahead, policy: Policy) -> Reason
 fn purpose(class: Class, behind: Behind, ahead: Ahead, policy: Policy) -> Reason? {
   match class {
     :joiner | :non_joiner => joiner_purpose(class, behind, ahead, policy)
-    else => none
+    :emoji_selector if policy.emoji and has_emoji_style(behind, ahead) => :styles_emoji
+    :variant_selector if policy.variants and has_variants(behind) => :selects_variant
+    :ideograph_selector if policy.variants and behind.last.class is :ideograph => :selects_variant
+    :word_boundary if policy.word_boundaries and is_in_unspaced_text(behind, ahead) => :bounds_word
+    :soft_hyphen if policy.soft_hyphens and is_between_letters(behind, ahead) => :hyphenates
+    else => if policy.script_controls and lays_out_script(class, behind, ahead) {
+      :lays_out_script
+    } else {
+      none
+    }
   }
 }
 
@@ -51,4 +60,29 @@ fn is_in_conjunct(behind: Behind, ahead: Ahead) -> Bool {
 
 fn is_between_letters(behind: Behind, ahead: Ahead) -> Bool {
   behind.base.is_letter and ahead.visible.is_letter
+}
+
+// A selector has to come straight after its character, so a run of them can't carry a message.
+fn has_emoji_style(behind: Behind, ahead: Ahead) -> Bool {
+  behind.last.class.is_emoji() or (behind.last.class is :keycap_base and ahead.visible is :keycap)
+}
+
+// Some of Myanmar's variants are of marks, so this goes by the base.
+fn has_variants(behind: Behind) -> Bool {
+  not behind.last.class.is_hidden
+    and behind.base is :symbol | :ideograph | :unspaced_letter | :mongolian_letter
+}
+
+fn is_in_unspaced_text(behind: Behind, ahead: Ahead) -> Bool {
+  is_between_letters(behind, ahead)
+    and (behind.base is :unspaced_letter or ahead.visible is :unspaced_letter)
+}
+
+fn lays_out_script(class: Class, behind: Behind, ahead: Ahead) -> Bool {
+  match class {
+    :mongolian_selector => behind.base is :mongolian_letter or ahead.visible is :mongolian_letter
+    :grapheme_joiner => behind.base.is_letter and ahead.visible.is_mark()
+    :cluster_control => behind.visible is :cluster_part or ahead.visible is :cluster_part
+    else => false
+  }
 }

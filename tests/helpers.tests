@@ -7,6 +7,12 @@ const names: List<(Text, Text)> = [
   ("<ZWNJ>", "\u{200c}"),
   ("<ZWJ>", "\u{200d}"),
   ("<WJ>", "\u{2060}"),
+  ("<SHY>", "\u{ad}"),
+  ("<CGJ>", "\u{34f}"),
+  ("<VS1>", "\u{fe00}"),
+  ("<VS15>", "\u{fe0e}"),
+  ("<VS16>", "\u{fe0f}"),
+  ("<VS17>", "\u{e0100}"),
 ]
 
 pub fn spell(named: Str) -> Text {

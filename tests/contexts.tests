@@ -1,0 +1,63 @@
+// The hidden characters that aren't joiners, and don't set a direction.
+
+import invisibles { Policy, Reason }
+
+import ./helpers { cleaned, reasons }
+
+const samples: List<(Text, Reason, Policy)> = [
+  ("❤<VS16>", :styles_emoji, Policy { emoji: false }),
+  ("☺<VS15>", :styles_emoji, Policy { emoji: false }),
+  ("1<VS16>\u{20e3}", :styles_emoji, Policy { emoji: false }),
+  ("葛<VS17>城", :selects_variant, Policy { variants: false }),
+  ("侮<VS1>", :selects_variant, Policy { variants: false }),
+  ("∩<VS1>", :selects_variant, Policy { variants: false }),
+  ("က\u{1031}<VS1>", :selects_variant, Policy { variants: false }),
+  ("ᠭ\u{180b}", :lays_out_script, Policy { script_controls: false }),
+  ("ᠷ\u{180e}ᠠ", :lays_out_script, Policy { script_controls: false }),
+  ("ל\u{5b7}<CGJ>\u{5b4}ם", :lays_out_script, Policy { script_controls: false }),
+  ("\u{115f}\u{1161}", :lays_out_script, Policy { script_controls: false }),
+  ("\u{1100}\u{1160}", :lays_out_script, Policy { script_controls: false }),
+  ("สวัสดี<ZWSP>ครับ", :bounds_word, Policy { word_boundaries: false }),
+  ("ខ្មែរ<WJ>ក", :bounds_word, Policy { word_boundaries: false }),
+  ("ใช้<ZWSP>Stet", :bounds_word, Policy { word_boundaries: false }),
+  ("hy<SHY>phen", :hyphenates, Policy { soft_hyphens: false }),
+]
+
+test "each is kept in its context, unless the policy says otherwise" {
+  (text, reason, refusing) = samples[each(0..samples.size)]
+  expect cleaned(text, Policy.lenient()) == text
+  expect reasons(text, Policy.lenient()) == [reason]
+  expect reasons(text) == if reason is :hyphenates { [Reason.not_allowed] } else { [reason] }
+  expect reasons(text, refusing) == [:not_allowed]
+  expect reasons(text, Policy.strict()) == [:not_allowed]
+}
+
+test "each is removed outside its context, under any policy" {
+  text = each(
+    "a<VS16>",
+    "1<VS16>2",
+    "👍🏽<VS16>",
+    "a<VS1>",
+    "=<VS1>",
+    "😀<VS17>",
+    "a\u{180e}b",
+    "a<CGJ>b",
+    "한\u{1160}글",
+    "ก<ZWSP> ข",
+    "日<ZWSP>本",
+    "end<SHY> ",
+    "1<SHY>2",
+  )
+
+  expect reasons(text, Policy.lenient()) == [:no_purpose]
+}
+
+test "a joined emoji keeps its selectors" {
+  text = each("🏳<VS16><ZWJ>🌈", "👁<VS16><ZWJ>🗨<VS16>", "🏃🏽<ZWJ>♀<VS16><ZWJ>➡<VS16>")
+  expect cleaned(text) == text
+}
+
+test "a message in selectors is cut down to one selector" {
+  expect cleaned("❤<VS16><VS15><VS1><VS17><VS16>") == "❤<VS16>"
+  expect cleaned("葛<VS17>\u{e0101}<VS1>\u{e0102}") == "葛<VS17>"
+}
