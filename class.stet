@@ -34,6 +34,8 @@ pub table Class        | is_hidden: Bool | is_letter: Bool | is_right_to_left: B
   skin_tone            | false           | false           | false
   // The emoji that starts the flag of a region, such as Scotland.
   black_flag           | false           | false           | false
+  // Two of these make the flag of a country.
+  flag_letter          | false           | false           | false
   // A digit, # or *.
   keycap_base          | false           | false           | false
   // The mark that draws a key around a `keycap_base`.

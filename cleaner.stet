@@ -23,7 +23,7 @@ pub fn run(chars: [Char], policy: Policy, classes: Classes) -> Outcome {
 
     if is_kept {
       kept.push(char)
-      behind = behind.then(item)
+      behind = behind.then(item, aheads[at])
     }
 
     offset += char.utf8_size()

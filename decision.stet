@@ -8,6 +8,8 @@ pub table Reason  | action: Action | explanation: Str {
   forms_conjunct  | :kept          | "it chooses how a letter and its mark combine"
   sets_ligature   | :kept          | "it asks for a ligature or prevents one"
   styles_emoji    | :kept          | "it chooses between an emoji and its text style"
+  spells_flag     | :kept          | "it is part of a region's flag"
+  prevents_flag   | :kept          | "it stops two letters from turning into a flag"
   selects_variant | :kept          | "it chooses a variant of the character before it"
   lays_out_script | :kept          | "its script needs it to lay out its neighbors"
   bounds_word     | :kept          | "it says where words end in a script that has no spaces"

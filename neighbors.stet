@@ -5,6 +5,12 @@
 
 import ./class { Class, Item }
 
+// The code of a region, such as gbsct for Scotland, has this many tags.
+const shortest_code = 3
+const longest_code = 7
+
+pub type TagCount = u8 where it <= longest_code
+
 // Describes the text that has been kept so far. The defaults are for the start of a line.
 pub data Behind {
   // The last character, whether it's visible or hidden.
@@ -15,6 +21,8 @@ pub data Behind {
   base: Class = :line_break,
   // Whether a joiner has been kept since `base`.
   has_joiner: Bool = false,
+  // Whether the tags that come next complete a flag.
+  is_in_flag: Bool = false,
 }
 
 // Describes the text that is still to come. The defaults are for the end of a line.
@@ -25,10 +33,13 @@ pub data Ahead {
   base: Class = :line_break,
   // Whether a joiner comes before `base`. It only matters where that joiner is sure to be kept.
   has_joiner: Bool = false,
+  // If a short run of tags and a `flag_end` come straight away, how many tags there are. They are
+  // kept or removed together.
+  flag_tags: TagCount? = none,
 }
 
-// Returns what is behind once `item` has been kept.
-pub fn Behind.then(self, item: Item) -> Behind {
+// Returns what is behind once `item` has been kept. `ahead` is what comes after it.
+pub fn Behind.then(self, item: Item, ahead: Ahead) -> Behind {
   class = item.class
   is_base = not class.is_hidden and not class.is_mark()
   Behind {
@@ -36,6 +47,11 @@ pub fn Behind.then(self, item: Item) -> Behind {
     visible: if class.is_hidden { @visible } else { class },
     base: if is_base { class } else { @base },
     has_joiner: class is :joiner or (@has_joiner and not is_base),
+    is_in_flag: match class {
+      :black_flag => ahead.flag_tags is some(count) and count >= shortest_code
+      :flag_tag => @is_in_flag
+      else => false
+    },
   }
 }
 
@@ -46,5 +62,10 @@ pub fn Ahead.preceded_by(self, class: Class) -> Ahead {
     visible: if class.is_hidden { @visible } else { class },
     base: if is_base { class } else { @base },
     has_joiner: class is :joiner or (@has_joiner and not is_base),
+    flag_tags: match class {
+      :flag_end => 0
+      :flag_tag if @flag_tags is some(count) and count < longest_code => count + 1
+      else => none
+    },
   }
 }

@@ -6,7 +6,8 @@ import ./neighbors { Ahead, Behind }
 import ./policy { Policy }
 
 pub fn judge(item: Item, behind: Behind, ahead: Ahead, policy: Policy) -> Reason {
-  if item == behind.last { return :repeated }
+  // A region's code may have a double letter.
+  if item == behind.last and item.class is not :flag_tag { return :repeated }
   if purpose(item.class, behind, ahead, policy) is some(reason) { return reason }
   if purpose(item.class, behind, ahead, Policy.lenient()) is none {
     :no_purpose
@@ -18,6 +19,9 @@ pub fn judge(item: Item, behind: Behind, ahead: Ahead, policy: Policy) -> Reason
 // Returns a reason to keep a hidden character, if the policy allows one.
 fn purpose(class: Class, behind: Behind, ahead: Ahead, policy: Policy) -> Reason? {
   match class {
+    :non_joiner | :word_boundary if policy.emoji and is_between_flag_letters(behind, ahead) =>
+      :prevents_flag
+    :flag_tag | :flag_end if policy.emoji and behind.is_in_flag => :spells_flag
     :joiner | :non_joiner => joiner_purpose(class, behind, ahead, policy)
     :emoji_selector if policy.emoji and has_emoji_style(behind, ahead) => :styles_emoji
     :variant_selector if policy.variants and has_variants(behind) => :selects_variant
@@ -42,6 +46,10 @@ fn joiner_purpose(class: Class, behind: Behind, ahead: Ahead, policy: Policy) ->
 
 fn is_between_emoji(behind: Behind, ahead: Ahead) -> Bool {
   (behind.visible.is_emoji() or behind.visible is :skin_tone) and ahead.visible.is_emoji()
+}
+
+fn is_between_flag_letters(behind: Behind, ahead: Ahead) -> Bool {
+  behind.visible is :flag_letter and ahead.visible is :flag_letter
 }
 
 // A joiner gives a joined shape to a letter on either side. A non-joiner only does something

@@ -34,6 +34,7 @@ table named_class(c: Char) -> Class? {
   '\u{fe00}'..='\u{fe0d}'                   => :variant_selector
   '\u{fe0e}' or '\u{fe0f}'                  => :emoji_selector
   '\u{fff9}'..='\u{fffb}'                   => :invisible
+  '\u{1f1e6}'..='\u{1f1ff}'                 => :flag_letter
   '\u{1f3f4}'                               => :black_flag
   '\u{1f3fb}'..='\u{1f3ff}'                 => :skin_tone
   '\u{e0030}'..='\u{e0039}'                 => :flag_tag

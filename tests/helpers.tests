@@ -34,3 +34,8 @@ pub fn cleaned(named: Str, policy: Policy = Policy {}) -> Text {
 pub fn reasons(named: Str, policy: Policy = Policy {}) -> List<Reason> {
   invisibles.clean(spell(named), policy).decisions.map(decision => decision.reason)
 }
+
+// Returns ASCII text as the hidden tag characters that stand for it.
+pub fn tags(ascii: Str) -> Text {
+  Text.from_chars(ascii.char_list().map(c => Char.of(0xe0000 + u32(c)) else panic("it's ASCII")))
+}
