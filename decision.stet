@@ -14,8 +14,10 @@ pub table Reason  | action: Action | explanation: Str {
   lays_out_script | :kept          | "its script needs it to lay out its neighbors"
   bounds_word     | :kept          | "it says where words end in a script that has no spaces"
   hyphenates      | :kept          | "it says where a word may be hyphenated"
+  sets_direction  | :kept          | "it sets the direction of the text beside it"
   no_purpose      | :removed       | "it serves no purpose where it stands"
   not_allowed     | :removed       | "the policy doesn't allow it here"
+  left_to_right   | :removed       | "its line has no right-to-left text"
   repeated        | :removed       | "it repeats the one before it"
 }
 

@@ -13,6 +13,7 @@ pub type Class = class.Class
 pub type Classes = class_sets.Classes
 pub type FixedClass = class_sets.FixedClass
 pub type Policy = policies.Policy
+pub type Lines = policies.Lines
 pub type Action = decision.Action
 pub type Reason = decision.Reason
 pub type Decision = decision.Decision

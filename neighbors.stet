@@ -21,6 +21,8 @@ pub data Behind {
   base: Class = :line_break,
   // Whether a joiner has been kept since `base`.
   has_joiner: Bool = false,
+  // Whether the line has had any right-to-left text.
+  has_right_to_left: Bool = false,
   // Whether the tags that come next complete a flag.
   is_in_flag: Bool = false,
 }
@@ -33,6 +35,8 @@ pub data Ahead {
   base: Class = :line_break,
   // Whether a joiner comes before `base`. It only matters where that joiner is sure to be kept.
   has_joiner: Bool = false,
+  // Whether the rest of the line has any right-to-left text.
+  has_right_to_left: Bool = false,
   // If a short run of tags and a `flag_end` come straight away, how many tags there are. They are
   // kept or removed together.
   flag_tags: TagCount? = none,
@@ -47,6 +51,7 @@ pub fn Behind.then(self, item: Item, ahead: Ahead) -> Behind {
     visible: if class.is_hidden { @visible } else { class },
     base: if is_base { class } else { @base },
     has_joiner: class is :joiner or (@has_joiner and not is_base),
+    has_right_to_left: class.is_right_to_left or (@has_right_to_left and class is not :line_break),
     is_in_flag: match class {
       :black_flag => ahead.flag_tags is some(count) and count >= shortest_code
       :flag_tag => @is_in_flag
@@ -62,6 +67,7 @@ pub fn Ahead.preceded_by(self, class: Class) -> Ahead {
     visible: if class.is_hidden { @visible } else { class },
     base: if is_base { class } else { @base },
     has_joiner: class is :joiner or (@has_joiner and not is_base),
+    has_right_to_left: class.is_right_to_left or (@has_right_to_left and class is not :line_break),
     flag_tags: match class {
       :flag_end => 0
       :flag_tag if @flag_tags is some(count) and count < longest_code => count + 1

@@ -16,7 +16,12 @@ pub data Policy {
   word_boundaries: Bool = true,
   // Soft hyphens inside words.
   soft_hyphens: Bool = false,
+  // The lines in which characters that set a direction may stay.
+  direction: Lines = :right_to_left,
 }
+
+// `right_to_left` is the lines that have a right-to-left letter, digit or sign anywhere in them.
+pub type Lines = no_lines | right_to_left | all_lines
 
 // Keeps no hidden character at all.
 pub fn Policy.strict() -> Policy {
@@ -27,8 +32,11 @@ pub fn Policy.strict() -> Policy {
     variants: false,
     script_controls: false,
     word_boundaries: false,
+    direction: :no_lines,
   }
 }
 
 // Keeps every hidden character that could serve a purpose where it stands.
-pub fn Policy.lenient() -> Policy { Policy { ligature_joiners: true, soft_hyphens: true } }
+pub fn Policy.lenient() -> Policy {
+  Policy { ligature_joiners: true, soft_hyphens: true, direction: :all_lines }
+}

@@ -8,11 +8,31 @@ import ./policy { Policy }
 pub fn judge(item: Item, behind: Behind, ahead: Ahead, policy: Policy) -> Reason {
   // A region's code may have a double letter.
   if item == behind.last and item.class is not :flag_tag { return :repeated }
+  if item.class is :direction_mark { return judge_mark(behind, ahead, policy) }
   if purpose(item.class, behind, ahead, policy) is some(reason) { return reason }
   if purpose(item.class, behind, ahead, Policy.lenient()) is none {
     :no_purpose
   } else {
     :not_allowed
+  }
+}
+
+// Letters have a direction of their own, so a mark between two of them can only split a word. One
+// that follows a direction control is at the edge of its text, where it can matter.
+fn judge_mark(behind: Behind, ahead: Ahead, policy: Policy) -> Reason {
+  if is_between_letters(behind, ahead) and behind.last.class is not :invisible {
+    return :no_purpose
+  }
+
+  judge_line(behind, ahead, policy)
+}
+
+// Says whether the line is one in which a direction may be set.
+fn judge_line(behind: Behind, ahead: Ahead, policy: Policy) -> Reason {
+  match policy.direction {
+    :no_lines => :not_allowed
+    :right_to_left if not (behind.has_right_to_left or ahead.has_right_to_left) => :left_to_right
+    :right_to_left | :all_lines => :sets_direction
   }
 }
 

@@ -7,6 +7,8 @@ const names: List<(Text, Text)> = [
   ("<ZWNJ>", "\u{200c}"),
   ("<ZWJ>", "\u{200d}"),
   ("<WJ>", "\u{2060}"),
+  ("<LRM>", "\u{200e}"),
+  ("<RLM>", "\u{200f}"),
   ("<SHY>", "\u{ad}"),
   ("<CGJ>", "\u{34f}"),
   ("<VS1>", "\u{fe00}"),
