@@ -1,6 +1,7 @@
 // The classes that a caller passes in: Unicode's, with any changes of their own.
 
 import ./class { Class }
+import ./scopes
 import ./standard
 
 pub type Classes { assigned: Map<Char, Class> }
@@ -45,8 +46,7 @@ fn Classes.assign_all(edit self, chars: [Char], class: Class) fails FixedClass {
   for char in chars { @assigned[char] = class }
 }
 
-table fixed_class(c: Char) -> Class? {
-  '\n'..='\r' or '\u{85}' or '\u{2028}' or '\u{2029}' => :line_break
-  '\u{202a}'..='\u{202e}' or '\u{2066}'..='\u{2069}' => :invisible
-  else => none
+fn fixed_class(c: Char) -> Class? {
+  if c is '\n'..='\r' | '\u{85}' | '\u{2028}' | '\u{2029}' { return :line_break }
+  if scopes.control(c) is none { none } else { :invisible }
 }

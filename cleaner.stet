@@ -2,34 +2,25 @@
 
 import ./class { Item }
 import ./classes { Classes }
-import ./decision { Decision }
-import ./neighbors { Ahead, Behind }
+import ./decision { Decision, Reason }
+import ./neighbors { Ahead, Behind, line_break }
 import ./policy { Policy }
 import ./rules
+import ./scopes { Scope, Scopes }
 
 pub data Outcome { kept: List<Char>, decisions: List<Decision> }
 
 pub fn run(chars: [Char], policy: Policy, classes: Classes) -> Outcome {
   aheads = look_ahead(chars, classes)
-  var kept = List<Char>(), decisions = List<Decision>(), behind = Behind {}, offset: Size = 0
+  var cleaner = Cleaner {}
   for at, char in chars {
     item = Item { char, class: classes.of(char) }
-    var is_kept = true
-    if item.class.is_hidden {
-      reason = rules.judge(item, behind, aheads[at], policy)
-      decisions.push(Decision { offset, char, reason })
-      is_kept = reason.action is :kept
-    }
-
-    if is_kept {
-      kept.push(char)
-      behind = behind.then(item, aheads[at])
-    }
-
-    offset += char.utf8_size()
+    cleaner.close_scopes_before(item)
+    cleaner.read(item, aheads[at], policy)
   }
 
-  Outcome { kept, decisions }
+  cleaner.close_scopes_before(line_break)
+  Outcome { kept: cleaner.kept, decisions: cleaner.decisions }
 }
 
 // Returns what comes after each character. One backward pass finds it all, where a search from each
@@ -42,4 +33,53 @@ fn look_ahead(chars: [Char], classes: Classes) -> List<Ahead> {
   }
 
   aheads
+}
+
+type Cleaner {
+  kept: List<Char> = [],
+  decisions: List<Decision> = [],
+  behind: Behind = Behind {},
+  scopes: Scopes = Scopes.new(),
+  // How many bytes of the text have been read.
+  offset: Size = 0,
+}
+
+fn Cleaner.close_scopes_before(edit self, next: Item) {
+  while @scopes.is_cut_off_by(next) {
+    scope = @scopes.pop()
+    if scope.is_kept {
+      char = scope.kind.closer
+      @decisions.push(Decision { offset: @offset, char, reason: :left_open })
+      @keep(Item { char, class: :invisible }, Ahead {})
+    }
+  }
+}
+
+fn Cleaner.read(edit self, item: Item, ahead: Ahead, policy: Policy) {
+  if item.class.is_hidden {
+    reason = @judge(item, ahead, policy)
+    @decisions.push(Decision { offset: @offset, char: item.char, reason })
+    if reason.action is :kept { @keep(item, ahead) }
+  } else {
+    @keep(item, ahead)
+  }
+
+  @offset += item.char.utf8_size()
+}
+
+fn Cleaner.judge(edit self, item: Item, ahead: Ahead, policy: Policy) -> Reason {
+  match scopes.control(item.char) {
+    none => rules.judge(item, @behind, ahead, policy)
+    some(:closes(kind)) => @scopes.close(kind)
+    some(:opens(kind)) => {
+      reason = rules.judge_opener(item.char, @behind, ahead, policy)
+      @scopes.push(Scope { kind, is_kept: reason.action is :kept })
+      reason
+    }
+  }
+}
+
+fn Cleaner.keep(edit self, item: Item, ahead: Ahead) {
+  @kept.push(item.char)
+  @behind = @behind.then(item, ahead)
 }

@@ -1,6 +1,6 @@
 // What was done with each hidden character, and why.
 
-pub type Action = kept | removed
+pub type Action = kept | removed | added
 
 pub table Reason  | action: Action | explanation: Str {
   joins_emoji     | :kept          | "it joins two emoji into one"
@@ -15,14 +15,20 @@ pub table Reason  | action: Action | explanation: Str {
   bounds_word     | :kept          | "it says where words end in a script that has no spaces"
   hyphenates      | :kept          | "it says where a word may be hyphenated"
   sets_direction  | :kept          | "it sets the direction of the text beside it"
+  ends_direction  | :kept          | "it closes a direction control"
   no_purpose      | :removed       | "it serves no purpose where it stands"
   not_allowed     | :removed       | "the policy doesn't allow it here"
   left_to_right   | :removed       | "its line has no right-to-left text"
+  forces_order    | :removed       | "it forces a reading order, which can disguise the text"
+  opener_removed  | :removed       | "the direction control that it closes was removed"
+  closes_nothing  | :removed       | "it has no direction control to close"
   repeated        | :removed       | "it repeats the one before it"
+  left_open       | :added         | "a direction control was left open"
 }
 
 pub data Decision {
-  // Where the character starts in the text that was passed in, in bytes.
+  // Where the character starts in the text that was passed in, in bytes. For one that was added,
+  // it's where it was put.
   offset: Size,
   char: Char,
   reason: Reason,

@@ -18,10 +18,12 @@ pub type Action = decision.Action
 pub type Reason = decision.Reason
 pub type Decision = decision.Decision
 
-// `decisions` has one entry for each hidden character, in the order of the text.
+// `decisions` has one entry for each hidden character and each closer that was added, in the order
+// of the text.
 pub data Report { text: Text, decisions: List<Decision> }
 
-// Returns the text without the hidden characters that serve no purpose.
+// Returns the text without the hidden characters that serve no purpose, and with every direction
+// control closed by the end of its line.
 pub fn clean(
   text: Str,
   policy: Policy = Policy {},

@@ -11,10 +11,13 @@ const longest_code = 7
 
 pub type TagCount = u8 where it <= longest_code
 
+// The start and the end of the text count as line breaks.
+pub const line_break = Item { char: '\n', class: :line_break }
+
 // Describes the text that has been kept so far. The defaults are for the start of a line.
 pub data Behind {
   // The last character, whether it's visible or hidden.
-  last: Item = Item { char: '\n', class: :line_break },
+  last: Item = line_break,
   // The last visible character.
   visible: Class = :line_break,
   // The last visible character that isn't a combining mark.

@@ -18,6 +18,8 @@ pub data Policy {
   soft_hyphens: Bool = false,
   // The lines in which characters that set a direction may stay.
   direction: Lines = :right_to_left,
+  // Overrides too, in those lines. They can make text read backward.
+  overrides: Bool = false,
 }
 
 // `right_to_left` is the lines that have a right-to-left letter, digit or sign anywhere in them.
@@ -38,5 +40,5 @@ pub fn Policy.strict() -> Policy {
 
 // Keeps every hidden character that could serve a purpose where it stands.
 pub fn Policy.lenient() -> Policy {
-  Policy { ligature_joiners: true, soft_hyphens: true, direction: :all_lines }
+  Policy { ligature_joiners: true, soft_hyphens: true, direction: :all_lines, overrides: true }
 }

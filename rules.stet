@@ -4,7 +4,9 @@ import ./class { Class, Item }
 import ./decision { Reason }
 import ./neighbors { Ahead, Behind }
 import ./policy { Policy }
+import ./scopes
 
+// Judges any hidden character but a direction control.
 pub fn judge(item: Item, behind: Behind, ahead: Ahead, policy: Policy) -> Reason {
   // A region's code may have a double letter.
   if item == behind.last and item.class is not :flag_tag { return :repeated }
@@ -15,6 +17,12 @@ pub fn judge(item: Item, behind: Behind, ahead: Ahead, policy: Policy) -> Reason
   } else {
     :not_allowed
   }
+}
+
+pub fn judge_opener(opener: Char, behind: Behind, ahead: Ahead, policy: Policy) -> Reason {
+  if ahead.visible is :line_break { return :no_purpose }
+  if scopes.is_override(opener) and not policy.overrides { return :forces_order }
+  judge_line(behind, ahead, policy)
 }
 
 // Letters have a direction of their own, so a mark between two of them can only split a word. One

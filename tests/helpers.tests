@@ -9,6 +9,15 @@ const names: List<(Text, Text)> = [
   ("<WJ>", "\u{2060}"),
   ("<LRM>", "\u{200e}"),
   ("<RLM>", "\u{200f}"),
+  ("<LRE>", "\u{202a}"),
+  ("<RLE>", "\u{202b}"),
+  ("<PDF>", "\u{202c}"),
+  ("<LRO>", "\u{202d}"),
+  ("<RLO>", "\u{202e}"),
+  ("<LRI>", "\u{2066}"),
+  ("<RLI>", "\u{2067}"),
+  ("<FSI>", "\u{2068}"),
+  ("<PDI>", "\u{2069}"),
   ("<SHY>", "\u{ad}"),
   ("<CGJ>", "\u{34f}"),
   ("<VS1>", "\u{fe00}"),
