@@ -1,5 +1,7 @@
 // What was done with each hidden character, and why.
 
+import ./labels
+
 pub type Action = kept | removed | added
 
 pub table Reason  | action: Action | explanation: Str {
@@ -35,3 +37,10 @@ pub data Decision {
 }
 
 pub fn Decision.action(self) -> Action { @reason.action }
+
+// It has only printable ASCII, so it can't disguise the log that it's written to.
+pub Decision is Shown {
+  fn text(self) -> Text {
+    "byte {@offset}: {@action()} {labels.label(@char)}, since {@reason.explanation}"
+  }
+}

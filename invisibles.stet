@@ -7,6 +7,7 @@ import ./class
 import ./classes as class_sets
 import ./cleaner
 import ./decision
+import ./labels
 import ./policy as policies
 
 pub type Class = class.Class
@@ -32,3 +33,17 @@ pub fn clean(
   outcome = cleaner.run(text.char_list(), policy, classes)
   Report { text: Text.from_chars(outcome.kept), decisions: outcome.decisions }
 }
+
+// Like `clean`, but puts a label such as [ZWSP] in place of each character that it would remove.
+// With `Policy.strict()`, that's every hidden character.
+pub fn annotate(
+  text: Str,
+  policy: Policy = Policy {},
+  classes: Classes = Classes.standard(),
+) -> Report {
+  decisions = cleaner.run(text.char_list(), policy, classes).decisions
+  Report { text: labels.apply(text, decisions), decisions }
+}
+
+// Returns the label that `annotate` uses for a character.
+pub fn label(c: Char) -> Text { labels.label(c) }

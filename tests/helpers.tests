@@ -32,7 +32,7 @@ pub fn spell(named: Str) -> Text {
   text
 }
 
-fn name_hidden(text: Str) -> Text {
+pub fn name_hidden(text: Str) -> Text {
   var named: Text = text
   for (name, char) in names { named = named.replace(char, name) }
   named
