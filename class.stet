@@ -3,8 +3,10 @@
 // What a character is, as far as the rules care. A class that says `is_hidden` is judged, and the
 // others are its neighbors.
 pub table Class        | is_hidden: Bool | is_letter: Bool | is_right_to_left: Bool {
-  // Anything visible that has no other class, including spaces and tabs.
+  // Anything visible that has no other class.
   other                | false           | false           | false
+  // Whitespace takes up room, so it counts as visible.
+  space                | false           | false           | false
   line_break           | false           | false           | false
   letter               | false           | true            | false
   // A letter of a script that has no spaces between its words, such as Thai or Khmer.

@@ -109,9 +109,10 @@ fn has_variants(behind: Behind) -> Bool {
     and behind.base is :symbol | :ideograph | :unspaced_letter | :mongolian_letter
 }
 
+// A space already ends a word, but a digit or a bracket may not.
 fn is_in_unspaced_text(behind: Behind, ahead: Ahead) -> Bool {
-  is_between_letters(behind, ahead)
-    and (behind.base is :unspaced_letter or ahead.visible is :unspaced_letter)
+  (behind.base is :unspaced_letter and ahead.visible is not :space | :line_break)
+    or (ahead.visible is :unspaced_letter and behind.base is not :space | :line_break)
 }
 
 fn lays_out_script(class: Class, behind: Behind, ahead: Ahead) -> Bool {

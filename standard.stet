@@ -13,7 +13,7 @@ table named_class(c: Char) -> Class? {
   'a'..='z' or 'A'..='Z'                    => :letter
   '0'..='9' or '#' or '*'                   => :keycap_base
   '\n'..='\r' or '\u{85}' or '\u{2028}' or '\u{2029}' => :line_break
-  '\t'                                      => :other
+  ' ' or '\t'                               => :space
   '\u{0}'..='\u{1f}' or '\u{7f}'..='\u{9f}' => :invisible
   '\u{ad}'                                  => :soft_hyphen
   '\u{34f}'                                 => :grapheme_joiner
@@ -46,6 +46,7 @@ table named_class(c: Char) -> Class? {
 
 fn class_by_properties(c: Char) -> Class {
   if unicode.is_default_ignorable(c) { return :invisible }
+  if c.is_space() { return :space }
   if is_in(pictographs, c) { return :emoji }
   if unicode.category(c) is :nonspacing_mark | :spacing_mark | :enclosing_mark {
     return mark_class(c)

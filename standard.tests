@@ -2,9 +2,9 @@ test class_of {
   'a'         => :letter
   'é'         => :letter
   'क'         => :letter
-  ' '         => :other
-  '\t'        => :other
-  '\u{a0}'    => :other
+  ' '         => :space
+  '\t'        => :space
+  '\u{a0}'    => :space
   '\u{2800}'  => :other
   '7'         => :keycap_base
   '\r'        => :line_break

@@ -20,6 +20,8 @@ const samples: List<(Text, Reason, Policy)> = [
   ("สวัสดี<ZWSP>ครับ", :bounds_word, Policy { word_boundaries: false }),
   ("ខ្មែរ<WJ>ក", :bounds_word, Policy { word_boundaries: false }),
   ("ใช้<ZWSP>Stet", :bounds_word, Policy { word_boundaries: false }),
+  ("ปี<ZWSP>2570", :bounds_word, Policy { word_boundaries: false }),
+  (")<ZWSP>และ", :bounds_word, Policy { word_boundaries: false }),
   ("hy<SHY>phen", :hyphenates, Policy { soft_hyphens: false }),
 ]
 
@@ -44,6 +46,8 @@ test "each is removed outside its context, under any policy" {
     "a<CGJ>b",
     "한\u{1160}글",
     "ก<ZWSP> ข",
+    "ก\u{a0}<ZWSP>ข",
+    "ก<ZWSP>",
     "日<ZWSP>本",
     "end<SHY> ",
     "1<SHY>2",
