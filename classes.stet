@@ -18,6 +18,9 @@ FixedClass is Shown {
 pub fn Classes.standard() -> Classes { Classes { assigned: Map() } }
 
 pub fn Classes.of(self, c: Char) -> Class {
+  claim never panics
+  claim terminates
+
   fixed_class(c) else @assigned.get(c) else standard.class_of(c)
 }
 

@@ -5,20 +5,30 @@ import ./classes { Classes }
 import ./decision { Decision, Reason }
 import ./neighbors { Ahead, Behind, line_break }
 import ./policy { Policy }
+import ./proofs/pass
 import ./rules
 import ./scopes { Scope, Scopes }
 
 pub data Outcome { kept: List<Char>, decisions: List<Decision> }
 
 pub fn run(chars: [Char], policy: Policy, classes: Classes) -> Outcome {
+  claim result.kept == pass.cleaned(policy, classes, chars)
+
   aheads = look_ahead(chars, classes)
   var cleaner = Cleaner {}
   for at, char in chars {
+    invariant cleaner.state().finished(policy, classes, chars[at..])
+      == pass.cleaned(policy, classes, chars)
+
     item = Item { char, class: classes.of(char) }
+    prove item == pass.first_item(classes, chars[at..])
+    proof pass.closing_is_a_step(cleaner.state(), policy, classes, chars[at..])
     cleaner.close_scopes_before(item)
+    proof pass.reading_is_a_step(cleaner.state(), policy, classes, chars[at..])
     cleaner.read(item, aheads[at], policy)
   }
 
+  proof pass.closing_is_a_step(cleaner.state(), policy, classes, [])
   cleaner.close_scopes_before(line_break)
   Outcome { kept: cleaner.kept, decisions: cleaner.decisions }
 }
@@ -26,8 +36,14 @@ pub fn run(chars: [Char], policy: Policy, classes: Classes) -> Outcome {
 // Returns what comes after each character. One backward pass finds it all, where a search from each
 // hidden character would take quadratic time on a long run of them.
 fn look_ahead(chars: [Char], classes: Classes) -> List<Ahead> {
+  claim result.size == chars.size
+  claim every at in 0..chars.size { result[at] == pass.ahead_of(classes, chars[at + 1..]) }
+
   var aheads = List.filled(chars.size, Ahead {}), ahead = Ahead {}
   for at in reverse 0..chars.size {
+    invariant ahead == pass.ahead_of(classes, chars[at..])
+    invariant every i in at..chars.size { aheads[i] == pass.ahead_of(classes, chars[i + 1..]) }
+
     aheads[at] = ahead
     ahead = ahead.preceded_by(classes.of(chars[at]))
   }
@@ -44,8 +60,17 @@ type Cleaner {
   offset: Size = 0,
 }
 
+spec fn Cleaner.state(self) -> pass.State {
+  pass.State { kept: @kept, behind: @behind, open: @scopes.open }
+}
+
 fn Cleaner.close_scopes_before(edit self, next: Item) {
+  claim @state() == (old self).state().closed_before(next)
+
   while @scopes.is_cut_off_by(next) {
+    invariant @state().closed_before(next) == (old self).state().closed_before(next)
+    decreases @scopes.open.size
+
     scope = @scopes.pop()
     if scope.is_kept {
       char = scope.kind.closer
@@ -56,6 +81,9 @@ fn Cleaner.close_scopes_before(edit self, next: Item) {
 }
 
 fn Cleaner.read(edit self, item: Item, ahead: Ahead, policy: Policy) {
+  proved require item.class.is_hidden or scopes.control(item.char) is none
+  claim @state() == (old self).state().reading(item, ahead, policy)
+
   if item.class.is_hidden {
     reason = @judge(item, ahead, policy)
     @decisions.push(Decision { offset: @offset, char: item.char, reason })

@@ -1,0 +1,152 @@
+// The cleaner's pass, written as a recursion that proofs can follow. It calls the real rules, so it
+// says nothing by itself. The cleaner is proved to equal it, and the laws are proved of it.
+
+import ../class { Class, Item }
+import ../classes { Classes }
+import ../neighbors { Ahead, Behind, line_break }
+import ../policy { Policy }
+import ../rules
+import ../scopes { Kind, Scope }
+
+pub spec fn class_of(classes: Classes, c: Char) -> Class {
+  opaque
+
+  claim if scopes.control(c) is not none { result is :invisible }
+
+  classes.of(c)
+}
+
+pub spec fn first_item(classes: Classes, chars: [Char]) -> Item {
+  if chars.size == 0 {
+    line_break
+  } else {
+    Item { char: chars[0], class: class_of(classes, chars[0]) }
+  }
+}
+
+pub spec fn ahead_of(classes: Classes, chars: [Char]) -> Ahead {
+  if chars.size == 0 { return Ahead {} }
+  ahead_of(classes, chars[1..]).preceded_by(class_of(classes, chars[0]))
+}
+
+pub spec fn closer(kind: Kind) -> Item { Item { char: kind.closer, class: :invisible } }
+
+pub spec fn is_cut_off(open: [Scope], next: Item) -> Bool {
+  open.size > 0
+    and (next.class is :line_break
+      or (next.char == Kind.isolate.closer
+        and open[open.size - 1].kind is :embedding
+        and open.count(scope => scope.kind is :isolate) > 0))
+}
+
+pub spec fn keeps(policy: Policy, behind: Behind, open: [Scope], item: Item, ahead: Ahead) -> Bool {
+  if not item.class.is_hidden { return true }
+  match scopes.control(item.char) {
+    none => rules.judge(item, behind, ahead, policy).action is :kept
+    some(:opens(_)) => rules.judge_opener(item.char, behind, ahead, policy).action is :kept
+    some(:closes(kind)) => open.size > 0 and open[open.size - 1] == Scope { kind, is_kept: true }
+  }
+}
+
+pub spec fn open_after(open: [Scope], c: Char, is_kept: Bool) -> [Scope] {
+  match scopes.control(c) {
+    some(:opens(kind)) => open + [Scope { kind, is_kept }]
+    some(:closes(kind)) if open.size > 0 and open[open.size - 1].kind == kind =>
+      open[..open.size - 1]
+    else => open
+  }
+}
+
+// What the pass writes for the rest of a text, from a given state.
+pub spec fn output(
+  policy: Policy,
+  classes: Classes,
+  behind: Behind,
+  open: [Scope],
+  chars: [Char],
+) -> [Char] {
+  decreases (chars.size, open.size)
+
+  item = first_item(classes, chars)
+  if is_cut_off(open, item) {
+    scope = open[open.size - 1]
+    outer = open[..open.size - 1]
+    if not scope.is_kept { return output(policy, classes, behind, outer, chars) }
+    return [scope.kind.closer]
+      + output(policy, classes, behind.then(closer(scope.kind), Ahead {}), outer, chars)
+  }
+
+  if chars.size == 0 { return [] }
+  rest = chars[1..]
+  ahead = ahead_of(classes, rest)
+  if keeps(policy, behind, open, item, ahead) {
+    [item.char]
+      + output(policy, classes, behind.then(item, ahead), open_after(open, item.char, true), rest)
+  } else {
+    output(policy, classes, behind, open_after(open, item.char, false), rest)
+  }
+}
+
+pub spec fn cleaned(policy: Policy, classes: Classes, chars: [Char]) -> [Char] {
+  output(policy, classes, Behind {}, [], chars)
+}
+
+// The part of the cleaner's state that decides its text.
+pub spec data State { kept: List<Char>, behind: Behind, open: List<Scope> }
+
+pub spec fn State.closed_before(self, next: Item) -> State {
+  decreases @open.size
+
+  if not is_cut_off(@open, next) { return self }
+  scope = @open[@open.size - 1]
+  outer = State { ..self, open: @open[..@open.size - 1] }
+  (if scope.is_kept { outer.keeping(closer(scope.kind), Ahead {}) } else { outer }).closed_before(
+    next
+  )
+}
+
+pub spec fn State.keeping(self, item: Item, ahead: Ahead) -> State {
+  State { ..self, kept: @kept + [item.char], behind: @behind.then(item, ahead) }
+}
+
+pub spec fn State.reading(self, item: Item, ahead: Ahead, policy: Policy) -> State {
+  is_kept = keeps(policy, @behind, @open, item, ahead)
+  next = State { ..self, open: open_after(@open, item.char, is_kept) }
+  if is_kept { next.keeping(item, ahead) } else { next }
+}
+
+// The whole text that the pass will have written once it has read `rest`.
+pub spec fn State.finished(self, policy: Policy, classes: Classes, rest: [Char]) -> [Char] {
+  @kept + output(policy, classes, @behind, @open, rest)
+}
+
+pub proof fn closing_is_a_step(state: State, policy: Policy, classes: Classes, rest: [Char]) {
+  decreases state.open.size
+
+  spec next = first_item(classes, rest)
+
+  claim state.closed_before(next).finished(policy, classes, rest)
+    == state.finished(policy, classes, rest)
+  claim not is_cut_off(state.closed_before(next).open, next)
+
+  if is_cut_off(state.open, next) {
+    scope = state.open[state.open.size - 1]
+    outer = State { ..state, open: state.open[..state.open.size - 1] }
+    closing_is_a_step(
+      if scope.is_kept { outer.keeping(closer(scope.kind), Ahead {}) } else { outer },
+      policy,
+      classes,
+      rest,
+    )
+  }
+}
+
+pub proof fn reading_is_a_step(state: State, policy: Policy, classes: Classes, rest: [Char]) {
+  spec next = first_item(classes, rest)
+
+  require rest.size > 0, not is_cut_off(state.open, next)
+
+  claim state.reading(next, ahead_of(classes, rest[1..]), policy)
+      .finished(policy, classes, rest[1..])
+    == state.finished(policy, classes, rest)
+}
