@@ -9,6 +9,7 @@ import ./cleaner
 import ./decision
 import ./labels
 import ./policy as policies
+import ./proofs/pass
 
 pub type Class = class.Class
 pub type Classes = class_sets.Classes
@@ -30,6 +31,9 @@ pub fn clean(
   policy: Policy = Policy {},
   classes: Classes = Classes.standard(),
 ) -> Report {
+  // proved.stet says what follows from this.
+  claim result.text.char_list() == pass.cleaned(policy, classes, text.char_list())
+
   outcome = cleaner.run(text.char_list(), policy, classes)
   Report { text: Text.from_chars(outcome.kept), decisions: outcome.decisions }
 }

@@ -12,6 +12,7 @@ pub spec fn class_of(classes: Classes, c: Char) -> Class {
   opaque
 
   claim if scopes.control(c) is not none { result is :invisible }
+  claim if c is '\n'..='\r' | '\u{85}' | '\u{2028}' | '\u{2029}' { result is :line_break }
 
   classes.of(c)
 }

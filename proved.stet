@@ -1,0 +1,20 @@
+// The laws that are proved of `clean`, for every text, policy and set of classes. Their terms are
+// in proofs/terms.stet. The package's users can't import this file.
+
+import ./invisibles { Classes, Policy, clean }
+import ./neighbors { Behind }
+import ./proofs/safety
+import ./proofs/terms { is_balanced, visible }
+
+pub proof fn visible_characters_never_change(text: Str, policy: Policy, classes: Classes) {
+  claim visible(classes, clean(text, policy, classes).text.char_list())
+    == visible(classes, text.char_list())
+
+  safety.keeps_visible(policy, classes, Behind {}, [], text.char_list())
+}
+
+pub proof fn no_control_outlives_its_line(text: Str, policy: Policy, classes: Classes) {
+  claim is_balanced(clean(text, policy, classes).text.char_list(), [])
+
+  safety.balances(policy, classes, Behind {}, [], text.char_list())
+}
