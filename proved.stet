@@ -5,6 +5,7 @@ import ./invisibles { Classes, Policy, clean }
 import ./neighbors { Behind }
 import ./proofs/safety
 import ./proofs/terms { is_balanced, visible }
+import ./proofs/twice
 
 pub proof fn visible_characters_never_change(text: Str, policy: Policy, classes: Classes) {
   claim visible(classes, clean(text, policy, classes).text.char_list())
@@ -17,4 +18,12 @@ pub proof fn no_control_outlives_its_line(text: Str, policy: Policy, classes: Cl
   claim is_balanced(clean(text, policy, classes).text.char_list(), [])
 
   safety.balances(policy, classes, Behind {}, [], text.char_list())
+}
+
+pub proof fn cleaning_twice_is_cleaning_once(text: Str, policy: Policy, classes: Classes) {
+  spec once = clean(text, policy, classes).text
+
+  claim clean(once, policy, classes).text == once
+
+  twice.changes_nothing(policy, classes, Behind {}, [], text.char_list())
 }

@@ -1,0 +1,166 @@
+// Why a second cleaning changes nothing. At each character that the first pass wrote, the second
+// has the same text behind it, and sees enough of the same text ahead to keep that character.
+
+import ../class { Class, Item }
+import ../classes { Classes }
+import ../neighbors { Ahead, Behind }
+import ../policy { Policy }
+import ../scopes { Scope }
+import ./pass { ahead_of, closer, first_item, is_cut_off, keeps, open_after, output }
+
+// The joiner that a non-joiner's purpose may depend on is sure to be kept.
+spec fn keeps_next_joiner(policy: Policy, behind: Behind) -> Bool {
+  policy.cursive_joiners and behind.base.joins_next() and behind.last.class is not :joiner
+}
+
+// What the second pass is sure to see ahead, given what the first one saw.
+spec fn looks_alike(policy: Policy, behind: Behind, first: Ahead, second: Ahead) -> Bool {
+  second.visible == first.visible
+    and second.base == first.base
+    and second.has_right_to_left == first.has_right_to_left
+    and (second.has_joiner or not (first.has_joiner and keeps_next_joiner(policy, behind)))
+}
+
+proof fn sees_the_same_ahead(
+  policy: Policy,
+  classes: Classes,
+  behind: Behind,
+  open: [Scope],
+  chars: [Char],
+) {
+  decreases (chars.size, open.size)
+  claim looks_alike(
+    policy,
+    behind,
+    ahead_of(classes, chars),
+    ahead_of(classes, output(policy, classes, behind, open, chars)),
+  )
+
+  item = first_item(classes, chars)
+  if is_cut_off(open, item) {
+    scope = open[open.size - 1]
+    next = if scope.is_kept { behind.then(closer(scope.kind), Ahead {}) } else { behind }
+    sees_the_same_ahead(policy, classes, next, open[..open.size - 1], chars)
+  } else if chars.size > 0 {
+    ahead = ahead_of(classes, chars[1..])
+    is_kept = keeps(policy, behind, open, item, ahead)
+    next = if is_kept { behind.then(item, ahead) } else { behind }
+    sees_the_same_ahead(policy, classes, next, open_after(open, item.char, is_kept), chars[1..])
+  }
+}
+
+proof fn keeps_a_whole_flag(
+  policy: Policy,
+  classes: Classes,
+  behind: Behind,
+  open: [Scope],
+  chars: [Char],
+) {
+  require policy.emoji, behind.is_in_flag, behind.last.class is not :flag_end
+  require ahead_of(classes, chars).flag_tags is not none
+  claim ahead_of(classes, output(policy, classes, behind, open, chars)).flag_tags
+    == ahead_of(classes, chars).flag_tags
+
+  item = first_item(classes, chars)
+  if item.class is :flag_tag {
+    keeps_a_whole_flag(
+      policy,
+      classes,
+      behind.then(item, ahead_of(classes, chars[1..])),
+      open,
+      chars[1..],
+    )
+  }
+}
+
+proof fn makes_no_new_flag(
+  policy: Policy,
+  classes: Classes,
+  behind: Behind,
+  open: [Scope],
+  chars: [Char],
+) {
+  require not (policy.emoji and behind.is_in_flag)
+  decreases (chars.size, open.size)
+  claim ahead_of(classes, output(policy, classes, behind, open, chars)).flag_tags is none
+
+  item = first_item(classes, chars)
+  if is_cut_off(open, item) {
+    makes_no_new_flag(policy, classes, behind, open[..open.size - 1], chars)
+  } else if chars.size > 0 {
+    makes_no_new_flag(policy, classes, behind, open_after(open, item.char, false), chars[1..])
+  }
+}
+
+// The second pass meets only the openers that were kept.
+spec fn kept_scopes(open: [Scope]) -> [Scope] {
+  scope = open.last() else return []
+  kept_scopes(open[..open.size - 1]) + if scope.is_kept { [scope] } else { [] }
+}
+
+// It meets a flag's tags only if the policy keeps them.
+spec fn second_behind(policy: Policy, behind: Behind) -> Behind {
+  Behind { ..behind, is_in_flag: behind.is_in_flag and policy.emoji }
+}
+
+proof fn keeps_again(
+  policy: Policy,
+  behind: Behind,
+  open: [Scope],
+  item: Item,
+  first: Ahead,
+  second: Ahead,
+) {
+  require keeps(policy, behind, open, item, first)
+  require looks_alike(policy, behind.then(item, first), first, second)
+  claim keeps(policy, second_behind(policy, behind), kept_scopes(open), item, second)
+}
+
+pub proof fn changes_nothing(
+  policy: Policy,
+  classes: Classes,
+  behind: Behind,
+  open: [Scope],
+  chars: [Char],
+) {
+  spec once = output(policy, classes, behind, open, chars)
+
+  decreases (chars.size, open.size)
+
+  claim output(policy, classes, second_behind(policy, behind), kept_scopes(open), once) == once
+
+  item = first_item(classes, chars)
+  if is_cut_off(open, item) {
+    scope = open[open.size - 1]
+    next = if scope.is_kept { behind.then(closer(scope.kind), Ahead {}) } else { behind }
+    changes_nothing(policy, classes, next, open[..open.size - 1], chars)
+  } else if chars.size > 0 {
+    rest = chars[1..]
+    ahead = ahead_of(classes, rest)
+    is_kept = keeps(policy, behind, open, item, ahead)
+    next = if is_kept { behind.then(item, ahead) } else { behind }
+    next_open = open_after(open, item.char, is_kept)
+    changes_nothing(policy, classes, next, next_open, rest)
+    if is_kept {
+      tail = output(policy, classes, next, next_open, rest)
+      second = ahead_of(classes, tail)
+      sees_the_same_ahead(policy, classes, next, next_open, rest)
+      keeps_again(policy, behind, open, item, ahead, second)
+      if item.class is :black_flag {
+        if policy.emoji and next.is_in_flag {
+          keeps_a_whole_flag(policy, classes, next, next_open, rest)
+        } else {
+          makes_no_new_flag(policy, classes, next, next_open, rest)
+        }
+      }
+
+      prove second_behind(policy, behind).then(item, second) == second_behind(policy, next)
+      prove open_after(kept_scopes(open), item.char, true) == kept_scopes(next_open)
+      prove not is_cut_off(kept_scopes(open), item)
+      prove once == [item.char] + tail
+      prove once[1..] == tail and first_item(classes, once) == item
+    } else {
+      prove kept_scopes(next_open) == kept_scopes(open)
+    }
+  }
+}
