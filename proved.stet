@@ -3,8 +3,9 @@
 
 import ./invisibles { Classes, Policy, clean }
 import ./neighbors { Behind }
+import ./proofs/joiners
 import ./proofs/safety
-import ./proofs/terms { is_balanced, visible }
+import ./proofs/terms { is_allowed_joiner, is_balanced, is_in_gap, visible }
 import ./proofs/twice
 
 pub proof fn visible_characters_never_change(text: Str, policy: Policy, classes: Classes) {
@@ -26,4 +27,20 @@ pub proof fn cleaning_twice_is_cleaning_once(text: Str, policy: Policy, classes:
   claim clean(once, policy, classes).text == once
 
   twice.changes_nothing(policy, classes, Behind {}, [], text.char_list())
+}
+
+// It's still between the same two visible characters, whatever else was hidden there.
+pub proof fn an_allowed_joiner_is_kept(text: Str, policy: Policy, classes: Classes, at: Size) {
+  spec chars = text.char_list()
+
+  require at < chars.size, is_allowed_joiner(policy, classes, chars, at)
+
+  claim is_in_gap(
+    classes,
+    clean(text, policy, classes).text.char_list(),
+    visible(classes, chars[..at]).size,
+    chars[at],
+  )
+
+  joiners.survives(policy, classes, Behind {}, [], chars, 0, at)
 }

@@ -1,7 +1,9 @@
 // The words that the laws in proved.stet are stated in. They call none of the cleaner's rules, and
 // take only each character's class from the package.
 
+import ../class { Class }
 import ../classes { Classes }
+import ../policy { Policy }
 import ./pass { class_of }
 
 pub spec fn visible(classes: Classes, chars: [Char]) -> [Char] {
@@ -23,4 +25,68 @@ pub spec fn is_balanced(chars: [Char], awaited: [Char]) -> Bool {
       awaited.size == 0 and is_balanced(rest, awaited)
     else => is_balanced(rest, awaited)
   }
+}
+
+// Whether `c` is among the hidden characters that follow the first `count` visible ones.
+pub spec fn is_in_gap(classes: Classes, chars: [Char], count: Int, c: Char) -> Bool {
+  if chars.size == 0 { return false }
+  if class_of(classes, chars[0]).is_hidden {
+    (count == 0 and chars[0] == c) or is_in_gap(classes, chars[1..], count, c)
+  } else {
+    count > 0 and is_in_gap(classes, chars[1..], count - 1, c)
+  }
+}
+
+spec fn is_skipped(class: Class, skips_marks: Bool) -> Bool {
+  class.is_hidden or (skips_marks and class is :accent | :script_mark | :virama | :keycap)
+}
+
+pub spec fn first_visible(classes: Classes, chars: [Char], skips_marks: Bool) -> Class {
+  if chars.size == 0 { return :line_break }
+  class = class_of(classes, chars[0])
+  if is_skipped(class, skips_marks) {
+    first_visible(classes, chars[1..], skips_marks)
+  } else {
+    class
+  }
+}
+
+pub spec fn last_visible(classes: Classes, chars: [Char], skips_marks: Bool) -> Class {
+  if chars.size == 0 { return :line_break }
+  class = class_of(classes, chars[chars.size - 1])
+  if is_skipped(class, skips_marks) {
+    last_visible(classes, chars[..chars.size - 1], skips_marks)
+  } else {
+    class
+  }
+}
+
+// Whether `chars[at]` is a joiner or a non-joiner in a context that the policy allows.
+pub spec fn is_allowed_joiner(policy: Policy, classes: Classes, chars: [Char], at: Int) -> Bool {
+  if not (0 <= at < chars.size) { return false }
+  class = class_of(classes, chars[at])
+  before = last_visible(classes, chars[..at], false)
+  after = first_visible(classes, chars[at + 1..], false)
+  base_before = last_visible(classes, chars[..at], true)
+  base_after = first_visible(classes, chars[at + 1..], true)
+  joins_before = base_before is :dual_joining_letter | :mongolian_letter
+  joins_after = base_after is :dual_joining_letter | :right_joining_letter | :mongolian_letter
+
+  is_in_emoji = match class {
+    :joiner => before is :emoji | :black_flag | :skin_tone and after is :emoji | :black_flag
+    else => before is :flag_letter and after is :flag_letter
+  }
+
+  is_cursive = if class is :joiner {
+    joins_before or joins_after
+  } else {
+    joins_before and joins_after
+  }
+
+  is_in_conjunct = before is :virama or (base_before.is_letter and after is :virama | :script_mark)
+  class is :joiner | :non_joiner
+    and ((policy.emoji and is_in_emoji)
+      or (policy.cursive_joiners and is_cursive)
+      or (policy.conjunct_joiners and is_in_conjunct)
+      or (policy.ligature_joiners and base_before.is_letter and after.is_letter))
 }
