@@ -118,8 +118,15 @@ fn is_in_unspaced_text(behind: Behind, ahead: Ahead) -> Bool {
 fn lays_out_script(class: Class, behind: Behind, ahead: Ahead) -> Bool {
   match class {
     :mongolian_selector => behind.base is :mongolian_letter or ahead.visible is :mongolian_letter
-    :grapheme_joiner => behind.base.is_letter and ahead.visible.is_mark()
+    :grapheme_joiner => orders_marks(behind, ahead)
     :cluster_control => behind.visible is :cluster_part or ahead.visible is :cluster_part
     else => false
   }
+}
+
+// Hebrew, Arabic and a few other scripts use a grapheme joiner to keep their marks in order. Before
+// the accent of a Latin letter, it would only hide the word from a search.
+fn orders_marks(behind: Behind, ahead: Ahead) -> Bool {
+  (behind.base.is_right_to_left and ahead.visible.is_mark())
+    or (behind.base.is_letter and ahead.visible is :script_mark)
 }

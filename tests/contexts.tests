@@ -15,6 +15,7 @@ const samples: List<(Text, Reason, Policy)> = [
   ("ᠭ\u{180b}", :lays_out_script, Policy { script_controls: false }),
   ("ᠷ\u{180e}ᠠ", :lays_out_script, Policy { script_controls: false }),
   ("ל\u{5b7}<CGJ>\u{5b4}ם", :lays_out_script, Policy { script_controls: false }),
+  ("ب\u{64e}<CGJ>\u{654}", :lays_out_script, Policy { script_controls: false }),
   ("\u{115f}\u{1161}", :lays_out_script, Policy { script_controls: false }),
   ("\u{1100}\u{1160}", :lays_out_script, Policy { script_controls: false }),
   ("สวัสดี<ZWSP>ครับ", :bounds_word, Policy { word_boundaries: false }),
@@ -44,6 +45,7 @@ test "each is removed outside its context, under any policy" {
     "😀<VS17>",
     "a\u{180e}b",
     "a<CGJ>b",
+    "cafe<CGJ>\u{301}",
     "한\u{1160}글",
     "ก<ZWSP> ข",
     "ก\u{a0}<ZWSP>ข",
