@@ -66,6 +66,7 @@ spec fn Cleaner.state(self) -> pass.State {
 
 fn Cleaner.close_scopes_before(edit self, next: Item) {
   claim @state() == (old self).state().closed_before(next)
+  claim terminates
 
   while @scopes.is_cut_off_by(next) {
     invariant @state().closed_before(next) == (old self).state().closed_before(next)

@@ -4,8 +4,11 @@
 import ./invisibles { Classes, Policy, clean }
 import ./neighbors { Behind }
 import ./proofs/joiners
+import ./proofs/removal
 import ./proofs/safety
-import ./proofs/terms { is_allowed_joiner, is_balanced, is_in_gap, visible }
+import ./proofs/terms {
+  has_no_override, is_allowed_joiner, is_balanced, is_in_gap, looks_plain, visible,
+}
 import ./proofs/twice
 
 pub proof fn visible_characters_never_change(text: Str, policy: Policy, classes: Classes) {
@@ -43,4 +46,26 @@ pub proof fn an_allowed_joiner_is_kept(text: Str, policy: Policy, classes: Class
   )
 
   joiners.survives(policy, classes, Behind {}, [], chars, 0, at)
+}
+
+// A cleaner that removed nothing but stray closers would obey the laws above. These rule it out.
+
+pub proof fn a_strict_policy_leaves_nothing_hidden(text: Str, classes: Classes) {
+  claim clean(text, Policy.strict(), classes).text.char_list() == visible(classes, text.char_list())
+
+  removal.keeps_nothing_hidden(Policy.strict(), classes, Behind {}, [], text.char_list())
+}
+
+pub proof fn nothing_stays_hidden_in_plain_text(text: Str, classes: Classes) {
+  require looks_plain(classes, text.char_list())
+  claim clean(text, Policy {}, classes).text.char_list() == visible(classes, text.char_list())
+
+  removal.keeps_nothing_hidden(Policy {}, classes, Behind {}, [], text.char_list())
+}
+
+pub proof fn an_override_needs_permission(text: Str, policy: Policy, classes: Classes) {
+  require not policy.overrides
+  claim has_no_override(clean(text, policy, classes).text.char_list())
+
+  removal.keeps_no_override(policy, classes, Behind {}, [], text.char_list())
 }

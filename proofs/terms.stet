@@ -90,3 +90,18 @@ pub spec fn is_allowed_joiner(policy: Policy, classes: Classes, chars: [Char], a
       or (policy.conjunct_joiners and is_in_conjunct)
       or (policy.ligature_joiners and base_before.is_letter and after.is_letter))
 }
+
+// The visible classes of ordinary English, Russian or Greek.
+pub spec fn is_plain(class: Class) -> Bool {
+  class is :letter | :accent | :keycap_base | :space | :line_break | :other
+}
+
+pub spec fn looks_plain(classes: Classes, chars: [Char]) -> Bool {
+  every c in chars {
+    class_of(classes, c).is_hidden or is_plain(class_of(classes, c))
+  }
+}
+
+pub spec fn has_no_override(chars: [Char]) -> Bool {
+  every c in chars { c != '\u{202d}' and c != '\u{202e}' }
+}

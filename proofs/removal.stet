@@ -1,0 +1,95 @@
+// Why the pass removes what can't be needed.
+
+import ../class { Item }
+import ../classes { Classes }
+import ../neighbors { Ahead, Behind }
+import ../policy { Policy }
+import ../rules
+import ../scopes { Scope }
+import ./pass { ahead_of, closer, first_item, is_cut_off, keeps, open_after, output }
+import ./terms { has_no_override, is_plain, looks_plain, visible }
+
+proof fn sees_plain_text_ahead(classes: Classes, chars: [Char]) {
+  spec ahead = ahead_of(classes, chars)
+
+  require looks_plain(classes, chars)
+
+  claim is_plain(ahead.visible) and is_plain(ahead.base) and not ahead.has_right_to_left
+
+  if chars.size > 0 { sees_plain_text_ahead(classes, chars[1..]) }
+}
+
+spec fn is_plain_behind(behind: Behind) -> Bool {
+  is_plain(behind.last.class)
+    and is_plain(behind.visible)
+    and is_plain(behind.base)
+    and not (behind.has_joiner or behind.has_right_to_left or behind.is_in_flag)
+}
+
+proof fn strict_rules_refuse(item: Item, behind: Behind, ahead: Ahead) {
+  claim rules.judge(item, behind, ahead, Policy.strict()).action is :removed
+  claim rules.judge_opener(item.char, behind, ahead, Policy.strict()).action is :removed
+}
+
+proof fn default_rules_refuse(item: Item, behind: Behind, ahead: Ahead) {
+  require is_plain_behind(behind)
+  require is_plain(ahead.visible), is_plain(ahead.base), not ahead.has_right_to_left
+  claim rules.judge(item, behind, ahead, Policy {}).action is :removed
+  claim rules.judge_opener(item.char, behind, ahead, Policy {}).action is :removed
+}
+
+pub proof fn keeps_nothing_hidden(
+  policy: Policy,
+  classes: Classes,
+  behind: Behind,
+  open: [Scope],
+  chars: [Char],
+) {
+  require every scope in open { not scope.is_kept }
+  require policy == Policy.strict()
+    or (policy == Policy {} and is_plain_behind(behind) and looks_plain(classes, chars))
+  decreases (chars.size, open.size)
+  claim output(policy, classes, behind, open, chars) == visible(classes, chars)
+
+  item = first_item(classes, chars)
+  if is_cut_off(open, item) {
+    keeps_nothing_hidden(policy, classes, behind, open[..open.size - 1], chars)
+  } else if chars.size > 0 {
+    ahead = ahead_of(classes, chars[1..])
+    if policy == Policy.strict() {
+      strict_rules_refuse(item, behind, ahead)
+    } else {
+      sees_plain_text_ahead(classes, chars[1..])
+      default_rules_refuse(item, behind, ahead)
+    }
+
+    is_kept = keeps(policy, behind, open, item, ahead)
+    prove is_kept == not item.class.is_hidden
+    next = if is_kept { behind.then(item, ahead) } else { behind }
+    keeps_nothing_hidden(policy, classes, next, open_after(open, item.char, is_kept), chars[1..])
+  }
+}
+
+pub proof fn keeps_no_override(
+  policy: Policy,
+  classes: Classes,
+  behind: Behind,
+  open: [Scope],
+  chars: [Char],
+) {
+  require not policy.overrides
+  decreases (chars.size, open.size)
+  claim has_no_override(output(policy, classes, behind, open, chars))
+
+  item = first_item(classes, chars)
+  if is_cut_off(open, item) {
+    scope = open[open.size - 1]
+    next = if scope.is_kept { behind.then(closer(scope.kind), Ahead {}) } else { behind }
+    keeps_no_override(policy, classes, next, open[..open.size - 1], chars)
+  } else if chars.size > 0 {
+    ahead = ahead_of(classes, chars[1..])
+    is_kept = keeps(policy, behind, open, item, ahead)
+    next = if is_kept { behind.then(item, ahead) } else { behind }
+    keeps_no_override(policy, classes, next, open_after(open, item.char, is_kept), chars[1..])
+  }
+}
