@@ -24,6 +24,8 @@ pub fn run(chars: [Char], policy: Policy, classes: Classes) -> Outcome {
     prove item == pass.first_item(classes, chars[at..])
     proof pass.closing_is_a_step(cleaner.state(), policy, classes, chars[at..])
     cleaner.close_scopes_before(item)
+
+    // Reading a character, like closing the scopes before it, is one step of the recursion.
     proof pass.reading_is_a_step(cleaner.state(), policy, classes, chars[at..])
     cleaner.read(item, aheads[at], policy)
   }

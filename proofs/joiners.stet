@@ -58,8 +58,6 @@ pub proof fn survives(
     or (count == 0 and behind.last == Item { char: chars[at], class: class_of(classes, chars[at]) })
 
   item = first_item(classes, chars[from..])
-  prove class_of(classes, chars[at]) is :joiner | :non_joiner
-  prove chars[from..][1..] == chars[from + 1..]
   if is_cut_off(open, item) {
     scope = open[open.size - 1]
     next = if scope.is_kept { behind.then(closer(scope.kind), Ahead {}) } else { behind }
@@ -68,7 +66,6 @@ pub proof fn survives(
     ahead = ahead_of(classes, chars[from + 1..])
     is_kept = keeps(policy, behind, open, item, ahead)
     next = if is_kept { behind.then(item, ahead) } else { behind }
-    prove chars[from..at] == [item.char] + chars[from + 1..at]
     survives(policy, classes, next, open_after(open, item.char, is_kept), chars, from + 1, at)
   } else {
     is_kept_or_repeated(policy, classes, behind, open, chars, at)

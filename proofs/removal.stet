@@ -60,11 +60,12 @@ pub proof fn keeps_nothing_hidden(
       strict_rules_refuse(item, behind, ahead)
     } else {
       sees_plain_text_ahead(classes, chars[1..])
+
+      // With plain text on both sides, no rule of the default policy applies.
       default_rules_refuse(item, behind, ahead)
     }
 
     is_kept = keeps(policy, behind, open, item, ahead)
-    prove is_kept == not item.class.is_hidden
     next = if is_kept { behind.then(item, ahead) } else { behind }
     keeps_nothing_hidden(policy, classes, next, open_after(open, item.char, is_kept), chars[1..])
   }
