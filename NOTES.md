@@ -8,6 +8,9 @@
   and direction controls. Rule 3 couldn't hold if those could change.
 - **Where does a line end?** We end it at LF, CR, VT, FF, NEL, U+2028 and U+2029, and at the end of
   the text.
+- **Does a direction control have a purpose in a line with no right-to-left text?** By default we
+  say no, which clears source code and copied phone numbers. But a Latin-only line of a Hebrew or
+  Arabic document may have relied on one. `direction: :all_lines` keeps them.
 
 ## Rules that must always hold
 1. Every character that I can see is still there, in the same order, and none is added.
@@ -16,3 +19,22 @@
 4. Cleaning twice gives the same text as cleaning once.
 5. I'm told what happened to every hidden character, and why.
 6. The labeled version shows exactly what cleaning would remove, and changes nothing else.
+
+## Other rules
+- A hidden character is judged by the visible ones around it and by the hidden ones that are kept,
+  so junk beside a joiner doesn't cost the joiner.
+- A hidden character that repeats the one just kept is removed, unless it's a flag's tag or a
+  direction control.
+- A non-joiner between a cursive letter and a joiner is kept, since it changes the letter's shape.
+- A flag's tags are 3 to 7 lowercase letters or digits and an end tag, straight after a black flag.
+  If anything else is among them, they are all removed. The region needn't exist.
+- A zero-width space, word joiner or non-joiner between two flag letters is kept, so that they don't
+  become a flag.
+- A direction mark between two letters is removed under every policy, unless it follows a direction
+  control.
+- An opener with nothing visible left in its line is removed, and not closed. An empty pair in the
+  middle of a line is treated like any other pair.
+- When an opener is removed, so is its closer. A closer that closes nothing is removed.
+- An embedding that is open at the end of its isolate gets a closer there.
+- A byte order mark is removed even at the start of the text. So is the ESC of a terminal's escape
+  sequence, whose other characters are visible and stay.
