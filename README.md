@@ -81,8 +81,10 @@ These hold of the text that `clean` returns, for every input and every set of cl
 - Every direction control has its own closer in its own line, and every closer has an opener.
 - Cleaning twice gives the same text as cleaning once.
 - No override is left unless the policy allows overrides.
-- Nothing hidden is left under `Policy.strict()`, or under the default policy if the visible text is
-  just ordinary letters, accents, digits, spaces and punctuation.
+- Nothing hidden is left under `Policy.strict()`.
+- Nor is anything under the default policy, if the visible characters are all of the classes
+  `letter`, `accent`, `keycap_base`, `space`, `line_break` and `other`. In the standard classes,
+  those take in ASCII and accented Latin letters, but not curly quotes, which have variants.
 
 ## What's only tested
 - Which class each character has.
