@@ -18,6 +18,8 @@ table named_class(c: Char) -> Class? {
   '\u{ad}'                                  => :soft_hyphen
   '\u{34f}'                                 => :grapheme_joiner
   '\u{61c}' or '\u{200e}' or '\u{200f}'     => :direction_mark
+  // Unicode doesn't call these marks, but Syriac and Adlam letters join across them.
+  '\u{70f}' or '\u{1e94b}'                  => :script_mark
   '\u{115f}' or '\u{1160}'                  => :cluster_control
   '\u{1bca0}'..='\u{1bca3}'                 => :cluster_control
   '\u{1d173}'..='\u{1d17a}'                 => :cluster_control

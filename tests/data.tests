@@ -79,6 +79,9 @@ test "the letters that join have ICU's joining types" {
   )
 }
 
+// The visible characters that cursive letters join across, though Unicode doesn't call them marks.
+fn transparent_signs() -> Set<Int> { in_icu("transparent").intersection(in_icu("right_to_left")) }
+
 test "right-to-left text is known in every script that has it, and in no other" {
   found = members([
     :right_to_left_letter,
@@ -86,7 +89,7 @@ test "right-to-left text is known in every script that has it, and in no other" 
     :dual_joining_letter,
     :right_joining_letter,
   ])
-  expect outside(in_icu("right_to_left"), found) == []
+  expect outside(in_icu("right_to_left"), found.union(transparent_signs())) == []
 
   // Unicode sets these blocks aside for right-to-left scripts.
   var blocks = span(0x590, 0x8ff).union(span(0xfb1d, 0xfdff)).union(span(0xfe70, 0xfeff))
@@ -105,7 +108,10 @@ test "every letter counts as one, unless it's hidden, an emoji, a sign or part o
   letters = having("Letter Ideographic").difference(having("Mark Default_Ignorable_Code_Point"))
   joining = members([:dual_joining_letter, :right_joining_letter, :mongolian_letter])
   others = letters.difference(joining).difference(members([:emoji, :symbol, :cluster_part]))
-  expect_members([:letter, :unspaced_letter, :ideograph, :right_to_left_letter], others)
+  expect_members(
+    [:letter, :unspaced_letter, :ideograph, :right_to_left_letter],
+    others.difference(transparent_signs()),
+  )
   expect_members([:ideograph], letters.intersection(having("Ideographic")))
 }
 
@@ -117,7 +123,7 @@ test "every combining mark counts as one, unless it's hidden or part of a cluste
   others = marks.difference(members([:virama, :keycap, :cluster_part]))
   widespread = having("Inherited Common Cyrillic")
   expect_members([:accent], others.intersection(widespread))
-  expect_members([:script_mark], others.difference(widespread))
+  expect_members([:script_mark], others.difference(widespread).union(transparent_signs()))
 }
 
 test "the parts of emoji" {

@@ -27,6 +27,12 @@ test "cursive letters keep the joiners that shape them" {
   expect not cleaned(text, Policy { cursive_joiners: false }).contains("<")
 }
 
+test "a non-joiner is kept beside a sign that cursive letters join across" {
+  adlam_nasal = "\u{1e922}<ZWNJ>\u{1e94b}\u{1e923}"
+  syriac_abbreviation = "\u{712}\u{70f}<ZWNJ>\u{713}"
+  expect reasons(each(adlam_nasal, syriac_abbreviation)) == [:shapes_letter]
+}
+
 test "Indian scripts and Hebrew keep the joiners around their marks" {
   text = each(
     "क्<ZWJ>ष",
