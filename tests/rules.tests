@@ -3,55 +3,22 @@
 
 import invisibles { Classes, Policy }
 
-// A few characters of each kind, so that they often meet.
-const visible_chars: List<Char> =
-  "aé1 \n\r\u{2028}אباکกᠠ葛∩❤🏴🏽🇳\u{94d}\u{301}\u{9c1}\u{20e3}\u{1100}".char_list()
+import ./generated { Change, Piece, all_texts, classes_with, is_hidden, text_of }
 
-const hidden_chars: List<Char> = [
-  '\u{0}', '\u{ad}', '\u{34f}', '\u{1160}', '\u{180b}', '\u{200b}', '\u{200c}', '\u{200d}',
-  '\u{200e}', '\u{200f}', '\u{202a}', '\u{202b}', '\u{202c}', '\u{202d}', '\u{202e}', '\u{2066}',
-  '\u{2067}', '\u{2068}', '\u{2069}', '\u{fe00}', '\u{fe0f}', '\u{e0061}', '\u{e007f}', '\u{e0100}',
-]
-
-type Piece = visible(u8) | hidden(u8) | flag
-
-fn text_of(pieces: [Piece]) -> Text {
-  var text = ""
-  for piece in pieces {
-    match piece {
-      :visible(pick) => text.push_char(visible_chars[Int(pick) % visible_chars.size])
-      :hidden(pick) => text.push_char(hidden_chars[Int(pick) % hidden_chars.size])
-      :flag => text.add("🏴\u{e0075}\u{e0073}\u{e0061}\u{e0061}\u{e007f}")
-    }
-  }
-
-  text
+fn visible_part(text: Str, classes: Classes) -> List<Char> {
+  text.char_list().filter(c => not is_hidden(c, classes))
 }
-
-// Returns every text of `length` characters from `alphabet`.
-fn all_texts(alphabet: Str, length: Int) -> List<Text> {
-  var texts: List<Text> = [""]
-  for _ in 0..length {
-    texts = texts.flat_map(text => alphabet.char_list().map(c => "{text}{c}"))
-  }
-
-  texts
-}
-
-fn is_hidden(c: Char) -> Bool { hidden_chars.has(c) or Int(c) >= 0xe0000 }
-
-fn visible_part(text: Str) -> List<Char> { text.char_list().filter(c => not is_hidden(c)) }
 
 // Follows rules X2 to X7 of UAX 9 through a line. Returns the openers that govern each visible
 // character, and last, those that are open at its end.
-fn governing_openers(line: [Char]) -> List<List<Char>> {
+fn governing_openers(line: [Char], classes: Classes = Classes.standard()) -> List<List<Char>> {
   var open = List<Char>(), found = List<List<Char>>()
   for c in line {
     match c {
       '\u{202a}' | '\u{202b}' | '\u{202d}' | '\u{202e}' | '\u{2066}'..='\u{2068}' => open.push(c)
       '\u{202c}' => if open.last() is some(top) and top < '\u{2066}' { _ = open.pop() }
       '\u{2069}' => if open.find_last_where(o => o >= '\u{2066}') is some(at) { open.truncate(at) }
-      else => if not is_hidden(c) { found.push(open) }
+      else => if not is_hidden(c, classes) { found.push(open) }
     }
   }
 
@@ -65,12 +32,12 @@ fn leaves_nothing_open(text: Str) -> Bool {
     .all(line => governing_openers(line).last() is some(open) and open.is_empty())
 }
 
-fn check_rules(text: Str, policy: Policy) {
-  report = invisibles.clean(text, policy)
-  annotated = invisibles.annotate(text, policy)
-  expect visible_part(report.text) == visible_part(text)
+fn check_rules(text: Str, policy: Policy, classes: Classes = Classes.standard()) {
+  report = invisibles.clean(text, policy, classes)
+  annotated = invisibles.annotate(text, policy, classes)
+  expect visible_part(report.text, classes) == visible_part(text, classes)
   expect leaves_nothing_open(report.text) and leaves_nothing_open(annotated.text)
-  expect invisibles.clean(report.text, policy).text == report.text
+  expect invisibles.clean(report.text, policy, classes).text == report.text
   expect annotated.decisions == report.decisions
 
   // Walking the text with its decisions has to use them all, and arrive at both results.
@@ -83,7 +50,7 @@ fn check_rules(text: Str, policy: Policy) {
     }
 
     var is_kept = true
-    if is_hidden(c) {
+    if is_hidden(c, classes) {
       expect rest[0].offset == offset and rest[0].char == c
       is_kept = rest[0].action() is :kept
       rest = rest[1..]
@@ -97,10 +64,17 @@ fn check_rules(text: Str, policy: Policy) {
   expect rest.is_empty() and cleaned == "{report.text}\n" and labeled == "{annotated.text}\n"
 }
 
-test "the rules hold under any policy" (pieces: List<Piece>, policy: Policy) {
+test "the rules hold under any policy and classes" (
+  pieces: List<Piece>,
+  policy: Policy,
+  changes: List<Change>,
+) {
   text = text_of(pieces)
-  for tried in [policy, Policy {}, Policy.lenient()] { check_rules(text, tried) }
-  expect invisibles.clean(text, Policy.strict()).text.char_list() == visible_part(text)
+  for classes in [Classes.standard(), classes_with(changes)] {
+    for tried in [policy, Policy {}, Policy.lenient()] { check_rules(text, tried, classes) }
+    expect invisibles.clean(text, Policy.strict(), classes).text.char_list()
+      == visible_part(text, classes)
+  }
 }
 
 test "the rules hold however the controls nest" {
