@@ -6,31 +6,30 @@ import ./decision { Decision, Reason }
 import ./neighbors { Ahead, Behind, line_break }
 import ./policy { Policy }
 import ./proofs/pass
+import ./proofs/report { entries_of }
 import ./rules
 import ./scopes { Scope, Scopes }
 
 pub data Outcome { kept: List<Char>, decisions: List<Decision> }
 
 pub fn run(chars: [Char], policy: Policy, classes: Classes) -> Outcome {
-  claim result.kept == pass.cleaned(policy, classes, chars)
+  claim result.kept == pass.cleaned(policy, classes, chars) by {
+    pass.ends_with_cleaned_text(policy, classes, chars)
+  }
+
+  claim entries_of(result.decisions) == pass.last_state(policy, classes, chars).entries
 
   aheads = look_ahead(chars, classes)
   var cleaner = Cleaner {}
   for at, char in chars {
-    invariant cleaner.state().finished(policy, classes, chars[at..])
-      == pass.cleaned(policy, classes, chars)
+    invariant cleaner.state() == pass.state_after(policy, classes, chars, at)
 
     item = Item { char, class: classes.of(char) }
     prove item == pass.first_item(classes, chars[at..])
-    proof pass.closing_is_a_step(cleaner.state(), policy, classes, chars[at..])
     cleaner.close_scopes_before(item)
-
-    // Reading a character, like closing the scopes before it, is one step of the recursion.
-    proof pass.reading_is_a_step(cleaner.state(), policy, classes, chars[at..])
     cleaner.read(item, aheads[at], policy)
   }
 
-  proof pass.closing_is_a_step(cleaner.state(), policy, classes, [])
   cleaner.close_scopes_before(line_break)
   Outcome { kept: cleaner.kept, decisions: cleaner.decisions }
 }
@@ -63,7 +62,13 @@ type Cleaner {
 }
 
 spec fn Cleaner.state(self) -> pass.State {
-  pass.State { kept: @kept, behind: @behind, open: @scopes.open }
+  pass.State {
+    kept: @kept,
+    entries: entries_of(@decisions),
+    behind: @behind,
+    open: @scopes.open,
+    offset: @offset,
+  }
 }
 
 fn Cleaner.close_scopes_before(edit self, next: Item) {

@@ -3,10 +3,12 @@
 
 import ../class { Class, Item }
 import ../classes { Classes }
+import ../decision { Reason }
 import ../neighbors { Ahead, Behind, line_break }
 import ../policy { Policy }
 import ../rules
 import ../scopes { Kind, Scope }
+import ./report { Entry }
 
 pub spec fn class_of(classes: Classes, c: Char) -> Class {
   opaque
@@ -92,28 +94,85 @@ pub spec fn cleaned(policy: Policy, classes: Classes, chars: [Char]) -> [Char] {
   output(policy, classes, Behind {}, [], chars)
 }
 
-// The part of the cleaner's state that decides its text.
-pub spec data State { kept: List<Char>, behind: Behind, open: List<Scope> }
+pub spec fn reason_for(
+  policy: Policy,
+  behind: Behind,
+  open: [Scope],
+  item: Item,
+  ahead: Ahead,
+) -> Reason {
+  claim result.action is not :added
+  claim if item.class.is_hidden {
+    (result.action is :kept) == keeps(policy, behind, open, item, ahead)
+  }
+
+  match scopes.control(item.char) {
+    none => rules.judge(item, behind, ahead, policy)
+    some(:opens(_)) => rules.judge_opener(item.char, behind, ahead, policy)
+    some(:closes(kind)) if open.size == 0 or open[open.size - 1].kind != kind => :closes_nothing
+    some(:closes(_)) => if open[open.size - 1].is_kept { :ends_direction } else { :opener_removed }
+  }
+}
+
+// The cleaner's state.
+pub spec data State {
+  kept: List<Char>,
+  entries: List<Entry>,
+  behind: Behind,
+  open: List<Scope>,
+  offset: Int,
+}
+
+pub spec fn State.closing_one(self) -> State {
+  scope = @open.last() else return self
+  outer = State { ..self, open: @open[..@open.size - 1] }
+  if not scope.is_kept { return outer }
+  outer.reporting(scope.kind.closer, :left_open).keeping(closer(scope.kind), Ahead {})
+}
 
 pub spec fn State.closed_before(self, next: Item) -> State {
   decreases @open.size
 
-  if not is_cut_off(@open, next) { return self }
-  scope = @open[@open.size - 1]
-  outer = State { ..self, open: @open[..@open.size - 1] }
-  (if scope.is_kept { outer.keeping(closer(scope.kind), Ahead {}) } else { outer }).closed_before(
-    next
-  )
+  if is_cut_off(@open, next) { @closing_one().closed_before(next) } else { self }
 }
 
 pub spec fn State.keeping(self, item: Item, ahead: Ahead) -> State {
   State { ..self, kept: @kept + [item.char], behind: @behind.then(item, ahead) }
 }
 
+pub spec fn State.reporting(self, char: Char, reason: Reason) -> State {
+  State { ..self, entries: @entries + [Entry { offset: @offset, char, reason }] }
+}
+
 pub spec fn State.reading(self, item: Item, ahead: Ahead, policy: Policy) -> State {
   is_kept = keeps(policy, @behind, @open, item, ahead)
-  next = State { ..self, open: open_after(@open, item.char, is_kept) }
+  reason = reason_for(policy, @behind, @open, item, ahead)
+  reported = if item.class.is_hidden { @reporting(item.char, reason) } else { self }
+  next = State {
+    ..reported,
+    open: open_after(@open, item.char, is_kept),
+    offset: @offset + item.char.utf8_size(),
+  }
+
   if is_kept { next.keeping(item, ahead) } else { next }
+}
+
+// The state once `count` characters have been read.
+pub spec fn state_after(policy: Policy, classes: Classes, chars: [Char], count: Int) -> State {
+  decreases max(count, 0)
+
+  if not (0 < count <= chars.size) {
+    return State { kept: [], entries: [], behind: Behind {}, open: [], offset: 0 }
+  }
+
+  item = first_item(classes, chars[count - 1..])
+  state_after(policy, classes, chars, count - 1)
+    .closed_before(item)
+    .reading(item, ahead_of(classes, chars[count..]), policy)
+}
+
+pub spec fn last_state(policy: Policy, classes: Classes, chars: [Char]) -> State {
+  state_after(policy, classes, chars, chars.size).closed_before(line_break)
 }
 
 // The whole text that the pass will have written once it has read `rest`.
@@ -121,7 +180,7 @@ pub spec fn State.finished(self, policy: Policy, classes: Classes, rest: [Char])
   @kept + output(policy, classes, @behind, @open, rest)
 }
 
-pub proof fn closing_is_a_step(state: State, policy: Policy, classes: Classes, rest: [Char]) {
+proof fn closing_is_a_step(state: State, policy: Policy, classes: Classes, rest: [Char]) {
   decreases state.open.size
 
   spec next = first_item(classes, rest)
@@ -131,18 +190,11 @@ pub proof fn closing_is_a_step(state: State, policy: Policy, classes: Classes, r
   claim not is_cut_off(state.closed_before(next).open, next)
 
   if is_cut_off(state.open, next) {
-    scope = state.open[state.open.size - 1]
-    outer = State { ..state, open: state.open[..state.open.size - 1] }
-    closing_is_a_step(
-      if scope.is_kept { outer.keeping(closer(scope.kind), Ahead {}) } else { outer },
-      policy,
-      classes,
-      rest,
-    )
+    closing_is_a_step(state.closing_one(), policy, classes, rest)
   }
 }
 
-pub proof fn reading_is_a_step(state: State, policy: Policy, classes: Classes, rest: [Char]) {
+proof fn reading_is_a_step(state: State, policy: Policy, classes: Classes, rest: [Char]) {
   spec next = first_item(classes, rest)
 
   require rest.size > 0, not is_cut_off(state.open, next)
@@ -150,4 +202,28 @@ pub proof fn reading_is_a_step(state: State, policy: Policy, classes: Classes, r
   claim state.reading(next, ahead_of(classes, rest[1..]), policy)
       .finished(policy, classes, rest[1..])
     == state.finished(policy, classes, rest)
+}
+
+// What has been written at any point, followed by what's still to be written, is the cleaned text.
+pub proof fn splits_at(policy: Policy, classes: Classes, chars: [Char], count: Int) {
+  require 0 <= count <= chars.size
+  decreases count
+  claim state_after(policy, classes, chars, count).finished(policy, classes, chars[count..])
+    == cleaned(policy, classes, chars)
+
+  if count > 0 {
+    rest = chars[count - 1..]
+    before = state_after(policy, classes, chars, count - 1)
+    splits_at(policy, classes, chars, count - 1)
+    closing_is_a_step(before, policy, classes, rest)
+    reading_is_a_step(before.closed_before(first_item(classes, rest)), policy, classes, rest)
+    prove rest[1..] == chars[count..]
+  }
+}
+
+pub proof fn ends_with_cleaned_text(policy: Policy, classes: Classes, chars: [Char]) {
+  claim last_state(policy, classes, chars).kept == cleaned(policy, classes, chars)
+
+  splits_at(policy, classes, chars, chars.size)
+  closing_is_a_step(state_after(policy, classes, chars, chars.size), policy, classes, [])
 }
