@@ -10,6 +10,7 @@ import ./decision
 import ./labels
 import ./policy as policies
 import ./proofs/pass
+import ./proofs/report { entries_of }
 
 pub type Class = class.Class
 pub type Classes = class_sets.Classes
@@ -31,8 +32,9 @@ pub fn clean(
   policy: Policy = Policy {},
   classes: Classes = Classes.standard(),
 ) -> Report {
-  // proved.stet says what follows from this.
+  // proved.stet says what follows from these.
   claim result.text.char_list() == pass.cleaned(policy, classes, text.char_list())
+  claim entries_of(result.decisions) == pass.last_state(policy, classes, text.char_list()).entries
 
   outcome = cleaner.run(text.char_list(), policy, classes)
   Report { text: Text.from_chars(outcome.kept), decisions: outcome.decisions }

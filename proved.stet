@@ -3,8 +3,10 @@
 
 import ./invisibles { Classes, Policy, clean }
 import ./neighbors { Behind }
+import ./proofs/decisions
 import ./proofs/joiners
 import ./proofs/removal
+import ./proofs/report { edited, entries_of, hidden_places, judged_places }
 import ./proofs/safety
 import ./proofs/terms {
   has_no_override, is_allowed_joiner, is_balanced, is_in_gap, looks_plain, visible,
@@ -68,4 +70,23 @@ pub proof fn an_override_needs_permission(text: Str, policy: Policy, classes: Cl
   claim has_no_override(clean(text, policy, classes).text.char_list())
 
   removal.keeps_no_override(policy, classes, Behind {}, [], text.char_list())
+}
+
+// What the caller is told.
+
+pub proof fn each_hidden_character_has_one_decision(text: Str, policy: Policy, classes: Classes) {
+  claim judged_places(entries_of(clean(text, policy, classes).decisions))
+    == hidden_places(classes, text.char_list())
+
+  decisions.reports_all(policy, classes, text.char_list())
+}
+
+pub proof fn the_decisions_say_what_was_done(text: Str, policy: Policy, classes: Classes) {
+  spec cleaned = clean(text, policy, classes)
+
+  claim cleaned.text.bytes == edited(text, entries_of(cleaned.decisions), :dropping)
+
+  decisions.reports_all(policy, classes, text.char_list())
+  decisions.encodes_text(text)
+  decisions.encodes_text(cleaned.text)
 }
