@@ -9,8 +9,9 @@ import ./cleaner
 import ./decision
 import ./labels
 import ./policy as policies
+import ./proofs/decisions as reporting
 import ./proofs/pass
-import ./proofs/report { entries_of }
+import ./proofs/report { edited, entries_of }
 
 pub type Class = class.Class
 pub type Classes = class_sets.Classes
@@ -35,6 +36,8 @@ pub fn clean(
   // proved.stet says what follows from these.
   claim result.text.char_list() == pass.cleaned(policy, classes, text.char_list())
   claim entries_of(result.decisions) == pass.last_state(policy, classes, text.char_list()).entries
+  claim never panics
+  claim terminates
 
   outcome = cleaner.run(text.char_list(), policy, classes)
   Report { text: Text.from_chars(outcome.kept), decisions: outcome.decisions }
@@ -47,7 +50,14 @@ pub fn annotate(
   policy: Policy = Policy {},
   classes: Classes = Classes.standard(),
 ) -> Report {
+  claim entries_of(result.decisions) == pass.last_state(policy, classes, text.char_list()).entries
+  claim result.text.bytes == edited(text, entries_of(result.decisions), :labeling)
+  claim never panics
+  claim terminates
+
   decisions = cleaner.run(text.char_list(), policy, classes).decisions
+  proof reporting.reports_all(policy, classes, text.char_list())
+  proof reporting.encodes_text(text)
   Report { text: labels.apply(text, decisions), decisions }
 }
 

@@ -1,12 +1,25 @@
 // Visible labels for hidden characters.
 
 import ./decision { Decision }
+import ./proofs/report { are_in_place, edited, entries_of }
 
 // Returns `text` with a label for each character that was removed, and with the added closers.
 // `decisions` are those that were made about this same text.
 pub fn apply(text: Str, decisions: [Decision]) -> Text {
+  spec entries = entries_of(decisions)
+
+  proved require are_in_place(text, entries)
+  claim result.bytes == edited(text, entries, :labeling)
+
   var labeled = "", copied = 0
-  for decision in decisions {
+  spec var judged = 0
+  for at, decision in decisions {
+    invariant judged == if at == 0 { 0 } else { entries[at - 1].end() }
+    invariant 0 <= copied <= judged <= text.size and text.is_boundary(copied)
+    invariant labeled.bytes + text.bytes[copied..judged]
+      == edited(text.bytes[..judged], entries[..at], :labeling)
+
+    spec judged = entries[at].end()
     labeled.add(text[copied..decision.offset])
     copied = decision.offset
     match decision.action() {

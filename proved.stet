@@ -1,7 +1,7 @@
 // The laws that are proved of `clean`, for every text, policy and set of classes. Their terms are
 // in proofs/terms.stet. The package's users can't import this file.
 
-import ./invisibles { Classes, Policy, clean }
+import ./invisibles { Classes, Policy, annotate, clean }
 import ./neighbors { Behind }
 import ./proofs/decisions
 import ./proofs/joiners
@@ -89,4 +89,13 @@ pub proof fn the_decisions_say_what_was_done(text: Str, policy: Policy, classes:
   decisions.reports_all(policy, classes, text.char_list())
   decisions.encodes_text(text)
   decisions.encodes_text(cleaned.text)
+}
+
+// With the law above, the two texts differ only in having a label or nothing for what's removed.
+pub proof fn labels_show_what_cleaning_removes(text: Str, policy: Policy, classes: Classes) {
+  spec made = clean(text, policy, classes).decisions
+  spec labeled = annotate(text, policy, classes)
+
+  claim entries_of(labeled.decisions) == entries_of(made)
+  claim labeled.text.bytes == edited(text, entries_of(made), :labeling)
 }

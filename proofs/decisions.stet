@@ -5,7 +5,7 @@ import ../classes { Classes }
 import ../neighbors { Ahead, line_break }
 import ../policy { Policy }
 import ./pass { State, ahead_of, first_item, last_state, state_after }
-import ./report { Entry, edited, encoded, hidden_places, judged_places }
+import ./report { Entry, are_in_place, edited, encoded, hidden_places, judged_places }
 
 proof fn encodes_chars(chars: [Char]) {
   decreases chars.size
@@ -24,20 +24,19 @@ pub proof fn encodes_text(text: Str) {
   utf8_back(encoded(text.char_list()), text.bytes)
 }
 
-spec fn ends_by(entries: [Entry], offset: Int) -> Bool {
-  last = entries.last() else return true
-  0 <= last.offset and last.end() <= offset
-}
+proof fn leaves_the_next(read: [u8], next: Char, entries: [Entry]) {
+  spec bytes = utf8_of(Int(next))
 
-proof fn leaves_the_rest(read: [u8], rest: [u8], entries: [Entry]) {
-  require ends_by(entries, read.size)
-  claim edited(read + rest, entries, :dropping) == edited(read, entries, :dropping) + rest
+  require are_in_place(read, entries)
+
+  claim are_in_place(read + bytes, entries)
+  claim edited(read + bytes, entries, :dropping) == edited(read, entries, :dropping) + bytes
 }
 
 // The decisions so far turn the bytes that have been read into what has been written.
 spec fn is_accounted_for(state: State, read: [u8]) -> Bool {
   state.offset == read.size
-    and ends_by(state.entries, read.size)
+    and are_in_place(read, state.entries)
     and edited(read, state.entries, :dropping) == encoded(state.kept)
 }
 
@@ -60,7 +59,7 @@ proof fn reading_is_reported(state: State, item: Item, ahead: Ahead, policy: Pol
     == judged_places(state.entries)
       + if item.class.is_hidden { [(read.size, item.char)] } else { [] }
 
-  leaves_the_rest(read, utf8_of(Int(item.char)), state.entries)
+  leaves_the_next(read, item.char, state.entries)
   prove utf8_of(Int(item.char)).size == item.char.utf8_size()
 }
 
@@ -93,6 +92,7 @@ pub proof fn reports_all(policy: Policy, classes: Classes, chars: [Char]) {
   spec entries = last_state(policy, classes, chars).entries
 
   claim edited(encoded(chars), entries, :dropping) == encoded(pass.cleaned(policy, classes, chars))
+  claim are_in_place(encoded(chars), entries)
   claim judged_places(entries) == hidden_places(classes, chars)
 
   reports_so_far(policy, classes, chars, chars.size)

@@ -56,3 +56,13 @@ pub spec fn edited(text: [u8], entries: [Entry], removal: Removal) -> [u8] {
     + replacement
     + text[last.end()..]
 }
+
+// Whether the entries are in order, don't overlap, and never cut a character of the text in two.
+pub spec fn are_in_place(text: [u8], entries: [Entry]) -> Bool {
+  (every entry in entries { is_edge(text, entry.offset) and is_edge(text, entry.end()) })
+    and every at in 1..entries.size { entries[at - 1].end() <= entries[at].offset }
+}
+
+spec fn is_edge(text: [u8], at: Int) -> Bool {
+  0 <= at <= text.size and not is_continuation_byte(text, at)
+}
