@@ -8,8 +8,10 @@ import ./proofs/joiners
 import ./proofs/removal
 import ./proofs/report { edited, entries_of, hidden_places, judged_places }
 import ./proofs/safety
+import ./proofs/sequences
 import ./proofs/terms {
-  has_no_override, is_allowed_joiner, is_balanced, is_in_gap, looks_plain, visible,
+  has_no_override, is_allowed_joiner, is_allowed_selector, is_balanced, is_flag, is_in_gap,
+  is_intact, looks_plain, visible,
 }
 import ./proofs/twice
 
@@ -48,6 +50,32 @@ pub proof fn an_allowed_joiner_is_kept(text: Str, policy: Policy, classes: Class
   )
 
   joiners.survives(policy, classes, Behind {}, [], chars, 0, at)
+}
+
+pub proof fn a_character_keeps_its_selector(text: Str, policy: Policy, classes: Classes, at: Size) {
+  spec chars = text.char_list()
+
+  require is_allowed_selector(policy, classes, chars, at)
+
+  claim is_intact(classes, chars, at - 1, at + 1, clean(text, policy, classes).text.char_list())
+
+  sequences.keeps_selector(policy, classes, chars, at)
+}
+
+pub proof fn a_flag_keeps_its_tags(
+  text: Str,
+  policy: Policy,
+  classes: Classes,
+  start: Size,
+  end: Size,
+) {
+  spec chars = text.char_list()
+
+  require policy.emoji, is_flag(classes, chars, start, end)
+
+  claim is_intact(classes, chars, start, end, clean(text, policy, classes).text.char_list())
+
+  sequences.keeps_flag(policy, classes, chars, start, end)
 }
 
 // A cleaner that removed nothing but stray closers would obey the laws above. These rule it out.

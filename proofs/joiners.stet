@@ -5,18 +5,9 @@ import ../classes { Classes }
 import ../neighbors { Ahead, Behind }
 import ../policy { Policy }
 import ../scopes { Scope }
+import ./context { ahead_is_right, describes }
 import ./pass { ahead_of, class_of, closer, first_item, is_cut_off, keeps, open_after, output }
-import ./terms { first_visible, is_allowed_joiner, is_in_gap, last_visible, visible }
-
-proof fn ahead_is_right(classes: Classes, chars: [Char]) {
-  claim ahead_of(classes, chars).visible == first_visible(classes, chars, false)
-  claim ahead_of(classes, chars).base == first_visible(classes, chars, true)
-}
-
-spec fn describes(behind: Behind, classes: Classes, read: [Char]) -> Bool {
-  behind.visible == last_visible(classes, read, false)
-    and behind.base == last_visible(classes, read, true)
-}
+import ./terms { is_allowed_joiner, is_in_gap, visible }
 
 proof fn is_kept_or_repeated(
   policy: Policy,

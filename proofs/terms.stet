@@ -91,6 +91,55 @@ pub spec fn is_allowed_joiner(policy: Policy, classes: Classes, chars: [Char], a
       or (policy.ligature_joiners and base_before.is_letter and after.is_letter))
 }
 
+// The rest of the text, from the visible character that has `count` others before it.
+pub spec fn from_visible(classes: Classes, chars: [Char], count: Int) -> [Char] {
+  if chars.size == 0 { return [] }
+  if class_of(classes, chars[0]).is_hidden { return from_visible(classes, chars[1..], count) }
+  if count == 0 { chars } else { from_visible(classes, chars[1..], count - 1) }
+}
+
+// Whether `cleaned` has `chars[start..end]` in one piece, after as many visible characters as
+// before.
+pub spec fn is_intact(
+  classes: Classes,
+  chars: [Char],
+  start: Int,
+  end: Int,
+  cleaned: [Char],
+) -> Bool {
+  0 <= start < end <= chars.size
+    and chars[start..end].is_prefix_of(
+      from_visible(classes, cleaned, visible(classes, chars[..start]).size)
+    )
+}
+
+// Whether `chars[at]` is a selector that the policy allows, straight after a character that takes
+// it.
+pub spec fn is_allowed_selector(policy: Policy, classes: Classes, chars: [Char], at: Int) -> Bool {
+  if not (0 < at < chars.size) { return false }
+  previous = class_of(classes, chars[at - 1])
+  base = last_visible(classes, chars[..at], true)
+  is_keycap = previous is :keycap_base and first_visible(classes, chars[at + 1..], false) is :keycap
+  match class_of(classes, chars[at]) {
+    :emoji_selector => policy.emoji and (previous is :emoji | :black_flag or is_keycap)
+    :ideograph_selector => policy.variants and previous is :ideograph
+    :variant_selector => policy.variants
+      and not previous.is_hidden
+      and base is :symbol | :ideograph | :unspaced_letter | :mongolian_letter
+    else => false
+  }
+}
+
+// Whether `chars[start..end]` is a black flag, 3 to 7 tags and an end tag.
+pub spec fn is_flag(classes: Classes, chars: [Char], start: Int, end: Int) -> Bool {
+  0 <= start
+    and end <= chars.size
+    and 3 <= end - start - 2 <= 7
+    and class_of(classes, chars[start]) is :black_flag
+    and class_of(classes, chars[end - 1]) is :flag_end
+    and every at in start + 1..end - 1 { class_of(classes, chars[at]) is :flag_tag }
+}
+
 // The visible classes of ordinary English, Russian or Greek.
 pub spec fn is_plain(class: Class) -> Bool {
   class is :letter | :accent | :keycap_base | :space | :line_break | :other

@@ -1,0 +1,81 @@
+// Why the rules are told the truth about the text on each side of a character.
+
+import ../class { Item }
+import ../classes { Classes }
+import ../neighbors { Ahead, Behind }
+import ../policy { Policy }
+import ./pass { State, ahead_of, class_of, first_item, is_cut_off, state_after }
+import ./terms { first_visible, last_visible, visible }
+
+pub proof fn ahead_is_right(classes: Classes, chars: [Char]) {
+  claim ahead_of(classes, chars).visible == first_visible(classes, chars, false)
+  claim ahead_of(classes, chars).base == first_visible(classes, chars, true)
+}
+
+pub spec fn describes(behind: Behind, classes: Classes, read: [Char]) -> Bool {
+  behind.visible == last_visible(classes, read, false)
+    and behind.base == last_visible(classes, read, true)
+}
+
+// It holds after one more character, whether that's kept or is hidden and removed.
+pub proof fn describes_one_more(
+  behind: Behind,
+  classes: Classes,
+  read: [Char],
+  char: Char,
+  ahead: Ahead,
+) {
+  spec class = class_of(classes, char)
+
+  require describes(behind, classes, read)
+
+  claim describes(behind.then(Item { char, class }, ahead), classes, read + [char])
+  claim if class.is_hidden { describes(behind, classes, read + [char]) }
+}
+
+spec fn has_read(state: State, classes: Classes, read: [Char]) -> Bool {
+  describes(state.behind, classes, read) and visible(classes, state.kept) == visible(classes, read)
+}
+
+proof fn closing_changes_no_context(state: State, classes: Classes, read: [Char], next: Item) {
+  require has_read(state, classes, read)
+  decreases state.open.size
+  claim has_read(state.closed_before(next), classes, read)
+
+  if is_cut_off(state.open, next) {
+    closing_changes_no_context(state.closing_one(), classes, read, next)
+  }
+}
+
+// The state in which `chars[at]` is judged.
+pub spec fn state_at(policy: Policy, classes: Classes, chars: [Char], at: Int) -> State {
+  require 0 <= at <= chars.size
+
+  state_after(policy, classes, chars, at).closed_before(first_item(classes, chars[at..]))
+}
+
+pub proof fn behind_is_right(policy: Policy, classes: Classes, chars: [Char], at: Int) {
+  require 0 <= at <= chars.size
+  decreases at
+  claim has_read(state_at(policy, classes, chars, at), classes, chars[..at])
+
+  if at > 0 {
+    behind = state_at(policy, classes, chars, at - 1).behind
+    behind_is_right(policy, classes, chars, at - 1)
+    describes_one_more(
+      behind,
+      classes,
+      chars[..at - 1],
+      chars[at - 1],
+      ahead_of(classes, chars[at..]),
+    )
+    prove chars[..at] == chars[..at - 1] + [chars[at - 1]]
+  }
+
+  closing_changes_no_context(
+    state_after(policy, classes, chars, at),
+    classes,
+    chars[..at],
+    first_item(classes, chars[at..]),
+  )
+}
