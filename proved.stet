@@ -5,13 +5,15 @@ import ./invisibles { Classes, Policy, annotate, clean }
 import ./neighbors { Behind }
 import ./proofs/decisions
 import ./proofs/joiners
+import ./proofs/leftovers
+import ./proofs/purposes { place_of }
 import ./proofs/removal
 import ./proofs/report { edited, entries_of, hidden_places, judged_places }
 import ./proofs/safety
 import ./proofs/sequences
 import ./proofs/terms {
   has_no_override, is_allowed_joiner, is_allowed_selector, is_balanced, is_flag, is_in_gap,
-  is_intact, looks_plain, visible,
+  is_intact, is_plain, looks_plain, visible,
 }
 import ./proofs/twice
 
@@ -79,6 +81,36 @@ pub proof fn a_flag_keeps_its_tags(
 }
 
 // A cleaner that removed nothing but stray closers would obey the laws above. These rule it out.
+
+pub proof fn whatever_stays_hidden_has_a_purpose(
+  text: Str,
+  policy: Policy,
+  classes: Classes,
+  at: Size,
+) {
+  spec cleaned = clean(text, policy, classes).text.char_list()
+
+  require at < cleaned.size, place_of(classes, cleaned, at).class.is_hidden
+
+  claim place_of(classes, cleaned, at).has_purpose(policy)
+
+  leftovers.all_serve(policy, classes, [], Behind {}, [], text.char_list(), at)
+}
+
+// So a zero-width space never stays in an English word, whatever else is in the text.
+pub proof fn plain_neighbors_hide_nothing_but_direction(text: Str, classes: Classes, at: Size) {
+  spec cleaned = clean(text, Policy {}, classes).text.char_list()
+  spec place = place_of(classes, cleaned, at)
+
+  require at < cleaned.size, place.class.is_hidden
+  require is_plain(place.before.base), is_plain(place.before.visible)
+  require is_plain(place.after.visible), is_plain(place.after.base)
+
+  claim place.is_in_right_to_left_line()
+  claim place.class is :direction_mark or place.is_opener() or place.is_closer()
+
+  whatever_stays_hidden_has_a_purpose(text, Policy {}, classes, at)
+}
 
 pub proof fn a_strict_policy_leaves_nothing_hidden(text: Str, classes: Classes) {
   claim clean(text, Policy.strict(), classes).text.char_list() == visible(classes, text.char_list())

@@ -37,8 +37,21 @@ pub spec fn is_in_gap(classes: Classes, chars: [Char], count: Int, c: Char) -> B
   }
 }
 
+// These three repeat class.stet on purpose, so that a slip there breaks a proof.
+pub spec fn is_letter(class: Class) -> Bool {
+  class is :letter | :unspaced_letter | :ideograph | :right_to_left_letter
+    or class is :dual_joining_letter | :right_joining_letter | :mongolian_letter
+}
+
+pub spec fn is_right_to_left(class: Class) -> Bool {
+  class is :right_to_left_letter | :right_to_left_sign
+    or class is :dual_joining_letter | :right_joining_letter
+}
+
+pub spec fn is_mark(class: Class) -> Bool { class is :accent | :script_mark | :virama | :keycap }
+
 spec fn is_skipped(class: Class, skips_marks: Bool) -> Bool {
-  class.is_hidden or (skips_marks and class is :accent | :script_mark | :virama | :keycap)
+  class.is_hidden or (skips_marks and is_mark(class))
 }
 
 pub spec fn first_visible(classes: Classes, chars: [Char], skips_marks: Bool) -> Class {
@@ -83,12 +96,12 @@ pub spec fn is_allowed_joiner(policy: Policy, classes: Classes, chars: [Char], a
     joins_before and joins_after
   }
 
-  is_in_conjunct = before is :virama or (base_before.is_letter and after is :virama | :script_mark)
+  is_in_conjunct = before is :virama or (is_letter(base_before) and after is :virama | :script_mark)
   class is :joiner | :non_joiner
     and ((policy.emoji and is_in_emoji)
       or (policy.cursive_joiners and is_cursive)
       or (policy.conjunct_joiners and is_in_conjunct)
-      or (policy.ligature_joiners and base_before.is_letter and after.is_letter))
+      or (policy.ligature_joiners and is_letter(base_before) and is_letter(after)))
 }
 
 // The rest of the text, from the visible character that has `count` others before it.

@@ -21,7 +21,7 @@ spec fn looks_alike(policy: Policy, behind: Behind, first: Ahead, second: Ahead)
     and (second.has_joiner or not (first.has_joiner and keeps_next_joiner(policy, behind)))
 }
 
-proof fn sees_the_same_ahead(
+pub proof fn sees_the_same_ahead(
   policy: Policy,
   classes: Classes,
   behind: Behind,

@@ -1,0 +1,148 @@
+// Says when a hidden character serves a purpose, for the laws in proved.stet. It's written from the
+// README's table of policies, and has to stay independent of rules.stet and of Class's helpers.
+
+import ../class { Class }
+import ../classes { Classes }
+import ../decision { Reason }
+import ../policy { Policy }
+import ./pass { class_of }
+import ./terms { is_letter, is_mark, is_right_to_left }
+
+// The text on one side of a character.
+pub spec data Side {
+  // The nearest visible character, and the nearest one that isn't a mark.
+  visible: Class,
+  base: Class,
+  // Whether there's a joiner nearer than `base`.
+  has_joiner: Bool,
+  // Whether this side of the line has right-to-left text.
+  has_right_to_left: Bool,
+}
+
+spec fn edge() -> Side {
+  Side { visible: :line_break, base: :line_break, has_joiner: false, has_right_to_left: false }
+}
+
+spec fn Side.with_nearest(self, class: Class) -> Side {
+  if class.is_hidden {
+    return Side { ..self, has_joiner: @has_joiner or class is :joiner }
+  }
+
+  if is_mark(class) { return Side { ..self, visible: class } }
+  has_right_to_left = is_right_to_left(class) or (@has_right_to_left and class is not :line_break)
+  Side { visible: class, base: class, has_joiner: false, has_right_to_left }
+}
+
+pub spec fn end_of(classes: Classes, chars: [Char]) -> Side {
+  last = chars.last() else return edge()
+  end_of(classes, chars[..chars.size - 1]).with_nearest(class_of(classes, last))
+}
+
+pub spec fn start_of(classes: Classes, chars: [Char]) -> Side {
+  first = chars.first() else return edge()
+  start_of(classes, chars[1..]).with_nearest(class_of(classes, first))
+}
+
+// A character where it stands.
+pub spec data Place { before: Side, char: Char, class: Class, after: Side }
+
+pub spec fn place_of(classes: Classes, chars: [Char], at: Int) -> Place {
+  require 0 <= at < chars.size
+
+  Place {
+    before: end_of(classes, chars[..at]),
+    char: chars[at],
+    class: class_of(classes, chars[at]),
+    after: start_of(classes, chars[at + 1..]),
+  }
+}
+
+pub spec fn Place.is_opener(self) -> Bool {
+  @is_override() or @char is '\u{202a}' | '\u{202b}' | '\u{2066}'..='\u{2068}'
+}
+
+spec fn Place.is_override(self) -> Bool { @char is '\u{202d}' | '\u{202e}' }
+
+pub spec fn Place.is_closer(self) -> Bool { @char is '\u{202c}' | '\u{2069}' }
+
+pub spec fn Place.is_in_right_to_left_line(self) -> Bool {
+  @before.has_right_to_left or @after.has_right_to_left
+}
+
+pub spec fn Place.is_in_word(self) -> Bool { is_letter(@before.base) and is_letter(@after.visible) }
+
+pub spec fn Place.has_purpose(self, policy: Policy) -> Bool {
+  if @is_closer() { return @may_set_direction(policy) }
+  any reason: Reason { @serves(reason, policy) }
+}
+
+// Whether the character does what `reason` says, and the policy allows that.
+pub spec fn Place.serves(self, reason: Reason, policy: Policy) -> Bool {
+  is_joiner = @class is :joiner | :non_joiner
+  match reason {
+    :joins_emoji => policy.emoji
+      and @class is :joiner
+      and @before.visible is :emoji | :black_flag | :skin_tone
+      and @after.visible is :emoji | :black_flag
+    :styles_emoji => policy.emoji
+      and @class is :emoji_selector
+      and (@before.visible is :emoji | :black_flag
+        or (@before.visible is :keycap_base and @after.visible is :keycap))
+    :spells_flag =>
+      policy.emoji and @class is :flag_tag | :flag_end and @before.visible is :black_flag
+    :prevents_flag => policy.emoji
+      and @class is :non_joiner | :word_boundary
+      and @before.visible is :flag_letter
+      and @after.visible is :flag_letter
+    :shapes_letter => policy.cursive_joiners and @shapes_letter()
+    :forms_conjunct => policy.conjunct_joiners
+      and is_joiner
+      and (@before.visible is :virama
+        or (is_letter(@before.base) and @after.visible is :virama | :script_mark))
+    :sets_ligature => policy.ligature_joiners and is_joiner and @is_in_word()
+    :selects_variant => policy.variants and @selects_variant()
+    :lays_out_script => policy.script_controls and @lays_out_script()
+    :bounds_word => policy.word_boundaries
+      and @class is :word_boundary
+      and (@before.base is :unspaced_letter or @after.visible is :unspaced_letter)
+      and @before.base is not :space | :line_break
+      and @after.visible is not :space | :line_break
+    :hyphenates => policy.soft_hyphens and @class is :soft_hyphen and @is_in_word()
+    :sets_direction => @may_set_direction(policy)
+      and (@class is :direction_mark or (@is_opener() and @after.visible is not :line_break))
+      and (policy.overrides or not @is_override())
+    // Another law says that each closer has an opener.
+    :ends_direction => @is_closer()
+    else => false
+  }
+}
+
+spec fn Place.shapes_letter(self) -> Bool {
+  joins_before = @before.base is :dual_joining_letter | :mongolian_letter
+  joins_after = @after.base is :dual_joining_letter | :right_joining_letter | :mongolian_letter
+  would_join = (joins_before or @before.has_joiner) and (joins_after or @after.has_joiner)
+  (joins_before or joins_after) and (@class is :joiner or (@class is :non_joiner and would_join))
+}
+
+spec fn Place.selects_variant(self) -> Bool {
+  match @class {
+    :ideograph_selector => @before.visible is :ideograph
+    :variant_selector => @before.base is :symbol | :ideograph | :unspaced_letter | :mongolian_letter
+    else => false
+  }
+}
+
+spec fn Place.lays_out_script(self) -> Bool {
+  match @class {
+    :mongolian_selector => @before.base is :mongolian_letter or @after.visible is :mongolian_letter
+    :cluster_control => @before.visible is :cluster_part or @after.visible is :cluster_part
+    :grapheme_joiner => (is_right_to_left(@before.base) and is_mark(@after.visible))
+      or (is_letter(@before.base) and @after.visible is :script_mark)
+    else => false
+  }
+}
+
+pub spec fn Place.may_set_direction(self, policy: Policy) -> Bool {
+  policy.direction is :all_lines
+    or (policy.direction is :right_to_left and @is_in_right_to_left_line())
+}
