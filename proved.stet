@@ -6,9 +6,10 @@ import ./neighbors { Behind }
 import ./proofs/decisions
 import ./proofs/joiners
 import ./proofs/leftovers
-import ./proofs/purposes { place_of }
+import ./proofs/purposes { is_well_placed, place_of }
 import ./proofs/removal
 import ./proofs/report { edited, entries_of, hidden_places, judged_places }
+import ./proofs/runs
 import ./proofs/safety
 import ./proofs/sequences
 import ./proofs/terms {
@@ -95,6 +96,23 @@ pub proof fn whatever_stays_hidden_has_a_purpose(
   claim place_of(classes, cleaned, at).has_purpose(policy)
 
   leftovers.all_serve(policy, classes, [], Behind {}, [], text.char_list(), at)
+}
+
+// A selector is straight after its character, a tag is in a whole flag, and nothing else is
+// doubled.
+pub proof fn whatever_stays_hidden_is_well_placed(
+  text: Str,
+  policy: Policy,
+  classes: Classes,
+  at: Size,
+) {
+  spec cleaned = clean(text, policy, classes).text.char_list()
+
+  require at < cleaned.size
+
+  claim is_well_placed(classes, cleaned, at)
+
+  runs.all_are_well_placed(policy, classes, Behind {}, [], text.char_list(), cleaned, 0, (0, 0), at)
 }
 
 // So a zero-width space never stays in an English word, whatever else is in the text.

@@ -6,7 +6,7 @@ import ../classes { Classes }
 import ../decision { Reason }
 import ../policy { Policy }
 import ./pass { class_of }
-import ./terms { is_letter, is_mark, is_right_to_left }
+import ./terms { is_flag, is_letter, is_mark, is_right_to_left }
 
 // The text on one side of a character.
 pub spec data Side {
@@ -145,4 +145,23 @@ spec fn Place.lays_out_script(self) -> Bool {
 pub spec fn Place.may_set_direction(self, policy: Policy) -> Bool {
   policy.direction is :all_lines
     or (policy.direction is :right_to_left and @is_in_right_to_left_line())
+}
+
+// What a hidden character has to have straight before it, besides the right visible neighbors.
+pub spec fn is_well_placed(classes: Classes, chars: [Char], at: Int) -> Bool {
+  require 0 <= at < chars.size
+
+  place = place_of(classes, chars, at)
+  previous = if at == 0 { '\n' } else { chars[at - 1] }
+  match place.class {
+    :emoji_selector | :variant_selector | :ideograph_selector =>
+      not class_of(classes, previous).is_hidden
+    :flag_tag | :flag_end => any start in 0..at {
+      any end in at + 1..=chars.size { is_flag(classes, chars, start, end) }
+    }
+    // In a cleaned text, only direction controls have this class.
+    :direction_mark if place.is_in_word() => class_of(classes, previous) is :invisible
+    else =>
+      not place.class.is_hidden or previous != place.char or place.is_opener() or place.is_closer()
+  }
 }

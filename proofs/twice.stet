@@ -49,7 +49,7 @@ pub proof fn sees_the_same_ahead(
   }
 }
 
-proof fn keeps_a_whole_flag(
+pub proof fn keeps_a_whole_flag(
   policy: Policy,
   classes: Classes,
   behind: Behind,

@@ -1,0 +1,93 @@
+// Why a run of selectors, tags or copies can't survive behind a character that would excuse one.
+
+import ../classes { Classes }
+import ../neighbors { Ahead, Behind, line_break }
+import ../policy { Policy }
+import ../scopes { Scope }
+import ./leftovers { is_behind, sees_the_start }
+import ./pass { ahead_of, class_of, closer, first_item, is_cut_off, keeps, open_after, output }
+import ./purposes { end_of, is_well_placed }
+import ./terms { is_flag }
+import ./twice
+
+proof fn counts_tags(classes: Classes, chars: [Char]) {
+  decreases chars.size
+  claim if ahead_of(classes, chars).flag_tags is some(count) {
+    count < chars.size
+      and class_of(classes, chars[Int(count)]) is :flag_end
+      and every at in 0..Int(count) { class_of(classes, chars[at]) is :flag_tag }
+  }
+
+  if chars.size > 0 { counts_tags(classes, chars[1..]) }
+}
+
+// If the pass thinks that it's in a flag, the cleaned text has one there, from `start` to `end`.
+spec fn knows_flag(
+  policy: Policy,
+  classes: Classes,
+  behind: Behind,
+  whole: [Char],
+  next: Int,
+  start: Int,
+  end: Int,
+) -> Bool {
+  not (policy.emoji and behind.is_in_flag)
+    or (start < next < end and is_flag(classes, whole, start, end))
+}
+
+// The pass has written `whole[..from]`, and has `chars` left to read.
+pub proof fn all_are_well_placed(
+  policy: Policy,
+  classes: Classes,
+  behind: Behind,
+  open: [Scope],
+  chars: [Char],
+  whole: [Char],
+  from: Int,
+  flag: (Int, Int),
+  at: Int,
+) {
+  require 0 <= from <= at < whole.size,
+    whole[from..] == output(policy, classes, behind, open, chars)
+  require behind.last == if from == 0 { line_break } else { first_item(classes, whole[from - 1..]) }
+  require is_behind(behind, end_of(classes, whole[..from]))
+  require knows_flag(policy, classes, behind, whole, from, flag.0, flag.1)
+  decreases (chars.size, open.size)
+  claim is_well_placed(classes, whole, at)
+
+  item = first_item(classes, chars)
+  if is_cut_off(open, item) {
+    scope = open[open.size - 1]
+    outer = open[..open.size - 1]
+    next = behind.then(closer(scope.kind), Ahead {})
+    if not scope.is_kept {
+      all_are_well_placed(policy, classes, behind, outer, chars, whole, from, flag, at)
+    } else if from < at {
+      all_are_well_placed(policy, classes, next, outer, chars, whole, from + 1, flag, at)
+    }
+  } else {
+    rest = chars[1..]
+    ahead = ahead_of(classes, rest)
+    is_kept = keeps(policy, behind, open, item, ahead)
+    next = behind.then(item, ahead)
+    next_open = open_after(open, item.char, is_kept)
+    tail = whole[from + 1..]
+    prove if is_kept {
+      whole[from] == item.char and tail == output(policy, classes, next, next_open, rest)
+    }
+
+    if not is_kept {
+      all_are_well_placed(policy, classes, behind, next_open, rest, whole, from, flag, at)
+    } else if from == at {
+      twice.sees_the_same_ahead(policy, classes, next, next_open, rest)
+      sees_the_start(classes, tail)
+    } else if policy.emoji and item.class is :black_flag and next.is_in_flag {
+      twice.keeps_a_whole_flag(policy, classes, next, next_open, rest)
+      counts_tags(classes, tail)
+      started = (from, from + Int(ahead.flag_tags else 0) + 2)
+      all_are_well_placed(policy, classes, next, next_open, rest, whole, from + 1, started, at)
+    } else {
+      all_are_well_placed(policy, classes, next, next_open, rest, whole, from + 1, flag, at)
+    }
+  }
+}
