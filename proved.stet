@@ -55,6 +55,23 @@ pub proof fn an_allowed_joiner_is_kept(text: Str, policy: Policy, classes: Class
   joiners.survives(policy, classes, Behind {}, [], chars, 0, at)
 }
 
+// The same goes for word boundaries, soft hyphens, script controls, direction marks and openers.
+pub proof fn what_has_a_purpose_is_kept(text: Str, policy: Policy, classes: Classes, at: Size) {
+  spec chars = text.char_list()
+  spec place = place_of(classes, chars, at)
+
+  require at < chars.size, place.goes_by_neighbors(), place.has_purpose(policy)
+
+  claim is_in_gap(
+    classes,
+    clean(text, policy, classes).text.char_list(),
+    visible(classes, chars[..at]).size,
+    chars[at],
+  )
+
+  joiners.survives(policy, classes, Behind {}, [], chars, 0, at)
+}
+
 pub proof fn a_character_keeps_its_selector(text: Str, policy: Policy, classes: Classes, at: Size) {
   spec chars = text.char_list()
 

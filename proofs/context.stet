@@ -5,7 +5,31 @@ import ../classes { Classes }
 import ../neighbors { Ahead, Behind }
 import ../policy { Policy }
 import ./pass { State, ahead_of, class_of, first_item, is_cut_off, state_after }
+import ./purposes { Side, end_of, start_of }
 import ./terms { first_visible, last_visible, visible }
+
+// A joiner that was removed isn't in `behind`, but may be in the text.
+pub spec fn is_behind(behind: Behind, side: Side) -> Bool {
+  behind.visible == side.visible
+    and behind.base == side.base
+    and behind.has_right_to_left == side.has_right_to_left
+    and (side.has_joiner or not behind.has_joiner)
+    and (behind.last.class.is_hidden or behind.last.class == side.visible)
+    and (side.visible is :black_flag or not behind.is_in_flag)
+}
+
+pub spec fn side_of(ahead: Ahead) -> Side {
+  Side {
+    visible: ahead.visible,
+    base: ahead.base,
+    has_joiner: ahead.has_joiner,
+    has_right_to_left: ahead.has_right_to_left,
+  }
+}
+
+pub proof fn sees_the_start(classes: Classes, chars: [Char]) {
+  claim side_of(ahead_of(classes, chars)) == start_of(classes, chars)
+}
 
 pub proof fn ahead_is_right(classes: Classes, chars: [Char]) {
   claim ahead_of(classes, chars).visible == first_visible(classes, chars, false)
@@ -15,6 +39,7 @@ pub proof fn ahead_is_right(classes: Classes, chars: [Char]) {
 pub spec fn describes(behind: Behind, classes: Classes, read: [Char]) -> Bool {
   behind.visible == last_visible(classes, read, false)
     and behind.base == last_visible(classes, read, true)
+    and is_behind(behind, end_of(classes, read))
 }
 
 // It holds after one more character, whether that's kept or is hidden and removed.

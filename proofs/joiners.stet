@@ -1,13 +1,22 @@
-// Why a joiner in an allowed context is kept.
+// Why a joiner, or another character that goes by its neighbors, is kept in an allowed context.
 
 import ../class { Item }
 import ../classes { Classes }
 import ../neighbors { Ahead, Behind }
 import ../policy { Policy }
 import ../scopes { Scope }
-import ./context { ahead_is_right, describes }
+import ./context { ahead_is_right, describes, describes_one_more, sees_the_start }
 import ./pass { ahead_of, class_of, closer, first_item, is_cut_off, keeps, open_after, output }
+import ./purposes { place_of }
 import ./terms { is_allowed_joiner, is_in_gap, visible }
+
+spec fn is_allowed(policy: Policy, classes: Classes, chars: [Char], at: Int) -> Bool {
+  require 0 <= at < chars.size
+
+  place = place_of(classes, chars, at)
+  is_allowed_joiner(policy, classes, chars, at)
+    or (place.goes_by_neighbors() and place.has_purpose(policy))
+}
 
 proof fn is_kept_or_repeated(
   policy: Policy,
@@ -20,12 +29,13 @@ proof fn is_kept_or_repeated(
   spec item = first_item(classes, chars[at..])
 
   require 0 <= at < chars.size,
-    is_allowed_joiner(policy, classes, chars, at),
+    is_allowed(policy, classes, chars, at),
     describes(behind, classes, chars[..at])
 
   claim item == behind.last or keeps(policy, behind, open, item, ahead_of(classes, chars[at + 1..]))
 
   ahead_is_right(classes, chars[at + 1..])
+  sees_the_start(classes, chars[at + 1..])
 }
 
 // The pass has read as far as `from`. It either writes the joiner at `at`, or has just written it.
@@ -41,7 +51,7 @@ pub proof fn survives(
   spec count = visible(classes, chars[from..at]).size
 
   require 0 <= from <= at < chars.size,
-    is_allowed_joiner(policy, classes, chars, at),
+    is_allowed(policy, classes, chars, at),
     describes(behind, classes, chars[..from])
   decreases (at - from, open.size)
 
@@ -57,6 +67,8 @@ pub proof fn survives(
     ahead = ahead_of(classes, chars[from + 1..])
     is_kept = keeps(policy, behind, open, item, ahead)
     next = if is_kept { behind.then(item, ahead) } else { behind }
+    describes_one_more(behind, classes, chars[..from], item.char, ahead)
+    prove chars[..from + 1] == chars[..from] + [item.char]
     survives(policy, classes, next, open_after(open, item.char, is_kept), chars, from + 1, at)
   } else {
     is_kept_or_repeated(policy, classes, behind, open, chars, at)

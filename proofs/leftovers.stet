@@ -6,34 +6,12 @@ import ../decision { Reason }
 import ../neighbors { Ahead, Behind }
 import ../policy { Policy }
 import ../scopes { Scope }
+import ./context { is_behind, sees_the_start, side_of }
 import ./pass {
   ahead_of, class_of, closer, first_item, is_cut_off, keeps, open_after, output, reason_for,
 }
-import ./purposes { Place, Side, end_of, place_of, start_of }
+import ./purposes { Place, end_of, place_of }
 import ./twice
-
-// A joiner that was removed isn't in `behind`, but may be in the text.
-pub spec fn is_behind(behind: Behind, side: Side) -> Bool {
-  behind.visible == side.visible
-    and behind.base == side.base
-    and behind.has_right_to_left == side.has_right_to_left
-    and (side.has_joiner or not behind.has_joiner)
-    and (behind.last.class.is_hidden or behind.last.class == side.visible)
-    and (side.visible is :black_flag or not behind.is_in_flag)
-}
-
-pub spec fn side_of(ahead: Ahead) -> Side {
-  Side {
-    visible: ahead.visible,
-    base: ahead.base,
-    has_joiner: ahead.has_joiner,
-    has_right_to_left: ahead.has_right_to_left,
-  }
-}
-
-pub proof fn sees_the_start(classes: Classes, chars: [Char]) {
-  claim side_of(ahead_of(classes, chars)) == start_of(classes, chars)
-}
 
 // An opener has been kept only if its line allows one.
 spec fn may_be_open(policy: Policy, behind: Behind, open: [Scope], ahead: Ahead) -> Bool {

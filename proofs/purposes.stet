@@ -76,6 +76,17 @@ pub spec fn Place.has_purpose(self, policy: Policy) -> Bool {
   any reason: Reason { @serves(reason, policy) }
 }
 
+// Whether a purpose is enough to keep it. The others also depend on which hidden ones are kept.
+pub spec fn Place.goes_by_neighbors(self) -> Bool {
+  match @class {
+    :joiner | :word_boundary | :soft_hyphen => true
+    :mongolian_selector | :cluster_control | :grapheme_joiner => true
+    :non_joiner => not @before.has_joiner
+    :direction_mark => not @is_in_word()
+    else => @is_opener()
+  }
+}
+
 // Whether the character does what `reason` says, and the policy allows that.
 pub spec fn Place.serves(self, reason: Reason, policy: Policy) -> Bool {
   is_joiner = @class is :joiner | :non_joiner

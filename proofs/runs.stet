@@ -4,7 +4,7 @@ import ../classes { Classes }
 import ../neighbors { Ahead, Behind, line_break }
 import ../policy { Policy }
 import ../scopes { Scope }
-import ./leftovers { is_behind, sees_the_start }
+import ./context { is_behind, sees_the_start }
 import ./pass { ahead_of, class_of, closer, first_item, is_cut_off, keeps, open_after, output }
 import ./purposes { end_of, is_well_placed }
 import ./terms { is_flag }
