@@ -7,8 +7,9 @@ import ./proofs/decisions
 import ./proofs/joiners
 import ./proofs/leftovers
 import ./proofs/purposes { is_well_placed, place_of }
+import ./proofs/reasons
 import ./proofs/removal
-import ./proofs/report { edited, entries_of, hidden_places, judged_places }
+import ./proofs/report { edited, encoded, entries_of, hidden_places, judged_places }
 import ./proofs/runs
 import ./proofs/safety
 import ./proofs/sequences
@@ -174,6 +175,19 @@ pub proof fn each_hidden_character_has_one_decision(text: Str, policy: Policy, c
     == hidden_places(classes, text.char_list())
 
   decisions.reports_all(policy, classes, text.char_list())
+}
+
+pub proof fn each_reason_fits_its_place(text: Str, policy: Policy, classes: Classes, at: Size) {
+  spec chars = text.char_list()
+  spec place = place_of(classes, chars, at)
+
+  require at < chars.size, place.class.is_hidden
+
+  claim any entry in entries_of(clean(text, policy, classes).decisions) {
+    entry.offset == encoded(chars[..at]).size and place.is_explained_by(entry.reason, policy)
+  }
+
+  reasons.explains(policy, classes, chars, at)
 }
 
 pub proof fn the_decisions_say_what_was_done(text: Str, policy: Policy, classes: Classes) {

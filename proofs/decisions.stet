@@ -63,7 +63,7 @@ proof fn reading_is_reported(state: State, item: Item, ahead: Ahead, policy: Pol
   prove utf8_of(Int(item.char)).size == item.char.utf8_size()
 }
 
-proof fn reports_so_far(policy: Policy, classes: Classes, chars: [Char], count: Int) {
+pub proof fn reports_so_far(policy: Policy, classes: Classes, chars: [Char], count: Int) {
   spec state = state_after(policy, classes, chars, count)
 
   require 0 <= count <= chars.size

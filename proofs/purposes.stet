@@ -87,6 +87,24 @@ pub spec fn Place.goes_by_neighbors(self) -> Bool {
   }
 }
 
+// Whether it's fair to give `reason` for keeping or removing the character. A Place doesn't say
+// which of the hidden characters before it were kept, so the reasons that turn on that are loosely
+// held.
+pub spec fn Place.is_explained_by(self, reason: Reason, policy: Policy) -> Bool {
+  match reason {
+    :no_purpose => not (@goes_by_neighbors() and @has_purpose(Policy.lenient()))
+    :not_allowed =>
+      @has_purpose(Policy.lenient()) and not (@goes_by_neighbors() and @has_purpose(policy))
+    :left_to_right => (@class is :direction_mark or @is_opener())
+      and policy.direction is :right_to_left
+      and not @is_in_right_to_left_line()
+    :forces_order => @is_override() and not policy.overrides
+    :opener_removed | :closes_nothing => @is_closer()
+    :repeated => not (@is_opener() or @is_closer() or @class is :flag_tag)
+    else => @serves(reason, policy)
+  }
+}
+
 // Whether the character does what `reason` says, and the policy allows that.
 pub spec fn Place.serves(self, reason: Reason, policy: Policy) -> Bool {
   is_joiner = @class is :joiner | :non_joiner
