@@ -27,7 +27,7 @@ pub proof fn visible_characters_never_change(text: Str, policy: Policy, classes:
 }
 
 pub proof fn no_control_outlives_its_line(text: Str, policy: Policy, classes: Classes) {
-  claim is_balanced(clean(text, policy, classes).text.char_list(), [])
+  claim is_balanced(classes, clean(text, policy, classes).text.char_list(), [])
 
   safety.balances(policy, classes, Behind {}, [], text.char_list())
 }

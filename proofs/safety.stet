@@ -44,7 +44,7 @@ pub proof fn balances(
   chars: [Char],
 ) {
   decreases (chars.size, open.size)
-  claim is_balanced(output(policy, classes, behind, open, chars), awaited(open))
+  claim is_balanced(classes, output(policy, classes, behind, open, chars), awaited(open))
 
   item = first_item(classes, chars)
   if is_cut_off(open, item) {
