@@ -6,12 +6,14 @@ test "text with nothing hidden comes back as it was" {
 }
 
 test cleaned {
-  "pass\u{200b}word"         => "password"
-  "\u{feff}name,age"         => "name,age"
-  "hy\u{ad}phen\u{ad}ation"  => "hyphenation"
-  "a\u{0}b\u{7f}c\u{9b}"     => "abc"
-  "ad\u{3164}min\u{2063}"    => "admin"
-  "\u{200b}\u{2060}\u{200c}" => ""
+  "pass\u{200b}word"           => "password"
+  "\u{feff}name,age"           => "name,age"
+  "hy\u{ad}phen\u{ad}ation"    => "hyphenation"
+  "a\u{0}b\u{7f}c\u{9b}"       => "abc"
+  "\u{1b}[1mbold"              => "[1mbold"
+  "it’s a pass\u{200b}word 😀" => "it’s a password 😀"
+  "ad\u{3164}min\u{2063}"      => "admin"
+  "\u{200b}\u{2060}\u{200c}"   => ""
 }
 
 test "each hidden character is reported at its byte offset" {

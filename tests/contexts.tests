@@ -67,3 +67,8 @@ test "a message in selectors is cut down to one selector" {
   expect cleaned("❤<VS16><VS15><VS1><VS17><VS16>") == "❤<VS16>"
   expect cleaned("葛<VS17>\u{e0101}<VS1>\u{e0102}") == "葛<VS17>"
 }
+
+test "junk before a selector doesn't cost the selector" {
+  expect cleaned("❤<ZWSP><VS16> #<SHY><VS16><WJ>\u{20e3}") == "❤<VS16> #<VS16>\u{20e3}"
+  expect cleaned("葛<ZWSP><VS17> ∩<ZWSP><VS1>") == "葛<VS17> ∩<VS1>"
+}

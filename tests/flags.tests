@@ -33,7 +33,7 @@ test "tags need a flag of their own" {
 }
 
 test "flag letters that were kept apart stay apart" {
-  text = each("🇳<ZWSP>🇴", "🇳<ZWNJ>🇴")
+  text = each("🇳<ZWSP>🇴", "🇳<ZWNJ>🇴", "🇳<WJ>🇴")
   expect reasons(text) == [:prevents_flag]
   expect cleaned("🇳🇴<ZWSP> 🇳<ZWJ>🇴") == "🇳🇴 🇳🇴"
 }

@@ -77,6 +77,17 @@ test "the rules hold under any policy and classes" (
   }
 }
 
+test "both calls use the default policy unless they're given one" {
+  // Every field of a policy decides about something here.
+  text = "❤\u{fe0f} ب\u{200c}ب क्\u{200d} c\u{200d}t ∩\u{fe00} ᠭ\u{180b} ก\u{200b}ข"
+    + " a\u{ad}b \u{202e}c\u{200f}\n\u{200f}"
+
+  expect invisibles.clean(text) == invisibles.clean(text, Policy {})
+  expect invisibles.annotate(text) == invisibles.annotate(text, Policy {})
+  expect invisibles.clean(text, Policy.lenient()).decisions
+    .all(made => made.action() is not :removed)
+}
+
 test "the rules hold however the controls nest" {
   for text in all_texts("א\n\u{202b}\u{202e}\u{202c}\u{2067}\u{2069}", 5) {
     check_rules(text, Policy {})
