@@ -43,7 +43,6 @@ fn look_ahead(chars: [Char], classes: Classes) -> List<Ahead> {
   var aheads = List.filled(chars.size, Ahead {}), ahead = Ahead {}
   for at in reverse 0..chars.size {
     invariant ahead == pass.ahead_of(classes, chars[at..])
-    invariant every i in at..chars.size { aheads[i] == pass.ahead_of(classes, chars[i + 1..]) }
 
     aheads[at] = ahead
     ahead = ahead.preceded_by(classes.of(chars[at]))

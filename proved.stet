@@ -197,7 +197,6 @@ pub proof fn the_decisions_say_what_was_done(text: Str, policy: Policy, classes:
 
   decisions.reports_all(policy, classes, text.char_list())
   decisions.encodes_text(text)
-  decisions.encodes_text(cleaned.text)
 }
 
 // With the law above, the two texts differ only in having a label or nothing for what's removed.

@@ -42,22 +42,6 @@ pub spec fn describes(behind: Behind, classes: Classes, read: [Char]) -> Bool {
     and is_behind(behind, end_of(classes, read))
 }
 
-// It holds after one more character, whether that's kept or is hidden and removed.
-pub proof fn describes_one_more(
-  behind: Behind,
-  classes: Classes,
-  read: [Char],
-  char: Char,
-  ahead: Ahead,
-) {
-  spec class = class_of(classes, char)
-
-  require describes(behind, classes, read)
-
-  claim describes(behind.then(Item { char, class }, ahead), classes, read + [char])
-  claim if class.is_hidden { describes(behind, classes, read + [char]) }
-}
-
 spec fn has_read(state: State, classes: Classes, read: [Char]) -> Bool {
   describes(state.behind, classes, read) and visible(classes, state.kept) == visible(classes, read)
 }
@@ -84,18 +68,7 @@ pub proof fn behind_is_right(policy: Policy, classes: Classes, chars: [Char], at
   decreases at
   claim has_read(state_at(policy, classes, chars, at), classes, chars[..at])
 
-  if at > 0 {
-    behind = state_at(policy, classes, chars, at - 1).behind
-    behind_is_right(policy, classes, chars, at - 1)
-    describes_one_more(
-      behind,
-      classes,
-      chars[..at - 1],
-      chars[at - 1],
-      ahead_of(classes, chars[at..]),
-    )
-    prove chars[..at] == chars[..at - 1] + [chars[at - 1]]
-  }
+  if at > 0 { behind_is_right(policy, classes, chars, at - 1) }
 
   closing_changes_no_context(
     state_after(policy, classes, chars, at),

@@ -5,7 +5,7 @@ import ../classes { Classes }
 import ../neighbors { Ahead, Behind }
 import ../policy { Policy }
 import ../scopes { Scope }
-import ./context { ahead_is_right, describes, describes_one_more, sees_the_start }
+import ./context { ahead_is_right, describes, sees_the_start }
 import ./pass { ahead_of, class_of, closer, first_item, is_cut_off, keeps, open_after, output }
 import ./purposes { place_of }
 import ./terms { is_allowed_joiner, is_in_gap, visible }
@@ -67,7 +67,6 @@ pub proof fn survives(
     ahead = ahead_of(classes, chars[from + 1..])
     is_kept = keeps(policy, behind, open, item, ahead)
     next = if is_kept { behind.then(item, ahead) } else { behind }
-    describes_one_more(behind, classes, chars[..from], item.char, ahead)
     prove chars[..from + 1] == chars[..from] + [item.char]
     survives(policy, classes, next, open_after(open, item.char, is_kept), chars, from + 1, at)
   } else {

@@ -194,16 +194,6 @@ proof fn closing_is_a_step(state: State, policy: Policy, classes: Classes, rest:
   }
 }
 
-proof fn reading_is_a_step(state: State, policy: Policy, classes: Classes, rest: [Char]) {
-  spec next = first_item(classes, rest)
-
-  require rest.size > 0, not is_cut_off(state.open, next)
-
-  claim state.reading(next, ahead_of(classes, rest[1..]), policy)
-      .finished(policy, classes, rest[1..])
-    == state.finished(policy, classes, rest)
-}
-
 // What has been written at any point, followed by what's still to be written, is the cleaned text.
 pub proof fn splits_at(policy: Policy, classes: Classes, chars: [Char], count: Int) {
   require 0 <= count <= chars.size
@@ -216,8 +206,6 @@ pub proof fn splits_at(policy: Policy, classes: Classes, chars: [Char], count: I
     before = state_after(policy, classes, chars, count - 1)
     splits_at(policy, classes, chars, count - 1)
     closing_is_a_step(before, policy, classes, rest)
-    reading_is_a_step(before.closed_before(first_item(classes, rest)), policy, classes, rest)
-    prove rest[1..] == chars[count..]
   }
 }
 

@@ -27,7 +27,6 @@ proof fn gives_a_true_reason(
 
   claim place.is_explained_by(reason_for(policy, behind, open, item, ahead), policy)
 
-  keeps_for_a_purpose(policy, behind, open, place, ahead)
   keeps_for_a_purpose(Policy.lenient(), behind, open, place, ahead)
 }
 

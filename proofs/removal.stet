@@ -26,11 +26,6 @@ spec fn is_plain_behind(behind: Behind) -> Bool {
     and not (behind.has_joiner or behind.has_right_to_left or behind.is_in_flag)
 }
 
-proof fn strict_rules_refuse(item: Item, behind: Behind, ahead: Ahead) {
-  claim rules.judge(item, behind, ahead, Policy.strict()).action is :removed
-  claim rules.judge_opener(item.char, behind, ahead, Policy.strict()).action is :removed
-}
-
 proof fn default_rules_refuse(item: Item, behind: Behind, ahead: Ahead) {
   require is_plain_behind(behind)
   require is_plain(ahead.visible), is_plain(ahead.base), not ahead.has_right_to_left
@@ -56,9 +51,7 @@ pub proof fn keeps_nothing_hidden(
     keeps_nothing_hidden(policy, classes, behind, open[..open.size - 1], chars)
   } else if chars.size > 0 {
     ahead = ahead_of(classes, chars[1..])
-    if policy == Policy.strict() {
-      strict_rules_refuse(item, behind, ahead)
-    } else {
+    if policy != Policy.strict() {
       sees_plain_text_ahead(classes, chars[1..])
 
       // With plain text on both sides, no rule of the default policy applies.

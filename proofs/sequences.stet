@@ -13,10 +13,7 @@ proof fn skips_what_was_written(classes: Classes, written: [Char], rest: [Char])
   decreases written.size
   claim from_visible(classes, written + rest, visible(classes, written).size) == rest
 
-  if written.size > 0 {
-    skips_what_was_written(classes, written[1..], rest)
-    prove (written + rest)[1..] == written[1..] + rest
-  }
+  if written.size > 0 { skips_what_was_written(classes, written[1..], rest) }
 }
 
 // What the pass writes after the visible character at `at`.
@@ -36,6 +33,8 @@ proof fn finds_its_place(policy: Policy, classes: Classes, chars: [Char], at: In
   kept = state_at(policy, classes, chars, at).kept
   rest = [chars[at]] + written_after(policy, classes, chars, at)
   pass.splits_at(policy, classes, chars, at + 1)
+
+  // The first part has the same visible characters as the text before `at`.
   prove cleaned(policy, classes, chars) == kept + rest
   context.behind_is_right(policy, classes, chars, at)
   skips_what_was_written(classes, kept, rest)
