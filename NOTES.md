@@ -26,6 +26,8 @@
 - A hidden character that repeats the one just kept is removed, unless it's a flag's tag or a
   direction control.
 - A non-joiner between a cursive letter and a joiner is kept, since it changes the letter's shape.
+- Adlam's nasalization sign and Syriac's abbreviation mark count as marks, since letters join across
+  them. Like other marks, they don't make a line right-to-left by themselves.
 - A flag's tags are 3 to 7 lowercase letters or digits and an end tag, straight after a black flag.
   If anything else is among them, they are all removed. The region needn't exist.
 - A zero-width space, word joiner or non-joiner between two flag letters is kept, so that they don't

@@ -73,24 +73,57 @@ to have a character removed, or `:other` to have it left alone. They fail with `
 would change the class of a line break or a direction control.
 
 ## What's proved
-These hold of the text that `clean` returns, for every input and every set of classes
-(proved.stet). "Visible" and "hidden" mean what the classes say.
+These hold for every text, policy and set of classes (proved.stet). "Visible", "hidden", "letter"
+and "emoji" mean what the classes say. A "purpose" is one of the contexts in the table of policies,
+and proofs/purposes.stet says exactly what they are.
+
+**What's safe**
 - The visible characters are the same, and in the same order.
-- A joiner or non-joiner whose visible neighbors make a context that the policy allows is still
-  between those neighbors. A doubled one is there at least once.
-- Every direction control has its own closer in its own line, and every closer has an opener.
+- In the cleaned text, every direction control has its own closer in its own line, and every closer
+  has an opener. That goes for line breaks that you add to the classes too.
 - Cleaning twice gives the same text as cleaning once.
-- No override is left unless the policy allows overrides.
-- Nothing hidden is left under `Policy.strict()`.
-- Nor is anything under the default policy, if the visible characters are all of the classes
-  `letter`, `accent`, `keycap_base`, `space`, `line_break` and `other`. In the standard classes,
-  those take in ASCII and accented Latin letters, but not curly quotes, which have variants.
+- `clean` and `annotate` always return, unless memory runs out.
+- `assign` and `assign_range` change just the characters that you name. They fail only if one of
+  those has a fixed class that would change, and then they change nothing.
+
+**What's kept,** if the policy allows it
+- A joiner or non-joiner whose visible neighbors give it a purpose is still between those neighbors.
+  So is a word boundary, a soft hyphen, a script's control, an opening direction control, or a
+  direction mark that isn't between two letters. A doubled one is there at least once.
+- An emoji, a keycap, an ideograph or a sign with variants keeps the selector that's straight after
+  it, if that's a kind of selector that it takes.
+- A black flag with 3 to 7 tags and an end tag stays in one piece.
+
+**What's removed**
+- Every hidden character in the cleaned text has a purpose there that the policy allows. So no
+  override is left unless the policy allows them, and nothing hidden is under `Policy.strict()`.
+- An emoji's or a variant's selector is left only straight after a visible character, a tag only in
+  a whole flag, and a direction mark between two letters only after a direction control. Nothing
+  hidden is left straight after a copy of itself, apart from tags and direction controls.
+- Under the default policy, nothing hidden is left between plain neighbors, whatever else is in the
+  text. The exception is direction marks and controls, in a line that has right-to-left text. Plain
+  means the classes `letter`, `keycap_base`, `space`, `line_break` and `other`, with or without an
+  `accent`. In the standard classes, those take in ASCII and accented Latin letters.
+
+**What you're told**
+- Each hidden character has exactly one decision, in order and at its byte offset.
+- Doing what the decisions say to your text gives the cleaned text.
+- A reason for keeping a character is a purpose that it has there. `:left_to_right` and
+  `:forces_order` are only given where they're true. For the other reasons, the proof rules out
+  some wrong uses, and the rest is only tested.
+- `annotate` makes the same decisions as `clean`. Its text is the cleaned text, with `label(char)`
+  in the place of each character that was removed.
 
 ## What's only tested
-- Which class each character has.
-- The contexts of the hidden characters that aren't joiners, and of a non-joiner beside a joiner.
-- That cleaning joiners doesn't change the shape of an Arabic letter, and that a lenient policy
-  leaves each character under the same direction controls.
-- The decisions, with their offsets and reasons, and everything about `annotate`. The indexes and
-  sums that they use are checked at run time.
+- Which class each character has. tests/data.tests checks every code point, against Unicode's
+  properties, ICU's (tests/reference/) or a list. ICU's are from Unicode 15, so nothing independent
+  checks the joining types of six later Arabic letters.
+- The labels, the wording of the reasons, and the defaults of a policy.
+- That a selector is kept when there's junk before it, a non-joiner when it needs the joiner before
+  it for its purpose, and a direction mark between letters when it follows a control.
+- Which closer goes with which opener, so that a lenient policy leaves each character under the same
+  direction controls. The proof is only that they balance.
+- When `:repeated` is given, which reason a removed closer gets, and the choice between
+  `:no_purpose` and `:not_allowed` where it depends on other hidden characters.
+- That cleaning joiners doesn't change the shape of an Arabic letter.
 - That texts of millions of characters are cleaned quickly, whatever their shape (test/large.stet).

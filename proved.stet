@@ -1,5 +1,6 @@
-// The laws that are proved of `clean`, for every text, policy and set of classes. Their terms are
-// in proofs/terms.stet. The package's users can't import this file.
+// The laws that are proved of `clean` and `annotate`, for every text, policy and set of classes.
+// Their terms are in terms.stet, purposes.stet and report.stet, in proofs/. The package's users
+// can't import this file.
 
 import ./invisibles { Classes, Policy, annotate, clean }
 import ./neighbors { Behind }
