@@ -23,6 +23,15 @@ test "a mark inside a word is removed" {
   expect reasons("א!<RLM><RLM>") == [:sets_direction, :repeated]
 }
 
+test "a mark between letters stays if it keeps a word apart from a control's text" {
+  text = each("א<LRM><RLE>ב<PDF><LRM>", "א a<RLM><LRI>b<PDI>c", "<LRE>a<PDF><LRM><RLM>b א")
+  expect cleaned(text) == text
+}
+
+test "a mark at the end of a line stays inside its isolate" {
+  expect cleaned("א!?<RLI><RLM><PDI>") == "א!?<RLI><RLM><PDI>"
+}
+
 test "controls that are closed stay as they are" {
   text = each(
     "a <RLI>א!<PDI> b",
