@@ -32,10 +32,10 @@
   If anything else is among them, they are all removed. The region needn't exist.
 - A zero-width space, word joiner or non-joiner between two flag letters is kept, so that they don't
   become a flag.
-- A direction mark between two letters is removed under every policy, unless it follows a direction
-  control.
-- An opener with nothing visible left in its line is removed, and not closed. An empty pair in the
-  middle of a line is treated like any other pair.
+- A direction mark between two letters is removed under every policy, unless a control that's kept
+  comes before it between those letters, or an opener that's kept comes after it.
+- An opener with nothing visible and no direction mark left in its line is removed, and not closed.
+  An empty pair in the middle of a line is treated like any other pair.
 - When an opener is removed, so is its closer. A closer that closes nothing is removed.
 - An embedding that is open at the end of its isolate gets a closer there.
 - A byte order mark is removed even at the start of the text. So is the ESC of a terminal's escape

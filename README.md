@@ -89,7 +89,8 @@ and proofs/purposes.stet says exactly what they are.
 **What's kept,** if the policy allows it
 - A joiner or non-joiner whose visible neighbors give it a purpose is still between those neighbors.
   So is a word boundary, a soft hyphen, a script's control, an opening direction control, or a
-  direction mark that isn't between two letters. A doubled one is there at least once.
+  direction mark that isn't between two letters or comes before an embedding or isolate. A doubled
+  one is there at least once.
 - An emoji, a keycap, an ideograph or a sign with variants keeps the selector that's straight after
   it, if that's a kind of selector that it takes.
 - A black flag with 3 to 7 tags and an end tag stays in one piece.
@@ -98,8 +99,8 @@ and proofs/purposes.stet says exactly what they are.
 - Every hidden character in the cleaned text has a purpose there that the policy allows. So no
   override is left unless the policy allows them, and nothing hidden is under `Policy.strict()`.
 - An emoji's or a variant's selector is left only straight after a visible character, a tag only in
-  a whole flag, and a direction mark between two letters only after a direction control. Nothing
-  hidden is left straight after a copy of itself, apart from tags and direction controls.
+  a whole flag, and a direction mark between two letters only if a direction control is there too.
+  Nothing hidden is left straight after a copy of itself, apart from tags and direction controls.
 - Under the default policy, nothing hidden is left between plain neighbors, whatever else is in the
   text. The exception is direction marks and controls, in a line that has right-to-left text. Plain
   means the classes `letter`, `keycap_base`, `space`, `line_break` and `other`, with or without an
@@ -120,9 +121,12 @@ and proofs/purposes.stet says exactly what they are.
   checks the joining types of six later Arabic letters.
 - The labels, the wording of the reasons, and the defaults of a policy.
 - That a selector is kept when there's junk before it, a non-joiner when it needs the joiner before
-  it for its purpose, and a direction mark between letters when it follows a control.
+  it for its purpose, and a direction mark between letters when it follows a control or comes before
+  an override.
 - Which closer goes with which opener, so that a lenient policy leaves each character under the same
   direction controls. The proof is only that they balance.
+- That a well-formed line reads in the same order after a lenient cleaning, unless it has a direction
+  mark inside a word, or ends with an empty isolate inside an empty embedding.
 - When `:repeated` is given, which reason a removed closer gets, and the choice between
   `:no_purpose` and `:not_allowed` where it depends on other hidden characters.
 - That cleaning joiners doesn't change the shape of an Arabic letter.

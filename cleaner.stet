@@ -45,7 +45,7 @@ fn look_ahead(chars: [Char], classes: Classes) -> List<Ahead> {
     invariant ahead == pass.ahead_of(classes, chars[at..])
 
     aheads[at] = ahead
-    ahead = ahead.preceded_by(classes.of(chars[at]))
+    ahead = ahead.preceded_by(Item { char: chars[at], class: classes.of(chars[at]) })
   }
 
   aheads

@@ -4,6 +4,7 @@
 // here may depend on a character that ends up being removed.
 
 import ./class { Class, Item }
+import ./scopes
 
 // The code of a region, such as gbsct for Scotland, has this many tags.
 const shortest_code = 3
@@ -24,6 +25,8 @@ pub data Behind {
   base: Class = :line_break,
   // Whether a joiner has been kept since `base`.
   has_joiner: Bool = false,
+  // Whether a direction control has been kept since `visible`.
+  has_control: Bool = false,
   // Whether the line has had any right-to-left text.
   has_right_to_left: Bool = false,
   // Whether the tags that come next complete a flag.
@@ -38,6 +41,10 @@ pub data Ahead {
   base: Class = :line_break,
   // Whether a joiner comes before `base`. It only matters where that joiner is sure to be kept.
   has_joiner: Bool = false,
+  // Whether each of these comes before `visible`. They too only matter where it's sure to be kept.
+  has_direction_mark: Bool = false,
+  has_embedding_or_isolate: Bool = false,
+  has_override: Bool = false,
   // Whether the rest of the line has any right-to-left text.
   has_right_to_left: Bool = false,
   // If a short run of tags and a `flag_end` come straight away, how many tags there are. They are
@@ -54,6 +61,7 @@ pub fn Behind.then(self, item: Item, ahead: Ahead) -> Behind {
     visible: if class.is_hidden { @visible } else { class },
     base: if is_base { class } else { @base },
     has_joiner: class is :joiner or (@has_joiner and not is_base),
+    has_control: class.is_hidden and (@has_control or scopes.control(item.char) is not none),
     has_right_to_left: class.is_right_to_left or (@has_right_to_left and class is not :line_break),
     is_in_flag: match class {
       :black_flag => ahead.flag_tags is some(count) and count >= shortest_code
@@ -63,13 +71,19 @@ pub fn Behind.then(self, item: Item, ahead: Ahead) -> Behind {
   }
 }
 
-// Returns what is ahead from one character earlier, where that character has this class.
-pub fn Ahead.preceded_by(self, class: Class) -> Ahead {
+// Returns what is ahead from one character earlier, where that character is `item`.
+pub fn Ahead.preceded_by(self, item: Item) -> Ahead {
+  class = item.class
   is_base = not class.is_hidden and not class.is_mark()
+  is_override = scopes.is_override(item.char)
+  is_other_opener = scopes.control(item.char) is some(:opens(_)) and not is_override
   Ahead {
     visible: if class.is_hidden { @visible } else { class },
     base: if is_base { class } else { @base },
     has_joiner: class is :joiner or (@has_joiner and not is_base),
+    has_direction_mark: class.is_hidden and (@has_direction_mark or class is :direction_mark),
+    has_embedding_or_isolate: class.is_hidden and (@has_embedding_or_isolate or is_other_opener),
+    has_override: class.is_hidden and (@has_override or is_override),
     has_right_to_left: class.is_right_to_left or (@has_right_to_left and class is not :line_break),
     flag_tags: match class {
       :flag_end => 0

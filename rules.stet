@@ -20,15 +20,17 @@ pub fn judge(item: Item, behind: Behind, ahead: Ahead, policy: Policy) -> Reason
 }
 
 pub fn judge_opener(opener: Char, behind: Behind, ahead: Ahead, policy: Policy) -> Reason {
-  if ahead.visible is :line_break { return :no_purpose }
+  // A mark that was let out of its isolate would act on the rest of the line.
+  if ahead.visible is :line_break and not ahead.has_direction_mark { return :no_purpose }
   if scopes.is_override(opener) and not policy.overrides { return :forces_order }
   judge_line(behind, ahead, policy)
 }
 
 // Letters have a direction of their own, so a mark between two of them can only split a word. One
-// that follows a direction control is at the edge of its text, where it can matter.
+// beside a direction control is at the edge of that control's text, where it can matter.
 fn judge_mark(behind: Behind, ahead: Ahead, policy: Policy) -> Reason {
-  if is_between_letters(behind, ahead) and behind.last.class is not :invisible {
+  has_opener = ahead.has_embedding_or_isolate or (ahead.has_override and policy.overrides)
+  if is_between_letters(behind, ahead) and not (behind.has_control or has_opener) {
     return :no_purpose
   }
 

@@ -18,17 +18,18 @@ pub spec fn is_behind(behind: Behind, side: Side) -> Bool {
     and (side.visible is :black_flag or not behind.is_in_flag)
 }
 
-pub spec fn side_of(ahead: Ahead) -> Side {
-  Side {
-    visible: ahead.visible,
-    base: ahead.base,
-    has_joiner: ahead.has_joiner,
-    has_right_to_left: ahead.has_right_to_left,
-  }
+pub spec fn is_ahead(ahead: Ahead, side: Side) -> Bool {
+  ahead.visible == side.visible
+    and ahead.base == side.base
+    and ahead.has_right_to_left == side.has_right_to_left
+    and ahead.has_joiner == side.has_joiner
+    and ahead.has_direction_mark == side.has_direction_mark
+    and ahead.has_embedding_or_isolate == side.has_embedding_or_isolate
+    and (side.has_control or not (ahead.has_embedding_or_isolate or ahead.has_override))
 }
 
 pub proof fn sees_the_start(classes: Classes, chars: [Char]) {
-  claim side_of(ahead_of(classes, chars)) == start_of(classes, chars)
+  claim is_ahead(ahead_of(classes, chars), start_of(classes, chars))
 }
 
 pub proof fn ahead_is_right(classes: Classes, chars: [Char]) {

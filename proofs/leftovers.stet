@@ -6,7 +6,7 @@ import ../decision { Reason }
 import ../neighbors { Ahead, Behind }
 import ../policy { Policy }
 import ../scopes { Scope }
-import ./context { is_behind, sees_the_start, side_of }
+import ./context { is_ahead, is_behind, sees_the_start }
 import ./pass {
   ahead_of, class_of, closer, first_item, is_cut_off, keeps, open_after, output, reason_for,
 }
@@ -31,7 +31,7 @@ pub proof fn keeps_for_a_purpose(
   spec reason =
     reason_for(policy, behind, open, Item { char: place.char, class: place.class }, ahead)
 
-  require is_behind(behind, place.before), side_of(ahead) == place.after
+  require is_behind(behind, place.before), is_ahead(ahead, place.after)
 
   claim if reason.action is :kept { place.serves(reason, policy) }
 }

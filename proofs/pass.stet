@@ -29,7 +29,7 @@ pub spec fn first_item(classes: Classes, chars: [Char]) -> Item {
 
 pub spec fn ahead_of(classes: Classes, chars: [Char]) -> Ahead {
   if chars.size == 0 { return Ahead {} }
-  ahead_of(classes, chars[1..]).preceded_by(class_of(classes, chars[0]))
+  ahead_of(classes, chars[1..]).preceded_by(first_item(classes, chars))
 }
 
 pub spec fn closer(kind: Kind) -> Item { Item { char: kind.closer, class: :invisible } }

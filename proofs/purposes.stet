@@ -15,6 +15,10 @@ pub spec data Side {
   base: Class,
   // Whether there's a joiner nearer than `base`.
   has_joiner: Bool,
+  // Whether each of these is nearer than `visible`.
+  has_direction_mark: Bool = false,
+  has_control: Bool = false,
+  has_embedding_or_isolate: Bool = false,
   // Whether this side of the line has right-to-left text.
   has_right_to_left: Bool,
 }
@@ -23,24 +27,38 @@ spec fn edge() -> Side {
   Side { visible: :line_break, base: :line_break, has_joiner: false, has_right_to_left: false }
 }
 
-spec fn Side.with_nearest(self, class: Class) -> Side {
+spec fn Side.with_nearest(self, char: Char, class: Class) -> Side {
   if class.is_hidden {
-    return Side { ..self, has_joiner: @has_joiner or class is :joiner }
+    return Side {
+      ..self,
+      has_joiner: @has_joiner or class is :joiner,
+      has_direction_mark: @has_direction_mark or class is :direction_mark,
+      has_control: @has_control or char is '\u{202a}'..='\u{202e}' | '\u{2066}'..='\u{2069}',
+      has_embedding_or_isolate: @has_embedding_or_isolate or opens_embedding_or_isolate(char),
+    }
   }
 
-  if is_mark(class) { return Side { ..self, visible: class } }
+  if is_mark(class) {
+    return Side {
+      visible: class,
+      base: @base,
+      has_joiner: @has_joiner,
+      has_right_to_left: @has_right_to_left,
+    }
+  }
+
   has_right_to_left = is_right_to_left(class) or (@has_right_to_left and class is not :line_break)
   Side { visible: class, base: class, has_joiner: false, has_right_to_left }
 }
 
 pub spec fn end_of(classes: Classes, chars: [Char]) -> Side {
   last = chars.last() else return edge()
-  end_of(classes, chars[..chars.size - 1]).with_nearest(class_of(classes, last))
+  end_of(classes, chars[..chars.size - 1]).with_nearest(last, class_of(classes, last))
 }
 
 pub spec fn start_of(classes: Classes, chars: [Char]) -> Side {
   first = chars.first() else return edge()
-  start_of(classes, chars[1..]).with_nearest(class_of(classes, first))
+  start_of(classes, chars[1..]).with_nearest(first, class_of(classes, first))
 }
 
 // A character where it stands.
@@ -57,9 +75,11 @@ pub spec fn place_of(classes: Classes, chars: [Char], at: Int) -> Place {
   }
 }
 
-pub spec fn Place.is_opener(self) -> Bool {
-  @is_override() or @char is '\u{202a}' | '\u{202b}' | '\u{2066}'..='\u{2068}'
+spec fn opens_embedding_or_isolate(char: Char) -> Bool {
+  char is '\u{202a}' | '\u{202b}' | '\u{2066}'..='\u{2068}'
 }
+
+pub spec fn Place.is_opener(self) -> Bool { @is_override() or opens_embedding_or_isolate(@char) }
 
 spec fn Place.is_override(self) -> Bool { @char is '\u{202d}' | '\u{202e}' }
 
@@ -67,6 +87,11 @@ pub spec fn Place.is_closer(self) -> Bool { @char is '\u{202c}' | '\u{2069}' }
 
 pub spec fn Place.is_in_right_to_left_line(self) -> Bool {
   @before.has_right_to_left or @after.has_right_to_left
+}
+
+// Whether nothing that has a direction of its own comes after it in its line.
+spec fn Place.ends_line(self) -> Bool {
+  @after.visible is :line_break and not @after.has_direction_mark
 }
 
 pub spec fn Place.is_in_word(self) -> Bool { is_letter(@before.base) and is_letter(@after.visible) }
@@ -82,7 +107,7 @@ pub spec fn Place.goes_by_neighbors(self) -> Bool {
     :joiner | :word_boundary | :soft_hyphen => true
     :mongolian_selector | :cluster_control | :grapheme_joiner => true
     :non_joiner => not @before.has_joiner
-    :direction_mark => not @is_in_word()
+    :direction_mark => not @is_in_word() or @after.has_embedding_or_isolate
     else => @is_opener()
   }
 }
@@ -138,7 +163,7 @@ pub spec fn Place.serves(self, reason: Reason, policy: Policy) -> Bool {
       and @after.visible is not :space | :line_break
     :hyphenates => policy.soft_hyphens and @class is :soft_hyphen and @is_in_word()
     :sets_direction => @may_set_direction(policy)
-      and (@class is :direction_mark or (@is_opener() and @after.visible is not :line_break))
+      and (@class is :direction_mark or (@is_opener() and not @ends_line()))
       and (policy.overrides or not @is_override())
     // Another law says that each closer has an opener.
     :ends_direction => @is_closer()
@@ -188,8 +213,8 @@ pub spec fn is_well_placed(classes: Classes, chars: [Char], at: Int) -> Bool {
     :flag_tag | :flag_end => any start in 0..at {
       any end in at + 1..=chars.size { is_flag(classes, chars, start, end) }
     }
-    // In a cleaned text, only direction controls have this class.
-    :direction_mark if place.is_in_word() => class_of(classes, previous) is :invisible
+    :direction_mark if place.is_in_word() =>
+      previous != place.char and (place.before.has_control or place.after.has_control)
     else =>
       not place.class.is_hidden or previous != place.char or place.is_opener() or place.is_closer()
   }

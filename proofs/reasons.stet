@@ -6,7 +6,7 @@ import ../decision { Reason }
 import ../neighbors { Ahead, Behind }
 import ../policy { Policy }
 import ../scopes { Scope }
-import ./context { is_behind, side_of, state_at }
+import ./context { is_ahead, is_behind, state_at }
 import ./decisions
 import ./leftovers { keeps_for_a_purpose }
 import ./pass { State, ahead_of, first_item, is_cut_off, last_state, reason_for }
@@ -22,7 +22,7 @@ proof fn gives_a_true_reason(
 ) {
   spec item = Item { char: place.char, class: place.class }
 
-  require is_behind(behind, place.before), side_of(ahead) == place.after
+  require is_behind(behind, place.before), is_ahead(ahead, place.after)
   require place.class is :invisible or not (place.is_opener() or place.is_closer())
 
   claim place.is_explained_by(reason_for(policy, behind, open, item, ahead), policy)

@@ -51,6 +51,7 @@ pub proof fn all_are_well_placed(
     whole[from..] == output(policy, classes, behind, open, chars)
   require behind.last == if from == 0 { line_break } else { first_item(classes, whole[from - 1..]) }
   require is_behind(behind, end_of(classes, whole[..from]))
+  require end_of(classes, whole[..from]).has_control or not behind.has_control
   require knows_flag(policy, classes, behind, whole, from, flag.0, flag.1)
   decreases (chars.size, open.size)
   claim is_well_placed(classes, whole, at)

@@ -13,12 +13,31 @@ spec fn keeps_next_joiner(policy: Policy, behind: Behind) -> Bool {
   policy.cursive_joiners and behind.base.joins_next() and behind.last.class is not :joiner
 }
 
+// So are the marks and openers that give each other a purpose.
+spec fn keeps_direction(policy: Policy, behind: Behind, first: Ahead, second: Ahead) -> Bool {
+  is_right_to_left = behind.has_right_to_left or first.has_right_to_left
+  if not (policy.direction is :all_lines
+      or (policy.direction is :right_to_left and is_right_to_left)) {
+    return true
+  }
+
+  if first.visible is :line_break {
+    second.has_direction_mark
+      or not first.has_direction_mark
+      or behind.last.class is :direction_mark
+  } else {
+    (second.has_embedding_or_isolate or not first.has_embedding_or_isolate)
+      and (second.has_override or not (first.has_override and policy.overrides))
+  }
+}
+
 // What the second pass is sure to see ahead, given what the first one saw.
 spec fn looks_alike(policy: Policy, behind: Behind, first: Ahead, second: Ahead) -> Bool {
   second.visible == first.visible
     and second.base == first.base
     and second.has_right_to_left == first.has_right_to_left
     and (second.has_joiner or not (first.has_joiner and keeps_next_joiner(policy, behind)))
+    and keeps_direction(policy, behind, first, second)
 }
 
 pub proof fn sees_the_same_ahead(
@@ -111,6 +130,7 @@ proof fn keeps_again(
   first: Ahead,
   second: Ahead,
 ) {
+  require item.class is :invisible or scopes.control(item.char) is none
   require keeps(policy, behind, open, item, first)
   require looks_alike(policy, behind.then(item, first), first, second)
   claim keeps(policy, second_behind(policy, behind), kept_scopes(open), item, second)

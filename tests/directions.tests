@@ -28,6 +28,12 @@ test "a mark between letters stays if it keeps a word apart from a control's tex
   expect cleaned(text) == text
 }
 
+test "a mark inside a word goes if the control beside it does" {
+  text = each("א<LRM><RLO>ב<PDF>", "א<RLO><LRM>ב<PDF>")
+  expect cleaned(text) == "אב"
+  expect cleaned(text, Policy { overrides: true }) == text
+}
+
 test "a mark at the end of a line stays inside its isolate" {
   expect cleaned("א!?<RLI><RLM><PDI>") == "א!?<RLI><RLM><PDI>"
 }
