@@ -58,6 +58,10 @@ test "each is removed outside its context, under any policy" {
   expect reasons(text, Policy.lenient()) == [:no_purpose]
 }
 
+test "a word doesn't end between a letter and its own mark" {
+  expect cleaned("ก<ZWSP>\u{e34}น ខ<WJ>\u{17d2}ម") == "ก\u{e34}น ខ\u{17d2}ម"
+}
+
 test "a joined emoji keeps its selectors" {
   text = each("🏳<VS16><ZWJ>🌈", "👁<VS16><ZWJ>🗨<VS16>", "🏃🏽<ZWJ>♀<VS16><ZWJ>➡<VS16>")
   expect cleaned(text) == text

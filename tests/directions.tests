@@ -23,6 +23,10 @@ test "a mark inside a word is removed" {
   expect reasons("א!<RLM><RLM>") == [:sets_direction, :repeated]
 }
 
+test "a direction mark doesn't part a letter from its point or accent" {
+  expect cleaned("ש<RLM>\u{5b8}ל cafe<LRM>\u{301}") == "ש\u{5b8}ל cafe\u{301}"
+}
+
 test "a mark between letters stays if it keeps a word apart from a control's text" {
   text = each("א<LRM><RLE>ב<PDF><LRM>", "א a<RLM><LRI>b<PDI>c", "<LRE>a<PDF><LRM><RLM>b א")
   expect cleaned(text) == text
