@@ -16,7 +16,7 @@ import ./proofs/safety
 import ./proofs/sequences
 import ./proofs/terms {
   has_no_override, is_allowed_joiner, is_allowed_selector, is_balanced, is_flag, is_in_gap,
-  is_intact, is_plain, looks_plain, visible,
+  is_intact, is_letter, is_mark, is_plain, looks_plain, shapes_its_neighbors, visible,
 }
 import ./proofs/twice
 
@@ -147,6 +147,25 @@ pub proof fn plain_neighbors_hide_nothing_but_direction(text: Str, classes: Clas
   claim place.class is :direction_mark or place.is_opener() or place.is_closer()
 
   whatever_stays_hidden_has_a_purpose(text, Policy {}, classes, at)
+}
+
+// Anything else between a letter and its own mark could only hide the word from a search.
+pub proof fn only_what_shapes_a_letter_parts_it_from_its_mark(
+  text: Str,
+  policy: Policy,
+  classes: Classes,
+  at: Size,
+) {
+  spec cleaned = clean(text, policy, classes).text.char_list()
+  spec place = place_of(classes, cleaned, at)
+
+  require at < cleaned.size, place.class.is_hidden
+  require is_letter(place.before.base), is_mark(place.after.visible)
+
+  claim shapes_its_neighbors(place.class) or place.is_at_edge_of_control()
+
+  whatever_stays_hidden_has_a_purpose(text, policy, classes, at)
+  whatever_stays_hidden_is_well_placed(text, policy, classes, at)
 }
 
 pub proof fn a_strict_policy_leaves_nothing_hidden(text: Str, classes: Classes) {

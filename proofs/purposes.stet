@@ -85,6 +85,14 @@ spec fn Place.is_override(self) -> Bool { @char is '\u{202d}' | '\u{202e}' }
 
 pub spec fn Place.is_closer(self) -> Bool { @char is '\u{202c}' | '\u{2069}' }
 
+// Whether it's a direction control, or a direction mark with one between the same visible
+// neighbors.
+pub spec fn Place.is_at_edge_of_control(self) -> Bool {
+  @is_opener()
+    or @is_closer()
+    or (@class is :direction_mark and (@before.has_control or @after.has_control))
+}
+
 pub spec fn Place.is_in_right_to_left_line(self) -> Bool {
   @before.has_right_to_left or @after.has_right_to_left
 }
@@ -214,7 +222,7 @@ pub spec fn is_well_placed(classes: Classes, chars: [Char], at: Int) -> Bool {
       any end in at + 1..=chars.size { is_flag(classes, chars, start, end) }
     }
     :direction_mark if place.is_in_word() =>
-      previous != place.char and (place.before.has_control or place.after.has_control)
+      previous != place.char and place.is_at_edge_of_control()
     else =>
       not place.class.is_hidden or previous != place.char or place.is_opener() or place.is_closer()
   }

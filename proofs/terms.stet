@@ -53,6 +53,12 @@ pub spec fn is_right_to_left(class: Class) -> Bool {
 
 pub spec fn is_mark(class: Class) -> Bool { class is :accent | :script_mark | :virama | :keycap }
 
+// The hidden classes that change how a letter and its marks are drawn.
+pub spec fn shapes_its_neighbors(class: Class) -> Bool {
+  class is :joiner | :non_joiner | :grapheme_joiner
+    or class is :variant_selector | :ideograph_selector | :mongolian_selector
+}
+
 spec fn is_skipped(class: Class, skips_marks: Bool) -> Bool {
   class.is_hidden or (skips_marks and is_mark(class))
 }
