@@ -32,8 +32,9 @@
   If anything else is among them, they are all removed. The region needn't exist.
 - A zero-width space, word joiner or non-joiner between two flag letters is kept, so that they don't
   become a flag.
-- A direction mark between two letters is removed under every policy, unless a control that's kept
-  comes before it between those letters, or an opener that's kept comes after it.
+- A direction mark inside a word is removed under every policy, unless a control that's kept comes
+  before it between the same visible characters, or an opener that's kept comes after it. Inside a
+  word means between two letters, or between a letter and its combining mark.
 - An opener with nothing visible and no direction mark left in its line is removed, and not closed.
   An empty pair in the middle of a line is treated like any other pair.
 - When an opener is removed, so is its closer. A closer that closes nothing is removed.

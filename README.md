@@ -54,7 +54,7 @@ A `Decision` has the `char`, its byte `offset` in your text, a `reason` (see dec
 | `ligature_joiners` | false | A joiner or non-joiner between any two letters |
 | `variants` | true | One variation selector after an ideograph, a mathematical sign or the like |
 | `script_controls` | true | Mongolian's selectors, Hangul's fillers and the grapheme joiner, beside what they act on |
-| `word_boundaries` | true | A zero-width space or word joiner next to Thai, Khmer and the like, where there's no space |
+| `word_boundaries` | true | A zero-width space or word joiner next to Thai, Khmer and the like, where there's no space, but not before a combining mark |
 | `soft_hyphens` | false | A soft hyphen between two letters |
 | `direction` | `:right_to_left` | Direction marks, embeddings and isolates, in lines that have right-to-left text. It can also be `:all_lines` or `:no_lines`. |
 | `overrides` | false | Direction overrides too, in those lines |
@@ -89,7 +89,7 @@ and proofs/purposes.stet says exactly what they are.
 **What's kept,** if the policy allows it
 - A joiner or non-joiner whose visible neighbors give it a purpose is still between those neighbors.
   So is a word boundary, a soft hyphen, a script's control, an opening direction control, or a
-  direction mark that isn't between two letters or comes before an embedding or isolate. A doubled
+  direction mark that isn't inside a word or comes before an embedding or isolate. A doubled
   one is there at least once.
 - An emoji, a keycap, an ideograph or a sign with variants keeps the selector that's straight after
   it, if that's a kind of selector that it takes.
@@ -99,8 +99,10 @@ and proofs/purposes.stet says exactly what they are.
 - Every hidden character in the cleaned text has a purpose there that the policy allows. So no
   override is left unless the policy allows them, and nothing hidden is under `Policy.strict()`.
 - An emoji's or a variant's selector is left only straight after a visible character, a tag only in
-  a whole flag, and a direction mark between two letters only if a direction control is there too.
+  a whole flag, and a direction mark inside a word only if a direction control is there too.
   Nothing hidden is left straight after a copy of itself, apart from tags and direction controls.
+- Between a letter and its combining mark, only joiners and selectors are left, apart from direction
+  controls and the direction marks beside them.
 - Under the default policy, nothing hidden is left between plain neighbors, whatever else is in the
   text. The exception is direction marks and controls, in a line that has right-to-left text. Plain
   means the classes `letter`, `keycap_base`, `space`, `line_break` and `other`, with or without an
@@ -121,7 +123,7 @@ and proofs/purposes.stet says exactly what they are.
   checks the joining types of six later Arabic letters.
 - The labels, the wording of the reasons, and the defaults of a policy.
 - That a selector is kept when there's junk before it, a non-joiner when it needs the joiner before
-  it for its purpose, and a direction mark between letters when it follows a control or comes before
+  it for its purpose, and a direction mark inside a word when it follows a control or comes before
   an override.
 - Which closer goes with which opener, so that a lenient policy leaves each character under the same
   direction controls. The proof is only that they balance.

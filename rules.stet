@@ -26,14 +26,11 @@ pub fn judge_opener(opener: Char, behind: Behind, ahead: Ahead, policy: Policy) 
   judge_line(behind, ahead, policy)
 }
 
-// Letters have a direction of their own, so a mark between two of them can only split a word. One
-// beside a direction control is at the edge of that control's text, where it can matter.
+// Letters have a direction of their own, so a mark inside a word can only split it. One beside a
+// direction control is at the edge of that control's text, where it can matter.
 fn judge_mark(behind: Behind, ahead: Ahead, policy: Policy) -> Reason {
   has_opener = ahead.has_embedding_or_isolate or (ahead.has_override and policy.overrides)
-  if is_between_letters(behind, ahead) and not (behind.has_control or has_opener) {
-    return :no_purpose
-  }
-
+  if is_in_word(behind, ahead) and not (behind.has_control or has_opener) { return :no_purpose }
   judge_line(behind, ahead, policy)
 }
 
@@ -100,6 +97,10 @@ fn is_between_letters(behind: Behind, ahead: Ahead) -> Bool {
   behind.base.is_letter and ahead.visible.is_letter
 }
 
+fn is_in_word(behind: Behind, ahead: Ahead) -> Bool {
+  behind.base.is_letter and (ahead.visible.is_letter or ahead.visible.is_mark())
+}
+
 // A selector has to come straight after its character, so a run of them can't carry a message.
 fn has_emoji_style(behind: Behind, ahead: Ahead) -> Bool {
   behind.last.class.is_emoji() or (behind.last.class is :keycap_base and ahead.visible is :keycap)
@@ -111,8 +112,9 @@ fn has_variants(behind: Behind) -> Bool {
     and behind.base is :symbol | :ideograph | :unspaced_letter | :mongolian_letter
 }
 
-// A space already ends a word, but a digit or a bracket may not.
+// A space already ends a word, but a digit or a bracket may not. No word ends before its own mark.
 fn is_in_unspaced_text(behind: Behind, ahead: Ahead) -> Bool {
+  if ahead.visible.is_mark() { return false }
   (behind.base is :unspaced_letter and ahead.visible is not :space | :line_break)
     or (ahead.visible is :unspaced_letter and behind.base is not :space | :line_break)
 }

@@ -52,6 +52,8 @@ spec fn Side.with_nearest(self, char: Char, class: Class) -> Side {
 }
 
 pub spec fn end_of(classes: Classes, chars: [Char]) -> Side {
+  claim is_mark(result.visible) or result.visible == result.base
+
   last = chars.last() else return edge()
   end_of(classes, chars[..chars.size - 1]).with_nearest(last, class_of(classes, last))
 }
@@ -102,7 +104,13 @@ spec fn Place.ends_line(self) -> Bool {
   @after.visible is :line_break and not @after.has_direction_mark
 }
 
-pub spec fn Place.is_in_word(self) -> Bool { is_letter(@before.base) and is_letter(@after.visible) }
+spec fn Place.is_between_letters(self) -> Bool {
+  is_letter(@before.base) and is_letter(@after.visible)
+}
+
+pub spec fn Place.is_in_word(self) -> Bool {
+  @is_between_letters() or (is_letter(@before.base) and is_mark(@after.visible))
+}
 
 pub spec fn Place.has_purpose(self, policy: Policy) -> Bool {
   if @is_closer() { return @may_set_direction(policy) }
@@ -161,7 +169,7 @@ pub spec fn Place.serves(self, reason: Reason, policy: Policy) -> Bool {
       and is_joiner
       and (@before.visible is :virama
         or (is_letter(@before.base) and @after.visible is :virama | :script_mark))
-    :sets_ligature => policy.ligature_joiners and is_joiner and @is_in_word()
+    :sets_ligature => policy.ligature_joiners and is_joiner and @is_between_letters()
     :selects_variant => policy.variants and @selects_variant()
     :lays_out_script => policy.script_controls and @lays_out_script()
     :bounds_word => policy.word_boundaries
@@ -169,7 +177,8 @@ pub spec fn Place.serves(self, reason: Reason, policy: Policy) -> Bool {
       and (@before.base is :unspaced_letter or @after.visible is :unspaced_letter)
       and @before.base is not :space | :line_break
       and @after.visible is not :space | :line_break
-    :hyphenates => policy.soft_hyphens and @class is :soft_hyphen and @is_in_word()
+      and not is_mark(@after.visible)
+    :hyphenates => policy.soft_hyphens and @class is :soft_hyphen and @is_between_letters()
     :sets_direction => @may_set_direction(policy)
       and (@class is :direction_mark or (@is_opener() and not @ends_line()))
       and (policy.overrides or not @is_override())
