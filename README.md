@@ -53,7 +53,7 @@ A `Decision` has the `char`, its byte `offset` in your text, a `reason` (see dec
 | `conjunct_joiners` | true | A joiner or non-joiner after a virama, or between a letter and a virama or a script's own mark |
 | `ligature_joiners` | false | A joiner or non-joiner between any two letters |
 | `variants` | true | One variation selector after an ideograph, a mathematical sign or the like |
-| `script_controls` | true | Mongolian's selectors, Hangul's fillers and the grapheme joiner, beside what they act on |
+| `script_controls` | true | Mongolian's selectors and separator, Hangul's fillers and the grapheme joiner, beside what they act on |
 | `word_boundaries` | true | A zero-width space or word joiner next to Thai, Khmer and the like, where there's no space, but not before a combining mark |
 | `soft_hyphens` | false | A soft hyphen between two letters |
 | `direction` | `:right_to_left` | Direction marks, embeddings and isolates, in lines that have right-to-left text. It can also be `:all_lines` or `:no_lines`. |

@@ -58,8 +58,9 @@ pub table Class        | is_hidden: Bool | is_letter: Bool | is_right_to_left: B
   variant_selector     | true            | false           | false
   // Variation selectors 17 to 256.
   ideograph_selector   | true            | false           | false
-  // Mongolian's free variation selectors and its vowel separator.
+  // Mongolian's free variation selectors, and the separator that comes before a vowel or a suffix.
   mongolian_selector   | true            | false           | false
+  mongolian_separator  | true            | false           | false
   cluster_control      | true            | false           | false
   // A tag that can be part of a region's code, and the tag that ends the code.
   flag_tag             | true            | false           | false

@@ -122,6 +122,8 @@ fn is_in_unspaced_text(behind: Behind, ahead: Ahead) -> Bool {
 fn lays_out_script(class: Class, behind: Behind, ahead: Ahead) -> Bool {
   match class {
     :mongolian_selector => behind.base is :mongolian_letter or ahead.visible is :mongolian_letter
+    :mongolian_separator => (behind.base is :mongolian_letter or ahead.visible is :mongolian_letter)
+      and not ahead.visible.is_mark()
     :grapheme_joiner => orders_marks(behind, ahead)
     :cluster_control => behind.visible is :cluster_part or ahead.visible is :cluster_part
     else => false

@@ -28,7 +28,8 @@ table named_class(c: Char) -> Class? {
   '\u{1bc00}'..='\u{1bc9f}'                 => :cluster_part
   '\u{1d100}'..='\u{1d1ff}'                 => :cluster_part
   '\u{1807}' or '\u{180a}'                  => :mongolian_letter
-  '\u{180b}'..='\u{180f}'                   => :mongolian_selector
+  '\u{180b}'..='\u{180d}' or '\u{180f}'     => :mongolian_selector
+  '\u{180e}'                                => :mongolian_separator
   '\u{200b}' or '\u{2060}'                  => :word_boundary
   '\u{200c}'                                => :non_joiner
   '\u{200d}'                                => :joiner

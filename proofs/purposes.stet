@@ -121,7 +121,7 @@ pub spec fn Place.has_purpose(self, policy: Policy) -> Bool {
 pub spec fn Place.goes_by_neighbors(self) -> Bool {
   match @class {
     :joiner | :word_boundary | :soft_hyphen => true
-    :mongolian_selector | :cluster_control | :grapheme_joiner => true
+    :mongolian_selector | :mongolian_separator | :cluster_control | :grapheme_joiner => true
     :non_joiner => not @before.has_joiner
     :direction_mark => not @is_in_word() or @after.has_embedding_or_isolate
     else => @is_opener()
@@ -206,6 +206,9 @@ spec fn Place.selects_variant(self) -> Bool {
 spec fn Place.lays_out_script(self) -> Bool {
   match @class {
     :mongolian_selector => @before.base is :mongolian_letter or @after.visible is :mongolian_letter
+    :mongolian_separator => (@before.base is :mongolian_letter
+        or @after.visible is :mongolian_letter)
+      and not is_mark(@after.visible)
     :cluster_control => @before.visible is :cluster_part or @after.visible is :cluster_part
     :grapheme_joiner => (is_right_to_left(@before.base) and is_mark(@after.visible))
       or (is_letter(@before.base) and @after.visible is :script_mark)

@@ -44,6 +44,7 @@ test "each is removed outside its context, under any policy" {
     "=<VS1>",
     "😀<VS17>",
     "a\u{180e}b",
+    "ᠭ\u{180e}\u{18a9}",
     "a<CGJ>b",
     "cafe<CGJ>\u{301}",
     "한\u{1160}글",

@@ -143,8 +143,9 @@ test "the selectors, and the signs that have variants" {
   expect_members([:ideograph_selector], having("Variation_Selector").difference(span(0, 0xffff)))
   expect_members(
     [:mongolian_selector],
-    having("Mongolian").intersection(having("Default_Ignorable_Code_Point")),
+    having("Mongolian").intersection(having("Variation_Selector")),
   )
+  expect_members([:mongolian_separator], listed("\u{180e}"))
 
   math = having("Math")
     .difference(having("ASCII Emoji Mark Arabic Hebrew Garay Default_Ignorable_Code_Point"))
