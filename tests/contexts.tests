@@ -73,6 +73,22 @@ test "a message in selectors is cut down to one selector" {
   expect cleaned("葛<VS17>\u{e0101}<VS1>\u{e0102}") == "葛<VS17>"
 }
 
+test "a message in word boundaries is cut down to one boundary" {
+  message = "<ZWSP><WJ>".repeat(100)
+  expect cleaned("ก{message}ข 🇺🇸{message}🇬🇧") == "ก<ZWSP>ข 🇺🇸<ZWSP>🇬🇧"
+}
+
+test "a Mongolian letter keeps one selector, straight after it, and its separator" {
+  expect cleaned("ᠭ{"\u{180b}\u{180c}".repeat(100)}\u{180e}ᠠ") == "ᠭ\u{180b}\u{180e}ᠠ"
+  expect cleaned("a \u{180b}ᠠ") == "a ᠠ"
+}
+
+test "a message in cluster controls is cut down to as many as two notes can need" {
+  // A beam, a tie, a slur and a phrase all end, and then begin again.
+  needed = "\u{1d174}\u{1d176}\u{1d178}\u{1d17a}\u{1d179}\u{1d177}\u{1d175}\u{1d173}"
+  expect cleaned("\u{1d160}{needed.repeat(100)}\u{1d160}") == "\u{1d160}{needed}\u{1d160}"
+}
+
 test "junk before a selector doesn't cost the selector" {
   expect cleaned("❤<ZWSP><VS16> #<SHY><VS16><WJ>\u{20e3}") == "❤<VS16> #<VS16>\u{20e3}"
   expect cleaned("葛<ZWSP><VS17> ∩<ZWSP><VS1>") == "葛<VS17> ∩<VS1>"
