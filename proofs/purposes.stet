@@ -19,6 +19,9 @@ pub spec data Side {
   has_direction_mark: Bool = false,
   has_control: Bool = false,
   has_embedding_or_isolate: Bool = false,
+  has_boundary: Bool = false,
+  // How many of these are.
+  cluster_controls: Int = 0,
   // Whether this side of the line has right-to-left text.
   has_right_to_left: Bool,
 }
@@ -35,6 +38,8 @@ spec fn Side.with_nearest(self, char: Char, class: Class) -> Side {
       has_direction_mark: @has_direction_mark or class is :direction_mark,
       has_control: @has_control or char is '\u{202a}'..='\u{202e}' | '\u{2066}'..='\u{2069}',
       has_embedding_or_isolate: @has_embedding_or_isolate or opens_embedding_or_isolate(char),
+      has_boundary: @has_boundary or class is :word_boundary,
+      cluster_controls: @cluster_controls + if class is :cluster_control { 1 } else { 0 },
     }
   }
 
@@ -221,14 +226,22 @@ pub spec fn Place.may_set_direction(self, policy: Policy) -> Bool {
     or (policy.direction is :right_to_left and @is_in_right_to_left_line())
 }
 
-// What a hidden character has to have straight before it, besides the right visible neighbors.
+// Whether those before it have already done all that its class can do in one place. A word ends
+// once, and each of music's four kinds of span can end and begin.
+spec fn Place.is_surplus(self) -> Bool {
+  (@class is :word_boundary and @before.has_boundary)
+    or (@class is :cluster_control and @before.cluster_controls >= 8)
+}
+
+// What a hidden character has to have before it, besides the right visible neighbors.
 pub spec fn is_well_placed(classes: Classes, chars: [Char], at: Int) -> Bool {
   require 0 <= at < chars.size
 
   place = place_of(classes, chars, at)
+  if place.is_surplus() { return false }
   previous = if at == 0 { '\n' } else { chars[at - 1] }
   match place.class {
-    :emoji_selector | :variant_selector | :ideograph_selector =>
+    :emoji_selector | :variant_selector | :ideograph_selector | :mongolian_selector =>
       not class_of(classes, previous).is_hidden
     :flag_tag | :flag_end => any start in 0..at {
       any end in at + 1..=chars.size { is_flag(classes, chars, start, end) }
