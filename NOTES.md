@@ -25,6 +25,10 @@
   so junk beside a joiner doesn't cost the joiner.
 - A hidden character that repeats the one just kept is removed, unless it's a flag's tag or a
   direction control.
+- Between two visible characters, only the first zero-width space or word joiner is kept, and only
+  the first 8 of Hangul's, Duployan's or music's controls. Two notes can need that many.
+- A Mongolian variation selector is kept only straight after its letter or that letter's mark, so
+  one that follows a kept joiner is removed.
 - A non-joiner between a cursive letter and a joiner is kept, since it changes the letter's shape.
 - Adlam's nasalization sign and Syriac's abbreviation mark count as marks, since letters join across
   them. Like other marks, they don't make a line right-to-left by themselves.

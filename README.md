@@ -88,19 +88,21 @@ and proofs/purposes.stet says exactly what they are.
 
 **What's kept,** if the policy allows it
 - A joiner or non-joiner whose visible neighbors give it a purpose is still between those neighbors.
-  So is a word boundary, a soft hyphen, a script's control, an opening direction control, or a
-  direction mark that isn't inside a word or comes before an embedding or isolate. A doubled
-  one is there at least once.
-- An emoji, a keycap, an ideograph or a sign with variants keeps the selector that's straight after
-  it, if that's a kind of selector that it takes.
+  So is a soft hyphen, a grapheme joiner, Mongolian's separator, an opening direction control, the
+  first word boundary there, and the first 8 cluster controls, such as Hangul's fillers. So is a
+  direction mark that isn't inside a word, or comes before an embedding or isolate. A character
+  that's there several times is only proved to be left at least once.
+- An emoji, a keycap, an ideograph, a Mongolian letter or a sign with variants keeps the selector
+  that's straight after it, if that's a kind of selector that it takes.
 - A black flag with 3 to 7 tags and an end tag stays in one piece.
 
 **What's removed**
 - Every hidden character in the cleaned text has a purpose there that the policy allows. So no
   override is left unless the policy allows them, and nothing hidden is under `Policy.strict()`.
-- An emoji's or a variant's selector is left only straight after a visible character, a tag only in
-  a whole flag, and a direction mark inside a word only if a direction control is there too.
-  Nothing hidden is left straight after a copy of itself, apart from tags and direction controls.
+- A selector is left only straight after a visible character, a tag only in a whole flag, and a
+  direction mark inside a word only if a direction control is there too.
+- At most one word boundary and 8 cluster controls are left between two visible characters. Nothing
+  hidden is left straight after a copy of itself, apart from tags and direction controls.
 - Between a letter and its combining mark, only joiners and selectors are left, apart from direction
   controls and the direction marks beside them.
 - Under the default policy, nothing hidden is left between plain neighbors, whatever else is in the

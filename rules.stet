@@ -2,7 +2,7 @@
 
 import ./class { Class, Item }
 import ./decision { Reason }
-import ./neighbors { Ahead, Behind }
+import ./neighbors { Ahead, Behind, most_cluster_controls }
 import ./policy { Policy }
 import ./scopes
 
@@ -46,6 +46,8 @@ fn judge_line(behind: Behind, ahead: Ahead, policy: Policy) -> Reason {
 // Returns a reason to keep a hidden character, if the policy allows one.
 fn purpose(class: Class, behind: Behind, ahead: Ahead, policy: Policy) -> Reason? {
   match class {
+    // A word ends only once, so a run of boundaries could only carry a message.
+    :word_boundary if behind.has_boundary => none
     :non_joiner | :word_boundary if policy.emoji and is_between_flag_letters(behind, ahead) =>
       :prevents_flag
     :flag_tag | :flag_end if policy.emoji and behind.is_in_flag => :spells_flag
@@ -121,11 +123,12 @@ fn is_in_unspaced_text(behind: Behind, ahead: Ahead) -> Bool {
 
 fn lays_out_script(class: Class, behind: Behind, ahead: Ahead) -> Bool {
   match class {
-    :mongolian_selector => behind.base is :mongolian_letter or ahead.visible is :mongolian_letter
+    :mongolian_selector => behind.base is :mongolian_letter and not behind.last.class.is_hidden
     :mongolian_separator => (behind.base is :mongolian_letter or ahead.visible is :mongolian_letter)
       and not ahead.visible.is_mark()
     :grapheme_joiner => orders_marks(behind, ahead)
-    :cluster_control => behind.visible is :cluster_part or ahead.visible is :cluster_part
+    :cluster_control => (behind.visible is :cluster_part or ahead.visible is :cluster_part)
+      and behind.cluster_controls < most_cluster_controls
     else => false
   }
 }

@@ -14,6 +14,8 @@ pub spec fn is_behind(behind: Behind, side: Side) -> Bool {
     and behind.base == side.base
     and behind.has_right_to_left == side.has_right_to_left
     and (side.has_joiner or not behind.has_joiner)
+    and (side.has_boundary or not behind.has_boundary)
+    and side.cluster_controls >= behind.cluster_controls
     and (behind.last.class.is_hidden or behind.last.class == side.visible)
     and (side.visible is :black_flag or not behind.is_in_flag)
 }

@@ -125,8 +125,8 @@ pub spec fn Place.has_purpose(self, policy: Policy) -> Bool {
 // Whether a purpose is enough to keep it. The others also depend on which hidden ones are kept.
 pub spec fn Place.goes_by_neighbors(self) -> Bool {
   match @class {
-    :joiner | :word_boundary | :soft_hyphen => true
-    :mongolian_selector | :mongolian_separator | :cluster_control | :grapheme_joiner => true
+    :joiner | :soft_hyphen | :mongolian_separator | :grapheme_joiner => true
+    :word_boundary | :cluster_control => not @is_surplus()
     :non_joiner => not @before.has_joiner
     :direction_mark => not @is_in_word() or @after.has_embedding_or_isolate
     else => @is_opener()
@@ -210,7 +210,7 @@ spec fn Place.selects_variant(self) -> Bool {
 
 spec fn Place.lays_out_script(self) -> Bool {
   match @class {
-    :mongolian_selector => @before.base is :mongolian_letter or @after.visible is :mongolian_letter
+    :mongolian_selector => @before.base is :mongolian_letter
     :mongolian_separator => (@before.base is :mongolian_letter
         or @after.visible is :mongolian_letter)
       and not is_mark(@after.visible)

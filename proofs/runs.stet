@@ -6,7 +6,7 @@ import ../policy { Policy }
 import ../scopes { Scope }
 import ./context { is_behind, sees_the_start }
 import ./pass { ahead_of, class_of, closer, first_item, is_cut_off, keeps, open_after, output }
-import ./purposes { end_of, is_well_placed }
+import ./purposes { Side, end_of, is_well_placed }
 import ./terms { is_flag }
 import ./twice
 
@@ -35,6 +35,13 @@ spec fn knows_flag(
     or (start < next < end and is_flag(classes, whole, start, end))
 }
 
+// The pass remembers just what it has written since the last visible character.
+spec fn knows_gap(behind: Behind, side: Side) -> Bool {
+  (side.has_control or not behind.has_control)
+    and side.has_boundary == behind.has_boundary
+    and side.cluster_controls == behind.cluster_controls
+}
+
 // The pass has written `whole[..from]`, and has `chars` left to read.
 pub proof fn all_are_well_placed(
   policy: Policy,
@@ -51,7 +58,7 @@ pub proof fn all_are_well_placed(
     whole[from..] == output(policy, classes, behind, open, chars)
   require behind.last == if from == 0 { line_break } else { first_item(classes, whole[from - 1..]) }
   require is_behind(behind, end_of(classes, whole[..from]))
-  require end_of(classes, whole[..from]).has_control or not behind.has_control
+  require knows_gap(behind, end_of(classes, whole[..from]))
   require knows_flag(policy, classes, behind, whole, from, flag.0, flag.1)
   decreases (chars.size, open.size)
   claim is_well_placed(classes, whole, at)

@@ -145,6 +145,8 @@ pub spec fn is_allowed_selector(policy: Policy, classes: Classes, chars: [Char],
   match class_of(classes, chars[at]) {
     :emoji_selector => policy.emoji and (previous is :emoji | :black_flag or is_keycap)
     :ideograph_selector => policy.variants and previous is :ideograph
+    :mongolian_selector =>
+      policy.script_controls and not previous.is_hidden and base is :mongolian_letter
     :variant_selector => policy.variants
       and not previous.is_hidden
       and base is :symbol | :ideograph | :unspaced_letter | :mongolian_letter

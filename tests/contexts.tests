@@ -92,4 +92,5 @@ test "a message in cluster controls is cut down to as many as two notes can need
 test "junk before a selector doesn't cost the selector" {
   expect cleaned("❤<ZWSP><VS16> #<SHY><VS16><WJ>\u{20e3}") == "❤<VS16> #<VS16>\u{20e3}"
   expect cleaned("葛<ZWSP><VS17> ∩<ZWSP><VS1>") == "葛<VS17> ∩<VS1>"
+  expect cleaned("ᠭ<ZWSP>\u{180b}<ZWJ>") == "ᠭ\u{180b}<ZWJ>"
 }
