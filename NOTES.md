@@ -3,14 +3,32 @@
 ## Open questions
 - **Is a doubled joiner "in a context that the policy allows"?** We say that the first one is, and
   that its copy isn't. A doubled non-joiner is a common slip in Persian, and it breaks searches.
+- **Is a long run of alternating joiners?** We keep it, since the spec says "always kept", so it can
+  carry a message of any length beside an Arabic letter or a virama. So can direction marks and
+  empty pairs of controls in a right-to-left line, even inside a Latin word. We could cut each run
+  down to the few that change how the text is drawn.
+- **Does "visible characters never change" cover how they combine?** We take it to mean code points.
+  Removing junk can let its neighbors merge: 👍 and a skin tone around a zero-width space, two flag
+  letters around a soft hyphen, two emoji around a doubled joiner, or a CR and an LF. We could keep
+  a separator there, as we do for a zero-width space between flag letters.
+- **Should the rules know exact sequences, and not just classes?** By class, we keep some that do
+  nothing: any selector after a ’, a Thai letter or an ideograph, the tags of a region that doesn't
+  exist, and a zero-width space between two whole flags. And every policy removes a few that Unicode
+  defines: the selector of a slashed 0, of five Manichaean letters or of an emoji-style digit with
+  no keycap, and a joiner between a dotted circle and a virama. Exact rules need Unicode's lists of
+  sequences, and would refuse those of later versions.
 - **Who supplies the character classes?** The spec says that the user passes them in. We ship
   Unicode's as the default, and the user can change any of them, apart from those of line breaks
   and direction controls. Rule 3 couldn't hold if those could change.
 - **Where does a line end?** We end it at LF, CR, VT, FF, NEL, U+2028 and U+2029, and at the end of
-  the text.
+  the text. Unicode also ends a control at the separators U+001C to U+001E. We remove those like any
+  control character, so a direction control then reaches the next record.
 - **Does a direction control have a purpose in a line with no right-to-left text?** By default we
   say no, which clears source code and copied phone numbers. But a Latin-only line of a Hebrew or
   Arabic document may have relied on one. `direction: :all_lines` keeps them.
+- **Does a direction mark have a purpose inside a word?** We say no under every policy, since it can
+  disguise the word. But one that was put between two names on purpose does set their order, and
+  removing it swaps them. `Policy.lenient()` could keep it.
 
 ## Rules that must always hold
 1. Every character that I can see is still there, in the same order, and none is added.

@@ -59,8 +59,9 @@ A `Decision` has the `char`, its byte `offset` in your text, a `reason` (see dec
 | `direction` | `:right_to_left` | Direction marks, embeddings and isolates, in lines that have right-to-left text. It can also be `:all_lines` or `:no_lines`. |
 | `overrides` | false | Direction overrides too, in those lines |
 
-What's kept can still reorder a line that has right-to-left text, or carry a message in a run of
-alternating joiners or marks. So use `Policy.strict()` for source code, names and keys.
+What's kept can still reorder a line that has right-to-left text. It can also carry a message, in a
+run of alternating joiners, direction marks or controls, or a little at a time, in selectors and
+flags. So use `Policy.strict()` for source code, names and keys.
 
 ## Classes
 The rules know a character only by its class, such as `:emoji`, `:virama` or `:joiner`. class.stet
@@ -70,7 +71,8 @@ characters other than tabs and line breaks. Spaces of any width are visible.
 
 `assign(chars, class)` and `assign_range(first, last, class)` change the classes. Use `:invisible`
 to have a character removed, or `:other` to have it left alone. They fail with `FixedClass` if that
-would change the class of a line break or a direction control.
+would change the class of a line break or a direction control. `assign_range` panics if `first`
+comes after `last`.
 
 ## What's proved
 These hold for every text, policy and set of classes (proved.stet). "Visible", "hidden", "letter"
@@ -78,13 +80,15 @@ and "emoji" mean what the classes say. A "purpose" is one of the contexts in the
 and proofs/purposes.stet says exactly what they are.
 
 **What's safe**
-- The visible characters are the same, and in the same order.
+- The visible characters are the same code points, and in the same order. Two that a removed
+  character kept apart may now be drawn as one.
 - In the cleaned text, every direction control has its own closer in its own line, and every closer
   has an opener. That goes for line breaks that you add to the classes too.
 - Cleaning twice gives the same text as cleaning once.
 - `clean` and `annotate` always return, unless memory runs out.
-- `assign` and `assign_range` change just the characters that you name. They fail only if one of
-  those has a fixed class that would change, and then they change nothing.
+- `assign` and `assign_range` change just the characters that you name. Given a range that's in
+  order, they fail only if one of those has a fixed class that would change, and then they change
+  nothing.
 
 **What's kept,** if the policy allows it
 - A joiner or non-joiner whose visible neighbors give it a purpose is still between those neighbors.
@@ -129,9 +133,12 @@ and proofs/purposes.stet says exactly what they are.
   an override.
 - Which closer goes with which opener, so that a lenient policy leaves each character under the same
   direction controls. The proof is only that they balance.
-- That a well-formed line reads in the same order after a lenient cleaning, unless it has a direction
-  mark inside a word, or ends with an empty isolate inside an empty embedding.
-- When `:repeated` is given, which reason a removed closer gets, and the choice between
+- That a well-formed line reads in the same order after a lenient cleaning, unless it has a
+  direction mark inside a word, or ends with an empty isolate inside an empty embedding. The test's
+  lines have no digits, brackets or first-strong isolates.
+- That a joiner is dropped as `:repeated` only straight after a kept copy of itself, so that a
+  joiner, a non-joiner and a joiner all stay.
+- When else `:repeated` is given, which reason a removed closer gets, and the choice between
   `:no_purpose` and `:not_allowed` where it depends on other hidden characters.
 - That cleaning joiners doesn't change the shape of an Arabic letter.
 - That texts of millions of characters are cleaned quickly, whatever their shape (test/large.stet).

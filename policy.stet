@@ -38,7 +38,7 @@ pub fn Policy.strict() -> Policy {
   }
 }
 
-// Keeps every hidden character that could serve a purpose where it stands.
+// Allows every context that the rules know of.
 pub fn Policy.lenient() -> Policy {
   Policy { ligature_joiners: true, soft_hyphens: true, direction: :all_lines, overrides: true }
 }
