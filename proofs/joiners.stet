@@ -67,7 +67,6 @@ pub proof fn survives(
     ahead = ahead_of(classes, chars[from + 1..])
     is_kept = keeps(policy, behind, open, item, ahead)
     next = if is_kept { behind.then(item, ahead) } else { behind }
-    prove chars[..from + 1] == chars[..from] + [item.char]
     survives(policy, classes, next, open_after(open, item.char, is_kept), chars, from + 1, at)
   } else {
     is_kept_or_repeated(policy, classes, behind, open, chars, at)
