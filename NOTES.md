@@ -12,11 +12,11 @@
   letters around a soft hyphen, two emoji around a doubled joiner, or a CR and an LF. We could keep
   a separator there, as we do for a zero-width space between flag letters.
 - **Should the rules know exact sequences, and not just classes?** By class, we keep some that do
-  nothing: any selector after a ’, a Thai letter or an ideograph, the tags of a region that doesn't
-  exist, and a zero-width space between two whole flags. And every policy removes a few that Unicode
-  defines: the selector of a slashed 0, of five Manichaean letters or of an emoji-style digit with
-  no keycap, and a joiner between a dotted circle and a virama. Exact rules need Unicode's lists of
-  sequences, and would refuse those of later versions.
+  nothing: an undefined variant of a ’, a Thai letter or an ideograph, the tags of a region that
+  doesn't exist, and a zero-width space between two whole flags. And every policy removes a few that
+  Unicode defines: the selector of a slashed 0, of five Manichaean letters or of an emoji-style
+  digit with no keycap, and a joiner between a dotted circle and a virama. Exact rules need
+  Unicode's lists of sequences, and would refuse those of later versions.
 - **Who supplies the character classes?** The spec says that the user passes them in. We ship
   Unicode's as the default, and the user can change any of them, apart from those of line breaks
   and direction controls. Rule 3 couldn't hold if those could change.
