@@ -3,10 +3,10 @@
 ## Open questions
 - **Is a doubled joiner "in a context that the policy allows"?** We say that the first one is, and
   that its copy isn't. A doubled non-joiner is a common slip in Persian, and it breaks searches.
-- **Is a long run of alternating joiners?** We keep it, since the spec says "always kept", so it can
-  carry a message of any length beside an Arabic letter or a virama. So can direction marks and
-  empty pairs of controls in a right-to-left line, even inside a Latin word. We could cut each run
-  down to the few that change how the text is drawn.
+- **Should a long run of alternating joiners be kept?** We keep it, since the spec says "always
+  kept", so it can carry a message of any length beside an Arabic letter or a virama. So can
+  direction marks and empty pairs of controls in a right-to-left line, even inside a Latin word. We
+  could cut each run down to the few that change how the text is drawn.
 - **Does "visible characters never change" cover how they combine?** We take it to mean code points.
   Removing junk can let its neighbors merge: 👍 and a skin tone around a zero-width space, two flag
   letters around a soft hyphen, two emoji around a doubled joiner, or a CR and an LF. We could keep
