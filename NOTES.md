@@ -1,37 +1,14 @@
 # Notes
 
 ## Open questions
-- **Is a doubled joiner "in a context that the policy allows"?** We say that the first one is, and
-  that its copy isn't. A doubled non-joiner is a common slip in Persian, and it breaks searches.
 - **Should a long run of alternating joiners be kept?** We keep it, since the spec says "always
   kept", so it can carry a message of any length beside an Arabic letter or a virama. So can
   direction marks and empty pairs of controls in a right-to-left line, even inside a Latin word. We
   could cut each run down to the few that change how the text is drawn.
-- **Does "visible characters never change" cover how they combine?** We take it to mean code points.
-  Removing junk can let its neighbors merge: 👍 and a skin tone around a zero-width space, two flag
-  letters around a soft hyphen, two emoji around a doubled joiner, or a CR and an LF. We could keep
-  a separator there, as we do for a zero-width space between flag letters.
-- **Should the rules know exact sequences, and not just classes?** By class, we keep some that do
-  nothing: an undefined variant of a ’, a Thai letter or an ideograph, the tags of a region that
-  doesn't exist, and a zero-width space between two whole flags. And every policy removes a few that
-  Unicode defines: the selector of a slashed 0, of five Manichaean letters or of an emoji-style
-  digit with no keycap, and a joiner between a dotted circle and a virama. Exact rules need
-  Unicode's lists of sequences, and would refuse those of later versions.
-- **Who supplies the character classes?** The spec says that the user passes them in. We ship
-  Unicode's as the default, and the user can change any of them, apart from those of line breaks
-  and direction controls. Rule 3 couldn't hold if those could change.
-- **Where does a line end?** We end it at LF, CR, VT, FF, NEL, U+2028 and U+2029, and at the end of
-  the text. Unicode also ends a control at the separators U+001C to U+001E. We remove those like any
-  control character, so a direction control then reaches the next record.
-- **Does a direction control have a purpose in a line with no right-to-left text?** By default we
-  say no, which clears source code and copied phone numbers. But a Latin-only line of a Hebrew or
-  Arabic document may have relied on one. `direction: :all_lines` keeps them.
-- **Does a direction mark have a purpose inside a word?** We say no under every policy, since it can
-  disguise the word. But one that was put between two names on purpose does set their order, and
-  removing it swaps them. `Policy.lenient()` could keep it.
 
 ## Rules that must always hold
-1. Every character that I can see is still there, in the same order, and none is added.
+1. Every character that I can see is still there, in the same order, and none is added. That means
+   code points, so two that a removed character kept apart may merge, as 👍 and a skin tone do.
 2. A joiner that stands where my policy allows one is never lost.
 3. No direction control stays open past the end of its line.
 4. Cleaning twice gives the same text as cleaning once.
@@ -39,10 +16,15 @@
 6. The labeled version shows exactly what cleaning would remove, and changes nothing else.
 
 ## Other rules
+- The rules go by classes, and not by exact sequences. The standard classes are the default, and the
+  user can change any but those of line breaks and direction controls.
+- A line ends at LF, CR, VT, FF, NEL, U+2028 and U+2029, and at the end of the text. U+001C to U+001E
+  don't end one. They are removed like any control character.
+- By default, direction marks and controls are removed from a line with no right-to-left text.
 - A hidden character is judged by the visible ones around it and by the hidden ones that are kept,
   so junk beside a joiner doesn't cost the joiner.
 - A hidden character that repeats the one just kept is removed, unless it's a flag's tag or a
-  direction control.
+  direction control. So a doubled joiner is cut to one.
 - Between two visible characters, only the first zero-width space or word joiner is kept, and only
   the first 8 of Hangul's, Duployan's or music's controls. Two notes can need that many.
 - A Mongolian variation selector is kept only straight after its letter or that letter's mark, so

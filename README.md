@@ -69,6 +69,17 @@ lists them. `Classes.standard()` follows Unicode 17, with Unicode 15's joining t
 hidden characters are the default ignorable ones, the interlinear annotation marks, and the control
 characters other than tabs and line breaks. Spaces of any width are visible.
 
+Since the rules don't know exact sequences, every policy loses the hidden character of these real
+ones:
+- a slashed zero, which is 0 and U+FE00
+- the alternate forms of five Manichaean letters, which are U+10AC5, U+10AC6, U+10AD6, U+10AD7 or
+  U+10AE1, and U+FE00
+- a digit, # or * in text or emoji style (U+FE0E or U+FE0F) with no keycap after it
+- a joiner between a dotted circle and a virama
+
+They also keep some that do nothing, such as an undefined variant of an ideograph, or the tags of a
+region that doesn't exist.
+
 `assign(chars, class)` and `assign_range(first, last, class)` change the classes. Use `:invisible`
 to have a character removed, or `:other` to have it left alone. They fail with `FixedClass` if that
 would change the class of a line break or a direction control. `assign_range` panics if `first`

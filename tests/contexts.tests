@@ -59,6 +59,16 @@ test "each is removed outside its context, under any policy" {
   expect reasons(text, Policy.lenient()) == [:no_purpose]
 }
 
+test "the real sequences that README.md lists as lost are lost" {
+  text = each(
+    "{each("0\u{10ac5}\u{10ac6}\u{10ad6}\u{10ad7}\u{10ae1}".char_list())}<VS1>",
+    "{each("1", "#", "*")}{each("<VS15>", "<VS16>")}",
+    "◌<ZWJ>\u{94d}",
+  )
+
+  expect reasons(text, Policy.lenient()) == [:no_purpose]
+}
+
 test "a word doesn't end between a letter and its own mark" {
   expect cleaned("ก<ZWSP>\u{e34}น ខ<WJ>\u{17d2}ម") == "ก\u{e34}น ខ\u{17d2}ម"
 }
