@@ -15,8 +15,8 @@ import ./proofs/runs
 import ./proofs/safety
 import ./proofs/sequences
 import ./proofs/terms {
-  has_no_override, is_allowed_joiner, is_allowed_selector, is_balanced, is_flag, is_in_gap,
-  is_intact, is_letter, is_mark, is_plain, looks_plain, shapes_its_neighbors, visible,
+  has_content_first, has_no_override, is_allowed_joiner, is_allowed_selector, is_balanced, is_flag,
+  is_in_gap, is_intact, is_letter, is_mark, is_plain, looks_plain, shapes_its_neighbors, visible,
 }
 import ./proofs/twice
 
@@ -132,6 +132,15 @@ pub proof fn whatever_stays_hidden_is_well_placed(
   claim is_well_placed(classes, cleaned, at)
 
   runs.all_are_well_placed(policy, classes, Behind {}, [], text.char_list(), cleaned, 0, (0, 0), at)
+}
+
+// No closer at all comes between an opener and its content, so it doesn't matter which is its own.
+pub proof fn no_empty_pair_is_left(text: Str, policy: Policy, classes: Classes, at: Size) {
+  spec cleaned = clean(text, policy, classes).text.char_list()
+
+  require at < cleaned.size, place_of(classes, cleaned, at).is_opener()
+
+  claim has_content_first(classes, cleaned[at + 1..])
 }
 
 // So a zero-width space never stays in an English word, whatever else is in the text.

@@ -30,6 +30,18 @@ pub spec fn is_balanced(classes: Classes, chars: [Char], awaited: [Char]) -> Boo
   }
 }
 
+// What a pair of direction controls has to hold, or else be empty.
+pub spec fn is_content(class: Class) -> Bool {
+  class is :direction_mark or (not class.is_hidden and class is not :line_break)
+}
+
+// Whether there's content before the first closer, and before the line ends.
+pub spec fn has_content_first(classes: Classes, chars: [Char]) -> Bool {
+  if chars.size == 0 or chars[0] is '\u{202c}' | '\u{2069}' { return false }
+  class = class_of(classes, chars[0])
+  is_content(class) or (class.is_hidden and has_content_first(classes, chars[1..]))
+}
+
 // Whether `c` is among the hidden characters that follow the first `count` visible ones.
 pub spec fn is_in_gap(classes: Classes, chars: [Char], count: Int, c: Char) -> Bool {
   if chars.size == 0 { return false }
