@@ -3,7 +3,7 @@
 ## Open questions
 - **Should a long run of alternating joiners be kept?** We keep it, since the spec says "always
   kept", so it can carry a message of any length beside an Arabic letter or a virama. So can
-  direction marks and empty pairs of controls in a right-to-left line, even inside a Latin word. We
+  direction marks and nested controls in a right-to-left line, even inside a Latin word. We
   could cut each run down to the few that change how the text is drawn.
 
 ## Rules that must always hold
@@ -14,6 +14,7 @@
 4. Cleaning twice gives the same text as cleaning once.
 5. I'm told what happened to every hidden character, and why.
 6. The labeled version shows exactly what cleaning would remove, and changes nothing else.
+7. No empty pair of direction controls is left in a cleaned text.
 
 ## Other rules
 - The rules go by classes, and not by exact sequences. The standard classes are the default, and the
@@ -39,8 +40,9 @@
 - A direction mark inside a word is removed under every policy, unless a control that's kept comes
   before it between the same visible characters, or an opener that's kept comes after it. Inside a
   word means between two letters, or between a letter and its combining mark.
-- An opener with nothing visible and no direction mark left in its line is removed, and not closed.
-  An empty pair in the middle of a line is treated like any other pair.
+- An opener with no visible character and no direction mark inside it, at any depth, is removed
+  wherever it stands, and no closer is added for it. Under every policy, its reason is that it
+  serves no purpose.
 - When an opener is removed, so is its closer. A closer that closes nothing is removed.
 - An embedding that is open at the end of its isolate gets a closer there.
 - A byte order mark is removed even at the start of the text. So is the ESC of a terminal's escape

@@ -59,6 +59,10 @@ A `Decision` has the `char`, its byte `offset` in your text, a `reason` (see dec
 | `direction` | `:right_to_left` | Direction marks, embeddings and isolates, in lines that have right-to-left text. It can also be `:all_lines` or `:no_lines`. |
 | `overrides` | false | Direction overrides too, in those lines |
 
+Under every policy, an empty pair is removed. That's an opening direction control, with its closer
+if it has one, that has no visible character and no direction mark inside it, at any depth. Removing
+an empty isolate may change how its line is drawn.
+
 What's kept can still reorder a line that has right-to-left text. It can also carry a message, in a
 run of alternating joiners, direction marks or controls, or a little at a time, in selectors and
 flags. So use `Policy.strict()` for source code, names and keys.
@@ -103,10 +107,10 @@ and proofs/purposes.stet says exactly what they are.
 
 **What's kept,** if the policy allows it
 - A joiner or non-joiner whose visible neighbors give it a purpose is still between those neighbors.
-  So is a soft hyphen, a grapheme joiner, Mongolian's separator, an opening direction control, the
+  So is a soft hyphen, a grapheme joiner, Mongolian's separator, an opener that isn't empty, the
   first word boundary there, and the first 8 cluster controls, such as Hangul's fillers. So is a
-  direction mark that isn't inside a word, or comes before an embedding or isolate. A character
-  that's there several times is only proved to be left at least once.
+  direction mark that isn't inside a word, or comes before an embedding or isolate that isn't empty.
+  A character that's there several times is only proved to be left at least once.
 - An emoji, a keycap, an ideograph, a Mongolian letter or a sign with variants keeps the selector
   that's straight after it, if that's a kind of selector that it takes.
 - A black flag with 3 to 7 tags and an end tag stays in one piece.
@@ -114,6 +118,8 @@ and proofs/purposes.stet says exactly what they are.
 **What's removed**
 - Every hidden character in the cleaned text has a purpose there that the policy allows. So no
   override is left unless the policy allows them, and nothing hidden is under `Policy.strict()`.
+- No empty pair is left. After each opener, a visible character or a direction mark comes before any
+  closer does.
 - A selector is left only straight after a visible character, a tag only in a whole flag, and a
   direction mark inside a word only if a direction control is there too.
 - At most one word boundary and 8 cluster controls are left between two visible characters. Nothing
@@ -145,8 +151,8 @@ and proofs/purposes.stet says exactly what they are.
 - Which closer goes with which opener, so that a lenient policy leaves each character under the same
   direction controls. The proof is only that they balance.
 - That a well-formed line reads in the same order after a lenient cleaning, unless it has a
-  direction mark inside a word, or ends with an empty isolate inside an empty embedding. The test's
-  lines have no digits, brackets or first-strong isolates.
+  direction mark inside a word. One that has an empty isolate reads as it would without its empty
+  pairs. The test's lines have no digits, brackets or first-strong isolates.
 - That a joiner is dropped as `:repeated` only straight after a kept copy of itself, so that a
   joiner, a non-joiner and a joiner all stay.
 - When else `:repeated` is given, which reason a removed closer gets, and the choice between

@@ -79,5 +79,11 @@ pub fn Class.joins_next(self) -> Bool { self is :dual_joining_letter | :mongolia
 // Whether it would join a cursive letter that came before it.
 pub fn Class.joins_previous(self) -> Bool { @joins_next() or self is :right_joining_letter }
 
+// Whether a pair of direction controls around it has something to act on. A mark counts, since one
+// that was let out of its isolate would act on the rest of the line.
+pub fn Class.fills_scope(self) -> Bool {
+  self is :direction_mark or not (@is_hidden or self is :line_break)
+}
+
 // A character together with its class.
 pub data Item { char: Char, class: Class }

@@ -7,6 +7,7 @@ import ./neighbors { Ahead, Behind, line_break }
 import ./policy { Policy }
 import ./proofs/pass
 import ./proofs/report { entries_of }
+import ./proofs/terms { awaited_by, filled_depth }
 import ./rules
 import ./scopes { Scope, Scopes }
 
@@ -38,17 +39,47 @@ pub fn run(chars: [Char], policy: Policy, classes: Classes) -> Outcome {
 // hidden character would take quadratic time on a long run of them.
 fn look_ahead(chars: [Char], classes: Classes) -> List<Ahead> {
   claim result.size == chars.size
-  claim every at in 0..chars.size { result[at] == pass.ahead_of(classes, chars[at + 1..]) }
+  claim every at in 0..chars.size { result[at] == pass.ahead_at(classes, chars, at + 1) }
 
+  depths = nesting_depths(chars, classes)
   var aheads = List.filled(chars.size, Ahead {}), ahead = Ahead {}
-  for at in reverse 0..chars.size {
-    invariant ahead == pass.ahead_of(classes, chars[at..])
 
+  // How many of the scopes that are open here last until something fills them.
+  var filled: Size = 0
+  for at in reverse 0..chars.size {
+    invariant ahead == pass.ahead_at(classes, chars, at)
+    invariant filled == filled_depth(classes, awaited_by(classes, chars[..at]), chars[at..])
+
+    proof pass.awaits_one_more(classes, chars, at)
     aheads[at] = ahead
-    ahead = ahead.preceded_by(Item { char: chars[at], class: classes.of(chars[at]) })
+    item = Item { char: chars[at], class: classes.of(chars[at]) }
+    prove item == pass.first_item(classes, chars[at..])
+    filled = if item.class.fills_scope() { depths[at] } else { min(filled, depths[at]) }
+    ahead = ahead.preceded_by(item, 0 < depths[at] <= filled)
   }
 
   aheads
+}
+
+// Returns how many scopes are open before each character.
+fn nesting_depths(chars: [Char], classes: Classes) -> List<Size> {
+  claim result.size == chars.size
+  claim every at in 0..chars.size { result[at] == awaited_by(classes, chars[..at]).size }
+
+  var depths = List.filled(chars.size, Size(0)), nest = Scopes.new()
+  for at, char in chars {
+    invariant pass.closers_of(nest.open) == awaited_by(classes, chars[..at])
+
+    proof pass.awaits_one_more(classes, chars, at)
+    prove pass.class_of(classes, char) == classes.of(char)
+
+    // Most text is outside any scope, and this saves looking up its classes.
+    if nest.open.is_empty() and scopes.control(char) is none { continue }
+    depths[at] = nest.open.size
+    nest.skip(Item { char, class: classes.of(char) })
+  }
+
+  depths
 }
 
 type Cleaner {

@@ -48,8 +48,10 @@ pub data Ahead {
   base: Class = :line_break,
   // Whether a joiner comes before `base`. It only matters where that joiner is sure to be kept.
   has_joiner: Bool = false,
-  // Whether each of these comes before `visible`. They too only matter where it's sure to be kept.
-  has_direction_mark: Bool = false,
+  // Whether a visible character or a direction mark comes before the innermost open scope ends.
+  fills_scope: Bool = false,
+  // Whether each of these comes before `visible`, and isn't empty. They too only matter where one
+  // is sure to be kept.
   has_embedding_or_isolate: Bool = false,
   has_override: Bool = false,
   // Whether the rest of the line has any right-to-left text.
@@ -83,17 +85,19 @@ pub fn Behind.then(self, item: Item, ahead: Ahead) -> Behind {
   }
 }
 
-// Returns what is ahead from one character earlier, where that character is `item`.
-pub fn Ahead.preceded_by(self, item: Item) -> Ahead {
+// Returns what is ahead from one character earlier, where that character is `item`. The caller
+// works out `fills_scope`, since what a closer ends depends on the text before it.
+pub fn Ahead.preceded_by(self, item: Item, fills_scope: Bool) -> Ahead {
   class = item.class
   is_base = not class.is_hidden and not class.is_mark()
-  is_override = scopes.is_override(item.char)
-  is_other_opener = scopes.control(item.char) is some(:opens(_)) and not is_override
+  is_filled_opener = @fills_scope and scopes.control(item.char) is some(:opens(_))
+  is_override = is_filled_opener and scopes.is_override(item.char)
+  is_other_opener = is_filled_opener and not is_override
   Ahead {
     visible: if class.is_hidden { @visible } else { class },
     base: if is_base { class } else { @base },
     has_joiner: class is :joiner or (@has_joiner and not is_base),
-    has_direction_mark: class.is_hidden and (@has_direction_mark or class is :direction_mark),
+    fills_scope,
     has_embedding_or_isolate: class.is_hidden and (@has_embedding_or_isolate or is_other_opener),
     has_override: class.is_hidden and (@has_override or is_override),
     has_right_to_left: class.is_right_to_left or (@has_right_to_left and class is not :line_break),

@@ -7,6 +7,7 @@ import ./neighbors { Behind }
 import ./proofs/decisions
 import ./proofs/joiners
 import ./proofs/leftovers
+import ./proofs/pairs
 import ./proofs/purposes { is_well_placed, place_of }
 import ./proofs/reasons
 import ./proofs/removal
@@ -141,6 +142,8 @@ pub proof fn no_empty_pair_is_left(text: Str, policy: Policy, classes: Classes, 
   require at < cleaned.size, place_of(classes, cleaned, at).is_opener()
 
   claim has_content_first(classes, cleaned[at + 1..])
+
+  pairs.none_is_empty(policy, classes, Behind {}, [], text.char_list(), at)
 }
 
 // So a zero-width space never stays in an English word, whatever else is in the text.

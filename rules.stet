@@ -20,8 +20,7 @@ pub fn judge(item: Item, behind: Behind, ahead: Ahead, policy: Policy) -> Reason
 }
 
 pub fn judge_opener(opener: Char, behind: Behind, ahead: Ahead, policy: Policy) -> Reason {
-  // A mark that was let out of its isolate would act on the rest of the line.
-  if ahead.visible is :line_break and not ahead.has_direction_mark { return :no_purpose }
+  if not ahead.fills_scope { return :no_purpose }
   if scopes.is_override(opener) and not policy.overrides { return :forces_order }
   judge_line(behind, ahead, policy)
 }

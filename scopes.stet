@@ -2,6 +2,8 @@
 
 import ./class { Item }
 import ./decision { Reason }
+import ./proofs/pass { closers_of }
+import ./proofs/terms { awaited_after }
 
 // An override is a kind of embedding, since the same character closes both.
 pub table Kind | closer: Char {
@@ -55,4 +57,26 @@ pub fn Scopes.is_cut_off_by(self, next: Item) -> Bool {
 pub fn Scopes.close(edit self, kind: Kind) -> Reason {
   if @open.last()?.kind != kind { return :closes_nothing }
   if @pop().is_kept { :ends_direction } else { :opener_removed }
+}
+
+// Opens and ends the scopes that `item` does, without judging it.
+pub fn Scopes.skip(edit self, item: Item) {
+  proved require item.class.is_hidden or control(item.char) is none
+  claim closers_of(@open) == awaited_after(closers_of(old @open), item)
+  claim terminates
+
+  while @is_cut_off_by(item) {
+    invariant awaited_after(closers_of(@open), item) == awaited_after(closers_of(old @open), item)
+    decreases @open.size
+
+    proof pass.follows_nesting(@open, item)
+    _ = @pop()
+  }
+
+  proof pass.follows_nesting(@open, item)
+  match control(item.char) {
+    some(:opens(kind)) => @push(Scope { kind, is_kept: false })
+    some(:closes(kind)) => _ = @close(kind)
+    none => {}
+  }
 }

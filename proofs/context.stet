@@ -6,7 +6,7 @@ import ../neighbors { Ahead, Behind }
 import ../policy { Policy }
 import ./pass { State, ahead_of, class_of, first_item, is_cut_off, state_after }
 import ./purposes { Side, end_of, start_of }
-import ./terms { first_visible, last_visible, visible }
+import ./terms { awaited_after, first_visible, last_visible, visible }
 
 // A joiner that was removed isn't in `behind`, but may be in the text.
 pub spec fn is_behind(behind: Behind, side: Side) -> Bool {
@@ -25,18 +25,23 @@ pub spec fn is_ahead(ahead: Ahead, side: Side) -> Bool {
     and ahead.base == side.base
     and ahead.has_right_to_left == side.has_right_to_left
     and ahead.has_joiner == side.has_joiner
-    and ahead.has_direction_mark == side.has_direction_mark
+    and ahead.fills_scope == side.fills_pair
     and ahead.has_embedding_or_isolate == side.has_embedding_or_isolate
     and (side.has_control or not (ahead.has_embedding_or_isolate or ahead.has_override))
 }
 
-pub proof fn sees_the_start(classes: Classes, chars: [Char]) {
-  claim is_ahead(ahead_of(classes, chars), start_of(classes, chars))
-}
+pub proof fn ahead_is_right(classes: Classes, awaited: [Char], chars: [Char]) {
+  spec ahead = ahead_of(classes, awaited, chars)
 
-pub proof fn ahead_is_right(classes: Classes, chars: [Char]) {
-  claim ahead_of(classes, chars).visible == first_visible(classes, chars, false)
-  claim ahead_of(classes, chars).base == first_visible(classes, chars, true)
+  decreases chars.size
+
+  claim is_ahead(ahead, start_of(classes, awaited, chars))
+  claim ahead.visible == first_visible(classes, chars, false)
+  claim ahead.base == first_visible(classes, chars, true)
+
+  if chars.size > 0 {
+    ahead_is_right(classes, awaited_after(awaited, first_item(classes, chars)), chars[1..])
+  }
 }
 
 pub spec fn describes(behind: Behind, classes: Classes, read: [Char]) -> Bool {

@@ -4,7 +4,7 @@ import ../class { Item }
 import ../classes { Classes }
 import ../neighbors { Ahead, line_break }
 import ../policy { Policy }
-import ./pass { State, ahead_of, first_item, last_state, state_after }
+import ./pass { State, ahead_at, first_item, last_state, state_after }
 import ./report { Entry, are_in_place, edited, encoded, hidden_places, judged_places }
 
 proof fn encodes_chars(chars: [Char]) {
@@ -81,7 +81,7 @@ pub proof fn reports_so_far(policy: Policy, classes: Classes, chars: [Char], cou
     reading_is_reported(
       before.closed_before(item),
       item,
-      ahead_of(classes, chars[count..]),
+      ahead_at(classes, chars, count),
       policy,
       read,
     )

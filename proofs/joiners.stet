@@ -5,10 +5,13 @@ import ../classes { Classes }
 import ../neighbors { Ahead, Behind }
 import ../policy { Policy }
 import ../scopes { Scope }
-import ./context { ahead_is_right, describes, sees_the_start }
-import ./pass { ahead_of, class_of, closer, first_item, is_cut_off, keeps, open_after, output }
+import ./context { ahead_is_right, describes }
+import ./pass {
+  ahead_at, ahead_of_first, class_of, closer, closers_of, first_item, is_cut_off, keeps, open_after,
+  output,
+}
 import ./purposes { place_of }
-import ./terms { is_allowed_joiner, is_in_gap, visible }
+import ./terms { awaited_after, awaited_by, is_allowed_joiner, is_in_gap, visible }
 
 spec fn is_allowed(policy: Policy, classes: Classes, chars: [Char], at: Int) -> Bool {
   require 0 <= at < chars.size
@@ -32,10 +35,9 @@ proof fn is_kept_or_repeated(
     is_allowed(policy, classes, chars, at),
     describes(behind, classes, chars[..at])
 
-  claim item == behind.last or keeps(policy, behind, open, item, ahead_of(classes, chars[at + 1..]))
+  claim item == behind.last or keeps(policy, behind, open, item, ahead_at(classes, chars, at + 1))
 
-  ahead_is_right(classes, chars[at + 1..])
-  sees_the_start(classes, chars[at + 1..])
+  ahead_is_right(classes, awaited_by(classes, chars[..at + 1]), chars[at + 1..])
 }
 
 // The pass has read as far as `from`. It either writes the joiner at `at`, or has just written it.
@@ -53,20 +55,24 @@ pub proof fn survives(
   require 0 <= from <= at < chars.size,
     is_allowed(policy, classes, chars, at),
     describes(behind, classes, chars[..from])
+  require awaited_after(closers_of(open), first_item(classes, chars[from..]))
+    == awaited_by(classes, chars[..from + 1])
   decreases (at - from, open.size)
 
   claim is_in_gap(classes, output(policy, classes, behind, open, chars[from..]), count, chars[at])
     or (count == 0 and behind.last == Item { char: chars[at], class: class_of(classes, chars[at]) })
 
   item = first_item(classes, chars[from..])
+  pass.follows_nesting(open, item)
   if is_cut_off(open, item) {
     scope = open[open.size - 1]
     next = if scope.is_kept { behind.then(closer(scope.kind), Ahead {}) } else { behind }
     survives(policy, classes, next, open[..open.size - 1], chars, from, at)
   } else if from < at {
-    ahead = ahead_of(classes, chars[from + 1..])
+    ahead = ahead_of_first(classes, open, chars[from..])
     is_kept = keeps(policy, behind, open, item, ahead)
     next = if is_kept { behind.then(item, ahead) } else { behind }
+    pass.awaits_one_more(classes, chars, from + 1)
     survives(policy, classes, next, open_after(open, item.char, is_kept), chars, from + 1, at)
   } else {
     is_kept_or_repeated(policy, classes, behind, open, chars, at)

@@ -9,6 +9,7 @@ import ../policy { Policy }
 import ../rules
 import ../scopes { Kind, Scope }
 import ./report { Entry }
+import ./terms { awaited_after, awaited_by, fills_pair }
 
 pub spec fn class_of(classes: Classes, c: Char) -> Class {
   opaque
@@ -27,9 +28,36 @@ pub spec fn first_item(classes: Classes, chars: [Char]) -> Item {
   }
 }
 
-pub spec fn ahead_of(classes: Classes, chars: [Char]) -> Ahead {
+// What is ahead at the start of `chars`, where the closers in `awaited` are due.
+pub spec fn ahead_of(classes: Classes, awaited: [Char], chars: [Char]) -> Ahead {
+  decreases chars.size
+
   if chars.size == 0 { return Ahead {} }
-  ahead_of(classes, chars[1..]).preceded_by(first_item(classes, chars))
+  item = first_item(classes, chars)
+  ahead_of(classes, awaited_after(awaited, item), chars[1..])
+    .preceded_by(item, fills_pair(classes, awaited, chars))
+}
+
+// What is ahead once `count` characters of a whole text have been read.
+pub spec fn ahead_at(classes: Classes, chars: [Char], count: Int) -> Ahead {
+  require 0 <= count <= chars.size
+
+  ahead_of(classes, awaited_by(classes, chars[..count]), chars[count..])
+}
+
+// What comes after the first of `chars`.
+pub spec fn ahead_of_first(classes: Classes, open: [Scope], chars: [Char]) -> Ahead {
+  require chars.size > 0
+
+  ahead_of(classes, awaited_after(closers_of(open), first_item(classes, chars)), chars[1..])
+}
+
+pub spec fn closers_of(open: [Scope]) -> [Char] {
+  claim result.size == open.size
+  claim result.has(Kind.isolate.closer) == (open.count(scope => scope.kind is :isolate) > 0)
+
+  innermost = open.last() else return []
+  closers_of(open[..open.size - 1]) + [innermost.kind.closer]
 }
 
 pub spec fn closer(kind: Kind) -> Item { Item { char: kind.closer, class: :invisible } }
@@ -60,6 +88,20 @@ pub spec fn open_after(open: [Scope], c: Char, is_kept: Bool) -> [Scope] {
   }
 }
 
+// The pass's scopes nest as UAX 9 says.
+pub proof fn follows_nesting(open: [Scope], item: Item) {
+  spec awaited = awaited_after(closers_of(open), item)
+
+  require item.class.is_hidden or scopes.control(item.char) is none
+
+  claim if is_cut_off(open, item) {
+    awaited_after(closers_of(open[..open.size - 1]), item) == awaited
+  } else {
+    closers_of(open_after(open, item.char, true)) == awaited
+      and closers_of(open_after(open, item.char, false)) == awaited
+  }
+}
+
 // What the pass writes for the rest of a text, from a given state.
 pub spec fn output(
   policy: Policy,
@@ -81,7 +123,7 @@ pub spec fn output(
 
   if chars.size == 0 { return [] }
   rest = chars[1..]
-  ahead = ahead_of(classes, rest)
+  ahead = ahead_of_first(classes, open, chars)
   if keeps(policy, behind, open, item, ahead) {
     [item.char]
       + output(policy, classes, behind.then(item, ahead), open_after(open, item.char, true), rest)
@@ -168,7 +210,7 @@ pub spec fn state_after(policy: Policy, classes: Classes, chars: [Char], count: 
   item = first_item(classes, chars[count - 1..])
   state_after(policy, classes, chars, count - 1)
     .closed_before(item)
-    .reading(item, ahead_of(classes, chars[count..]), policy)
+    .reading(item, ahead_at(classes, chars, count), policy)
 }
 
 pub spec fn last_state(policy: Policy, classes: Classes, chars: [Char]) -> State {
@@ -188,10 +230,19 @@ proof fn closing_is_a_step(state: State, policy: Policy, classes: Classes, rest:
   claim state.closed_before(next).finished(policy, classes, rest)
     == state.finished(policy, classes, rest)
   claim not is_cut_off(state.closed_before(next).open, next)
+  claim awaited_after(closers_of(state.closed_before(next).open), next)
+    == awaited_after(closers_of(state.open), next)
 
+  follows_nesting(state.open, next)
   if is_cut_off(state.open, next) {
     closing_is_a_step(state.closing_one(), policy, classes, rest)
   }
+}
+
+pub proof fn awaits_one_more(classes: Classes, chars: [Char], at: Int) {
+  require 0 <= at < chars.size
+  claim awaited_by(classes, chars[..at + 1])
+    == awaited_after(awaited_by(classes, chars[..at]), first_item(classes, chars[at..]))
 }
 
 // What has been written at any point, followed by what's still to be written, is the cleaned text.
@@ -200,12 +251,17 @@ pub proof fn splits_at(policy: Policy, classes: Classes, chars: [Char], count: I
   decreases count
   claim state_after(policy, classes, chars, count).finished(policy, classes, chars[count..])
     == cleaned(policy, classes, chars)
+  claim closers_of(state_after(policy, classes, chars, count).open)
+    == awaited_by(classes, chars[..count])
 
   if count > 0 {
     rest = chars[count - 1..]
     before = state_after(policy, classes, chars, count - 1)
     splits_at(policy, classes, chars, count - 1)
     closing_is_a_step(before, policy, classes, rest)
+    item = first_item(classes, rest)
+    follows_nesting(before.closed_before(item).open, item)
+    awaits_one_more(classes, chars, count - 1)
   }
 }
 

@@ -5,8 +5,10 @@ import ../class { Class }
 import ../classes { Classes }
 import ../decision { Reason }
 import ../policy { Policy }
-import ./pass { class_of }
-import ./terms { is_flag, is_letter, is_mark, is_right_to_left }
+import ./pass { class_of, first_item }
+import ./terms {
+  awaited_after, awaited_by, fills_pair, is_flag, is_letter, is_mark, is_right_to_left,
+}
 
 // The text on one side of a character.
 pub spec data Side {
@@ -15,8 +17,9 @@ pub spec data Side {
   base: Class,
   // Whether there's a joiner nearer than `base`.
   has_joiner: Bool,
-  // Whether each of these is nearer than `visible`.
-  has_direction_mark: Bool = false,
+  // Whether the innermost pair of direction controls has content on this side, if it's the later.
+  fills_pair: Bool = false,
+  // Whether each of these is nearer than `visible`. An embedding or isolate needs content to count.
   has_control: Bool = false,
   has_embedding_or_isolate: Bool = false,
   has_boundary: Bool = false,
@@ -35,9 +38,9 @@ spec fn Side.with_nearest(self, char: Char, class: Class) -> Side {
     return Side {
       ..self,
       has_joiner: @has_joiner or class is :joiner,
-      has_direction_mark: @has_direction_mark or class is :direction_mark,
       has_control: @has_control or char is '\u{202a}'..='\u{202e}' | '\u{2066}'..='\u{2069}',
-      has_embedding_or_isolate: @has_embedding_or_isolate or opens_embedding_or_isolate(char),
+      has_embedding_or_isolate: @has_embedding_or_isolate
+        or (opens_embedding_or_isolate(char) and @fills_pair),
       has_boundary: @has_boundary or class is :word_boundary,
       cluster_controls: @cluster_controls + if class is :cluster_control { 1 } else { 0 },
     }
@@ -63,9 +66,16 @@ pub spec fn end_of(classes: Classes, chars: [Char]) -> Side {
   end_of(classes, chars[..chars.size - 1]).with_nearest(last, class_of(classes, last))
 }
 
-pub spec fn start_of(classes: Classes, chars: [Char]) -> Side {
-  first = chars.first() else return edge()
-  start_of(classes, chars[1..]).with_nearest(first, class_of(classes, first))
+pub spec fn start_of(classes: Classes, awaited: [Char], chars: [Char]) -> Side {
+  decreases chars.size
+
+  if chars.size == 0 { return edge() }
+  first = first_item(classes, chars)
+  rest = start_of(classes, awaited_after(awaited, first), chars[1..])
+  Side {
+    ..rest.with_nearest(first.char, first.class),
+    fills_pair: fills_pair(classes, awaited, chars),
+  }
 }
 
 // A character where it stands.
@@ -78,7 +88,7 @@ pub spec fn place_of(classes: Classes, chars: [Char], at: Int) -> Place {
     before: end_of(classes, chars[..at]),
     char: chars[at],
     class: class_of(classes, chars[at]),
-    after: start_of(classes, chars[at + 1..]),
+    after: start_of(classes, awaited_by(classes, chars[..at + 1]), chars[at + 1..]),
   }
 }
 
@@ -102,11 +112,6 @@ pub spec fn Place.is_at_edge_of_control(self) -> Bool {
 
 pub spec fn Place.is_in_right_to_left_line(self) -> Bool {
   @before.has_right_to_left or @after.has_right_to_left
-}
-
-// Whether nothing that has a direction of its own comes after it in its line.
-spec fn Place.ends_line(self) -> Bool {
-  @after.visible is :line_break and not @after.has_direction_mark
 }
 
 spec fn Place.is_between_letters(self) -> Bool {
@@ -185,7 +190,7 @@ pub spec fn Place.serves(self, reason: Reason, policy: Policy) -> Bool {
       and not is_mark(@after.visible)
     :hyphenates => policy.soft_hyphens and @class is :soft_hyphen and @is_between_letters()
     :sets_direction => @may_set_direction(policy)
-      and (@class is :direction_mark or (@is_opener() and not @ends_line()))
+      and (@class is :direction_mark or (@is_opener() and @after.fills_pair))
       and (policy.overrides or not @is_override())
     // Another law says that each closer has an opener.
     :ends_direction => @is_closer()

@@ -9,9 +9,10 @@ import ../scopes { Scope }
 import ./context { is_ahead, is_behind, state_at }
 import ./decisions
 import ./leftovers { keeps_for_a_purpose }
-import ./pass { State, ahead_of, first_item, is_cut_off, last_state, reason_for }
+import ./pass { State, ahead_at, first_item, is_cut_off, last_state, reason_for }
 import ./purposes { Place, place_of }
 import ./report { Entry, encoded }
+import ./terms { awaited_by }
 
 proof fn gives_a_true_reason(
   policy: Policy,
@@ -61,11 +62,11 @@ pub proof fn explains(policy: Policy, classes: Classes, chars: [Char], at: Int) 
 
   state = state_at(policy, classes, chars, at)
   item = first_item(classes, chars[at..])
-  ahead = ahead_of(classes, chars[at + 1..])
+  ahead = ahead_at(classes, chars, at + 1)
   reason = reason_for(policy, state.behind, state.open, item, ahead)
   made = Entry { offset: state.offset, char: item.char, reason }
   context.behind_is_right(policy, classes, chars, at)
-  context.sees_the_start(classes, chars[at + 1..])
+  context.ahead_is_right(classes, awaited_by(classes, chars[..at + 1]), chars[at + 1..])
   gives_a_true_reason(policy, state.behind, state.open, place, ahead)
   decisions.reports_so_far(policy, classes, chars, at)
   closing_loses_no_entry(pass.state_after(policy, classes, chars, at), item, made)

@@ -6,17 +6,22 @@ import ../neighbors { Ahead, Behind }
 import ../policy { Policy }
 import ../rules
 import ../scopes { Scope }
-import ./pass { ahead_of, closer, first_item, is_cut_off, keeps, open_after, output }
-import ./terms { has_no_override, is_plain, looks_plain, visible }
+import ./pass {
+  ahead_of, ahead_of_first, closer, closers_of, first_item, is_cut_off, keeps, open_after, output,
+}
+import ./terms { awaited_after, has_no_override, is_plain, looks_plain, visible }
 
-proof fn sees_plain_text_ahead(classes: Classes, chars: [Char]) {
-  spec ahead = ahead_of(classes, chars)
+proof fn sees_plain_text_ahead(classes: Classes, awaited: [Char], chars: [Char]) {
+  spec ahead = ahead_of(classes, awaited, chars)
 
   require looks_plain(classes, chars)
+  decreases chars.size
 
   claim is_plain(ahead.visible) and is_plain(ahead.base) and not ahead.has_right_to_left
 
-  if chars.size > 0 { sees_plain_text_ahead(classes, chars[1..]) }
+  if chars.size > 0 {
+    sees_plain_text_ahead(classes, awaited_after(awaited, first_item(classes, chars)), chars[1..])
+  }
 }
 
 spec fn is_plain_behind(behind: Behind) -> Bool {
@@ -50,9 +55,9 @@ pub proof fn keeps_nothing_hidden(
   if is_cut_off(open, item) {
     keeps_nothing_hidden(policy, classes, behind, open[..open.size - 1], chars)
   } else if chars.size > 0 {
-    ahead = ahead_of(classes, chars[1..])
+    ahead = ahead_of_first(classes, open, chars)
     if policy != Policy.strict() {
-      sees_plain_text_ahead(classes, chars[1..])
+      sees_plain_text_ahead(classes, awaited_after(closers_of(open), item), chars[1..])
 
       // With plain text on both sides, no rule of the default policy applies.
       default_rules_refuse(item, behind, ahead)
@@ -81,7 +86,7 @@ pub proof fn keeps_no_override(
     next = if scope.is_kept { behind.then(closer(scope.kind), Ahead {}) } else { behind }
     keeps_no_override(policy, classes, next, open[..open.size - 1], chars)
   } else if chars.size > 0 {
-    ahead = ahead_of(classes, chars[1..])
+    ahead = ahead_of_first(classes, open, chars)
     is_kept = keeps(policy, behind, open, item, ahead)
     next = if is_kept { behind.then(item, ahead) } else { behind }
     keeps_no_override(policy, classes, next, open_after(open, item.char, is_kept), chars[1..])

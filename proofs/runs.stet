@@ -4,15 +4,17 @@ import ../classes { Classes }
 import ../neighbors { Ahead, Behind, line_break }
 import ../policy { Policy }
 import ../scopes { Scope }
-import ./context { is_behind, sees_the_start }
-import ./pass { ahead_of, class_of, closer, first_item, is_cut_off, keeps, open_after, output }
+import ./context { ahead_is_right, is_behind }
+import ./pass {
+  ahead_of, ahead_of_first, class_of, closer, first_item, is_cut_off, keeps, open_after, output,
+}
 import ./purposes { Side, end_of, is_well_placed }
-import ./terms { is_flag }
+import ./terms { awaited_by, is_flag }
 import ./twice
 
 proof fn counts_tags(classes: Classes, chars: [Char]) {
   decreases chars.size
-  claim if ahead_of(classes, chars).flag_tags is some(count) {
+  claim if ahead_of(classes, [], chars).flag_tags is some(count) {
     count < chars.size
       and class_of(classes, chars[Int(count)]) is :flag_end
       and every at in 0..Int(count) { class_of(classes, chars[at]) is :flag_tag }
@@ -75,11 +77,12 @@ pub proof fn all_are_well_placed(
     }
   } else {
     rest = chars[1..]
-    ahead = ahead_of(classes, rest)
+    ahead = ahead_of_first(classes, open, chars)
     is_kept = keeps(policy, behind, open, item, ahead)
     next = behind.then(item, ahead)
     next_open = open_after(open, item.char, is_kept)
     tail = whole[from + 1..]
+    pass.follows_nesting(open, item)
     prove if is_kept {
       whole[from] == item.char and tail == output(policy, classes, next, next_open, rest)
     }
@@ -87,10 +90,11 @@ pub proof fn all_are_well_placed(
     if not is_kept {
       all_are_well_placed(policy, classes, behind, next_open, rest, whole, from, flag, at)
     } else if from == at {
-      twice.sees_the_same_ahead(policy, classes, next, next_open, rest)
-      sees_the_start(classes, tail)
+      due = awaited_by(classes, whole[..at + 1])
+      twice.sees_the_same_ahead(policy, classes, next, next_open, rest, due)
+      ahead_is_right(classes, due, tail)
     } else if policy.emoji and item.class is :black_flag and next.is_in_flag {
-      twice.keeps_a_whole_flag(policy, classes, next, next_open, rest)
+      twice.keeps_a_whole_flag(policy, classes, next, next_open, rest, [])
       counts_tags(classes, tail)
       started = (from, from + Int(ahead.flag_tags else 0) + 2)
       all_are_well_placed(policy, classes, next, next_open, rest, whole, from + 1, started, at)

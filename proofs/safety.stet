@@ -4,7 +4,7 @@ import ../classes { Classes }
 import ../neighbors { Ahead, Behind }
 import ../policy { Policy }
 import ../scopes { Scope }
-import ./pass { ahead_of, closer, first_item, is_cut_off, keeps, open_after, output }
+import ./pass { ahead_of_first, closer, first_item, is_cut_off, keeps, open_after, output }
 import ./terms { is_balanced, visible }
 
 pub proof fn keeps_visible(
@@ -23,7 +23,7 @@ pub proof fn keeps_visible(
     next = if scope.is_kept { behind.then(closer(scope.kind), Ahead {}) } else { behind }
     keeps_visible(policy, classes, next, open[..open.size - 1], chars)
   } else if chars.size > 0 {
-    ahead = ahead_of(classes, chars[1..])
+    ahead = ahead_of_first(classes, open, chars)
     is_kept = keeps(policy, behind, open, item, ahead)
     next = if is_kept { behind.then(item, ahead) } else { behind }
     keeps_visible(policy, classes, next, open_after(open, item.char, is_kept), chars[1..])
@@ -52,7 +52,7 @@ pub proof fn balances(
     next = if scope.is_kept { behind.then(closer(scope.kind), Ahead {}) } else { behind }
     balances(policy, classes, next, open[..open.size - 1], chars)
   } else if chars.size > 0 {
-    ahead = ahead_of(classes, chars[1..])
+    ahead = ahead_of_first(classes, open, chars)
     is_kept = keeps(policy, behind, open, item, ahead)
     next = if is_kept { behind.then(item, ahead) } else { behind }
     balances(policy, classes, next, open_after(open, item.char, is_kept), chars[1..])

@@ -5,8 +5,10 @@ import ../neighbors { Behind }
 import ../policy { Policy }
 import ../scopes { Scope }
 import ./context { state_at }
-import ./pass { ahead_of, class_of, cleaned, first_item, output }
-import ./terms { from_visible, is_allowed_selector, is_flag, is_intact, visible }
+import ./pass {
+  ahead_at, ahead_of, ahead_of_first, class_of, cleaned, closers_of, first_item, output,
+}
+import ./terms { awaited_by, from_visible, is_allowed_selector, is_flag, is_intact, visible }
 
 proof fn skips_what_was_written(classes: Classes, written: [Char], rest: [Char]) {
   require rest.size > 0, not class_of(classes, rest[0]).is_hidden
@@ -21,7 +23,7 @@ spec fn written_after(policy: Policy, classes: Classes, chars: [Char], at: Int) 
   require 0 <= at < chars.size
 
   state = state_at(policy, classes, chars, at)
-  behind = state.behind.then(first_item(classes, chars[at..]), ahead_of(classes, chars[at + 1..]))
+  behind = state.behind.then(first_item(classes, chars[at..]), ahead_at(classes, chars, at + 1))
   output(policy, classes, behind, state.open, chars[at + 1..])
 }
 
@@ -46,7 +48,11 @@ pub proof fn keeps_selector(policy: Policy, classes: Classes, chars: [Char], at:
 
   finds_its_place(policy, classes, chars, at - 1)
   context.behind_is_right(policy, classes, chars, at - 1)
-  context.ahead_is_right(classes, chars[at + 1..])
+  context.ahead_is_right(
+    classes,
+    closers_of(state_at(policy, classes, chars, at - 1).open),
+    chars[at + 1..],
+  )
   prove chars[at..][1..] == chars[at + 1..]
   prove written_after(policy, classes, chars, at - 1).first() == chars[at]
 }
@@ -59,18 +65,19 @@ proof fn copies_tags(
   open: [Scope],
   chars: [Char],
   count: Int,
+  awaited: [Char],
 ) {
   require 0 <= count <= 7, count < chars.size, class_of(classes, chars[count]) is :flag_end
   require every at in 0..count { class_of(classes, chars[at]) is :flag_tag }
   decreases count
-  claim ahead_of(classes, chars).flag_tags is some(tags) and tags == count
+  claim ahead_of(classes, awaited, chars).flag_tags is some(tags) and tags == count
   claim if policy.emoji and behind.is_in_flag and behind.last.class is not :flag_end {
     chars[..count + 1].is_prefix_of(output(policy, classes, behind, open, chars))
   }
 
   if count > 0 {
-    next = behind.then(first_item(classes, chars), ahead_of(classes, chars[1..]))
-    copies_tags(policy, classes, next, open, chars[1..], count - 1)
+    next = behind.then(first_item(classes, chars), ahead_of_first(classes, open, chars))
+    copies_tags(policy, classes, next, open, chars[1..], count - 1, awaited)
   }
 }
 
@@ -80,7 +87,8 @@ pub proof fn keeps_flag(policy: Policy, classes: Classes, chars: [Char], start: 
 
   state = state_at(policy, classes, chars, start)
   tags = chars[start + 1..]
-  behind = state.behind.then(first_item(classes, chars[start..]), ahead_of(classes, tags))
+  awaited = awaited_by(classes, chars[..start + 1])
+  behind = state.behind.then(first_item(classes, chars[start..]), ahead_of(classes, awaited, tags))
   finds_its_place(policy, classes, chars, start)
-  copies_tags(policy, classes, behind, state.open, tags, end - start - 2)
+  copies_tags(policy, classes, behind, state.open, tags, end - start - 2, awaited)
 }

@@ -1,10 +1,10 @@
 // The words that the laws in proved.stet are stated in. They call none of the cleaner's rules, and
 // take only each character's class from the package.
 
-import ../class { Class }
+import ../class { Class, Item }
 import ../classes { Classes }
 import ../policy { Policy }
-import ./pass { class_of }
+import ./pass { class_of, first_item }
 
 pub spec fn visible(classes: Classes, chars: [Char]) -> [Char] {
   chars.filter(c => not class_of(classes, c).is_hidden)
@@ -30,6 +30,29 @@ pub spec fn is_balanced(classes: Classes, chars: [Char], awaited: [Char]) -> Boo
   }
 }
 
+// The closers that are due after one more character, in a text that needn't be balanced. These are
+// rules X2 to X8 of UAX 9.
+pub spec fn awaited_after(awaited: [Char], item: Item) -> [Char] {
+  decreases awaited.size
+  claim if item.char == '\u{2069}' { result.size <= awaited.size }
+
+  if item.class is :line_break { return [] }
+  match item.char {
+    '\u{202a}' | '\u{202b}' | '\u{202d}' | '\u{202e}' => awaited + ['\u{202c}']
+    '\u{2066}' | '\u{2067}' | '\u{2068}' => awaited + ['\u{2069}']
+    '\u{202c}' | '\u{2069}' if awaited.last() == item.char => awaited[..awaited.size - 1]
+    '\u{2069}' if awaited.has('\u{2069}') => awaited_after(awaited[..awaited.size - 1], item)
+    else => awaited
+  }
+}
+
+// The closers that are due at the end of `chars`.
+pub spec fn awaited_by(classes: Classes, chars: [Char]) -> [Char] {
+  if chars.size == 0 { return [] }
+  last = chars.size - 1
+  awaited_after(awaited_by(classes, chars[..last]), first_item(classes, chars[last..]))
+}
+
 // What a pair of direction controls has to hold, or else be empty.
 pub spec fn is_content(class: Class) -> Bool {
   class is :direction_mark or (not class.is_hidden and class is not :line_break)
@@ -40,6 +63,22 @@ pub spec fn has_content_first(classes: Classes, chars: [Char]) -> Bool {
   if chars.size == 0 or chars[0] is '\u{202c}' | '\u{2069}' { return false }
   class = class_of(classes, chars[0])
   is_content(class) or (class.is_hidden and has_content_first(classes, chars[1..]))
+}
+
+// How many of `awaited` are still due at the line's next content. The others' pairs get no more.
+pub spec fn filled_depth(classes: Classes, awaited: [Char], chars: [Char]) -> Int {
+  decreases chars.size
+  claim 0 <= result <= awaited.size
+
+  item = first_item(classes, chars)
+  if item.class is :line_break { return 0 }
+  if is_content(item.class) { return awaited.size }
+  min(awaited.size, filled_depth(classes, awaited_after(awaited, item), chars[1..]))
+}
+
+// Whether `chars` has content inside the innermost pair that's open.
+pub spec fn fills_pair(classes: Classes, awaited: [Char], chars: [Char]) -> Bool {
+  awaited.size > 0 and filled_depth(classes, awaited, chars) == awaited.size
 }
 
 // Whether `c` is among the hidden characters that follow the first `count` visible ones.

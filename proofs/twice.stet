@@ -6,29 +6,22 @@ import ../classes { Classes }
 import ../neighbors { Ahead, Behind }
 import ../policy { Policy }
 import ../scopes { Scope }
-import ./pass { ahead_of, closer, first_item, is_cut_off, keeps, open_after, output }
+import ./pairs { allows_direction }
+import ./pass {
+  ahead_of, ahead_of_first, closer, closers_of, first_item, is_cut_off, keeps, open_after, output,
+}
+import ./terms { awaited_after }
 
 // The joiner that a non-joiner's purpose may depend on is sure to be kept.
 spec fn keeps_next_joiner(policy: Policy, behind: Behind) -> Bool {
   policy.cursive_joiners and behind.base.joins_next() and behind.last.class is not :joiner
 }
 
-// So are the marks and openers that give each other a purpose.
+// So is the opener that a mark's purpose may depend on.
 spec fn keeps_direction(policy: Policy, behind: Behind, first: Ahead, second: Ahead) -> Bool {
-  is_right_to_left = behind.has_right_to_left or first.has_right_to_left
-  if not (policy.direction is :all_lines
-      or (policy.direction is :right_to_left and is_right_to_left)) {
-    return true
-  }
-
-  if first.visible is :line_break {
-    second.has_direction_mark
-      or not first.has_direction_mark
-      or behind.last.class is :direction_mark
-  } else {
-    (second.has_embedding_or_isolate or not first.has_embedding_or_isolate)
-      and (second.has_override or not (first.has_override and policy.overrides))
-  }
+  if not allows_direction(policy, behind, first) { return true }
+  (second.has_embedding_or_isolate or not first.has_embedding_or_isolate)
+    and (second.has_override or not (first.has_override and policy.overrides))
 }
 
 // What the second pass is sure to see ahead, given what the first one saw.
@@ -40,31 +33,44 @@ spec fn looks_alike(policy: Policy, behind: Behind, first: Ahead, second: Ahead)
     and keeps_direction(policy, behind, first, second)
 }
 
+// `awaited` is the closers that are due in the second pass, which make no difference.
 pub proof fn sees_the_same_ahead(
   policy: Policy,
   classes: Classes,
   behind: Behind,
   open: [Scope],
   chars: [Char],
+  awaited: [Char],
 ) {
   decreases (chars.size, open.size)
   claim looks_alike(
     policy,
     behind,
-    ahead_of(classes, chars),
-    ahead_of(classes, output(policy, classes, behind, open, chars)),
+    ahead_of(classes, closers_of(open), chars),
+    ahead_of(classes, awaited, output(policy, classes, behind, open, chars)),
   )
 
   item = first_item(classes, chars)
+  pass.follows_nesting(open, item)
   if is_cut_off(open, item) {
     scope = open[open.size - 1]
     next = if scope.is_kept { behind.then(closer(scope.kind), Ahead {}) } else { behind }
-    sees_the_same_ahead(policy, classes, next, open[..open.size - 1], chars)
+    due = if scope.is_kept { awaited_after(awaited, closer(scope.kind)) } else { awaited }
+    sees_the_same_ahead(policy, classes, next, open[..open.size - 1], chars, due)
   } else if chars.size > 0 {
-    ahead = ahead_of(classes, chars[1..])
+    ahead = ahead_of_first(classes, open, chars)
     is_kept = keeps(policy, behind, open, item, ahead)
     next = if is_kept { behind.then(item, ahead) } else { behind }
-    sees_the_same_ahead(policy, classes, next, open_after(open, item.char, is_kept), chars[1..])
+    due = if is_kept { awaited_after(awaited, item) } else { awaited }
+    sees_the_same_ahead(
+      policy,
+      classes,
+      next,
+      open_after(open, item.char, is_kept),
+      chars[1..],
+      due,
+    )
+    pairs.stays_filled(policy, classes, behind, open, chars, awaited)
   }
 }
 
@@ -74,21 +80,19 @@ pub proof fn keeps_a_whole_flag(
   behind: Behind,
   open: [Scope],
   chars: [Char],
+  awaited: [Char],
 ) {
-  require policy.emoji, behind.is_in_flag, behind.last.class is not :flag_end
-  require ahead_of(classes, chars).flag_tags is not none
-  claim ahead_of(classes, output(policy, classes, behind, open, chars)).flag_tags
-    == ahead_of(classes, chars).flag_tags
+  spec tags = ahead_of(classes, closers_of(open), chars).flag_tags
+
+  require policy.emoji, behind.is_in_flag, behind.last.class is not :flag_end, tags is not none
+  decreases chars.size
+
+  claim ahead_of(classes, awaited, output(policy, classes, behind, open, chars)).flag_tags == tags
 
   item = first_item(classes, chars)
   if item.class is :flag_tag {
-    keeps_a_whole_flag(
-      policy,
-      classes,
-      behind.then(item, ahead_of(classes, chars[1..])),
-      open,
-      chars[1..],
-    )
+    next = behind.then(item, ahead_of_first(classes, open, chars))
+    keeps_a_whole_flag(policy, classes, next, open, chars[1..], awaited)
   }
 }
 
@@ -98,16 +102,18 @@ proof fn makes_no_new_flag(
   behind: Behind,
   open: [Scope],
   chars: [Char],
+  awaited: [Char],
 ) {
   require not (policy.emoji and behind.is_in_flag)
   decreases (chars.size, open.size)
-  claim ahead_of(classes, output(policy, classes, behind, open, chars)).flag_tags is none
+  claim ahead_of(classes, awaited, output(policy, classes, behind, open, chars)).flag_tags is none
 
   item = first_item(classes, chars)
   if is_cut_off(open, item) {
-    makes_no_new_flag(policy, classes, behind, open[..open.size - 1], chars)
+    makes_no_new_flag(policy, classes, behind, open[..open.size - 1], chars, awaited)
   } else if chars.size > 0 {
-    makes_no_new_flag(policy, classes, behind, open_after(open, item.char, false), chars[1..])
+    next_open = open_after(open, item.char, false)
+    makes_no_new_flag(policy, classes, behind, next_open, chars[1..], awaited)
   }
 }
 
@@ -133,6 +139,7 @@ proof fn keeps_again(
   require item.class is :invisible or scopes.control(item.char) is none
   require keeps(policy, behind, open, item, first)
   require looks_alike(policy, behind.then(item, first), first, second)
+  require second.fills_scope or scopes.control(item.char) is not some(:opens(_))
   claim keeps(policy, second_behind(policy, behind), kept_scopes(open), item, second)
 }
 
@@ -156,21 +163,25 @@ pub proof fn changes_nothing(
     changes_nothing(policy, classes, next, open[..open.size - 1], chars)
   } else if chars.size > 0 {
     rest = chars[1..]
-    ahead = ahead_of(classes, rest)
+    ahead = ahead_of_first(classes, open, chars)
     is_kept = keeps(policy, behind, open, item, ahead)
     next = if is_kept { behind.then(item, ahead) } else { behind }
     next_open = open_after(open, item.char, is_kept)
     changes_nothing(policy, classes, next, next_open, rest)
     if is_kept {
       tail = output(policy, classes, next, next_open, rest)
-      second = ahead_of(classes, tail)
-      sees_the_same_ahead(policy, classes, next, next_open, rest)
+      awaited = closers_of(kept_scopes(open))
+      due = awaited_after(awaited, item)
+      second = ahead_of(classes, due, tail)
+      pass.follows_nesting(open, item)
+      pairs.stays_filled(policy, classes, behind, open, chars, awaited)
+      sees_the_same_ahead(policy, classes, next, next_open, rest, due)
       keeps_again(policy, behind, open, item, ahead, second)
       if item.class is :black_flag {
         if policy.emoji and next.is_in_flag {
-          keeps_a_whole_flag(policy, classes, next, next_open, rest)
+          keeps_a_whole_flag(policy, classes, next, next_open, rest, due)
         } else {
-          makes_no_new_flag(policy, classes, next, next_open, rest)
+          makes_no_new_flag(policy, classes, next, next_open, rest, due)
         }
       }
 

@@ -23,6 +23,8 @@ fn main() {
   marks = "\u{64e}\u{200c}".repeat(count)
   check("joiners among marks", "ب{marks}ب", "ب{marks}ب")
 
+  check("a deep empty nest", "א{"\u{2067}\u{202b}".repeat(count)}{"\u{2069}".repeat(count)}ב", "אב")
+
   openers = "\u{202b}".repeat(count)
   check(
     "stray closers in a deep nest",

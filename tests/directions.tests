@@ -48,7 +48,6 @@ test "controls that are closed stay as they are" {
     "<RLE>א <LRE>C++<PDF><PDF>",
     "<FSI><FSI>א<PDI><PDI>",
     "<RLE>א<PDF><LRM>b",
-    "א<RLI><PDI><RLE><PDF>b",
   )
 
   expect cleaned(text) == text

@@ -33,6 +33,7 @@ test "a pair that holds only junk and other empty pairs is empty, and gets no cl
 }
 
 test "an empty pair takes nothing else with it" {
+  expect cleaned("א<RLI><PDI><RLE><PDF>b") == "אb"
   expect cleaned("ب<RLI><ZWNJ><PDI>ب") == "ب<ZWNJ>ب"
   expect cleaned("א<LRM><RLE><LRI><PDI>ב<PDF>") == "א<LRM><RLE>ב<PDF>"
   expect cleaned("א!<RLI><PDI><RLM>") == "א!<RLM>"

@@ -100,18 +100,25 @@ fn has_mark_in_word(chars: [Char]) -> Bool {
     .any(gap => gap.size > 0 and gap.all(c => c == lrm or c == rlm))
 }
 
-// The other is an empty isolate inside an embedding that has nothing else, at the end of the line.
-fn ends_in_empty_nest(chars: [Char]) -> Bool {
-  last = chars.find_last_where(c => is_visible(c) or c == lrm or c == rlm) else return false
-  tail = chars[last..]
-  embedding = tail.find_where(c => c is '\u{202a}' | '\u{202b}' | '\u{202e}') else return false
-  tail[embedding..].any(c => c is '\u{2066}' | '\u{2067}')
+// The other is an empty isolate, along with the empty pairs around it.
+fn without_empty_pairs(line: Str) -> Text {
+  var rest: Text = line
+  while Pair.all.first_where(each_pair => rest.contains(each_pair.empty())) is some(pair) {
+    rest = rest.replace(pair.empty(), "")
+  }
+
+  rest
 }
 
+fn Pair.empty(self) -> Text { "{@opener}{@closer}" }
+
+// A line that has an empty isolate has to read as it would without its empty pairs.
 fn is_reordered(line: Str) -> Bool {
-  if has_mark_in_word(line.char_list()) or ends_in_empty_nest(line.char_list()) { return false }
+  filled = without_empty_pairs(line)
+  if has_mark_in_word(filled.char_list()) { return false }
+  expected = if filled.count("\u{2069}") < line.count("\u{2069}") { filled[..] } else { line }
   cleaned = invisibles.clean(line, Policy.lenient()).text
-  [0, 1].any(base => reading_order(cleaned, base) != reading_order(line, base))
+  [0, 1].any(base => reading_order(cleaned, base) != reading_order(expected, base))
 }
 
 // Returns every well-formed line of this many characters, where a pair of controls counts as one.
