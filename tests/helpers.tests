@@ -9,6 +9,7 @@ const names: List<(Text, Text)> = [
   ("<WJ>", "\u{2060}"),
   ("<LRM>", "\u{200e}"),
   ("<RLM>", "\u{200f}"),
+  ("<ALM>", "\u{61c}"),
   ("<LRE>", "\u{202a}"),
   ("<RLE>", "\u{202b}"),
   ("<PDF>", "\u{202c}"),

@@ -26,7 +26,7 @@ test "everyday words keep what they need" {
     "བོད<ZWSP>ཡིག",      // Tibetan
     "ꦧꦱ<ZWSP>ꦗꦮ",      // Javanese
     "ᬩᬲ<ZWSP>ᬩᬮᬶ",      // Balinese
-    "\u{61c}-١٢",      // A negative number in Arabic
+    "<ALM>-١٢",        // A negative number in Arabic
     "\u{fefb}!<RLM>",  // Presentation forms, as copied from a PDF
     "\u{fb2a}!<RLM>",
     "渡邉\u{e0104}",  // A Japanese surname

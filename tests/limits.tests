@@ -1,0 +1,85 @@
+// The limits on the joiners, openers and direction marks between two visible characters.
+
+import invisibles { Policy, Reason }
+
+import ./helpers { cleaned, reasons, spell }
+
+fn times(count: Size, reason: Reason) -> List<Reason> { List.filled(count, reason) }
+
+test "two joiners and two non-joiners stay" {
+  text = "ب{"<ZWJ><ZWNJ>".repeat(500)}ب"
+  policy = each(Policy {}, Policy.lenient())
+  expect cleaned(text, policy) == "ب<ZWJ><ZWNJ><ZWJ><ZWNJ>ب"
+  expect reasons(text, policy) == times(4, :shapes_letter) + times(996, :no_purpose)
+}
+
+test "a non-joiner goes if its only purpose was a joiner that's over the limit" {
+  text = "ب{"<ZWJ><ZWNJ>".repeat(500)} x"
+  expect cleaned(text) == "ب<ZWJ><ZWNJ><ZWJ> x"
+  expect reasons(text) == times(3, :shapes_letter) + times(997, :no_purpose)
+}
+
+test "a non-joiner stays for a joiner past a combining mark, where the count starts again" {
+  expect cleaned("ب{"<ZWJ><ZWNJ>".repeat(3)}\u{64e}<ZWJ> ")
+    == "ب<ZWJ><ZWNJ><ZWJ><ZWNJ>\u{64e}<ZWJ> "
+}
+
+test "four direction marks stay" {
+  text = "א {"<LRM><RLM><ALM>".repeat(300)}x"
+  expect cleaned(text) == "א <LRM><RLM><ALM><LRM>x"
+  expect reasons(text) == times(4, :sets_direction) + times(896, :no_purpose)
+}
+
+test "the count of marks starts again only after a control that stays" {
+  four = "<LRM><RLM><LRM><RLM>"
+  six = "{four}<LRM><RLM>"
+  expect cleaned("א {six}<RLI>{six}<RLE>{six}<PDI>{six}")
+    == "א {four}<RLI>{four}<RLE>{four}<PDF><PDI>{four}"
+
+  for removed in ["<RLO>", "<PDF>", "<RLI><PDI>"] {
+    expect cleaned("א {four}{removed}{four}x") == "א {four}x"
+  }
+}
+
+test "four openers stay, each with its closer" {
+  text = "א {"<RLE><LRI>".repeat(50)}x"
+  expect cleaned(text) == "א <RLE><LRI><RLE><LRI>x<PDI><PDF><PDI><PDF>"
+  expect reasons(text) == times(4, :sets_direction) + times(96, :no_purpose) + times(4, :left_open)
+}
+
+test "openers count whether or not they nest, and a cut one takes its own closer" {
+  pair = "<RLI><LRM><PDI>"
+  expect cleaned("א{pair.repeat(5)}") == "א{pair.repeat(4)}<LRM>"
+  expect reasons("א{pair.repeat(5)}")[12..] == [:no_purpose, :sets_direction, :opener_removed]
+}
+
+test "removed characters don't count toward a limit" {
+  expect cleaned("<ZWNJ><ZWJ><ZWJ><ZWNJ><ZWJ><ZWNJ>ب") == "<ZWJ><ZWNJ><ZWJ><ZWNJ>ب"
+  expect cleaned("א {"<LRM>".repeat(5)}<RLM>") == "א <LRM><RLM>"
+  expect cleaned("{"<RLO><LRI><PDI>".repeat(4)}<RLE>א") == "<RLE>א<PDF>"
+}
+
+test "one that would have gone anyway keeps its reason" {
+  expect reasons("ب<ZWJ><ZWNJ><ZWJ><ZWNJ><ZWSP><ZWNJ>ب").last() == :repeated
+  expect reasons("ب{"<ZWJ><ZWNJ>".repeat(3)}<ZWNJ>ب").last() == :repeated
+  expect reasons("א <LRM><RLM><LRM><RLM><ZWJ><RLM>").last() == :repeated
+  expect reasons("{"<RLE>".repeat(4)}<RLO>א")[4] == :forces_order
+}
+
+test "the labeled version shows all that is cut" {
+  expect invisibles.annotate(spell("{"<RLE>".repeat(5)}א{"<PDF>".repeat(5)}")).text
+    == spell("{"<RLE>".repeat(4)}[RLE]א[PDF]{"<PDF>".repeat(4)}")
+}
+
+test "runs within the limits stay as they are" {
+  text = each(
+    "ل<ZWJ><ZWNJ><ZWJ>ا",
+    "א<LRM><RLE>ב<PDF>",
+    "א!?<RLI><RLM><PDI>",
+    "<RLE><RLE><RLE>א<PDF><PDF><PDF>",
+    "א <LRM><RLM><LRM><RLM><RLI><LRM><PDI>x",
+    "{"<RLE>א".repeat(6)}{"<PDF>".repeat(6)}",
+  )
+
+  expect cleaned(text) == text
+}
