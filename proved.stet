@@ -16,8 +16,9 @@ import ./proofs/runs
 import ./proofs/safety
 import ./proofs/sequences
 import ./proofs/terms {
-  has_content_first, has_no_override, is_allowed_joiner, is_allowed_selector, is_balanced, is_flag,
-  is_in_gap, is_intact, is_letter, is_mark, is_plain, looks_plain, shapes_its_neighbors, visible,
+  Limited, has_content_first, has_no_override, is_allowed_joiner, is_allowed_selector, is_balanced,
+  is_flag, is_in_gap, is_intact, is_letter, is_mark, is_plain, is_within_limit, looks_plain,
+  shapes_its_neighbors, visible,
 }
 import ./proofs/twice
 
@@ -144,6 +145,10 @@ pub proof fn no_empty_pair_is_left(text: Str, policy: Policy, classes: Classes, 
   claim has_content_first(classes, cleaned[at + 1..])
 
   pairs.none_is_empty(policy, classes, Behind {}, [], text.char_list(), at)
+}
+
+pub proof fn no_run_is_over_its_limit(text: Str, policy: Policy, classes: Classes, kind: Limited) {
+  claim is_within_limit(classes, clean(text, policy, classes).text.char_list(), kind, 0)
 }
 
 // So a zero-width space never stays in an English word, whatever else is in the text.

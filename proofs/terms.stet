@@ -81,6 +81,37 @@ pub spec fn fills_pair(classes: Classes, awaited: [Char], chars: [Char]) -> Bool
   awaited.size > 0 and filled_depth(classes, awaited, chars) == awaited.size
 }
 
+// The kinds of hidden character that only a few of may stay in one place.
+pub table Limited | most: Int {
+  joiner          | 2
+  non_joiner      | 2
+  opener          | 4
+  direction_mark  | 4
+}
+
+pub spec fn limited_kind(item: Item) -> Limited? {
+  match item.class {
+    _ if item.char is '\u{202a}' | '\u{202b}' | '\u{202d}' | '\u{202e}' => :opener
+    _ if item.char is '\u{2066}'..='\u{2068}' => :opener
+    :joiner => :joiner
+    :non_joiner => :non_joiner
+    :direction_mark => :direction_mark
+    else => none
+  }
+}
+
+// Whether no run has too many of a kind, where the one that `chars` continues has `count` already.
+// A visible character ends a run. For direction marks, so does a direction control.
+pub spec fn is_within_limit(classes: Classes, chars: [Char], kind: Limited, count: Int) -> Bool {
+  if count > kind.most { return false }
+  if chars.size == 0 { return true }
+  item = first_item(classes, chars)
+  is_control = item.char is '\u{202a}'..='\u{202e}' | '\u{2066}'..='\u{2069}'
+  ends_run = not item.class.is_hidden or (kind is :direction_mark and is_control)
+  next = if ends_run { 0 } else if limited_kind(item) == kind { count + 1 } else { count }
+  is_within_limit(classes, chars[1..], kind, next)
+}
+
 // Whether `c` is among the hidden characters that follow the first `count` visible ones.
 pub spec fn is_in_gap(classes: Classes, chars: [Char], count: Int, c: Char) -> Bool {
   if chars.size == 0 { return false }

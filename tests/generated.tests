@@ -3,10 +3,10 @@
 import invisibles { Class, Classes }
 
 // A few characters of each kind, so that they often meet.
-const visible_chars: List<Char> =
+pub const visible_chars: List<Char> =
   "aé1 \n\r\u{2028}אباکกᠠ葛∩❤🏴🏽🇳\u{94d}\u{301}\u{9c1}\u{20e3}\u{1100}".char_list()
 
-const hidden_chars: List<Char> = [
+pub const hidden_chars: List<Char> = [
   '\u{0}', '\u{ad}', '\u{34f}', '\u{115f}', '\u{1160}', '\u{180b}', '\u{180c}', '\u{180e}',
   '\u{200b}', '\u{200c}', '\u{200d}', '\u{200e}', '\u{200f}', '\u{2060}', '\u{202a}', '\u{202b}',
   '\u{202c}', '\u{202d}', '\u{202e}', '\u{2066}', '\u{2067}', '\u{2068}', '\u{2069}', '\u{fe00}',

@@ -2,6 +2,7 @@
 
 import invisibles { Policy, Reason }
 
+import ./generated { all_texts, hidden_chars, visible_chars }
 import ./helpers { cleaned, reasons, spell }
 
 fn times(count: Size, reason: Reason) -> List<Reason> { List.filled(count, reason) }
@@ -82,4 +83,15 @@ test "runs within the limits stay as they are" {
   )
 
   expect cleaned(text) == text
+}
+
+// This doesn't look at which characters have limits, so it would find a kind that lacks one.
+test "by default, no two hidden characters can carry a message of any length" {
+  before = each(visible_chars)
+  for unit in all_texts(Text.from_chars(hidden_chars), 2) {
+    for after in [before, 'ب', '\u{9c1}'] {
+      short = invisibles.clean("{before}{unit.repeat(5)}{after}").text
+      expect invisibles.clean("{before}{unit.repeat(6)}{after}").text == short
+    }
+  }
 }
