@@ -1,20 +1,24 @@
 # Notes
 
 ## Open questions
-- **Should a long run of alternating joiners be kept?** We keep it, since the spec says "always
-  kept", so it can carry a message of any length beside an Arabic letter or a virama. So can
-  direction marks and nested controls in a right-to-left line, even inside a Latin word. We
-  could cut each run down to the few that change how the text is drawn.
+- **Should soft hyphens and Mongolian's separator have a limit too?** If a policy allows both, as
+  `Policy.lenient()` does, any number can alternate beside a Mongolian letter, and carry a message.
+  So can two characters that a user puts in one of those classes, or in the grapheme joiner's. We
+  keep them, since a text within the limits has to be cleaned as before. One of each would be enough.
 
 ## Rules that must always hold
 1. Every character that I can see is still there, in the same order, and none is added. That means
    code points, so two that a removed character kept apart may merge, as 👍 and a skin tone do.
-2. A joiner that stands where my policy allows one is never lost.
+2. A joiner that stands where my policy allows one is never lost. No policy allows one that's over
+   the limit in rule 8.
 3. No direction control stays open past the end of its line.
 4. Cleaning twice gives the same text as cleaning once.
 5. I'm told what happened to every hidden character, and why.
 6. The labeled version shows exactly what cleaning would remove, and changes nothing else.
 7. No empty pair of direction controls is left in a cleaned text.
+8. Between two visible characters, or between one and the edge of its line, no more are left than two
+   joiners, two non-joiners, four openers and four direction marks. The count of marks starts again
+   after each direction control that's kept or added.
 
 ## Other rules
 - The rules go by classes, and not by exact sequences. The standard classes are the default, and the
@@ -28,9 +32,13 @@
   direction control. So a doubled joiner is cut to one.
 - Between two visible characters, only the first zero-width space or word joiner is kept, and only
   the first 8 of Hangul's, Duployan's or music's controls. Two notes can need that many.
+- A character that's over a limit of rule 8 is said to serve no purpose, if it would otherwise have
+  stayed. That holds even where it only follows a kept copy of itself because a joiner, a mark or an
+  opener between them was cut. One that would have gone anyway keeps its reason.
 - A Mongolian variation selector is kept only straight after its letter or that letter's mark, so
   one that follows a kept joiner is removed.
 - A non-joiner between a cursive letter and a joiner is kept, since it changes the letter's shape.
+  It goes if that joiner is over the limit, unless it has another purpose.
 - Adlam's nasalization sign and Syriac's abbreviation mark count as marks, since letters join across
   them. Like other marks, they don't make a line right-to-left by themselves.
 - A flag's tags are 3 to 7 lowercase letters or digits and an end tag, straight after a black flag.

@@ -59,13 +59,23 @@ A `Decision` has the `char`, its byte `offset` in your text, a `reason` (see dec
 | `direction` | `:right_to_left` | Direction marks, embeddings and isolates, in lines that have right-to-left text. It can also be `:all_lines` or `:no_lines`. |
 | `overrides` | false | Direction overrides too, in those lines |
 
+## Empty pairs and long runs
 Under every policy, an empty pair is removed. That's an opening direction control, with its closer
-if it has one, that has no visible character and no direction mark inside it, at any depth. Removing
-an empty isolate may change how its line is drawn.
+if it has one, that has no visible character and no direction mark inside it, at any depth.
 
-What's kept can still reorder a line that has right-to-left text. It can also carry a message, in a
-run of alternating joiners, direction marks or controls, or a little at a time, in selectors and
-flags. So use `Policy.strict()` for source code, names and keys.
+Every policy cuts long runs short, too. Between two visible characters, or between one and the edge
+of its line, no more than these stay, of those that the other rules would keep:
+- the first two joiners and the first two non-joiners
+- the first four openers, each with its closer
+- the first four direction marks, counted anew after each direction control that's kept or added
+
+An empty pair's opener and a character that's cut get the reason `:no_purpose`. **Removing an empty
+isolate, or cutting a run, may change how that line is drawn.**
+
+What's kept can still reorder a line that has right-to-left text. **A message can still be spread
+thinly through a long text,** in joiners, direction marks and controls, selectors and flags. If you
+allow soft hyphens, one can also be put in a run of them and Mongolian's separator, which has no
+limit. So use `Policy.strict()` for source code, names and keys.
 
 ## Classes
 The rules know a character only by its class, such as `:emoji`, `:virama` or `:joiner`. class.stet
@@ -111,6 +121,8 @@ and proofs/purposes.stet says exactly what they are.
   first word boundary there, and the first 8 cluster controls, such as Hangul's fillers. So is a
   direction mark that isn't inside a word, or comes before an embedding or isolate that isn't empty.
   A character that's there several times is only proved to be left at least once.
+- The exception is a joiner, non-joiner, opener or direction mark that has a limit's worth of its
+  kind before it between those neighbors. It may go, but only if that many are left there.
 - An emoji, a keycap, an ideograph, a Mongolian letter or a sign with variants keeps the selector
   that's straight after it, if that's a kind of selector that it takes.
 - A black flag with 3 to 7 tags and an end tag stays in one piece.
@@ -120,6 +132,7 @@ and proofs/purposes.stet says exactly what they are.
   override is left unless the policy allows them, and nothing hidden is under `Policy.strict()`.
 - No empty pair is left. After each opener, a visible character or a direction mark comes before any
   closer does.
+- No run of joiners, non-joiners, openers or direction marks is left over its limit.
 - A selector is left only straight after a visible character, a tag only in a whole flag, and a
   direction mark inside a word only if a direction control is there too.
 - At most one word boundary and 8 cluster controls are left between two visible characters. Nothing
@@ -149,13 +162,16 @@ and proofs/purposes.stet says exactly what they are.
   it for its purpose, and a direction mark inside a word when it follows a control or comes before
   an override.
 - Which closer goes with which opener, so that a lenient policy leaves each character under the same
-  direction controls. The proof is only that they balance.
+  direction controls, up to the limit on openers. The proof is only that they balance.
+- That what's left of a long run is exactly its first few, and that more marks stay after each
+  direction control.
 - That a well-formed line reads in the same order after a lenient cleaning, unless it has a
-  direction mark inside a word. One that has an empty isolate reads as it would without its empty
-  pairs. The test's lines have no digits, brackets or first-strong isolates.
+  direction mark inside a word or a run over a limit. One that has an empty isolate reads as it
+  would without its empty pairs. The test's lines have no digits, brackets or first-strong isolates.
 - That a joiner is dropped as `:repeated` only straight after a kept copy of itself, so that a
   joiner, a non-joiner and a joiner all stay.
 - When else `:repeated` is given, which reason a removed closer gets, and the choice between
-  `:no_purpose` and `:not_allowed` where it depends on other hidden characters.
-- That cleaning joiners doesn't change the shape of an Arabic letter.
+  `:no_purpose` and `:not_allowed` where it depends on other hidden characters. That includes the
+  reason for an empty pair's opener, and for a character over a limit.
+- That cleaning joiners doesn't change the shape of an Arabic letter, unless a run is cut.
 - That texts of millions of characters are cleaned quickly, whatever their shape (test/large.stet).

@@ -86,6 +86,8 @@ type Cleaner {
   kept: List<Char> = [],
   decisions: List<Decision> = [],
   behind: Behind = Behind {},
+  // What `behind.last` would be if no run were cut short. It affects only the reasons.
+  uncut_last: Item = line_break,
   scopes: Scopes = Scopes.new(),
   // How many bytes of the text have been read.
   offset: Size = 0,
@@ -96,6 +98,7 @@ spec fn Cleaner.state(self) -> pass.State {
     kept: @kept,
     entries: entries_of(@decisions),
     behind: @behind,
+    uncut_last: @uncut_last,
     open: @scopes.open,
     offset: @offset,
   }
@@ -134,18 +137,23 @@ fn Cleaner.read(edit self, item: Item, ahead: Ahead, policy: Policy) {
 }
 
 fn Cleaner.judge(edit self, item: Item, ahead: Ahead, policy: Policy) -> Reason {
-  match scopes.control(item.char) {
-    none => rules.judge(item, @behind, ahead, policy)
-    some(:closes(kind)) => @scopes.close(kind)
-    some(:opens(kind)) => {
-      reason = rules.judge_opener(item.char, @behind, ahead, policy)
-      @scopes.push(Scope { kind, is_kept: reason.action is :kept })
-      reason
-    }
+  control = scopes.control(item.char)
+  if control is some(:closes(kind)) { return @scopes.close(kind) }
+  reason = rules.judge(item, @behind, ahead, policy)
+  is_kept = reason.action is :kept
+  if control is some(:opens(kind)) { @scopes.push(Scope { kind, is_kept }) }
+
+  // A cut can bring the rest of a run up against a kept copy, which it didn't repeat in the text.
+  if not is_kept and rules.stays_without_limits(item, @uncut_last, @behind, ahead, policy) {
+    @uncut_last = item
+    if not @behind.tally.has_room_for(item) { return :no_purpose }
   }
+
+  reason
 }
 
 fn Cleaner.keep(edit self, item: Item, ahead: Ahead) {
   @kept.push(item.char)
+  @uncut_last = item
   @behind = @behind.then(item, ahead)
 }

@@ -4,6 +4,7 @@
 // here may depend on a character that ends up being removed.
 
 import ./class { Class, Item }
+import ./limits { Tally }
 import ./scopes
 
 // The code of a region, such as gbsct for Scotland, has this many tags.
@@ -30,10 +31,11 @@ pub data Behind {
   base: Class = :line_break,
   // Whether a joiner has been kept since `base`.
   has_joiner: Bool = false,
-  // What has been kept since `visible`: a direction control, a word boundary and cluster controls.
+  // What has been kept since `visible`. `has_control` is for direction controls.
   has_control: Bool = false,
   has_boundary: Bool = false,
   cluster_controls: ClusterControlCount = 0,
+  tally: Tally = Tally {},
   // Whether the line has had any right-to-left text.
   has_right_to_left: Bool = false,
   // Whether the tags that come next complete a flag.
@@ -48,6 +50,8 @@ pub data Ahead {
   base: Class = :line_break,
   // Whether a joiner comes before `base`. It only matters where that joiner is sure to be kept.
   has_joiner: Bool = false,
+  // Whether one comes between a combining mark and `base`, where joiners are counted anew.
+  has_joiner_past_mark: Bool = false,
   // Whether a visible character or a direction mark comes before the innermost open scope ends.
   fills_scope: Bool = false,
   // Whether each of these comes before `visible`, and isn't empty. They too only matter where one
@@ -76,6 +80,7 @@ pub fn Behind.then(self, item: Item, ahead: Ahead) -> Behind {
       :cluster_control if @cluster_controls < most_cluster_controls => @cluster_controls + 1
       else => if class.is_hidden { @cluster_controls } else { 0 }
     },
+    tally: @tally.then(item),
     has_right_to_left: class.is_right_to_left or (@has_right_to_left and class is not :line_break),
     is_in_flag: match class {
       :black_flag => ahead.flag_tags is some(count) and count >= shortest_code
@@ -90,13 +95,18 @@ pub fn Behind.then(self, item: Item, ahead: Ahead) -> Behind {
 pub fn Ahead.preceded_by(self, item: Item, fills_scope: Bool) -> Ahead {
   class = item.class
   is_base = not class.is_hidden and not class.is_mark()
-  is_filled_opener = @fills_scope and scopes.control(item.char) is some(:opens(_))
+  is_filled_opener = @fills_scope and scopes.is_opener(item.char)
   is_override = is_filled_opener and scopes.is_override(item.char)
   is_other_opener = is_filled_opener and not is_override
   Ahead {
     visible: if class.is_hidden { @visible } else { class },
     base: if is_base { class } else { @base },
     has_joiner: class is :joiner or (@has_joiner and not is_base),
+    has_joiner_past_mark: if class.is_hidden {
+      @has_joiner_past_mark
+    } else {
+      @has_joiner and not is_base
+    },
     fills_scope,
     has_embedding_or_isolate: class.is_hidden and (@has_embedding_or_isolate or is_other_opener),
     has_override: class.is_hidden and (@has_override or is_override),

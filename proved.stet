@@ -8,7 +8,7 @@ import ./proofs/decisions
 import ./proofs/joiners
 import ./proofs/leftovers
 import ./proofs/pairs
-import ./proofs/purposes { is_well_placed, place_of }
+import ./proofs/purposes { is_kept_up_to_limit, is_well_placed, place_of }
 import ./proofs/reasons
 import ./proofs/removal
 import ./proofs/report { edited, encoded, entries_of, hidden_places, judged_places }
@@ -17,7 +17,7 @@ import ./proofs/safety
 import ./proofs/sequences
 import ./proofs/terms {
   Limited, has_content_first, has_no_override, is_allowed_joiner, is_allowed_selector, is_balanced,
-  is_flag, is_in_gap, is_intact, is_letter, is_mark, is_plain, is_within_limit, looks_plain,
+  is_flag, is_intact, is_letter, is_mark, is_plain, is_within_limit, looks_plain,
   shapes_its_neighbors, visible,
 }
 import ./proofs/twice
@@ -43,18 +43,14 @@ pub proof fn cleaning_twice_is_cleaning_once(text: Str, policy: Policy, classes:
   twice.changes_nothing(policy, classes, Behind {}, [], text.char_list())
 }
 
-// It's still between the same two visible characters, whatever else was hidden there.
+// It's still between the same two visible characters, whatever else was hidden there, unless two of
+// its kind came before it there and two are left.
 pub proof fn an_allowed_joiner_is_kept(text: Str, policy: Policy, classes: Classes, at: Size) {
   spec chars = text.char_list()
 
   require at < chars.size, is_allowed_joiner(policy, classes, chars, at)
 
-  claim is_in_gap(
-    classes,
-    clean(text, policy, classes).text.char_list(),
-    visible(classes, chars[..at]).size,
-    chars[at],
-  )
+  claim is_kept_up_to_limit(classes, chars, at, clean(text, policy, classes).text.char_list())
 
   joiners.survives(policy, classes, Behind {}, [], chars, 0, at)
 }
@@ -66,12 +62,7 @@ pub proof fn what_has_a_purpose_is_kept(text: Str, policy: Policy, classes: Clas
 
   require at < chars.size, place.goes_by_neighbors(), place.has_purpose(policy)
 
-  claim is_in_gap(
-    classes,
-    clean(text, policy, classes).text.char_list(),
-    visible(classes, chars[..at]).size,
-    chars[at],
-  )
+  claim is_kept_up_to_limit(classes, chars, at, clean(text, policy, classes).text.char_list())
 
   joiners.survives(policy, classes, Behind {}, [], chars, 0, at)
 }
@@ -149,6 +140,8 @@ pub proof fn no_empty_pair_is_left(text: Str, policy: Policy, classes: Classes, 
 
 pub proof fn no_run_is_over_its_limit(text: Str, policy: Policy, classes: Classes, kind: Limited) {
   claim is_within_limit(classes, clean(text, policy, classes).text.char_list(), kind, 0)
+
+  runs.stays_within_limit(policy, classes, Behind {}, [], text.char_list(), kind)
 }
 
 // So a zero-width space never stays in an English word, whatever else is in the text.

@@ -2,12 +2,33 @@
 
 import ./class { Class, Item }
 import ./decision { Reason }
+import ./limits { Tally }
 import ./neighbors { Ahead, Behind, most_cluster_controls }
 import ./policy { Policy }
 import ./scopes
 
-// Judges any hidden character but a direction control.
+// Judges any hidden character but the closer of a direction control.
 pub fn judge(item: Item, behind: Behind, ahead: Ahead, policy: Policy) -> Reason {
+  reason = judge_context(item, behind, ahead, policy)
+  if reason.action is :kept and not behind.tally.has_room_for(item) { :no_purpose } else { reason }
+}
+
+// Whether a character that was removed would have stayed if no run were cut short, in which case
+// `last` would be just before it.
+pub fn stays_without_limits(
+  item: Item,
+  last: Item,
+  behind: Behind,
+  ahead: Ahead,
+  policy: Policy,
+) -> Bool {
+  if behind.tally == Tally {} { return false }
+  judge_context(item, Behind { ..behind, last, tally: Tally {} }, ahead, policy).action is :kept
+}
+
+fn judge_context(item: Item, behind: Behind, ahead: Ahead, policy: Policy) -> Reason {
+  if scopes.is_opener(item.char) { return judge_opener(item.char, behind, ahead, policy) }
+
   // A region's code may have a double letter.
   if item == behind.last and item.class is not :flag_tag { return :repeated }
   if item.class is :direction_mark { return judge_mark(behind, ahead, policy) }
@@ -19,7 +40,7 @@ pub fn judge(item: Item, behind: Behind, ahead: Ahead, policy: Policy) -> Reason
   }
 }
 
-pub fn judge_opener(opener: Char, behind: Behind, ahead: Ahead, policy: Policy) -> Reason {
+fn judge_opener(opener: Char, behind: Behind, ahead: Ahead, policy: Policy) -> Reason {
   if not ahead.fills_scope { return :no_purpose }
   if scopes.is_override(opener) and not policy.overrides { return :forces_order }
   judge_line(behind, ahead, policy)
@@ -28,9 +49,13 @@ pub fn judge_opener(opener: Char, behind: Behind, ahead: Ahead, policy: Policy) 
 // Letters have a direction of their own, so a mark inside a word can only split it. One beside a
 // direction control is at the edge of that control's text, where it can matter.
 fn judge_mark(behind: Behind, ahead: Ahead, policy: Policy) -> Reason {
-  has_opener = ahead.has_embedding_or_isolate or (ahead.has_override and policy.overrides)
+  has_opener = has_allowed_opener(ahead, policy) and behind.tally.has_room_for_opener()
   if is_in_word(behind, ahead) and not (behind.has_control or has_opener) { return :no_purpose }
   judge_line(behind, ahead, policy)
+}
+
+pub fn has_allowed_opener(ahead: Ahead, policy: Policy) -> Bool {
+  ahead.has_embedding_or_isolate or (ahead.has_override and policy.overrides)
 }
 
 // Says whether the line is one in which a direction may be set.
@@ -81,12 +106,14 @@ fn is_between_flag_letters(behind: Behind, ahead: Ahead) -> Bool {
 }
 
 // A joiner gives a joined shape to a letter on either side. A non-joiner only does something
-// between two things that would join, one of which may be a joiner.
+// between two things that would join, one of which may be a joiner that is kept.
 fn shapes_letter(class: Class, behind: Behind, ahead: Ahead) -> Bool {
   from_behind = behind.base.joins_next()
   from_ahead = ahead.base.joins_previous()
   if class is :joiner { return from_behind or from_ahead }
-  (from_behind and (from_ahead or ahead.has_joiner)) or (behind.has_joiner and from_ahead)
+  has_joiner_ahead =
+    ahead.has_joiner and (behind.tally.has_room_for_joiner() or ahead.has_joiner_past_mark)
+  (from_behind and (from_ahead or has_joiner_ahead)) or (behind.has_joiner and from_ahead)
 }
 
 // A joiner may end a word after a virama, as it does in Malayalam.

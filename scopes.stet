@@ -21,6 +21,8 @@ pub table control(c: Char) -> Control? {
   else                    => none
 }
 
+pub fn is_opener(c: Char) -> Bool { control(c) is some(:opens(_)) }
+
 pub fn is_override(c: Char) -> Bool { c is '\u{202d}' | '\u{202e}' }
 
 // An opener that was removed still has a scope, so that its closer doesn't end some other one.

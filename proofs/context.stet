@@ -16,6 +16,12 @@ pub spec fn is_behind(behind: Behind, side: Side) -> Bool {
     and (side.has_joiner or not behind.has_joiner)
     and (side.has_boundary or not behind.has_boundary)
     and side.cluster_controls >= behind.cluster_controls
+    and side.joiners >= behind.tally.joiners
+    and side.non_joiners >= behind.tally.non_joiners
+    and side.openers >= behind.tally.openers
+    and side.direction_marks >= behind.tally.direction_marks
+    and (behind.has_joiner or behind.tally.joiners == 0)
+    and (behind.has_control or behind.tally.openers == 0)
     and (behind.last.class.is_hidden or behind.last.class == side.visible)
     and (side.visible is :black_flag or not behind.is_in_flag)
 }

@@ -1,6 +1,5 @@
 // Why a joiner, or another character that goes by its neighbors, is kept in an allowed context.
 
-import ../class { Item }
 import ../classes { Classes }
 import ../neighbors { Ahead, Behind }
 import ../policy { Policy }
@@ -11,7 +10,10 @@ import ./pass {
   output,
 }
 import ./purposes { place_of }
-import ./terms { awaited_after, awaited_by, is_allowed_joiner, is_in_gap, visible }
+import ./runs { tallied }
+import ./terms {
+  awaited_after, awaited_by, count_in_gap, is_allowed_joiner, is_in_gap, limited_kind, visible,
+}
 
 spec fn is_allowed(policy: Policy, classes: Classes, chars: [Char], at: Int) -> Bool {
   require 0 <= at < chars.size
@@ -21,7 +23,7 @@ spec fn is_allowed(policy: Policy, classes: Classes, chars: [Char], at: Int) -> 
     or (place.goes_by_neighbors() and place.has_purpose(policy))
 }
 
-proof fn is_kept_or_repeated(
+proof fn is_kept_unless_surplus(
   policy: Policy,
   classes: Classes,
   behind: Behind,
@@ -35,12 +37,15 @@ proof fn is_kept_or_repeated(
     is_allowed(policy, classes, chars, at),
     describes(behind, classes, chars[..at])
 
-  claim item == behind.last or keeps(policy, behind, open, item, ahead_at(classes, chars, at + 1))
+  claim item == behind.last
+    or not behind.tally.has_room_for(item)
+    or keeps(policy, behind, open, item, ahead_at(classes, chars, at + 1))
 
   ahead_is_right(classes, awaited_by(classes, chars[..at + 1]), chars[at + 1..])
 }
 
-// The pass has read as far as `from`. It either writes the joiner at `at`, or has just written it.
+// The pass has read as far as `from`. It writes the joiner at `at`, has just written it, or has
+// reached the limit by then.
 pub proof fn survives(
   policy: Policy,
   classes: Classes,
@@ -51,6 +56,8 @@ pub proof fn survives(
   at: Int,
 ) {
   spec count = visible(classes, chars[from..at]).size
+  spec written = output(policy, classes, behind, open, chars[from..])
+  spec wanted = first_item(classes, chars[at..])
 
   require 0 <= from <= at < chars.size,
     is_allowed(policy, classes, chars, at),
@@ -59,8 +66,13 @@ pub proof fn survives(
     == awaited_by(classes, chars[..from + 1])
   decreases (at - from, open.size)
 
-  claim is_in_gap(classes, output(policy, classes, behind, open, chars[from..]), count, chars[at])
-    or (count == 0 and behind.last == Item { char: chars[at], class: class_of(classes, chars[at]) })
+  claim is_in_gap(classes, written, count, chars[at])
+    or (count == 0 and behind.last == wanted)
+    or (limited_kind(wanted) is some(kind)
+      and place_of(classes, chars, at).may_be_over_limit()
+      and kind.most
+        <= count_in_gap(classes, written, count, kind)
+          + if count == 0 { tallied(behind, kind) } else { 0 })
 
   item = first_item(classes, chars[from..])
   pass.follows_nesting(open, item)
@@ -75,6 +87,6 @@ pub proof fn survives(
     pass.awaits_one_more(classes, chars, from + 1)
     survives(policy, classes, next, open_after(open, item.char, is_kept), chars, from + 1, at)
   } else {
-    is_kept_or_repeated(policy, classes, behind, open, chars, at)
+    is_kept_unless_surplus(policy, classes, behind, open, chars, at)
   }
 }

@@ -73,8 +73,7 @@ pub spec fn is_cut_off(open: [Scope], next: Item) -> Bool {
 pub spec fn keeps(policy: Policy, behind: Behind, open: [Scope], item: Item, ahead: Ahead) -> Bool {
   if not item.class.is_hidden { return true }
   match scopes.control(item.char) {
-    none => rules.judge(item, behind, ahead, policy).action is :kept
-    some(:opens(_)) => rules.judge_opener(item.char, behind, ahead, policy).action is :kept
+    none | some(:opens(_)) => rules.judge(item, behind, ahead, policy).action is :kept
     some(:closes(kind)) => open.size > 0 and open[open.size - 1] == Scope { kind, is_kept: true }
   }
 }
@@ -149,8 +148,7 @@ pub spec fn reason_for(
   }
 
   match scopes.control(item.char) {
-    none => rules.judge(item, behind, ahead, policy)
-    some(:opens(_)) => rules.judge_opener(item.char, behind, ahead, policy)
+    none | some(:opens(_)) => rules.judge(item, behind, ahead, policy)
     some(:closes(kind)) if open.size == 0 or open[open.size - 1].kind != kind => :closes_nothing
     some(:closes(_)) => if open[open.size - 1].is_kept { :ends_direction } else { :opener_removed }
   }
@@ -161,6 +159,7 @@ pub spec data State {
   kept: List<Char>,
   entries: List<Entry>,
   behind: Behind,
+  uncut_last: Item,
   open: List<Scope>,
   offset: Int,
 }
@@ -179,19 +178,31 @@ pub spec fn State.closed_before(self, next: Item) -> State {
 }
 
 pub spec fn State.keeping(self, item: Item, ahead: Ahead) -> State {
-  State { ..self, kept: @kept + [item.char], behind: @behind.then(item, ahead) }
+  State { ..self, kept: @kept + [item.char], behind: @behind.then(item, ahead), uncut_last: item }
 }
 
 pub spec fn State.reporting(self, char: Char, reason: Reason) -> State {
   State { ..self, entries: @entries + [Entry { offset: @offset, char, reason }] }
 }
 
+spec fn State.cuts(self, item: Item, ahead: Ahead, policy: Policy) -> Bool {
+  scopes.control(item.char) is not some(:closes(_))
+    and not keeps(policy, @behind, @open, item, ahead)
+    and rules.stays_without_limits(item, @uncut_last, @behind, ahead, policy)
+}
+
+pub spec fn State.reported_reason(self, item: Item, ahead: Ahead, policy: Policy) -> Reason {
+  if @cuts(item, ahead, policy) and not @behind.tally.has_room_for(item) { return :no_purpose }
+  reason_for(policy, @behind, @open, item, ahead)
+}
+
 pub spec fn State.reading(self, item: Item, ahead: Ahead, policy: Policy) -> State {
   is_kept = keeps(policy, @behind, @open, item, ahead)
-  reason = reason_for(policy, @behind, @open, item, ahead)
+  reason = @reported_reason(item, ahead, policy)
   reported = if item.class.is_hidden { @reporting(item.char, reason) } else { self }
   next = State {
     ..reported,
+    uncut_last: if @cuts(item, ahead, policy) { item } else { @uncut_last },
     open: open_after(@open, item.char, is_kept),
     offset: @offset + item.char.utf8_size(),
   }
@@ -204,7 +215,14 @@ pub spec fn state_after(policy: Policy, classes: Classes, chars: [Char], count: 
   decreases max(count, 0)
 
   if not (0 < count <= chars.size) {
-    return State { kept: [], entries: [], behind: Behind {}, open: [], offset: 0 }
+    return State {
+      kept: [],
+      entries: [],
+      behind: Behind {},
+      uncut_last: line_break,
+      open: [],
+      offset: 0,
+    }
   }
 
   item = first_item(classes, chars[count - 1..])

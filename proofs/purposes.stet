@@ -1,13 +1,14 @@
 // Says when a hidden character serves a purpose, for the laws in proved.stet. It's written from the
 // README's table of policies, and has to stay independent of rules.stet and of Class's helpers.
 
-import ../class { Class }
+import ../class { Class, Item }
 import ../classes { Classes }
 import ../decision { Reason }
 import ../policy { Policy }
 import ./pass { class_of, first_item }
 import ./terms {
-  awaited_after, awaited_by, fills_pair, is_flag, is_letter, is_mark, is_right_to_left,
+  Limited, awaited_after, awaited_by, count_in_gap, fills_pair, is_flag, is_in_gap, is_letter,
+  is_mark, is_right_to_left, limited_kind, visible,
 }
 
 // The text on one side of a character.
@@ -25,6 +26,10 @@ pub spec data Side {
   has_boundary: Bool = false,
   // How many of these are.
   cluster_controls: Int = 0,
+  joiners: Int = 0,
+  non_joiners: Int = 0,
+  openers: Int = 0,
+  direction_marks: Int = 0,
   // Whether this side of the line has right-to-left text.
   has_right_to_left: Bool,
 }
@@ -35,6 +40,7 @@ spec fn edge() -> Side {
 
 spec fn Side.with_nearest(self, char: Char, class: Class) -> Side {
   if class.is_hidden {
+    kind = limited_kind(Item { char, class })
     return Side {
       ..self,
       has_joiner: @has_joiner or class is :joiner,
@@ -43,6 +49,10 @@ spec fn Side.with_nearest(self, char: Char, class: Class) -> Side {
         or (opens_embedding_or_isolate(char) and @fills_pair),
       has_boundary: @has_boundary or class is :word_boundary,
       cluster_controls: @cluster_controls + if class is :cluster_control { 1 } else { 0 },
+      joiners: @joiners + if kind == :joiner { 1 } else { 0 },
+      non_joiners: @non_joiners + if kind == :non_joiner { 1 } else { 0 },
+      openers: @openers + if kind == :opener { 1 } else { 0 },
+      direction_marks: @direction_marks + if kind == :direction_mark { 1 } else { 0 },
     }
   }
 
@@ -127,7 +137,8 @@ pub spec fn Place.has_purpose(self, policy: Policy) -> Bool {
   any reason: Reason { @serves(reason, policy) }
 }
 
-// Whether a purpose is enough to keep it. The others also depend on which hidden ones are kept.
+// Whether a purpose is enough to keep it, up to any limit. The others also depend on which hidden
+// ones are kept.
 pub spec fn Place.goes_by_neighbors(self) -> Bool {
   match @class {
     :joiner | :soft_hyphen | :mongolian_separator | :grapheme_joiner => true
@@ -138,12 +149,36 @@ pub spec fn Place.goes_by_neighbors(self) -> Bool {
   }
 }
 
+// Whether as many of its kind as may stay come before it, between the same visible characters.
+pub spec fn Place.may_be_over_limit(self) -> Bool {
+  kind = limited_kind(Item { char: @char, class: @class }) else return false
+  kind.most <= match kind {
+    :joiner => @before.joiners
+    :non_joiner => @before.non_joiners
+    :opener => @before.openers
+    :direction_mark => @before.direction_marks
+  }
+}
+
+// Whether `cleaned` has `chars[at]` between the same two visible characters. One that came late in
+// its run is let off, but only if `cleaned` has a whole limit's worth of its kind there.
+pub spec fn is_kept_up_to_limit(classes: Classes, chars: [Char], at: Int, cleaned: [Char]) -> Bool {
+  require 0 <= at < chars.size
+
+  gap = visible(classes, chars[..at]).size
+  if is_in_gap(classes, cleaned, gap, chars[at]) { return true }
+  kind = limited_kind(first_item(classes, chars[at..])) else return false
+  place_of(classes, chars, at).may_be_over_limit()
+    and count_in_gap(classes, cleaned, gap, kind) >= kind.most
+}
+
 // Whether it's fair to give `reason` for keeping or removing the character. A Place doesn't say
 // which of the hidden characters before it were kept, so the reasons that turn on that are loosely
 // held.
 pub spec fn Place.is_explained_by(self, reason: Reason, policy: Policy) -> Bool {
   match reason {
-    :no_purpose => not (@goes_by_neighbors() and @has_purpose(Policy.lenient()))
+    :no_purpose =>
+      @may_be_over_limit() or not (@goes_by_neighbors() and @has_purpose(Policy.lenient()))
     :not_allowed =>
       @has_purpose(Policy.lenient()) and not (@goes_by_neighbors() and @has_purpose(policy))
     :left_to_right => (@class is :direction_mark or @is_opener())

@@ -63,7 +63,7 @@ pub proof fn explains(policy: Policy, classes: Classes, chars: [Char], at: Int) 
   state = state_at(policy, classes, chars, at)
   item = first_item(classes, chars[at..])
   ahead = ahead_at(classes, chars, at + 1)
-  reason = reason_for(policy, state.behind, state.open, item, ahead)
+  reason = state.reported_reason(item, ahead, policy)
   made = Entry { offset: state.offset, char: item.char, reason }
   context.behind_is_right(policy, classes, chars, at)
   context.ahead_is_right(classes, awaited_by(classes, chars[..at + 1]), chars[at + 1..])

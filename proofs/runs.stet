@@ -1,4 +1,5 @@
-// Why a run of selectors, tags or copies can't survive behind a character that would excuse one.
+// Why a run of selectors, tags or copies can't survive behind a character that would excuse one,
+// and why the other runs stay within their limits.
 
 import ../classes { Classes }
 import ../neighbors { Ahead, Behind, line_break }
@@ -9,7 +10,7 @@ import ./pass {
   ahead_of, ahead_of_first, class_of, closer, first_item, is_cut_off, keeps, open_after, output,
 }
 import ./purposes { Side, end_of, is_well_placed }
-import ./terms { awaited_by, is_flag }
+import ./terms { Limited, awaited_by, is_flag, is_within_limit }
 import ./twice
 
 proof fn counts_tags(classes: Classes, chars: [Char]) {
@@ -101,5 +102,50 @@ pub proof fn all_are_well_placed(
     } else {
       all_are_well_placed(policy, classes, next, next_open, rest, whole, from + 1, flag, at)
     }
+  }
+}
+
+pub spec fn tallied(behind: Behind, kind: Limited) -> Int {
+  match kind {
+    :joiner => behind.tally.joiners
+    :non_joiner => behind.tally.non_joiners
+    :opener => behind.tally.openers
+    :direction_mark => behind.tally.direction_marks
+  }
+}
+
+pub proof fn stays_within_limit(
+  policy: Policy,
+  classes: Classes,
+  behind: Behind,
+  open: [Scope],
+  chars: [Char],
+  kind: Limited,
+) {
+  decreases (chars.size, open.size)
+  claim is_within_limit(
+    classes,
+    output(policy, classes, behind, open, chars),
+    kind,
+    tallied(behind, kind),
+  )
+
+  item = first_item(classes, chars)
+  if is_cut_off(open, item) {
+    scope = open[open.size - 1]
+    next = if scope.is_kept { behind.then(closer(scope.kind), Ahead {}) } else { behind }
+    stays_within_limit(policy, classes, next, open[..open.size - 1], chars, kind)
+  } else if chars.size > 0 {
+    ahead = ahead_of_first(classes, open, chars)
+    is_kept = keeps(policy, behind, open, item, ahead)
+    next = if is_kept { behind.then(item, ahead) } else { behind }
+    stays_within_limit(
+      policy,
+      classes,
+      next,
+      open_after(open, item.char, is_kept),
+      chars[1..],
+      kind,
+    )
   }
 }

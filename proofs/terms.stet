@@ -122,6 +122,22 @@ pub spec fn is_in_gap(classes: Classes, chars: [Char], count: Int, c: Char) -> B
   }
 }
 
+// How many of those hidden characters are of this kind.
+pub spec fn count_in_gap(classes: Classes, chars: [Char], count: Int, kind: Limited) -> Int {
+  claim result >= 0
+
+  if chars.size == 0 { return 0 }
+  item = first_item(classes, chars)
+  if item.class.is_hidden {
+    count_in_gap(classes, chars[1..], count, kind)
+      + if count == 0 and limited_kind(item) == kind { 1 } else { 0 }
+  } else if count > 0 {
+    count_in_gap(classes, chars[1..], count - 1, kind)
+  } else {
+    0
+  }
+}
+
 // These three repeat class.stet on purpose, so that a slip there breaks a proof.
 pub spec fn is_letter(class: Class) -> Bool {
   class is :letter | :unspaced_letter | :ideograph | :right_to_left_letter
@@ -165,7 +181,7 @@ pub spec fn last_visible(classes: Classes, chars: [Char], skips_marks: Bool) -> 
   }
 }
 
-// Whether `chars[at]` is a joiner or a non-joiner in a context that the policy allows.
+// Whether `chars[at]` is a joiner or a non-joiner between neighbors where the policy allows one.
 pub spec fn is_allowed_joiner(policy: Policy, classes: Classes, chars: [Char], at: Int) -> Bool {
   if not (0 <= at < chars.size) { return false }
   class = class_of(classes, chars[at])

@@ -5,6 +5,7 @@ import ../class { Class, Item }
 import ../classes { Classes }
 import ../neighbors { Ahead, Behind }
 import ../policy { Policy }
+import ../rules
 import ../scopes { Scope }
 import ./pairs { allows_direction }
 import ./pass {
@@ -13,15 +14,22 @@ import ./pass {
 import ./terms { awaited_after }
 
 // The joiner that a non-joiner's purpose may depend on is sure to be kept.
-spec fn keeps_next_joiner(policy: Policy, behind: Behind) -> Bool {
-  policy.cursive_joiners and behind.base.joins_next() and behind.last.class is not :joiner
+spec fn keeps_next_joiner(policy: Policy, behind: Behind, first: Ahead, second: Ahead) -> Bool {
+  if not (policy.cursive_joiners and behind.base.joins_next()) { return true }
+  if first.has_joiner_past_mark { return second.has_joiner and second.has_joiner_past_mark }
+  second.has_joiner
+    or not first.has_joiner
+    or behind.last.class is :joiner
+    or not behind.tally.has_room_for_joiner()
 }
 
 // So is the opener that a mark's purpose may depend on.
 spec fn keeps_direction(policy: Policy, behind: Behind, first: Ahead, second: Ahead) -> Bool {
-  if not allows_direction(policy, behind, first) { return true }
-  (second.has_embedding_or_isolate or not first.has_embedding_or_isolate)
-    and (second.has_override or not (first.has_override and policy.overrides))
+  if not (allows_direction(policy, behind, first) and behind.tally.has_room_for_opener()) {
+    return true
+  }
+
+  rules.has_allowed_opener(second, policy) or not rules.has_allowed_opener(first, policy)
 }
 
 // What the second pass is sure to see ahead, given what the first one saw.
@@ -29,7 +37,7 @@ spec fn looks_alike(policy: Policy, behind: Behind, first: Ahead, second: Ahead)
   second.visible == first.visible
     and second.base == first.base
     and second.has_right_to_left == first.has_right_to_left
-    and (second.has_joiner or not (first.has_joiner and keeps_next_joiner(policy, behind)))
+    and keeps_next_joiner(policy, behind, first, second)
     and keeps_direction(policy, behind, first, second)
 }
 

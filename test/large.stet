@@ -20,6 +20,9 @@ fn main() {
   check("one long gap", "a{"\u{200b}\u{200d}\u{200e}".repeat(count)}b", "ab")
   check("a long run of tags", "🏴{"\u{e0061}".repeat(count)}\u{e007f}", "🏴")
 
+  joiners = "\u{200d}\u{200c}"
+  check("a long run of joiners", "ب{joiners.repeat(count)}ب", "ب{joiners.repeat(2)}ب")
+
   marks = "\u{64e}\u{200c}".repeat(count)
   check("joiners among marks", "ب{marks}ب", "ب{marks}ب")
 
@@ -29,6 +32,6 @@ fn main() {
   check(
     "stray closers in a deep nest",
     "{openers}א{"\u{2069}".repeat(count)}",
-    "{openers}א{"\u{202c}".repeat(count)}",
+    "{"\u{202b}".repeat(4)}א{"\u{202c}".repeat(4)}",
   )
 }

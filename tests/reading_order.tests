@@ -91,8 +91,8 @@ fn reading_order(line: Str, base: Int) -> List<Bool> {
   order
 }
 
-// NOTES.md has two kinds of thing removed even though they can reorder a line. One is a mark inside
-// a word, with no control beside it.
+// NOTES.md has three kinds of thing removed even though they can reorder a line. One is a mark
+// inside a word, with no control beside it.
 fn has_mark_in_word(chars: [Char]) -> Bool {
   first = chars.find_where(is_letter) else return false
   last = chars.find_last_where(is_letter) else return false
@@ -100,7 +100,7 @@ fn has_mark_in_word(chars: [Char]) -> Bool {
     .any(gap => gap.size > 0 and gap.all(c => c == lrm or c == rlm))
 }
 
-// The other is an empty isolate, along with the empty pairs around it.
+// Another is an empty isolate, along with the empty pairs around it.
 fn without_empty_pairs(line: Str) -> Text {
   var rest: Text = line
   while Pair.all.first_where(each_pair => rest.contains(each_pair.empty())) is some(pair) {
@@ -112,10 +112,17 @@ fn without_empty_pairs(line: Str) -> Text {
 
 fn Pair.empty(self) -> Text { "{@opener}{@closer}" }
 
+// The third is the end of a run of more than four openers, or more than four alternating marks.
+fn has_long_run(chars: [Char]) -> Bool {
+  chars.split_where(is_visible)
+      .any(gap => gap.count(c => Pair.all.any(pair => pair.opener == c)) > 4)
+    or chars.split_where(c => c != lrm and c != rlm).any(marks => marks.chunks_by(c => c).size > 4)
+}
+
 // A line that has an empty isolate has to read as it would without its empty pairs.
 fn is_reordered(line: Str) -> Bool {
   filled = without_empty_pairs(line)
-  if has_mark_in_word(filled.char_list()) { return false }
+  if has_mark_in_word(filled.char_list()) or has_long_run(filled.char_list()) { return false }
   expected = if filled.count("\u{2069}") < line.count("\u{2069}") { filled[..] } else { line }
   cleaned = invisibles.clean(line, Policy.lenient()).text
   [0, 1].any(base => reading_order(cleaned, base) != reading_order(expected, base))
