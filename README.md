@@ -164,7 +164,7 @@ and proofs/purposes.stet says exactly what they are.
 - Which closer goes with which opener, so that a lenient policy leaves each character under the same
   direction controls, up to the limit on openers. The proof is only that they balance.
 - That what's left of a long run is exactly its first few, and that more marks stay after each
-  direction control.
+  direction control. tests/direction_model.tests has a slow model of marks and controls.
 - That a well-formed line reads in the same order after a lenient cleaning, unless it has a
   direction mark inside a word or a run over a limit. One that has an empty isolate reads as it
   would without its empty pairs. The test's lines have no digits, brackets or first-strong isolates.
