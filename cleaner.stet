@@ -70,7 +70,6 @@ fn nesting_depths(chars: [Char], classes: Classes) -> List<Size> {
   for at, char in chars {
     invariant pass.closers_of(nest.open) == awaited_by(classes, chars[..at])
 
-    proof pass.awaits_one_more(classes, chars, at)
     prove pass.class_of(classes, char) == classes.of(char)
 
     // Most text is outside any scope, and this saves looking up its classes.

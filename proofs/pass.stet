@@ -251,7 +251,6 @@ proof fn closing_is_a_step(state: State, policy: Policy, classes: Classes, rest:
   claim awaited_after(closers_of(state.closed_before(next).open), next)
     == awaited_after(closers_of(state.open), next)
 
-  follows_nesting(state.open, next)
   if is_cut_off(state.open, next) {
     closing_is_a_step(state.closing_one(), policy, classes, rest)
   }
