@@ -4,7 +4,7 @@
 - **Should soft hyphens and Mongolian's separator have a limit too?** If a policy allows both, as
   `Policy.lenient()` does, any number can alternate beside a Mongolian letter, and carry a message.
   So can two characters that a user puts in one of those classes, or in the grapheme joiner's. We
-  keep them, since a text within the limits has to be cleaned as before. One of each would be enough.
+  keep them, since a text within the limits has to be cleaned as before. One of each would do.
 
 ## Rules that must always hold
 1. Every character that I can see is still there, in the same order, and none is added. That means
@@ -16,15 +16,15 @@
 5. I'm told what happened to every hidden character, and why.
 6. The labeled version shows exactly what cleaning would remove, and changes nothing else.
 7. No empty pair of direction controls is left in a cleaned text.
-8. Between two visible characters, or between one and the edge of its line, no more are left than two
-   joiners, two non-joiners, four openers and four direction marks. The count of marks starts again
-   after each direction control that's kept or added.
+8. Between two visible characters, or between one and the edge of its line, no more are left than
+   two joiners, two non-joiners, four openers and four direction marks. The count of marks starts
+   again after each direction control that's kept or added.
 
 ## Other rules
 - The rules go by classes, and not by exact sequences. The standard classes are the default, and the
   user can change any but those of line breaks and direction controls.
-- A line ends at LF, CR, VT, FF, NEL, U+2028 and U+2029, and at the end of the text. U+001C to U+001E
-  don't end one. They are removed like any control character.
+- A line ends at LF, CR, VT, FF, NEL, U+2028 and U+2029, and at the end of the text. U+001C to
+  U+001E don't end one. They are removed like any control character.
 - By default, direction marks and controls are removed from a line with no right-to-left text.
 - A hidden character is judged by the visible ones around it and by the hidden ones that are kept,
   so junk beside a joiner doesn't cost the joiner.
@@ -34,7 +34,7 @@
   the first 8 of Hangul's, Duployan's or music's controls. Two notes can need that many.
 - A character that's over a limit of rule 8 is said to serve no purpose, if it would otherwise have
   stayed. That holds even where it only follows a kept copy of itself because a joiner, a mark or an
-  opener between them was cut. One that would have gone anyway keeps its reason.
+  opener between them was cut. One that the other rules remove gets their reason.
 - A Mongolian variation selector is kept only straight after its letter or that letter's mark, so
   one that follows a kept joiner is removed.
 - A non-joiner between a cursive letter and a joiner is kept, since it changes the letter's shape.

@@ -44,7 +44,8 @@ fn look_ahead(chars: [Char], classes: Classes) -> List<Ahead> {
   depths = nesting_depths(chars, classes)
   var aheads = List.filled(chars.size, Ahead {}), ahead = Ahead {}
 
-  // How many of the scopes that are open here last until something fills them.
+  // How many of the scopes that are open here last until something fills them. None is open after a
+  // line break, so none lasts past one.
   var filled: Size = 0
   for at in reverse 0..chars.size {
     invariant ahead == pass.ahead_at(classes, chars, at)
