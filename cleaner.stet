@@ -1,6 +1,6 @@
 // The pass over a text that applies the rules to each of its characters.
 
-import ./class { Item }
+import ./class { Class, Item }
 import ./classes { Classes }
 import ./decision { Decision, Reason }
 import ./neighbors { Ahead, Behind, line_break }
@@ -20,12 +20,12 @@ pub fn run(chars: [Char], policy: Policy, classes: Classes) -> Outcome {
 
   claim entries_of(result.decisions) == pass.last_state(policy, classes, chars).entries
 
-  aheads = look_ahead(chars, classes)
+  (char_classes, aheads) = look_ahead(chars, classes)
   var cleaner = Cleaner {}
   for at, char in chars {
     invariant cleaner.state() == pass.state_after(policy, classes, chars, at)
 
-    item = Item { char, class: classes.of(char) }
+    item = Item { char, class: char_classes[at] }
     prove item == pass.first_item(classes, chars[at..])
     cleaner.close_scopes_before(item)
     cleaner.read(item, aheads[at], policy)
@@ -35,13 +35,16 @@ pub fn run(chars: [Char], policy: Policy, classes: Classes) -> Outcome {
   Outcome { kept: cleaner.kept, decisions: cleaner.decisions }
 }
 
-// Returns what comes after each character. One backward pass finds it all, where a search from each
-// hidden character would take quadratic time on a long run of them.
-fn look_ahead(chars: [Char], classes: Classes) -> List<Ahead> {
-  claim result.size == chars.size
-  claim every at in 0..chars.size { result[at] == pass.ahead_at(classes, chars, at + 1) }
+// Returns each character's class, which is slow to look up again, and what comes after it. One
+// backward pass finds it all, where a search from each hidden character would take quadratic time
+// on a long run of them.
+fn look_ahead(chars: [Char], classes: Classes) -> (List<Class>, List<Ahead>) {
+  claim result.0.size == chars.size and result.1.size == chars.size
+  claim every at in 0..chars.size { result.0[at] == pass.class_of(classes, chars[at]) }
+  claim every at in 0..chars.size { result.1[at] == pass.ahead_at(classes, chars, at + 1) }
 
   depths = nesting_depths(chars, classes)
+  var char_classes = List.filled(chars.size, Class.other)
   var aheads = List.filled(chars.size, Ahead {}), ahead = Ahead {}
 
   // How many of the scopes that are open here last until something fills them. None is open after a
@@ -55,11 +58,12 @@ fn look_ahead(chars: [Char], classes: Classes) -> List<Ahead> {
     aheads[at] = ahead
     item = Item { char: chars[at], class: classes.of(chars[at]) }
     prove item == pass.first_item(classes, chars[at..])
+    char_classes[at] = item.class
     filled = if item.class.fills_scope() { depths[at] } else { min(filled, depths[at]) }
     ahead = ahead.preceded_by(item, 0 < depths[at] <= filled)
   }
 
-  aheads
+  (char_classes, aheads)
 }
 
 // Returns how many scopes are open before each character.
