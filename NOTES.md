@@ -1,14 +1,14 @@
 # Notes
 
 ## Open questions
-- **Should soft hyphens and Mongolian's separator have a limit too?** If a policy allows both, as
-  `Policy.lenient()` does, any number can alternate beside a Mongolian letter, and carry a message.
-  So can two characters that a user puts in one of those classes, or in the grapheme joiner's. We
-  keep them, since a text within the limits has to be cleaned as before. One of each would do.
+- **Should a match be able to split a country's flag?** Only joined emoji, marks and skin tones
+  stop one. So 🇸🇬 is found in the middle of 🇺🇸🇬🇧, even with a kept zero-width space between the two
+  flags, and replacing it spoils both. We match there, since the visible characters are the same.
 
 ## Rules that must always hold
-1. Every character that I can see is still there, in the same order, and none is added. That means
-   code points, so two that a removed character kept apart may merge, as 👍 and a skin tone do.
+1. After cleaning, every character that I can see is still there, in the same order, and none is
+   added. That means code points, so two that a removed character kept apart may merge, as 👍 and a
+   skin tone do.
 2. A joiner that stands where my policy allows one is never lost. No policy allows one that's over
    the limit in rule 8.
 3. No direction control stays open past the end of its line.
@@ -17,8 +17,15 @@
 6. The labeled version shows exactly what cleaning would remove, and changes nothing else.
 7. No empty pair of direction controls is left in a cleaned text.
 8. Between two visible characters, or between one and the edge of its line, no more are left than
-   two joiners, two non-joiners, four openers and four direction marks. The count of marks starts
-   again after each direction control that's kept or added.
+   two joiners, two non-joiners, four openers, four direction marks, one soft hyphen, one Mongolian
+   separator and one grapheme joiner, counted by class. The count of marks starts again after each
+   direction control that's kept or added.
+9. No hidden character can hide a phrase from a search, other than a kept joiner between emoji or a
+   flag's kept tags. So a text and its cleaned text match the same phrases at the same lines and
+   columns.
+10. Replacing changes no visible character outside the matches.
+11. A replaced text is clean: cleaning it changes nothing, and no direction control stays open past
+    its line.
 
 ## Other rules
 - The rules go by classes, and not by exact sequences. The standard classes are the default, and the
@@ -33,8 +40,8 @@
 - Between two visible characters, only the first zero-width space or word joiner is kept, and only
   the first 8 of Hangul's, Duployan's or music's controls. Two notes can need that many.
 - A character that's over a limit of rule 8 is said to serve no purpose, if it would otherwise have
-  stayed. That holds even where it only follows a kept copy of itself because a joiner, a mark or an
-  opener between them was cut. One that the other rules remove gets their reason.
+  stayed. That holds even where it only follows a kept copy of itself because something between
+  them was cut. One that the other rules remove gets their reason.
 - A Mongolian variation selector is kept only straight after its letter or that letter's mark, so
   one that follows a kept joiner is removed.
 - A non-joiner between a cursive letter and a joiner is kept, since it changes the letter's shape.
@@ -55,3 +62,11 @@
 - An embedding that is open at the end of its isolate gets a closer there.
 - A byte order mark is removed even at the start of the text. So is the ESC of a terminal's escape
   sequence, whose other characters are visible and stay.
+- A search goes by the classes too. A line break that the user adds starts a new line, and the
+  combining marks are the classes `accent`, `script_mark`, `virama` and `keycap`.
+- CR LF is one line end even with hidden characters between the two. A match may start or end
+  between them, and the LF is then in the CR's line, one column on.
+- The selector that a match ends after may be of any kind, including Mongolian's. Any other hidden
+  character at a match's edge is outside it, and is judged again beside the replacement.
+- In replacing, a control's partner is the one that it has in the cleaned text, so a closer that
+  cleaning added counts.
