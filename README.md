@@ -68,14 +68,14 @@ of its line, no more than these stay, of those that the other rules would keep:
 - the first two joiners and the first two non-joiners
 - the first four openers, each with its closer
 - the first four direction marks, counted anew after each direction control that's kept or added
+- the first soft hyphen, the first Mongolian separator and the first grapheme joiner
 
 An empty pair's opener and a character that's cut get the reason `:no_purpose`. **Removing an empty
 isolate, or cutting a run, may change how that line is drawn.**
 
 What's kept can still reorder a line that has right-to-left text. **A message can still be spread
-thinly through a long text,** in joiners, direction marks and controls, selectors and flags. If you
-allow soft hyphens, one can also be put in a run of them and Mongolian's separator, which has no
-limit. So use `Policy.strict()` for source code, names and keys.
+thinly through a long text,** in joiners, direction marks and controls, selectors and flags. So use
+`Policy.strict()` for source code, names and keys.
 
 ## Classes
 The rules know a character only by its class, such as `:emoji`, `:virama` or `:joiner`. class.stet
@@ -121,8 +121,8 @@ and proofs/purposes.stet says exactly what they are.
   first word boundary there, and the first 8 cluster controls, such as Hangul's fillers. So is a
   direction mark that isn't inside a word, or comes before an embedding or isolate that isn't empty.
   A character that's there several times is only proved to be left at least once.
-- The exception is a joiner, non-joiner, opener or direction mark that has a limit's worth of its
-  kind before it between those neighbors. It may go, but only if that many are left there.
+- The exception is a character of a kind that's limited above, with a limit's worth of its kind
+  before it between those neighbors. It may go, but only if that many are left there.
 - An emoji, a keycap, an ideograph, a Mongolian letter or a sign with variants keeps the selector
   that's straight after it, if that's a kind of selector that it takes.
 - A black flag with 3 to 7 tags and an end tag stays in one piece.
@@ -132,7 +132,8 @@ and proofs/purposes.stet says exactly what they are.
   override is left unless the policy allows them, and nothing hidden is under `Policy.strict()`.
 - No empty pair is left. After each opener, a visible character or a direction mark comes before any
   closer does.
-- No run of joiners, non-joiners, openers or direction marks is left over its limit.
+- No run of joiners, non-joiners, openers, direction marks, soft hyphens, Mongolian separators or
+  grapheme joiners is left over its limit.
 - A selector is left only straight after a visible character, a tag only in a whole flag, and a
   direction mark inside a word only if a direction control is there too.
 - At most one word boundary and 8 cluster controls are left between two visible characters. Nothing

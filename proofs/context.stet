@@ -6,6 +6,7 @@ import ../neighbors { Ahead, Behind }
 import ../policy { Policy }
 import ./pass { State, ahead_of, class_of, first_item, is_cut_off, state_after }
 import ./purposes { Side, end_of, start_of }
+import ./runs { tallied }
 import ./terms { awaited_after, first_visible, last_visible, visible }
 
 // A joiner that was removed isn't in `behind`, but may be in the text.
@@ -20,6 +21,9 @@ pub spec fn is_behind(behind: Behind, side: Side) -> Bool {
     and side.non_joiners >= behind.tally.non_joiners
     and side.openers >= behind.tally.openers
     and side.direction_marks >= behind.tally.direction_marks
+    and side.soft_hyphens >= tallied(behind, :soft_hyphen)
+    and side.mongolian_separators >= tallied(behind, :mongolian_separator)
+    and side.grapheme_joiners >= tallied(behind, :grapheme_joiner)
     and (behind.has_joiner or behind.tally.joiners == 0)
     and (behind.has_control or behind.tally.openers == 0)
     and (behind.last.class.is_hidden or behind.last.class == side.visible)

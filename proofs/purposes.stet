@@ -30,6 +30,9 @@ pub spec data Side {
   non_joiners: Int = 0,
   openers: Int = 0,
   direction_marks: Int = 0,
+  soft_hyphens: Int = 0,
+  mongolian_separators: Int = 0,
+  grapheme_joiners: Int = 0,
   // Whether this side of the line has right-to-left text.
   has_right_to_left: Bool,
 }
@@ -53,6 +56,10 @@ spec fn Side.with_nearest(self, char: Char, class: Class) -> Side {
       non_joiners: @non_joiners + if kind == :non_joiner { 1 } else { 0 },
       openers: @openers + if kind == :opener { 1 } else { 0 },
       direction_marks: @direction_marks + if kind == :direction_mark { 1 } else { 0 },
+      soft_hyphens: @soft_hyphens + if kind == :soft_hyphen { 1 } else { 0 },
+      mongolian_separators: @mongolian_separators
+        + if kind == :mongolian_separator { 1 } else { 0 },
+      grapheme_joiners: @grapheme_joiners + if kind == :grapheme_joiner { 1 } else { 0 },
     }
   }
 
@@ -157,6 +164,9 @@ pub spec fn Place.may_be_over_limit(self) -> Bool {
     :non_joiner => @before.non_joiners
     :opener => @before.openers
     :direction_mark => @before.direction_marks
+    :soft_hyphen => @before.soft_hyphens
+    :mongolian_separator => @before.mongolian_separators
+    :grapheme_joiner => @before.grapheme_joiners
   }
 }
 

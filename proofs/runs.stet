@@ -111,6 +111,9 @@ pub spec fn tallied(behind: Behind, kind: Limited) -> Int {
     :non_joiner => behind.tally.non_joiners
     :opener => behind.tally.openers
     :direction_mark => behind.tally.direction_marks
+    :soft_hyphen => if behind.tally.has_soft_hyphen { 1 } else { 0 }
+    :mongolian_separator => if behind.tally.has_mongolian_separator { 1 } else { 0 }
+    :grapheme_joiner => if behind.tally.has_grapheme_joiner { 1 } else { 0 }
   }
 }
 

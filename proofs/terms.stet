@@ -82,11 +82,14 @@ pub spec fn fills_pair(classes: Classes, awaited: [Char], chars: [Char]) -> Bool
 }
 
 // The kinds of hidden character that only a few of may stay in one place.
-pub table Limited | most: Int {
-  joiner          | 2
-  non_joiner      | 2
-  opener          | 4
-  direction_mark  | 4
+pub table Limited     | most: Int {
+  joiner              | 2
+  non_joiner          | 2
+  opener              | 4
+  direction_mark      | 4
+  soft_hyphen         | 1
+  mongolian_separator | 1
+  grapheme_joiner     | 1
 }
 
 pub spec fn limited_kind(item: Item) -> Limited? {
@@ -96,6 +99,9 @@ pub spec fn limited_kind(item: Item) -> Limited? {
     :joiner => :joiner
     :non_joiner => :non_joiner
     :direction_mark => :direction_mark
+    :soft_hyphen => :soft_hyphen
+    :mongolian_separator => :mongolian_separator
+    :grapheme_joiner => :grapheme_joiner
     else => none
   }
 }

@@ -1,6 +1,6 @@
-// The limits on the joiners, openers and direction marks between two visible characters.
+// The limits on how many hidden characters of a kind stay between two visible ones.
 
-import invisibles { Policy, Reason }
+import invisibles { Classes, Policy, Reason }
 
 import ./generated { all_texts, hidden_chars, visible_chars }
 import ./helpers { cleaned, reasons, spell }
@@ -54,6 +54,38 @@ test "openers count whether or not they nest, and a cut one takes its own closer
   expect reasons("א{pair.repeat(5)}")[12..] == [:no_purpose, :sets_direction, :opener_removed]
 }
 
+test "one soft hyphen and one Mongolian separator stay" {
+  text = "ᠠ{"<SHY>\u{180e}".repeat(500)}ᠠ"
+  expect cleaned(text, Policy.lenient()) == "ᠠ<SHY>\u{180e}ᠠ"
+  expect reasons(text, Policy.lenient())
+    == times(1, :hyphenates) + times(1, :lays_out_script) + times(998, :no_purpose)
+}
+
+test "one Mongolian separator stays at each edge of a line" {
+  run = "\u{180e}<ZWJ>\u{180e}"
+  expect cleaned("{run}ᠠ{run}\n{run}ᠠ") == "\u{180e}<ZWJ>ᠠ\u{180e}<ZWJ>\n\u{180e}<ZWJ>ᠠ"
+}
+
+test "one grapheme joiner stays before each mark, even past a direction control" {
+  text = "ب<CGJ><RLI><CGJ>\u{64e}<CGJ>\u{654}<PDI>"
+  expect cleaned(text) == "ب<CGJ><RLI>\u{64e}<CGJ>\u{654}<PDI>"
+  expect reasons(text)[2] == :no_purpose
+}
+
+test "those three are counted by class, and a doubled one is still a repeat" {
+  (before, char, after) =
+    each(("a", '\u{ad}', "b"), ("ᠠ", '\u{180e}', "ᠠ"), ("ب", '\u{34f}', "\u{64e}"))
+  var classes = Classes.standard()
+  classes.assign("~", classes.of(char))
+  report = invisibles.clean("{before}~{char}{after}", Policy.lenient(), classes)
+  expect report.text == "{before}~{after}" and report.decisions[1].reason == :no_purpose
+  expect reasons("{before}{char}{char}{after}", Policy.lenient())[1] == :repeated
+}
+
+test "a joiner that a cut leaves doubled goes too, as it would in a second cleaning" {
+  expect cleaned("a<SHY><ZWJ><SHY><ZWJ>b", Policy.lenient()) == "a<SHY><ZWJ>b"
+}
+
 test "removed characters don't count toward a limit" {
   expect cleaned("<ZWNJ><ZWJ><ZWJ><ZWNJ><ZWJ><ZWNJ>ب") == "<ZWJ><ZWNJ><ZWJ><ZWNJ>ب"
   expect cleaned("א {"<LRM>".repeat(5)}<RLM>") == "א <LRM><RLM>"
@@ -86,12 +118,13 @@ test "runs within the limits stay as they are" {
 }
 
 // This doesn't look at which characters have limits, so it would find a kind that lacks one.
-test "by default, no two hidden characters can carry a message of any length" {
+test "no two hidden characters can carry a message of any length" {
+  policy = each(Policy {}, Policy.lenient())
   before = each(visible_chars)
   for unit in all_texts(Text.from_chars(hidden_chars), 2) {
     for after in [before, 'ب', '\u{9c1}'] {
-      short = invisibles.clean("{before}{unit.repeat(5)}{after}").text
-      expect invisibles.clean("{before}{unit.repeat(6)}{after}").text == short
+      short = invisibles.clean("{before}{unit.repeat(5)}{after}", policy).text
+      expect invisibles.clean("{before}{unit.repeat(6)}{after}", policy).text == short
     }
   }
 }
