@@ -123,6 +123,8 @@ and proofs/purposes.stet says exactly what they are.
   A character that's there several times is only proved to be left at least once.
 - The exception is a character of a kind that's limited above, with a limit's worth of its kind
   before it between those neighbors. It may go, but only if that many are left there.
+- Direction marks are counted anew after each direction control that's kept or added. So the
+  exception doesn't reach a mark that has fewer than four others between such a control and itself.
 - An emoji, a keycap, an ideograph, a Mongolian letter or a sign with variants keeps the selector
   that's straight after it, if that's a kind of selector that it takes.
 - A black flag with 3 to 7 tags and an end tag stays in one piece.
@@ -164,8 +166,8 @@ and proofs/purposes.stet says exactly what they are.
   an override.
 - Which closer goes with which opener, so that a lenient policy leaves each character under the same
   direction controls, up to the limit on openers. The proof is only that they balance.
-- That what's left of a long run is exactly its first few, and that more marks stay after each
-  direction control. tests/direction_model.tests has a slow model of marks and controls.
+- That what's left of a long run is exactly its first few. tests/direction_model.tests has a slow
+  model of marks and controls.
 - That a well-formed line reads in the same order after a lenient cleaning, unless it has a
   direction mark inside a word or a run over a limit. One that has an empty isolate reads as it
   would without its empty pairs. The test's lines have no digits, brackets or first-strong isolates.

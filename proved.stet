@@ -7,18 +7,21 @@ import ./neighbors { Behind }
 import ./proofs/decisions
 import ./proofs/joiners
 import ./proofs/leftovers
+import ./proofs/marks
 import ./proofs/pairs
 import ./proofs/purposes { is_kept_up_to_limit, is_well_placed, place_of }
 import ./proofs/reasons
 import ./proofs/removal
-import ./proofs/report { edited, encoded, entries_of, hidden_places, judged_places }
+import ./proofs/report {
+  Entry, edited, encoded, entries_of, hidden_places, judged_places, marks_from,
+}
 import ./proofs/runs
 import ./proofs/safety
 import ./proofs/sequences
 import ./proofs/terms {
   Limited, has_content_first, has_no_override, is_allowed_joiner, is_allowed_selector, is_balanced,
-  is_flag, is_intact, is_letter, is_mark, is_plain, is_within_limit, looks_plain,
-  shapes_its_neighbors, visible,
+  is_control, is_flag, is_in_gap, is_intact, is_letter, is_mark, is_plain, is_within_limit,
+  looks_plain, shapes_its_neighbors, visible,
 }
 import ./proofs/twice
 
@@ -65,6 +68,58 @@ pub proof fn what_has_a_purpose_is_kept(text: Str, policy: Policy, classes: Clas
   claim is_kept_up_to_limit(classes, chars, at, clean(text, policy, classes).text.char_list())
 
   joiners.survives(policy, classes, Behind {}, [], chars, 0, at)
+}
+
+// The law above lets a direction mark go after any four others. But those before a direction
+// control that's kept or added don't count.
+pub proof fn marks_are_counted_anew_after_a_control(
+  text: Str,
+  policy: Policy,
+  classes: Classes,
+  decision: Size,
+  at: Size,
+) {
+  spec chars = text.char_list()
+  spec cleaned = clean(text, policy, classes)
+  spec control = entries_of(cleaned.decisions)[decision]
+
+  require at < chars.size, place_of(classes, chars, at).is_allowed_mark(policy)
+  require decision < cleaned.decisions.size, control.offset < encoded(chars[..at]).size
+  require is_control(control.char), control.reason.action is not :removed
+  require marks_from(classes, chars[..at], control.offset) < 4
+
+  claim is_in_gap(classes, cleaned.text.char_list(), visible(classes, chars[..at]).size, chars[at])
+
+  marks.stays_after(policy, classes, chars, control, at)
+}
+
+// The same from the text alone, for an opener that's sure to be kept.
+pub proof fn a_mark_stays_after_an_allowed_opener(
+  text: Str,
+  policy: Policy,
+  classes: Classes,
+  opener_at: Size,
+  at: Size,
+) {
+  spec chars = text.char_list()
+  spec cleaned = clean(text, policy, classes)
+  spec opener = place_of(classes, chars, opener_at)
+
+  require opener_at < at < chars.size, place_of(classes, chars, at).is_allowed_mark(policy)
+  require opener.is_opener(), opener.has_purpose(policy), not opener.may_be_over_limit()
+  require marks_from(classes, chars[..at], encoded(chars[..opener_at]).size) < 4
+
+  claim is_in_gap(classes, cleaned.text.char_list(), visible(classes, chars[..at]).size, chars[at])
+
+  control = Entry {
+    offset: encoded(chars[..opener_at]).size,
+    char: opener.char,
+    reason: :sets_direction,
+  }
+
+  reasons.explains(policy, classes, chars, opener_at)
+  decisions.offsets_rise(chars, opener_at, at)
+  marks.stays_after(policy, classes, chars, control, at)
 }
 
 pub proof fn a_character_keeps_its_selector(text: Str, policy: Policy, classes: Classes, at: Size) {

@@ -24,6 +24,14 @@ pub proof fn encodes_text(text: Str) {
   utf8_back(encoded(text.char_list()), text.bytes)
 }
 
+pub proof fn offsets_rise(chars: [Char], earlier: Int, later: Int) {
+  require 0 <= earlier < later <= chars.size
+  decreases later
+  claim encoded(chars[..earlier]).size < encoded(chars[..later]).size
+
+  if earlier < later - 1 { offsets_rise(chars, earlier, later - 1) }
+}
+
 proof fn leaves_the_next(read: [u8], next: Char, entries: [Entry]) {
   spec bytes = utf8_of(Int(next))
 

@@ -15,7 +15,7 @@ import ./terms {
   awaited_after, awaited_by, count_in_gap, is_allowed_joiner, is_in_gap, limited_kind, visible,
 }
 
-spec fn is_allowed(policy: Policy, classes: Classes, chars: [Char], at: Int) -> Bool {
+pub spec fn is_allowed(policy: Policy, classes: Classes, chars: [Char], at: Int) -> Bool {
   require 0 <= at < chars.size
 
   place = place_of(classes, chars, at)
@@ -23,7 +23,7 @@ spec fn is_allowed(policy: Policy, classes: Classes, chars: [Char], at: Int) -> 
     or (place.goes_by_neighbors() and place.has_purpose(policy))
 }
 
-proof fn is_kept_unless_surplus(
+pub proof fn is_kept_unless_surplus(
   policy: Policy,
   classes: Classes,
   behind: Behind,

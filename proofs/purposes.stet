@@ -156,6 +156,10 @@ pub spec fn Place.goes_by_neighbors(self) -> Bool {
   }
 }
 
+pub spec fn Place.is_allowed_mark(self, policy: Policy) -> Bool {
+  @class is :direction_mark and @goes_by_neighbors() and @has_purpose(policy)
+}
+
 // Whether as many of its kind as may stay come before it, between the same visible characters.
 pub spec fn Place.may_be_over_limit(self) -> Bool {
   kind = limited_kind(Item { char: @char, class: @class }) else return false

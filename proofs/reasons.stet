@@ -57,7 +57,9 @@ pub proof fn explains(policy: Policy, classes: Classes, chars: [Char], at: Int) 
   require 0 <= at < chars.size, place.class.is_hidden
 
   claim any entry in last_state(policy, classes, chars).entries {
-    entry.offset == encoded(chars[..at]).size and place.is_explained_by(entry.reason, policy)
+    entry.offset == encoded(chars[..at]).size
+      and entry.char == chars[at]
+      and place.is_explained_by(entry.reason, policy)
   }
 
   state = state_at(policy, classes, chars, at)

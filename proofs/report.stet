@@ -31,6 +31,12 @@ pub spec fn hidden_places(classes: Classes, chars: [Char]) -> [(Int, Char)] {
     + if class_of(classes, last).is_hidden { [(encoded(before).size, last)] } else { [] }
 }
 
+// How many direction marks there are from the byte `offset` on.
+pub spec fn marks_from(classes: Classes, chars: [Char], offset: Int) -> Int {
+  hidden_places(classes, chars)
+    .count(((at, c)) => at >= offset and class_of(classes, c) is :direction_mark)
+}
+
 // Each character that's said to be kept or removed, with its byte offset, in order.
 pub spec fn judged_places(entries: [Entry]) -> [(Int, Char)] {
   entries

@@ -10,6 +10,8 @@ pub spec fn visible(classes: Classes, chars: [Char]) -> [Char] {
   chars.filter(c => not class_of(classes, c).is_hidden)
 }
 
+pub spec fn is_control(c: Char) -> Bool { c is '\u{202a}'..='\u{202e}' | '\u{2066}'..='\u{2069}' }
+
 // Whether each direction control has its own closer in its own line, properly nested, and each
 // closer has an opener. `awaited` is the closers that are already due, innermost last.
 pub spec fn is_balanced(classes: Classes, chars: [Char], awaited: [Char]) -> Bool {
@@ -112,8 +114,7 @@ pub spec fn is_within_limit(classes: Classes, chars: [Char], kind: Limited, coun
   if count > kind.most { return false }
   if chars.size == 0 { return true }
   item = first_item(classes, chars)
-  is_control = item.char is '\u{202a}'..='\u{202e}' | '\u{2066}'..='\u{2069}'
-  ends_run = not item.class.is_hidden or (kind is :direction_mark and is_control)
+  ends_run = not item.class.is_hidden or (kind is :direction_mark and is_control(item.char))
   next = if ends_run { 0 } else if limited_kind(item) == kind { count + 1 } else { count }
   is_within_limit(classes, chars[1..], kind, next)
 }

@@ -111,6 +111,7 @@ test "runs within the limits stay as they are" {
     "א!?<RLI><RLM><PDI>",
     "<RLE><RLE><RLE>א<PDF><PDF><PDF>",
     "א <LRM><RLM><LRM><RLM><RLI><LRM><PDI>x",
+    "א <LRM><RLM><LRM><RLM><RLI><ALM>x<PDI>",
     "{"<RLE>א".repeat(6)}{"<PDF>".repeat(6)}",
   )
 
