@@ -73,6 +73,19 @@ pub fn Class.is_mark(self) -> Bool { self is :accent | :script_mark | :virama | 
 
 pub fn Class.is_emoji(self) -> Bool { self is :emoji | :black_flag }
 
+// Whether a joiner between it and `next` would make one emoji of the two.
+pub fn Class.can_join_emoji(self, next: Class) -> Bool {
+  (@is_emoji() or self is :skin_tone) and next.is_emoji()
+}
+
+pub fn Class.is_tag(self) -> Bool { self is :flag_tag | :flag_end }
+
+// If one of these is kept, it's part of the visible character before it.
+pub fn Class.is_selector_or_tag(self) -> Bool {
+  @is_tag()
+    or self is :emoji_selector | :variant_selector | :ideograph_selector | :mongolian_selector
+}
+
 // Whether it would join a cursive letter that came after it.
 pub fn Class.joins_next(self) -> Bool { self is :dual_joining_letter | :mongolian_letter }
 

@@ -7,7 +7,9 @@ import ./class
 import ./classes as class_sets
 import ./cleaner
 import ./decision
+import ./finder
 import ./labels
+import ./matches as matching
 import ./policy as policies
 import ./proofs/decisions as reporting
 import ./proofs/pass
@@ -21,6 +23,7 @@ pub type Lines = policies.Lines
 pub type Action = decision.Action
 pub type Reason = decision.Reason
 pub type Decision = decision.Decision
+pub type Match = matching.Match
 
 // `decisions` has one entry for each hidden character and each closer that was added, in the order
 // of the text.
@@ -59,6 +62,21 @@ pub fn annotate(
   proof reporting.reports_all(policy, classes, text.char_list())
   proof reporting.encodes_text(text)
   Report { text: labels.apply(text, decisions), decisions }
+}
+
+// Returns where the phrases are in the text, in order. Hidden characters are skipped, apart from a
+// kept joiner between two emoji and a flag's kept tags. Matches don't overlap: the earliest wins,
+// then the one with the most visible characters, then the phrase that's listed first.
+pub fn search(
+  text: Str,
+  phrases: [Str],
+  policy: Policy = Policy {},
+  classes: Classes = Classes.standard(),
+) -> List<Match> {
+  chars = text.char_list()
+  outcome = cleaner.run(chars, policy, classes)
+  hits = finder.find(outcome.kept, phrases, policy, classes)
+  matching.locate(hits, chars, outcome.decisions, classes)
 }
 
 // Returns the label that `annotate` uses for a character.

@@ -98,7 +98,7 @@ fn joiner_purpose(class: Class, behind: Behind, ahead: Ahead, policy: Policy) ->
 }
 
 fn is_between_emoji(behind: Behind, ahead: Ahead) -> Bool {
-  (behind.visible.is_emoji() or behind.visible is :skin_tone) and ahead.visible.is_emoji()
+  behind.visible.can_join_emoji(ahead.visible)
 }
 
 fn is_between_flag_letters(behind: Behind, ahead: Ahead) -> Bool {

@@ -1,0 +1,104 @@
+// Examples of searching.
+
+import invisibles { Classes, Policy }
+
+import ./helpers { spell, tags }
+
+// Each match is written as its phrase's index, its bytes, and its line and column.
+fn found(
+  named: Str,
+  phrases: [Str],
+  policy: Policy = Policy {},
+  classes: Classes = Classes.standard(),
+) -> List<Text> {
+  spelled = phrases.map(phrase => spell(phrase))
+  invisibles.search(spell(named), spelled, policy, classes)
+    .map(hit => "#{hit.phrase} {hit.start}..{hit.end} {hit.line}:{hit.column}")
+}
+
+fn flag(region: Str) -> Text { "🏴{tags(region)}\u{e007f}" }
+
+test "hidden characters are skipped in the text and in the phrases" {
+  text = "\u{feff}my pass<ZWSP>word<ZWSP>\r\nא pass<LRE>w<PDF>ord, pass"
+  expect found(text, ["pass", "pass<SHY>word", "password"])
+    == ["#1 6..17 1:4", "#1 25..39 2:3", "#0 41..45 2:13"]
+}
+
+test "a Persian word is found with or without its non-joiner" {
+  expect found("می<ZWNJ>رود", ["میرود"]) == ["#0 0..13 1:1"]
+  expect found("میرود", ["می<ZWNJ>رود"]) == ["#0 0..10 1:1"]
+}
+
+test "joined emoji match only as a whole, and a skin tone stays with its emoji" {
+  text = "👩<ZWJ>🚀 👩🏽 👩<ZWSP>🚀"
+  expect found(text, ["👩"]) == ["#0 21..25 1:7"]
+  expect found(text, ["🚀"]) == ["#0 28..32 1:8"]
+  expect found(text, ["👩<ZWJ>🚀"]) == ["#0 0..11 1:1"]
+  expect found(text, ["👩🚀"]) == ["#0 21..32 1:7"]
+  expect found(text, ["👩"], Policy.strict()) == ["#0 0..4 1:1", "#0 21..25 1:7"]
+}
+
+test "it only matters whether emoji are joined, and not by how many joiners" {
+  expect found("א👩<ZWJ><RLM><ZWJ>🚀", ["<ZWJ>👩<VS16><ZWJ>🚀<ZWJ>"]) == ["#0 2..19 1:2"]
+}
+
+test "a joiner that's kept between a letter and an emoji is skipped" {
+  expect found("ب<ZWJ>🚀<ZWJ>ب", ["🚀"]) == ["#0 5..9 1:2"]
+}
+
+test "flags have to agree on their kept tags" {
+  text = flag("gbeng") + flag("gbsct")
+  expect found(text, [flag("gbsct")]) == ["#0 28..56 1:2"]
+  expect found(text, ["🏴"]) == []
+  expect found("🏴", [flag("gbsct")]) == []
+  expect found(flag("x"), ["🏴"]) == ["#0 0..4 1:1"]
+  expect found(text, [flag("gbsct")], Policy.strict()) == ["#0 0..4 1:1", "#0 28..32 1:2"]
+}
+
+test "a match ends after a kept selector, and never before a combining mark" {
+  expect found("I ❤<ZWSP><VS16> cafe<ZWSP>\u{301}", ["❤", "cafe"]) == ["#0 2..11 1:3"]
+  expect found("❤<VS16><VS16>a<VS16>", ["❤", "a"]) == ["#0 0..6 1:1", "#1 9..10 1:2"]
+  expect found("葛<VS17>∩<VS1>ᠭ\u{180b}\u{180e}", ["葛", "∩", "ᠭ"])
+    == ["#0 0..7 1:1", "#1 7..13 1:2", "#2 13..19 1:3"]
+  expect found("1<VS16>\u{20e3} क\u{94d} ক\u{9c1}", ["1", "क", "ক"]) == []
+}
+
+test "the earliest match wins, then the longest, then the first listed" {
+  expect found("aaaaa", ["aa"]) == ["#0 0..2 1:1", "#0 2..4 1:3"]
+  expect found("abcd", ["bcd", "ab"]) == ["#1 0..2 1:1"]
+  expect found("ab", ["a<ZWSP><ZWSP>", "ab", "ab"]) == ["#1 0..2 1:1"]
+}
+
+test "a phrase that can't end there doesn't stand in another's way" {
+  expect found("cafe\u{301}", ["cafe", "caf"]) == ["#1 0..3 1:1"]
+}
+
+test "a phrase with nothing visible never matches" {
+  expect found("a<ZWSP>b", ["", "<ZWSP>"]) == []
+  expect found("a<ZWSP>b", []) == []
+  expect found("", ["", "a"]) == []
+}
+
+test "case, composed accents and look-alike letters aren't folded" {
+  expect found("Pass café \u{440}ass", ["pass", "cafe\u{301}"]) == []
+}
+
+test "each line end starts one new line, and a match can cross it" {
+  end = each("\n", "\r", "\u{b}", "\u{c}", "\u{85}", "\u{2028}", "\u{2029}", "\r\n", "\r\u{200b}\n")
+  size = end.size + 2
+  expect found("a{end}bc", ["a{end}b", "c"]) == ["#0 0..{size} 1:1", "#1 {size}..{size + 1} 2:2"]
+}
+
+test "the LF of a CR LF is in the line that they end" {
+  expect found("a\r\n\n\rb", ["\n", "b"]) == ["#0 2..3 1:3", "#0 3..4 2:1", "#1 5..6 4:1"]
+}
+
+test "the caller's classes say what's hidden, what joins and what ends a line" {
+  var classes = Classes.standard()
+  classes.assign("-", :invisible)
+  classes.assign("+", :joiner)
+  classes.assign("|", :line_break)
+  classes.assign("\u{200b}", :other)
+  expect found("a<ZWSP>b|-a-b", ["ab"], classes: classes) == ["#0 7..10 2:1"]
+  expect found("👩+🚀", ["👩", "👩<ZWJ>🚀"], classes: classes) == ["#1 0..9 1:1"]
+}

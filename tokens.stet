@@ -1,0 +1,35 @@
+// What a search sees of a text or a phrase.
+
+import ./class { Class }
+import ./classes { Classes }
+
+// A visible character, with the hidden ones beside it that a search doesn't skip.
+pub data Token {
+  char: Char,
+  class: Class,
+  // Whether it's an emoji that's joined to the emoji before it.
+  is_joined: Bool,
+  // A flag's tags, with the one that ends them.
+  tags: List<Char> = [],
+}
+
+// Returns a token for each visible character. The text has to be clean, so that only what's kept
+// counts.
+pub fn read(cleaned: [Char], classes: Classes) -> List<Token> {
+  var tokens = List<Token>(), has_joiner = false
+  tokens.reserve(cleaned.size)
+  for char in cleaned {
+    class = classes.of(char)
+    if not class.is_hidden {
+      is_joined = has_joiner and tokens.last() is some(last) and last.class.can_join_emoji(class)
+      tokens.push(Token { char, class, is_joined })
+      has_joiner = false
+    } else if class is :joiner {
+      has_joiner = true
+    } else if class.is_tag() and edit tokens.last() is some(flag) {
+      flag.tags.push(char)
+    }
+  }
+
+  tokens
+}
