@@ -1,5 +1,6 @@
 // Removes or reveals the hidden characters that serve no purpose where they stand. It keeps those
-// that scripts and emoji need, and closes direction controls that were left open.
+// that scripts and emoji need, and closes direction controls that were left open. It also searches
+// and replaces through hidden characters.
 
 pub module
 
@@ -14,6 +15,7 @@ import ./policy as policies
 import ./proofs/decisions as reporting
 import ./proofs/pass
 import ./proofs/report { edited, entries_of }
+import ./replacer
 
 pub type Class = class.Class
 pub type Classes = class_sets.Classes
@@ -28,6 +30,9 @@ pub type Match = matching.Match
 // `decisions` has one entry for each hidden character and each closer that was added, in the order
 // of the text.
 pub data Report { text: Text, decisions: List<Decision> }
+
+// The matches' offsets are in the text that was passed in, and not in the new one.
+pub data Replaced { text: Text, matches: List<Match> }
 
 // Returns the text without the hidden characters that serve no purpose, and with every direction
 // control closed by the end of its line.
@@ -77,6 +82,26 @@ pub fn search(
   outcome = cleaner.run(chars, policy, classes)
   hits = finder.find(outcome.kept, phrases, policy, classes)
   matching.locate(hits, chars, outcome.decisions, classes)
+}
+
+// Returns the cleaned text with `replacement` in place of each of `search`'s matches, cleaned again
+// but not searched again. A direction control whose partner is outside its match stays, after the
+// replacement. The replacement's own controls are balanced first.
+pub fn replace(
+  text: Str,
+  phrases: [Str],
+  replacement: Str,
+  policy: Policy = Policy {},
+  classes: Classes = Classes.standard(),
+) -> Replaced {
+  chars = text.char_list()
+  outcome = cleaner.run(chars, policy, classes)
+  hits = finder.find(outcome.kept, phrases, policy, classes)
+  spliced = replacer.splice(outcome.kept, hits, replacement.char_list(), classes)
+  Replaced {
+    text: clean(Text.from_chars(spliced), policy, classes).text,
+    matches: matching.locate(hits, chars, outcome.decisions, classes),
+  }
 }
 
 // Returns the label that `annotate` uses for a character.
