@@ -13,6 +13,7 @@ import ./labels
 import ./matches as matching
 import ./policy as policies
 import ./proofs/decisions as reporting
+import ./proofs/occurrences { expected, found_by }
 import ./proofs/pass
 import ./proofs/report { edited, entries_of }
 import ./replacer
@@ -78,6 +79,8 @@ pub fn search(
   policy: Policy = Policy {},
   classes: Classes = Classes.standard(),
 ) -> List<Match> {
+  claim found_by(classes, text.char_list(), result) == expected(policy, classes, text, phrases)
+
   chars = text.char_list()
   outcome = cleaner.run(chars, policy, classes)
   hits = finder.find(outcome.kept, phrases, policy, classes)

@@ -3,6 +3,11 @@
 import ./classes { Classes }
 import ./decision { Decision }
 import ./finder { Hit }
+import ./proofs/occurrences { found_by, visible_before }
+import ./proofs/pass
+import ./proofs/report { encoded }
+import ./proofs/searching { found_of }
+import ./proofs/terms { visible }
 
 pub data Match {
   // The phrase's index in the list that was passed in.
@@ -20,6 +25,8 @@ data Span { start: Size, end: Size }
 
 // `decisions` are those that were made about `chars`, and `hits` were found in its cleaned text.
 pub fn locate(hits: [Hit], chars: [Char], decisions: [Decision], classes: Classes) -> List<Match> {
+  claim found_by(classes, chars, result) == found_of(hits)
+
   spans = visible_spans(chars, decisions, classes)
   hits.map(hit => Match {
     phrase: hit.phrase,
@@ -30,7 +37,18 @@ pub fn locate(hits: [Hit], chars: [Char], decisions: [Decision], classes: Classe
   })
 }
 
+// Whether each span takes in its own visible character, and no other.
+spec fn are_spans_of(spans: [Span], classes: Classes, chars: [Char]) -> Bool {
+  every at, span in spans {
+    span.start <= span.end <= encoded(chars).size
+      and visible_before(classes, chars, span.start) == at
+      and visible_before(classes, chars, span.end) == at + 1
+  }
+}
+
 fn visible_spans(chars: [Char], decisions: [Decision], classes: Classes) -> List<Span> {
+  claim are_spans_of(result, classes, chars)
+
   var attached = Set<Size>()
   for made in decisions {
     if made.action() is :kept and classes.of(made.char).is_selector_or_tag() {
@@ -39,7 +57,13 @@ fn visible_spans(chars: [Char], decisions: [Decision], classes: Classes) -> List
   }
 
   var spans = List<Span>(), start = 0
-  for char in chars {
+  for at, char in chars {
+    invariant start == encoded(chars[..at]).size
+      and spans.size == visible(classes, chars[..at]).size
+    invariant are_spans_of(spans, classes, chars[..at])
+
+    prove pass.class_of(classes, char) == classes.of(char)
+    prove utf8_of(Int(char)).size == char.utf8_size()
     end = start + char.utf8_size()
     if not classes.of(char).is_hidden {
       spans.push(Span { start, end })

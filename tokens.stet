@@ -2,6 +2,10 @@
 
 import ./class { Class }
 import ./classes { Classes }
+import ./proofs/occurrences { signs }
+import ./proofs/pass
+import ./proofs/purposes { end_of }
+import ./proofs/searching { signs_of }
 
 // A visible character, with the hidden ones beside it that a search doesn't skip.
 pub data Token {
@@ -16,10 +20,17 @@ pub data Token {
 // Returns a token for each visible character. The text has to be clean, so that only what's kept
 // counts.
 pub fn read(cleaned: [Char], classes: Classes) -> List<Token> {
+  claim signs_of(result) == signs(classes, cleaned)
+
   var tokens = List<Token>(), has_joiner = false
   tokens.reserve(cleaned.size)
-  for char in cleaned {
+  for at, char in cleaned {
+    invariant signs_of(tokens) == signs(classes, cleaned[..at])
+    invariant has_joiner == (end_of(classes, cleaned[..at]).joiners > 0)
+    invariant (tokens.last()?.class else :line_break) == end_of(classes, cleaned[..at]).visible
+
     class = classes.of(char)
+    prove class == pass.class_of(classes, char)
     if not class.is_hidden {
       is_joined = has_joiner and tokens.last() is some(last) and last.class.can_join_emoji(class)
       tokens.push(Token { char, class, is_joined })

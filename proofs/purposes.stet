@@ -78,6 +78,7 @@ spec fn Side.with_nearest(self, char: Char, class: Class) -> Side {
 
 pub spec fn end_of(classes: Classes, chars: [Char]) -> Side {
   claim is_mark(result.visible) or result.visible == result.base
+  claim result.joiners >= 0
 
   last = chars.last() else return edge()
   end_of(classes, chars[..chars.size - 1]).with_nearest(last, class_of(classes, last))
