@@ -4,7 +4,7 @@ import ./classes { Classes }
 import ./cleaner
 import ./policy { Policy }
 import ./proofs/occurrences {
-  kept_signs_of_each, line_and_column, occurs_at, signs, winner_at, winners, wins_at,
+  are_in_order, kept_signs_of_each, line_and_column, occurs_at, signs, winner_at, winners, wins_at,
 }
 import ./proofs/searching { found_of, signs_of, signs_of_each }
 import ./tokens { Token }
@@ -17,6 +17,9 @@ pub fn find(cleaned: [Char], phrases: [Str], policy: Policy, classes: Classes) -
   spec text = signs(classes, cleaned)
 
   claim found_of(result) == winners(text, kept_signs_of_each(policy, classes, phrases), text.size)
+  claim are_in_order(found_of(result), text.size) by {
+    searching.are_occurrences(text, kept_signs_of_each(policy, classes, phrases), text.size)
+  }
 
   patterns = phrases.map(
     phrase => tokens.read(cleaner.run(phrase.char_list(), policy, classes).kept, classes)
@@ -55,9 +58,12 @@ fn scan(text: [Token], patterns: [List<Token>]) -> List<Hit> {
 type Index = Map<Char, List<Size>>
 
 spec fn is_index_of(index: Index, patterns: [List<Token>]) -> Bool {
-  every phrase, pattern in patterns {
-    pattern.size == 0 or (index.get(pattern[0].char) is some(listed) and listed.has(phrase))
-  }
+  (every _, listed in index {
+    every phrase in listed { phrase < patterns.size }
+  })
+    and every phrase, pattern in patterns {
+      pattern.size == 0 or (index.get(pattern[0].char) is some(listed) and listed.has(phrase))
+    }
 }
 
 fn index_by_first_char(patterns: [List<Token>]) -> Index {

@@ -16,6 +16,7 @@ import ./proofs/decisions as reporting
 import ./proofs/occurrences { expected, found_by }
 import ./proofs/pass
 import ./proofs/report { edited, entries_of }
+import ./proofs/searching
 import ./replacer
 
 pub type Class = class.Class
@@ -80,10 +81,13 @@ pub fn search(
   classes: Classes = Classes.standard(),
 ) -> List<Match> {
   claim found_by(classes, text.char_list(), result) == expected(policy, classes, text, phrases)
+  claim never panics
+  claim terminates
 
   chars = text.char_list()
   outcome = cleaner.run(chars, policy, classes)
   hits = finder.find(outcome.kept, phrases, policy, classes)
+  proof searching.signs_are_what_is_visible(policy, classes, text)
   matching.locate(hits, chars, outcome.decisions, classes)
 }
 
@@ -100,6 +104,7 @@ pub fn replace(
   chars = text.char_list()
   outcome = cleaner.run(chars, policy, classes)
   hits = finder.find(outcome.kept, phrases, policy, classes)
+  proof searching.signs_are_what_is_visible(policy, classes, text)
   spliced = replacer.splice(outcome.kept, hits, replacement.char_list(), classes)
   Replaced {
     text: clean(Text.from_chars(spliced), policy, classes).text,

@@ -3,7 +3,7 @@
 import ./classes { Classes }
 import ./decision { Decision }
 import ./finder { Hit }
-import ./proofs/occurrences { found_by, visible_before }
+import ./proofs/occurrences { are_in_order, found_by, visible_before }
 import ./proofs/pass
 import ./proofs/report { encoded }
 import ./proofs/searching { found_of }
@@ -25,6 +25,7 @@ data Span { start: Size, end: Size }
 
 // `decisions` are those that were made about `chars`, and `hits` were found in its cleaned text.
 pub fn locate(hits: [Hit], chars: [Char], decisions: [Decision], classes: Classes) -> List<Match> {
+  proved require are_in_order(found_of(hits), visible(classes, chars).size)
   claim found_by(classes, chars, result) == found_of(hits)
 
   spans = visible_spans(chars, decisions, classes)
@@ -47,7 +48,7 @@ spec fn are_spans_of(spans: [Span], classes: Classes, chars: [Char]) -> Bool {
 }
 
 fn visible_spans(chars: [Char], decisions: [Decision], classes: Classes) -> List<Span> {
-  claim are_spans_of(result, classes, chars)
+  claim are_spans_of(result, classes, chars) and result.size == visible(classes, chars).size
 
   var attached = Set<Size>()
   for made in decisions {

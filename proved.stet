@@ -1,14 +1,16 @@
-// The laws that are proved of `clean` and `annotate`, for every text, policy and set of classes.
-// Their terms are in terms.stet, purposes.stet and report.stet, in proofs/. The package's users
-// can't import this file.
+// The laws that are proved of the package's calls, for every text, policy and set of classes. Their
+// terms are in terms.stet, purposes.stet, report.stet and occurrences.stet, in proofs/. The
+// package's users can't import this file.
 
-import ./invisibles { Classes, Policy, annotate, clean }
+import ./invisibles { Classes, Policy, annotate, clean, search }
 import ./neighbors { Behind }
 import ./proofs/decisions
 import ./proofs/joiners
 import ./proofs/leftovers
 import ./proofs/marks
+import ./proofs/occurrences { found_by, kept_signs, kept_signs_of_each, occurs_at }
 import ./proofs/pairs
+import ./proofs/pass { class_of }
 import ./proofs/purposes { is_kept_up_to_limit, is_well_placed, place_of }
 import ./proofs/reasons
 import ./proofs/removal
@@ -17,11 +19,12 @@ import ./proofs/report {
 }
 import ./proofs/runs
 import ./proofs/safety
+import ./proofs/searching
 import ./proofs/sequences
 import ./proofs/terms {
   Limited, has_content_first, has_no_override, is_allowed_joiner, is_allowed_selector, is_balanced,
-  is_control, is_flag, is_in_gap, is_intact, is_letter, is_mark, is_plain, is_within_limit,
-  looks_plain, shapes_its_neighbors, visible,
+  is_control, is_emoji_part, is_flag, is_in_gap, is_intact, is_letter, is_mark, is_plain,
+  is_within_limit, looks_plain, shapes_its_neighbors, visible,
 }
 import ./proofs/twice
 
@@ -291,4 +294,90 @@ pub proof fn labels_show_what_cleaning_removes(text: Str, policy: Policy, classe
 
   claim entries_of(labeled.decisions) == entries_of(made)
   claim labeled.text.bytes == edited(text, entries_of(made), :labeling)
+}
+
+// What a search finds. `search` itself claims exactly which matches it returns.
+
+pub proof fn each_match_shows_its_phrase(
+  text: Str,
+  phrases: [Str],
+  policy: Policy,
+  classes: Classes,
+  at: Size,
+) {
+  spec all = found_by(classes, text.char_list(), search(text, phrases, policy, classes))
+  spec found = all[at]
+
+  require at < all.size
+
+  claim visible(classes, text.char_list())[found.start..found.end]
+    == visible(classes, phrases[found.phrase].char_list())
+  claim found.start < found.end and (at == 0 or all[at - 1].end <= found.start)
+
+  seen = kept_signs(policy, classes, text)
+  searching.are_occurrences(seen, kept_signs_of_each(policy, classes, phrases), seen.size)
+  searching.signs_are_what_is_visible(policy, classes, text)
+  searching.signs_are_what_is_visible(policy, classes, phrases[found.phrase])
+}
+
+// The match may be another one that overlaps it.
+pub proof fn each_occurrence_starts_in_a_match(
+  text: Str,
+  phrases: [Str],
+  policy: Policy,
+  classes: Classes,
+  index: Size,
+  start: Size,
+) {
+  spec seen = kept_signs(policy, classes, text)
+
+  require index < phrases.size, occurs_at(seen, start, kept_signs(policy, classes, phrases[index]))
+
+  claim any found in found_by(classes, text.char_list(), search(text, phrases, policy, classes)) {
+    found.start <= start < found.end
+  }
+
+  searching.covers(seen, kept_signs_of_each(policy, classes, phrases), seen.size, index, start)
+}
+
+// This one asks nothing at all about hidden characters.
+pub proof fn nothing_hides_a_phrase_without_emoji(
+  text: Str,
+  phrases: [Str],
+  policy: Policy,
+  classes: Classes,
+  index: Size,
+  start: Size,
+) {
+  spec seen = visible(classes, text.char_list())
+  spec wanted = visible(classes, phrases[index].char_list())
+  spec end = start + wanted.size
+
+  require index < phrases.size, start < end <= seen.size, seen[start..end] == wanted
+  require every c in wanted { not is_emoji_part(class_of(classes, c)) }
+  require end == seen.size
+    or not (is_mark(class_of(classes, seen[end])) or class_of(classes, seen[end]) is :skin_tone)
+
+  claim any found in found_by(classes, text.char_list(), search(text, phrases, policy, classes)) {
+    found.start <= start < found.end
+  }
+
+  searching.signs_are_what_is_visible(policy, classes, text)
+  searching.signs_are_what_is_visible(policy, classes, phrases[index])
+  each_occurrence_starts_in_a_match(text, phrases, policy, classes, index, start)
+}
+
+// They're the same phrases, over the same visible characters, at the same lines and columns.
+pub proof fn a_text_and_its_cleaned_text_match_alike(
+  text: Str,
+  phrases: [Str],
+  policy: Policy,
+  classes: Classes,
+) {
+  spec cleaned = clean(text, policy, classes).text
+
+  claim found_by(classes, cleaned.char_list(), search(cleaned, phrases, policy, classes))
+    == found_by(classes, text.char_list(), search(text, phrases, policy, classes))
+
+  twice.changes_nothing(policy, classes, Behind {}, [], text.char_list())
 }

@@ -8,7 +8,7 @@ import ../policy { Policy }
 import ./pass { class_of }
 import ./purposes { end_of }
 import ./report { encoded }
-import ./terms { is_mark, visible }
+import ./terms { is_emoji_part, is_mark, visible }
 
 // A visible character, whether a joiner joins it to the emoji before it, and the tags after it.
 pub spec data Sign { char: Char, class: Class, is_joined: Bool, tags: List<Char> }
@@ -30,9 +30,7 @@ pub spec fn signs(classes: Classes, chars: [Char]) -> [Sign] {
 
   if class.is_hidden { return earlier }
   before = end_of(classes, chars[..chars.size - 1])
-  is_joined = before.joiners > 0
-    and before.visible is :emoji | :black_flag | :skin_tone
-    and class is :emoji | :black_flag
+  is_joined = before.joiners > 0 and is_emoji_part(before.visible) and class is :emoji | :black_flag
   earlier + [Sign { char, class, is_joined, tags: [] }]
 }
 
@@ -76,6 +74,12 @@ pub spec fn line_and_column(text: [Sign], at: Int) -> (Int, Int) {
 
 // A match, whose `start` and `end` count visible characters.
 pub spec data Found { phrase: Int, start: Int, end: Int, line: Int, column: Int }
+
+// Whether none is empty, overlaps the next or goes past `size` visible characters.
+pub spec fn are_in_order(all: [Found], size: Int) -> Bool {
+  (every found in all { 0 <= found.start < found.end <= size })
+    and every at in 1..all.size { all[at - 1].end <= all[at].start }
+}
 
 // The matches that start among the first `count` signs: the winner at each place that no earlier
 // match covers.

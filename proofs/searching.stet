@@ -2,8 +2,17 @@
 
 import ../classes { Classes }
 import ../finder { Hit }
+import ../neighbors { Behind }
+import ../policy { Policy }
 import ../tokens { Token }
-import ./occurrences { Found, Sign, kept_signs, occurs_at, signs, winner_at, winners, wins_at }
+import ./leftovers
+import ./occurrences {
+  Found, Sign, are_in_order, kept_signs, occurs_at, signs, winner_at, winners, wins_at,
+}
+import ./pass { class_of }
+import ./purposes { end_of }
+import ./safety
+import ./terms { is_emoji_part, visible }
 
 pub spec fn signs_of(read: [Token]) -> [Sign] {
   read.map(token => Sign {
@@ -30,4 +39,91 @@ pub spec fn found_of(hits: [Hit]) -> [Found] {
 
 pub proof fn has_one_winner(text: [Sign], start: Int, phrases: [[Sign]], index: Int) {
   claim if wins_at(text, start, phrases, index) { winner_at(text, start, phrases) == index }
+}
+
+// Returns the winner among the first `count` phrases.
+spec fn best_of(text: [Sign], start: Int, phrases: [[Sign]], count: Int) -> Int? {
+  require 0 <= count <= phrases.size
+  decreases count
+  claim if result is some(best) {
+    wins_at(text, start, phrases[..count], best)
+  } else {
+    every index in 0..count { not occurs_at(text, start, phrases[index]) }
+  }
+
+  if count == 0 { return none }
+  last = count - 1
+  earlier = best_of(text, start, phrases, last)
+  if not occurs_at(text, start, phrases[last]) { return earlier }
+  if earlier is some(best) and phrases[best].size >= phrases[last].size { best } else { last }
+}
+
+pub proof fn covers(text: [Sign], phrases: [[Sign]], count: Int, index: Int, start: Int) {
+  require 0 <= index < phrases.size, occurs_at(text, start, phrases[index]), start < count
+  decreases count
+  claim any found in winners(text, phrases, count) { found.start <= start < found.end }
+
+  if start < count - 1 {
+    covers(text, phrases, count - 1, index, start)
+  } else {
+    are_occurrences(text, phrases, start)
+    has_one_winner(text, start, phrases, best_of(text, start, phrases, phrases.size) else 0)
+  }
+}
+
+pub proof fn are_occurrences(text: [Sign], phrases: [[Sign]], count: Int) {
+  spec all = winners(text, phrases, count)
+
+  decreases max(count, 0)
+
+  claim every found in all {
+    0 <= found.phrase < phrases.size
+      and found.start < count
+      and found.end == found.start + phrases[found.phrase].size
+      and occurs_at(text, found.start, phrases[found.phrase])
+  }
+
+  claim are_in_order(all, text.size)
+
+  if count > 0 { are_occurrences(text, phrases, count - 1) }
+}
+
+// Only an emoji is joined or has tags.
+pub spec fn are_bare_but_for_emoji(classes: Classes, all: [Sign]) -> Bool {
+  every at, sign in all {
+    sign.class == class_of(classes, sign.char)
+      and (sign.tags.size == 0 or sign.class is :black_flag)
+      and (not sign.is_joined
+        or (at > 0 and is_emoji_part(all[at - 1].class) and is_emoji_part(sign.class)))
+  }
+}
+
+proof fn start_is_bare(policy: Policy, classes: Classes, chars: [Char], count: Int) {
+  spec cleaned = pass.cleaned(policy, classes, chars)
+  spec all = signs(classes, cleaned[..count])
+
+  require 0 <= count <= cleaned.size
+  decreases count
+
+  claim are_bare_but_for_emoji(classes, all)
+  claim if all.last() is some(last) { last.class == end_of(classes, cleaned[..count]).visible }
+
+  if count > 0 {
+    start_is_bare(policy, classes, chars, count - 1)
+    if class_of(classes, cleaned[count - 1]) is :flag_tag | :flag_end {
+      leftovers.all_serve(policy, classes, [], Behind {}, [], chars, count - 1)
+      prove end_of(classes, cleaned[..count - 1]).visible is :black_flag
+    }
+  }
+}
+
+pub proof fn signs_are_what_is_visible(policy: Policy, classes: Classes, text: Str) {
+  spec all = kept_signs(policy, classes, text)
+
+  claim all.map(sign => sign.char) == visible(classes, text.char_list())
+  claim are_bare_but_for_emoji(classes, all)
+
+  chars = text.char_list()
+  safety.keeps_visible(policy, classes, Behind {}, [], chars)
+  start_is_bare(policy, classes, chars, pass.cleaned(policy, classes, chars).size)
 }

@@ -158,6 +158,8 @@ pub spec fn is_right_to_left(class: Class) -> Bool {
 
 pub spec fn is_mark(class: Class) -> Bool { class is :accent | :script_mark | :virama | :keycap }
 
+pub spec fn is_emoji_part(class: Class) -> Bool { class is :emoji | :black_flag | :skin_tone }
+
 // The hidden classes that change how a letter and its marks are drawn.
 pub spec fn shapes_its_neighbors(class: Class) -> Bool {
   class is :joiner | :non_joiner | :grapheme_joiner
