@@ -11,12 +11,16 @@ import ./decision
 import ./finder
 import ./labels
 import ./matches as matching
+import ./neighbors { Behind }
 import ./policy as policies
 import ./proofs/decisions as reporting
-import ./proofs/occurrences { expected, found_by }
+import ./proofs/occurrences { expected, found_by, with_replaced }
 import ./proofs/pass
 import ./proofs/report { edited, entries_of }
+import ./proofs/safety
 import ./proofs/searching
+import ./proofs/terms { is_balanced, visible }
+import ./proofs/twice
 import ./replacer
 
 pub type Class = class.Class
@@ -101,13 +105,28 @@ pub fn replace(
   policy: Policy = Policy {},
   classes: Classes = Classes.standard(),
 ) -> Replaced {
+  spec found = found_by(classes, text.char_list(), result.matches)
+  spec written = result.text.char_list()
+
+  claim result.matches == search(text, phrases, policy, classes)
+  claim visible(classes, written) == with_replaced(
+    visible(classes, text.char_list()),
+    found,
+    visible(classes, replacement.char_list()),
+  )
+  claim written == pass.cleaned(policy, classes, written)
+  claim never panics
+  claim terminates
+
   chars = text.char_list()
   outcome = cleaner.run(chars, policy, classes)
   hits = finder.find(outcome.kept, phrases, policy, classes)
   proof searching.signs_are_what_is_visible(policy, classes, text)
   spliced = replacer.splice(outcome.kept, hits, replacement.char_list(), classes)
+  proof safety.keeps_visible(policy, classes, Behind {}, [], spliced)
+  proof twice.changes_nothing(policy, classes, Behind {}, [], spliced)
   Replaced {
-    text: clean(Text.from_chars(spliced), policy, classes).text,
+    text: Text.from_chars(cleaner.run(spliced, policy, classes).kept),
     matches: matching.locate(hits, chars, outcome.decisions, classes),
   }
 }

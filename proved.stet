@@ -2,7 +2,7 @@
 // terms are in terms.stet, purposes.stet, report.stet and occurrences.stet, in proofs/. The
 // package's users can't import this file.
 
-import ./invisibles { Classes, Policy, annotate, clean, search }
+import ./invisibles { Classes, Policy, annotate, clean, replace, search }
 import ./neighbors { Behind }
 import ./proofs/decisions
 import ./proofs/joiners
@@ -380,4 +380,20 @@ pub proof fn a_text_and_its_cleaned_text_match_alike(
     == found_by(classes, text.char_list(), search(text, phrases, policy, classes))
 
   twice.changes_nothing(policy, classes, Behind {}, [], text.char_list())
+}
+
+// `replace` itself claims which visible characters its text has.
+pub proof fn a_replaced_text_is_clean(
+  text: Str,
+  phrases: [Str],
+  replacement: Str,
+  policy: Policy,
+  classes: Classes,
+) {
+  spec replaced = replace(text, phrases, replacement, policy, classes).text
+
+  claim clean(replaced, policy, classes).text == replaced
+  claim is_balanced(classes, replaced.char_list(), [])
+
+  safety.balances(policy, classes, Behind {}, [], replaced.char_list())
 }

@@ -4,48 +4,101 @@ import ./class { Item }
 import ./classes { Classes }
 import ./finder { Hit }
 import ./neighbors { line_break }
+import ./proofs/occurrences { are_in_order, with_replaced }
+import ./proofs/pass { class_of }
+import ./proofs/searching { found_of }
+import ./proofs/splicing { controls_are_hidden, cuts_alike }
+import ./proofs/terms { visible }
 import ./scopes { Scope, Scopes }
 
 // `hits` were found in `cleaned`. The result has to be cleaned again, since hidden characters have
 // new neighbors in it.
 pub fn splice(cleaned: [Char], hits: [Hit], replacement: [Char], classes: Classes) -> List<Char> {
+  spec seen = visible(classes, cleaned)
+  spec shown = visible(classes, replacement)
+  spec all = found_of(hits)
+
+  proved require are_in_order(all, seen.size)
+  claim visible(classes, result) == with_replaced(seen, all, shown)
+
   inserted = balance(replacement, classes)
   places = visible_places(cleaned, classes)
   var spliced = List<Char>(), copied = 0
-  for hit in hits {
+  spec var passed = 0
+  for at, hit in hits {
+    invariant passed == if at == 0 { 0 } else { all[at - 1].end }
+    invariant 0 <= copied <= cleaned.size and 0 <= passed <= seen.size
+    invariant visible(classes, cleaned[..copied]).size == passed
+    invariant visible(classes, spliced) == with_replaced(seen[..passed], all[..at], shown)
+
     start = places[hit.start]
     end = skip_selector_or_tags(cleaned, places[hit.end - 1] + 1, classes)
+    prove passed <= hit.start
+    proof cuts_alike(classes, cleaned, copied, start)
     spliced.extend(cleaned[copied..start])
+    prove visible(classes, spliced) == with_replaced(seen[..hit.start], all[..at], shown)
     spliced.extend(inserted)
+    proof controls_are_hidden(classes, unpaired_controls(cleaned[start..end]))
     spliced.append(unpaired_controls(cleaned[start..end]))
+    prove visible(classes, spliced) == with_replaced(seen[..hit.start], all[..at], shown) + shown
     copied = end
+    spec passed = hit.end
   }
 
+  proof cuts_alike(classes, cleaned, copied, cleaned.size)
   spliced.extend(cleaned[copied..])
   spliced
 }
 
 // Returns the index of each visible character.
 fn visible_places(chars: [Char], classes: Classes) -> List<Size> {
+  claim are_places_of(result, classes, chars)
+
   var places = List<Size>()
   for at, char in chars {
+    invariant are_places_of(places, classes, chars[..at])
+
+    prove class_of(classes, char) == classes.of(char)
     if not classes.of(char).is_hidden { places.push(at) }
   }
 
   places
 }
 
+spec fn are_places_of(places: [Size], classes: Classes, chars: [Char]) -> Bool {
+  places.size == visible(classes, chars).size and every count, at in places {
+    at < chars.size
+      and not class_of(classes, chars[at]).is_hidden
+      and visible(classes, chars[..at]).size == count
+  }
+}
+
 fn skip_selector_or_tags(cleaned: [Char], from: Size, classes: Classes) -> Size {
+  proved require from <= cleaned.size
+  claim from <= result <= cleaned.size
+  claim visible(classes, cleaned[..result]) == visible(classes, cleaned[..from])
+
   var at = from
-  while at < cleaned.size and classes.of(cleaned[at]).is_selector_or_tag() { at += 1 }
+  while at < cleaned.size and classes.of(cleaned[at]).is_selector_or_tag() {
+    invariant from <= at <= cleaned.size
+      and visible(classes, cleaned[..at]) == visible(classes, cleaned[..from])
+
+    prove class_of(classes, cleaned[at]).is_hidden
+    at += 1
+  }
+
   at
 }
 
 // Returns the direction controls whose partners are outside this part of a cleaned text. Its pairs
 // nest, so a closer belongs to the last opener that's still unpaired.
 fn unpaired_controls(part: [Char]) -> List<Char> {
+  claim every c in result { scopes.control(c) is not none }
+
   var unpaired = List<Char>()
   for char in part {
+    invariant every c in unpaired { scopes.control(c) is not none }
+
     control = scopes.control(char) else continue
     if control is :closes(_) and unpaired.last() is some(last) and scopes.is_opener(last) {
       _ = unpaired.pop()
@@ -60,8 +113,12 @@ fn unpaired_controls(part: [Char]) -> List<Char> {
 // Drops the stray closers and adds the missing ones, as cleaning would. It judges nothing else,
 // since that depends on where the replacement lands.
 fn balance(chars: [Char], classes: Classes) -> List<Char> {
+  claim visible(classes, result) == visible(classes, chars)
+
   var balanced = List<Char>(), nest = Scopes.new()
-  for char in chars {
+  for at, char in chars {
+    invariant visible(classes, balanced) == visible(classes, chars[..at])
+
     balanced.append(close_before(edit nest, Item { char, class: classes.of(char) }))
     match scopes.control(char) {
       some(:opens(kind)) => nest.push(Scope { kind, is_kept: true })
@@ -77,7 +134,15 @@ fn balance(chars: [Char], classes: Classes) -> List<Char> {
 
 // Ends the scopes that `next` cuts off, and returns their closers.
 fn close_before(edit nest: Scopes, next: Item) -> List<Char> {
+  claim every c in result { scopes.control(c) is not none }
+
   var closers = List<Char>()
-  while nest.is_cut_off_by(next) { closers.push(nest.pop().kind.closer) }
+  while nest.is_cut_off_by(next) {
+    invariant every c in closers { scopes.control(c) is not none }
+    decreases nest.open.size
+
+    closers.push(nest.pop().kind.closer)
+  }
+
   closers
 }

@@ -129,3 +129,12 @@ pub spec fn found_by(classes: Classes, chars: [Char], given: [Match]) -> [Found]
     column: one.column,
   })
 }
+
+// The visible characters `seen`, with `inserted` in the place of each match.
+pub spec fn with_replaced(seen: [Char], all: [Found], inserted: [Char]) -> [Char] {
+  decreases all.size
+
+  last = all.last() else return seen
+  if not (0 <= last.start <= last.end <= seen.size) { return [] }
+  with_replaced(seen[..last.start], all[..all.size - 1], inserted) + inserted + seen[last.end..]
+}
