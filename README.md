@@ -3,7 +3,7 @@
 A Stet package that removes or reveals the hidden characters that serve no purpose where they stand,
 such as a zero-width space in a word or an override in a file name. It keeps those that Persian,
 Indian scripts and emoji need, closes direction controls that were left open, and gives a reason for
-each decision.
+each decision. It also searches and replaces through hidden characters.
 
 Add it with `stet add PATH/TO/THIS/FOLDER text/invisibles`, and then:
 
@@ -38,9 +38,53 @@ demo/main.stet is a longer example.
 | `clean(text, policy, classes)` | A `Report`, with the cleaned `text` and the `decisions`. The last two arguments are optional. |
 | `annotate(text, policy, classes)` | The same, with a label such as `[ZWSP]` in place of each character that `clean` removes. With `Policy.strict()`, every hidden character is labeled. |
 | `label(char)` | That label. |
+| `search(text, phrases, policy, classes)` | Each `Match` of a phrase, in order. The policy and classes are optional here too. |
+| `replace(text, phrases, replacement, policy, classes)` | A `Replaced`, with those `matches` and the new `text`. |
 
 A `Decision` has the `char`, its byte `offset` in your text, a `reason` (see decision.stet) and an
 `action()`, which is `:kept`, `:removed` or `:added`. Time and memory grow in step with the text.
+
+## Searching and replacing
+```stet
+import text/invisibles
+
+fn main() {
+  pasted = "\u{feff}my pass\u{200b}word"
+  for found in invisibles.search(pasted, ["pass", "password"]) {
+    Console.print("phrase {found.phrase} at {found.line}:{found.column}")  // phrase 1 at 1:4
+    Console.print("bytes {found.start} to {found.end}")                    // bytes 6 to 17
+  }
+
+  Console.print(invisibles.replace(pasted, ["password"], "***").text)  // my ***
+}
+```
+
+A phrase matches where its visible characters are the text's, code point for code point, even inside
+a word or across lines. One with nothing visible never matches. **Case, composed accents and
+look-alike letters aren't folded.** So `pass` doesn't find `Pass`, é doesn't find e with a combining
+accent, and a Latin a doesn't find a Cyrillic one.
+- Hidden characters in the text and the phrase are skipped, but the two have to agree on whether a
+  kept joiner joins two emoji, and on a flag's kept tags. "Kept" means that cleaning that text or
+  phrase would keep it, so a flag with junk among its tags counts as a bare black flag.
+- No match starts or ends between two joined emoji, or ends before a combining mark or a skin tone.
+- Matches don't overlap. The earliest wins, then the one with the most visible characters, then the
+  phrase that's listed first.
+
+A `Match` has its `phrase`, as an index in your list, and its `start` and `end` as byte offsets in
+your text. It runs from its first visible character through its last, and through that one's kept
+selector or tags. Its `line` and `column` count from 1, as if there were no hidden characters.
+Columns count code points, and CR LF is one line end.
+
+`replace` cleans the text, puts the replacement in place of each match, and cleans that again. **It
+doesn't search again,** so the new text can have a phrase in it: replacing `ab` by nothing in `aabb`
+gives `ab`.
+- A match's hidden characters go with it, apart from the direction controls whose partners are
+  outside that match. Those stay, in order, straight after the replacement.
+- The replacement's stray closers go, and what it leaves open is closed. Otherwise its hidden
+  characters are judged where they land.
+
+For given phrases and replacement, time and memory grow in step with the text. At each visible
+character, the search tries every phrase that starts with it.
 
 ## Policies
 `Policy {}` suits prose in any language. Change any field, as in `Policy { soft_hyphens: true }`.
@@ -100,9 +144,9 @@ would change the class of a line break or a direction control. `assign_range` pa
 comes after `last`.
 
 ## What's proved
-These hold for every text, policy and set of classes (proved.stet). "Visible", "hidden", "letter"
-and "emoji" mean what the classes say. A "purpose" is one of the contexts in the table of policies,
-and proofs/purposes.stet says exactly what they are.
+These hold for every text, policy and set of classes (proved.stet and invisibles.stet). "Visible",
+"hidden", "letter" and "emoji" mean what the classes say. A "purpose" is one of the contexts in the
+table of policies, and proofs/purposes.stet says exactly what they are.
 
 **What's safe**
 - The visible characters are the same code points, and in the same order. Two that a removed
@@ -110,7 +154,7 @@ and proofs/purposes.stet says exactly what they are.
 - In the cleaned text, every direction control has its own closer in its own line, and every closer
   has an opener. That goes for line breaks that you add to the classes too.
 - Cleaning twice gives the same text as cleaning once.
-- `clean` and `annotate` always return, unless memory runs out.
+- `clean`, `annotate`, `search` and `replace` always return, unless memory runs out.
 - `assign` and `assign_range` change just the characters that you name. Given a range that's in
   order, they fail only if one of those has a fixed class that would change, and then they change
   nothing.
@@ -156,7 +200,20 @@ and proofs/purposes.stet says exactly what they are.
 - `annotate` makes the same decisions as `clean`. Its text is the cleaned text, with `label(char)`
   in the place of each character that was removed.
 
+**What's found and replaced**
+- `search` finds exactly the matches that the rules above give (proofs/occurrences.stet), with their
+  lines and columns. A match's bytes take in its phrase's visible characters, and no others.
+- No hidden character can hide a phrase, other than a kept joiner between emoji or a flag's kept
+  tags. Each place where a phrase could match starts inside some match. For a phrase with no emoji or
+  skin tone, that holds whatever is hidden.
+- A text and its cleaned text match the same phrases at the same lines and columns.
+- `replace` returns the search's matches. Its text has your text's visible characters, with the
+  replacement's in place of each match's.
+- Cleaning a replaced text changes nothing, and no direction control in it stays open past its line.
+
 ## What's only tested
+- A match's exact byte offsets, and so which hidden characters at its edges it takes in, and which
+  hidden characters a replaced text keeps. tests/search_model.tests has a slow model of both calls.
 - Which class each character has. tests/data.tests checks every code point, against Unicode's
   properties, ICU's (tests/reference/) or a list. ICU's are from Unicode 15, so nothing independent
   checks the joining types of six later Arabic letters.
@@ -177,4 +234,5 @@ and proofs/purposes.stet says exactly what they are.
   `:no_purpose` and `:not_allowed` where it depends on other hidden characters. That includes the
   reason for an empty pair's opener, and for a character over a limit.
 - That cleaning joiners doesn't change the shape of an Arabic letter, unless a run is cut.
-- That texts of millions of characters are cleaned quickly, whatever their shape (test/large.stet).
+- That texts of millions of characters are cleaned quickly, whatever their shape (test/large.stet),
+  and that large ones are searched and replaced quickly (test/large_search.stet).
