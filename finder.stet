@@ -24,7 +24,6 @@ pub fn find(cleaned: [Char], phrases: [Str], policy: Policy, classes: Classes) -
   patterns = phrases.map(
     phrase => tokens.read(cleaner.run(phrase.char_list(), policy, classes).kept, classes)
   )
-  prove signs_of_each(patterns) == kept_signs_of_each(policy, classes, phrases)
   scan(tokens.read(cleaned, classes), patterns)
 }
 

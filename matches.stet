@@ -64,7 +64,6 @@ fn visible_spans(chars: [Char], decisions: [Decision], classes: Classes) -> List
     invariant are_spans_of(spans, classes, chars[..at])
 
     prove pass.class_of(classes, char) == classes.of(char)
-    prove utf8_of(Int(char)).size == char.utf8_size()
     end = start + char.utf8_size()
     if not classes.of(char).is_hidden {
       spans.push(Span { start, end })

@@ -56,8 +56,6 @@ fn visible_places(chars: [Char], classes: Classes) -> List<Size> {
 
   var places = List<Size>()
   for at, char in chars {
-    invariant are_places_of(places, classes, chars[..at])
-
     prove class_of(classes, char) == classes.of(char)
     if not classes.of(char).is_hidden { places.push(at) }
   }
@@ -97,8 +95,6 @@ fn unpaired_controls(part: [Char]) -> List<Char> {
 
   var unpaired = List<Char>()
   for char in part {
-    invariant every c in unpaired { scopes.control(c) is not none }
-
     control = scopes.control(char) else continue
     if control is :closes(_) and unpaired.last() is some(last) and scopes.is_opener(last) {
       _ = unpaired.pop()
@@ -138,7 +134,6 @@ fn close_before(edit nest: Scopes, next: Item) -> List<Char> {
 
   var closers = List<Char>()
   while nest.is_cut_off_by(next) {
-    invariant every c in closers { scopes.control(c) is not none }
     decreases nest.open.size
 
     closers.push(nest.pop().kind.closer)

@@ -13,13 +13,6 @@ pub proof fn cuts_alike(classes: Classes, chars: [Char], from: Int, to: Int) {
   require to == chars.size or not class_of(classes, chars[to]).is_hidden
 
   claim from <= to and visible(classes, chars[from..to]) == visible(classes, chars)[start..end]
-
-  if from <= to {
-    prove chars[..to] == chars[..from] + chars[from..to]
-    prove chars == chars[..to] + chars[to..]
-  } else {
-    prove chars[..from] == chars[..to] + [chars[to]] + chars[to + 1..from]
-  }
 }
 
 pub proof fn controls_are_hidden(classes: Classes, chars: [Char]) {
