@@ -63,7 +63,8 @@
 - A byte order mark is removed even at the start of the text. So is the ESC of a terminal's escape
   sequence, whose other characters are visible and stay.
 - A search goes by the classes too. A line break that the user adds starts a new line, and the
-  combining marks are the classes `accent`, `script_mark`, `virama` and `keycap`.
+  combining marks are the classes `accent`, `script_mark`, `virama` and `keycap`. Those of music and
+  Duployan are in `cluster_part`, so a match may end before one.
 - CR LF is one line end even with hidden characters between the two. A match may start or end
   between them, and the LF is then in the CR's line, one column on.
 - The selector that a match ends after may be of any kind, including Mongolian's. Any other hidden
