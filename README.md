@@ -204,8 +204,8 @@ table of policies, and proofs/purposes.stet says exactly what they are.
 - `search` finds exactly the matches that the rules above give (proofs/occurrences.stet), with their
   lines and columns. A match's bytes take in its phrase's visible characters, and no others.
 - No hidden character can hide a phrase, other than a kept joiner between emoji or a flag's kept
-  tags. Each place where a phrase could match starts inside some match. For a phrase with no emoji or
-  skin tone, that holds whatever is hidden.
+  tags. Each place where a phrase could match starts inside some match. For a phrase with no emoji
+  or skin tone, that holds whatever is hidden.
 - A text and its cleaned text match the same phrases at the same lines and columns.
 - `replace` returns the search's matches. Its text has your text's visible characters, with the
   replacement's in place of each match's.
