@@ -1,9 +1,13 @@
 # Notes
 
 ## Open questions
-- **Should a match be able to split a country's flag?** Only joined emoji, marks and skin tones
-  stop one. So 🇸🇬 is found in the middle of 🇺🇸🇬🇧, even with a kept zero-width space between the two
-  flags, and replacing it spoils both. We match there, since the visible characters are the same.
+- **Is it right that `shorten` adds closers?** The cleaned text's start alone would break rule 3
+  when the cut falls inside a pair of direction controls. So we close what's open, and count the
+  closers toward the limit. The other way is to cut before the opener, which leaves nothing of a
+  text that's all in one isolate.
+- **Should a shortened text be cleaned again?** We don't, since it's meant to be the cleaned text's
+  start. So it can have a hidden character whose purpose was cut off, such as a direction mark in a
+  line whose right-to-left text is gone, and cleaning it would remove that.
 
 ## Rules that must always hold
 1. After cleaning, every character that I can see is still there, in the same order, and none is
@@ -26,6 +30,10 @@
 10. Replacing changes no visible character outside the matches.
 11. A replaced text is clean: cleaning it changes nothing, and no direction control stays open past
     its line.
+12. No match starts or ends inside a country's flag, and no cut falls there. Flag letters pair off
+    from the first of their run, as if there were no hidden characters.
+13. A shortened text is never over its limit.
+14. A shortened text's visible characters are the first ones of my text, in order.
 
 ## Other rules
 - The rules go by classes, and not by exact sequences. The standard classes are the default, and the
@@ -64,10 +72,13 @@
   sequence, whose other characters are visible and stay.
 - A search goes by the classes too. A line break that the user adds starts a new line, and the
   combining marks are the classes `accent`, `script_mark`, `virama` and `keycap`. Those of music and
-  Duployan are in `cluster_part`, so a match may end before one.
+  Duployan are in `cluster_part`, so a match may end before one, and a cut may fall there.
 - CR LF is one line end even with hidden characters between the two. A match may start or end
-  between them, and the LF is then in the CR's line, one column on.
+  between them, and the LF is then in the CR's line, one column on. No cut falls between them.
 - The selector that a match ends after may be of any kind, including Mongolian's. Any other hidden
   character at a match's edge is outside it, and is judged again beside the replacement.
 - In replacing, a control's partner is the one that it has in the cleaned text, so a closer that
   cleaning added counts.
+- No cut falls after a virama even where it ends a word, as in Tamil, or has a kept joiner or
+  selector after it.
+- If only the hidden characters at the end of a cleaned text don't fit, it's still too long.
