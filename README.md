@@ -67,6 +67,9 @@ accent, and a Latin a doesn't find a Cyrillic one.
   kept joiner joins two emoji, and on a flag's kept tags. "Kept" means that cleaning that text or
   phrase would keep it, so a flag with junk among its tags counts as a bare black flag.
 - No match starts or ends between two joined emoji, or ends before a combining mark or a skin tone.
+- No match starts or ends inside a country's flag, so 🇸🇪 isn't found in 🇺🇸🇪🇸. Flag letters pair off
+  from the first of their run, as if there were no hidden characters. A letter that's left over
+  stands alone.
 - Matches don't overlap. The earliest wins, then the one with the most visible characters, then the
   phrase that's listed first.
 

@@ -76,8 +76,9 @@ pub fn annotate(
 }
 
 // Returns where the phrases are in the text, in order. Hidden characters are skipped, apart from a
-// kept joiner between two emoji and a flag's kept tags. Matches don't overlap: the earliest wins,
-// then the one with the most visible characters, then the phrase that's listed first.
+// kept joiner between two emoji and a flag's kept tags. No match splits a country's flag. Matches
+// don't overlap: the earliest wins, then the one with the most visible characters, then the phrase
+// that's listed first.
 pub fn search(
   text: Str,
   phrases: [Str],

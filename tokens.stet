@@ -11,7 +11,7 @@ import ./proofs/searching { signs_of }
 pub data Token {
   char: Char,
   class: Class,
-  // Whether it's an emoji that's joined to the emoji before it.
+  // Whether it's an emoji that's joined to the emoji before it, or the second letter of a flag.
   is_joined: Bool,
   // A flag's tags, with the one that ends them.
   tags: List<Char> = [],
@@ -32,7 +32,7 @@ pub fn read(cleaned: [Char], classes: Classes) -> List<Token> {
     class = classes.of(char)
     prove class == pass.class_of(classes, char)
     if not class.is_hidden {
-      is_joined = has_joiner and tokens.last() is some(last) and last.class.can_join_emoji(class)
+      is_joined = tokens.last() is some(last) and joins_next(last, has_joiner, class)
       tokens.push(Token { char, class, is_joined })
       has_joiner = false
     } else if class is :joiner {
@@ -43,4 +43,10 @@ pub fn read(cleaned: [Char], classes: Classes) -> List<Token> {
   }
 
   tokens
+}
+
+// Flag letters pair off from the first of their run, whatever is hidden between them.
+fn joins_next(token: Token, has_joiner: Bool, next: Class) -> Bool {
+  if token.class is :flag_letter { return next is :flag_letter and not token.is_joined }
+  has_joiner and token.class.can_join_emoji(next)
 }

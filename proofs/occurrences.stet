@@ -10,7 +10,8 @@ import ./purposes { end_of }
 import ./report { encoded }
 import ./terms { is_emoji_part, is_mark, visible }
 
-// A visible character, whether a joiner joins it to the emoji before it, and the tags after it.
+// A visible character, whether it's joined to the one before it, and the tags after it. A joiner
+// joins two emoji, and the two letters of a country's flag need none.
 pub spec data Sign { char: Char, class: Class, is_joined: Bool, tags: List<Char> }
 
 pub spec fn signs(classes: Classes, chars: [Char]) -> [Sign] {
@@ -30,8 +31,13 @@ pub spec fn signs(classes: Classes, chars: [Char]) -> [Sign] {
 
   if class.is_hidden { return earlier }
   before = end_of(classes, chars[..chars.size - 1])
-  is_joined = before.joiners > 0 and is_emoji_part(before.visible) and class is :emoji | :black_flag
-  earlier + [Sign { char, class, is_joined, tags: [] }]
+  is_in_emoji =
+    before.joiners > 0 and is_emoji_part(before.visible) and class is :emoji | :black_flag
+  is_in_flag = class is :flag_letter
+    and earlier.last() is some(first)
+    and first.class is :flag_letter
+    and not first.is_joined
+  earlier + [Sign { char, class, is_joined: is_in_emoji or is_in_flag, tags: [] }]
 }
 
 // Only the joiners and tags that cleaning keeps count.

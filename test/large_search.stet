@@ -31,6 +31,8 @@ fn main() {
   scotland = "🏴\u{e0067}\u{e0062}\u{e0073}\u{e0063}\u{e0074}\u{e007f}"
   _ = check("flags", scotland.repeat(count), ["🏴", scotland], "*".repeat(count))
 
+  _ = check("one run of flags", "🇪🇸".repeat(count), ["🇸🇪", "🇪🇸"], "*".repeat(count))
+
   _ = check(
     "a deep nest",
     "א{"a\u{2067}b".repeat(count)}!",

@@ -36,6 +36,10 @@ test "a match takes its selector or its tags with it" {
   expect replaced(scotland, [scotland], "🏴") == "🏴"
 }
 
+test "a country's flag is replaced whole or not at all" {
+  expect replaced("🇺🇸🇪🇸 🇸🇪", ["🇸🇪"], "*") == "🇺🇸🇪🇸 *"
+}
+
 test "a control whose partner is outside the match stays after the replacement" {
   text = "א <LRI>my pass<PDI><RLI>word ב<PDI>"
   expect invisibles.search(spell(text), ["password"])

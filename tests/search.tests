@@ -55,6 +55,25 @@ test "flags have to agree on their kept tags" {
   expect found(text, [flag("gbsct")], Policy.strict()) == ["#0 0..4 1:1", "#0 28..32 1:2"]
 }
 
+test "no match starts or ends inside a country's flag" {
+  expect found("🇺🇸🇪🇸", ["🇸🇪", "🇺", "🇸", "🇺🇸🇪", "🇸🇪🇸"]) == []
+  expect found("🇺🇸🇪🇸", ["🇪🇸"]) == ["#0 8..16 1:3"]
+  expect found("🇺🇸🇪🇸", ["🇺🇸🇪🇸"]) == ["#0 0..16 1:1"]
+}
+
+test "flag letters pair off as if there were no hidden characters" {
+  policy = each(Policy {}, Policy.strict())
+  expect found("🇺<ZWSP>🇸🇪🇸", ["🇺🇸"], policy) == ["#0 0..11 1:1"]
+  expect found("🇺<ZWSP>🇸🇪🇸", ["🇸🇪"], policy) == []
+  expect found("🇺🇸", ["🇺<ZWSP>🇸"], policy) == ["#0 0..8 1:1"]
+}
+
+test "a flag letter that's left over stands alone, and the next run pairs off anew" {
+  expect found("🇺🇸🇪", ["🇪"]) == ["#0 8..12 1:3"]
+  expect found("🇺 🇸🇪", ["🇺", "🇸🇪"]) == ["#0 0..4 1:1", "#1 5..13 1:3"]
+  expect found("👩<ZWJ>🚀🇸🇪", ["🇸🇪"]) == ["#0 11..19 1:3"]
+}
+
 test "a match ends after a kept selector, and never before a combining mark" {
   expect found("I ❤<ZWSP><VS16> cafe<ZWSP>\u{301}", ["❤", "cafe"]) == ["#0 2..11 1:3"]
   expect found("❤<VS16><VS16>a<VS16>", ["❤", "a"]) == ["#0 0..6 1:1", "#1 9..10 1:2"]

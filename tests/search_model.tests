@@ -34,8 +34,15 @@ fn Model.see(self, text: Str) -> List<Seen> {
   seen
 }
 
+// Whether the place before `text[at]` is between two flag letters that pair off.
+fn Model.splits_flag(self, text: [Seen], at: Size) -> Bool {
+  letters = text.map(seen => if @classes.of(seen.char) is :flag_letter { "F" } else { "-" })
+  letters.join("").replace("FF", "()").get(at) == ')'
+}
+
 fn Model.matches_at(self, text: [Seen], at: Size, phrase: [Seen]) -> Bool {
   if phrase.is_empty() or (at > 0 and text[at - 1].joins_next) { return false }
+  if @splits_flag(text, at) or @splits_flag(text, at + phrase.size) { return false }
   for index, wanted in phrase {
     got = text.get(at + index) else return false
     if (got.char, got.joins_next, got.tags) != (wanted.char, wanted.joins_next, wanted.tags) {
@@ -170,6 +177,12 @@ test "both agree with the model under any policy and classes" (
 test "both agree with the model on every short text of emoji" {
   for text in all_texts(spell("❤🏽ب\u{301}<ZWJ><VS16><ZWSP>"), 5) {
     Model {}.check(text, ["❤", "❤❤", "❤\u{200d}❤", "🏽\u{200d}❤", "ب❤"], "☺")
+  }
+}
+
+test "both agree with the model on every short text of flag letters" {
+  for text in all_texts(spell("🇸🇪a<ZWSP>"), 6) {
+    Model {}.check(text, ["🇸", "🇸🇪", "🇪🇸🇪", "🇪a", "a🇪", "🇪\u{200b}🇪"], "🇸")
   }
 }
 
