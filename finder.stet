@@ -125,14 +125,9 @@ fn matches_at(text: [Token], start: Size, pattern: [Token]) -> Bool {
   start < end <= text.size
     and text[start..end] == pattern
     and not text[start].is_joined
-    and may_end_at(text, end)
-}
-
-fn may_end_at(text: [Token], end: Size) -> Bool {
-  next = text.get(end) else return true
-  not (next.is_joined or next.class.is_mark() or next.class is :skin_tone)
+    and tokens.may_end_at(text, end)
 }
 
 fn ends_line(text: [Token], at: Size) -> Bool {
-  text[at].class is :line_break and not (text[at].char == '\r' and text.get(at + 1)?.char == '\n')
+  text[at].class is :line_break and not tokens.starts_cr_lf(text, at)
 }

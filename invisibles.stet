@@ -1,6 +1,6 @@
 // Removes or reveals the hidden characters that serve no purpose where they stand. It keeps those
 // that scripts and emoji need, and closes direction controls that were left open. It also searches
-// and replaces through hidden characters.
+// and replaces through hidden characters, and shortens a text without breaking what it shows.
 
 pub module
 
@@ -22,6 +22,7 @@ import ./proofs/searching
 import ./proofs/terms { is_balanced, visible }
 import ./proofs/twice
 import ./replacer
+import ./shortener
 
 pub type Class = class.Class
 pub type Classes = class_sets.Classes
@@ -39,6 +40,9 @@ pub data Report { text: Text, decisions: List<Decision> }
 
 // The matches' offsets are in the text that was passed in, and not in the new one.
 pub data Replaced { text: Text, matches: List<Match> }
+
+// `was_too_long` is about the cleaned text, and not the one that was passed in.
+pub data Shortened { text: Text, was_too_long: Bool }
 
 // Returns the text without the hidden characters that serve no purpose, and with every direction
 // control closed by the end of its line.
@@ -130,6 +134,22 @@ pub fn replace(
     text: Text.from_chars(cleaner.run(spliced, policy, classes).kept),
     matches: matching.locate(hits, chars, outcome.decisions, classes),
   }
+}
+
+// Returns the cleaned text if it fits in `limit` bytes, or else as much of its start as does. The
+// cut falls where a match could end, but not after a virama or between CR and LF.
+pub fn shorten(
+  text: Str,
+  limit: Int,
+  policy: Policy = Policy {},
+  classes: Classes = Classes.standard(),
+) -> Shortened {
+  require limit >= 0
+
+  kept = cleaner.run(text.char_list(), policy, classes).kept
+  whole = Text.from_chars(kept)
+  if whole.size <= limit { return Shortened { text: whole, was_too_long: false } }
+  Shortened { text: Text.from_chars(shortener.cut(kept, limit, classes)), was_too_long: true }
 }
 
 // Returns the label that `annotate` uses for a character.

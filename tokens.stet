@@ -1,4 +1,4 @@
-// What a search sees of a text or a phrase.
+// What searching and shortening see of a text or a phrase.
 
 import ./class { Class }
 import ./classes { Classes }
@@ -49,4 +49,15 @@ pub fn read(cleaned: [Char], classes: Classes) -> List<Token> {
 fn joins_next(token: Token, has_joiner: Bool, next: Class) -> Bool {
   if token.class is :flag_letter { return next is :flag_letter and not token.is_joined }
   has_joiner and token.class.can_join_emoji(next)
+}
+
+// Whether a match may end after the first `end` tokens.
+pub fn may_end_at(text: [Token], end: Size) -> Bool {
+  next = text.get(end) else return true
+  not (next.is_joined or next.class.is_mark() or next.class is :skin_tone)
+}
+
+// Whether the token at `at` is the CR of a CR LF.
+pub fn starts_cr_lf(text: [Token], at: Size) -> Bool {
+  text[at].char == '\r' and text.get(at + 1)?.char == '\n'
 }

@@ -1,0 +1,97 @@
+// Examples of shortening.
+
+import invisibles { Classes, Policy, Shortened }
+
+import ./helpers { name_hidden, spell, tags }
+
+// Returns what's left of a text that has to be too long.
+fn cut(
+  named: Str,
+  limit: Int,
+  policy: Policy = Policy {},
+  classes: Classes = Classes.standard(),
+) -> Text {
+  shortened = invisibles.shorten(spell(named), limit, policy, classes)
+  expect shortened.was_too_long
+  name_hidden(shortened.text)
+}
+
+fn fitting(named: Str) -> Shortened { Shortened { text: spell(named), was_too_long: false } }
+
+test "junk takes up no room" {
+  text = spell("\u{feff}in<SHY>voice<ZWSP>")
+  expect invisibles.shorten(text, each(7, 8, Int.max_value())) == fitting("invoice")
+  expect cut(text, 6) == "invoic"
+  expect cut(text, 0) == ""
+  expect invisibles.shorten(each("", "\u{200b}"), 0) == fitting("")
+}
+
+test "what's kept takes up room, but isn't left at the cut" {
+  text = "\u{feff}in<SHY>voice<ZWSP>"
+  expect cut(text, 7, Policy.lenient()) == "in<SHY>voi"
+  expect cut(text, 4, Policy.lenient()) == "in"
+  expect cut("می<ZWNJ>رود", 8) == "می"
+  expect cut("می<ZWNJ>رود", 9) == "می<ZWNJ>ر"
+  expect cut("<RLM>א", 4) == ""
+}
+
+test "a text is too long even if only its last hidden characters don't fit" {
+  expect cut("א!<RLM>", 5) == "א!"
+  expect invisibles.shorten(spell("א!<RLM>"), 6) == fitting("א!<RLM>")
+}
+
+test "joined emoji stay together, and spaces aren't trimmed" {
+  text = spell("Hi 👩<ZWJ>🚀!")
+  expect invisibles.shorten(text, 15) == fitting(text)
+  expect cut(text, 14) == "Hi 👩<ZWJ>🚀"
+  expect cut(text, 13) == "Hi "
+  expect cut(text, 10, Policy.strict()) == "Hi 👩"
+}
+
+test "a skin tone or a combining mark stays with what it follows" {
+  expect cut("👍🏽👍🏽", 15) == "👍🏽"
+  expect cut("👍🏽👍🏽", 7) == ""
+  expect cut("cafe\u{301}s", 5) == "caf"
+  expect cut("cafe\u{301}s", 6) == "cafe\u{301}"
+  expect cut("a1<VS16>\u{20e3}", 7) == "a"
+}
+
+test "so does a kept selector, and a flag's tags" {
+  expect cut("a❤<VS16>b", 6) == "a"
+  expect cut("a❤<VS16>b", 7) == "a❤<VS16>"
+
+  england = "🏴{tags("gbeng")}\u{e007f}"
+  scotland = "🏴{tags("gbsct")}\u{e007f}"
+  expect cut(england + scotland, 55) == england
+  expect cut(england + scotland, 27) == ""
+}
+
+test "no cut falls after a virama" {
+  expect invisibles.shorten("नमस्ते", 18) == fitting("नमस्ते")
+  expect cut("नमस्ते", 17) == "नम"
+  expect cut("അവന്<ZWJ>", 14) == "അവ"
+  expect cut("அவன் x", 12) == "அவ"
+}
+
+test "no cut falls between CR and LF" {
+  expect cut("ab\r\ncd", 3) == "ab"
+  expect cut("ab\r\ncd", 4) == "ab\r\n"
+  expect cut("ab\r<LRM>\ncd", 6, Policy.lenient()) == "ab"
+  expect cut("ab\r\r\n", 4) == "ab\r"
+}
+
+test "no cut falls inside a country's flag" {
+  expect cut("🇺🇸🇪🇸", 12) == "🇺🇸"
+  expect cut("🇺<ZWSP>🇸🇪🇸", 10) == ""
+  expect cut("🇺<ZWSP>🇸🇪🇸", 15) == "🇺<ZWSP>🇸"
+  expect cut("🇺🇸🇪!", 12) == "🇺🇸🇪"
+}
+
+test "a shortened text isn't cleaned again" { expect cut("a!<RLM> b א", 7) == "a!<RLM> b" }
+
+test "the caller's classes say what's junk and where a cut may fall" {
+  var classes = Classes.standard()
+  classes.assign("-", :invisible)
+  classes.assign("'", :accent)
+  expect cut("a-b-c'd", 3, classes: classes) == "ab"
+}
