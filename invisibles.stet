@@ -137,7 +137,8 @@ pub fn replace(
 }
 
 // Returns the cleaned text if it fits in `limit` bytes, or else as much of its start as does. The
-// cut falls where a match could end, but not after a virama or between CR and LF.
+// cut falls where a match could end, but not after a virama or between CR and LF. The direction
+// controls that it leaves open are closed, within the limit.
 pub fn shorten(
   text: Str,
   limit: Int,

@@ -87,6 +87,26 @@ test "no cut falls inside a country's flag" {
   expect cut("🇺🇸🇪!", 12) == "🇺🇸🇪"
 }
 
+test "a direction control that the cut leaves open is closed, within the limit" {
+  text = "a <RLI>אב<PDI> c"
+  expect cut(text, 9) == "a "
+  expect cut(text, 10) == "a <RLI>א<PDI>"
+  expect cut(text, 12) == "a <RLI>אב<PDI>"
+  expect cut(text, 13) == "a <RLI>אב<PDI> "
+}
+
+test "the innermost is closed first, and only those that are still open" {
+  expect cut("<RLI>א<LRE>ab<PDF>ב<PDI>", 15) == "<RLI>א<LRE>a<PDF><PDI>"
+  expect cut("<RLI>א<PDI><RLE>בג<PDF>", 16) == "<RLI>א<PDI><RLE>ב<PDF>"
+  expect cut("<RLI>א\nbc", 10) == "<RLI>א<PDI>\nb"
+  expect cut("a<RLO>bc", 8, Policy.lenient()) == "a<RLO>b<PDF>"
+}
+
+test "a closer that cleaning adds can make a text too long" {
+  expect cut("<RLI>אב", 9) == "<RLI>א<PDI>"
+  expect invisibles.shorten(spell("<RLI>אב"), 10) == fitting("<RLI>אב<PDI>")
+}
+
 test "a shortened text isn't cleaned again" { expect cut("a!<RLM> b א", 7) == "a!<RLM> b" }
 
 test "the caller's classes say what's junk and where a cut may fall" {
