@@ -15,6 +15,14 @@ test "every recommended emoji is unchanged, and junk on both sides of it is remo
   }
 }
 
+test "every recommended emoji is shortened whole or not at all" {
+  for emoji in (recommended_emoji.utf8() else panic("it's UTF-8")).words() {
+    for limit in emoji.size..2 * emoji.size {
+      expect invisibles.shorten(emoji.repeat(2), limit).text == emoji
+    }
+  }
+}
+
 test "everyday words keep what they need" {
   text = each(
     "لپ<ZWNJ>تاپ",     // Persian: peh

@@ -1,7 +1,7 @@
-// Compares search and replace with a slow model. It's written from their rules, and takes nothing
-// from the package but `clean` and each character's class.
+// Compares search, replace and shorten with a slow model. It's written from their rules, and takes
+// nothing from the package but `clean` and each character's class.
 
-import invisibles { Classes, Match, Policy }
+import invisibles { Classes, Match, Policy, Shortened }
 
 import ./generated { Change, Piece, all_texts, classes_with, text_of }
 import ./helpers { spell }
@@ -190,5 +190,61 @@ test "both agree with the model however the controls in a match or a replacement
   for part in all_texts(spell("\n<LRM><RLE><PDF><RLI><PDI>"), 4) {
     Model {}.check(spell("א<LRI><LRE>x a{part}b ב<PDF>y<PDI>z"), ["ab", "a\nb"], "*")
     Model {}.check(spell("א<LRI><LRE>x a ב<PDF>y<PDI>z"), ["a"], "{part}*")
+  }
+}
+
+// Returns every text that a cut may leave.
+fn Model.cuts(self, cleaned: Str) -> List<Text> {
+  seen = @see(cleaned)
+  var cuts: List<Text> = [""]
+  for at, last in seen {
+    if last.joins_next or @splits_flag(seen, at + 1) { continue }
+    if @classes.of(last.char) is :virama { continue }
+    if seen.get(at + 1) is some(next) {
+      if (last.char, next.char) == ('\r', '\n') { continue }
+      if @classes.of(next.char) is :accent | :script_mark | :virama | :keycap | :skin_tone {
+        continue
+      }
+    }
+
+    cuts.push(@balance(cleaned[..last.end]))
+  }
+
+  cuts
+}
+
+fn Model.check_limits(self, text: Str, limits: [Int]) {
+  cleaned = @clean(text)
+  cuts = @cuts(cleaned)
+  for limit in limits {
+    longest = cuts.last_where(cut => cut.size <= limit) else panic("the empty text fits")
+    was_too_long = cleaned.size > limit
+    expect invisibles.shorten(text, limit, @policy, @classes)
+      == Shortened { text: if was_too_long { longest } else { cleaned }, was_too_long }
+  }
+}
+
+test "shorten agrees with the model under any policy and classes" (
+  pieces: List<Piece>,
+  picks: [u16; 4],
+  policy: Policy,
+  changes: List<Change>,
+) {
+  text = text_of(pieces)
+  for classes in [Classes.standard(), classes_with(changes)] {
+    for tried in [policy, Policy {}, Policy.lenient()] {
+      model = Model { policy: tried, classes }
+      size = model.clean(text).size
+      model.check_limits(text, picks.map(pick => Int(pick) % (size + 2)))
+    }
+  }
+}
+
+test "shorten agrees with the model on every short text of emoji, of letters and of controls" {
+  model = Model { policy: Policy.lenient() }
+  alphabet = each("❤🏽🇸<ZWJ><VS16><ZWSP>", "क\u{94d}\r\n<ZWJ><LRM>", "a\n<RLE><PDF><RLI><PDI>")
+  for start in all_texts(spell(alphabet), 4) {
+    text = "{start}❤"
+    model.check_limits(text, List.filled_by(model.clean(text).size + 1, limit => limit))
   }
 }
