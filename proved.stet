@@ -8,7 +8,7 @@ import ./proofs/decisions
 import ./proofs/joiners
 import ./proofs/leftovers
 import ./proofs/marks
-import ./proofs/occurrences { found_by, kept_signs, kept_signs_of_each, occurs_at }
+import ./proofs/occurrences { found_by, kept_signs, kept_signs_of_each, occurs_at, splits_flag }
 import ./proofs/pairs
 import ./proofs/pass { class_of }
 import ./proofs/purposes { is_kept_up_to_limit, is_well_placed, place_of }
@@ -320,6 +320,28 @@ pub proof fn each_match_shows_its_phrase(
   searching.signs_are_what_is_visible(policy, classes, phrases[found.phrase])
 }
 
+pub proof fn no_match_splits_a_flag(
+  text: Str,
+  phrases: [Str],
+  policy: Policy,
+  classes: Classes,
+  at: Size,
+) {
+  spec all = found_by(classes, text.char_list(), search(text, phrases, policy, classes))
+  spec seen = visible(classes, text.char_list())
+
+  require at < all.size
+
+  claim not splits_flag(classes, seen, all[at].start)
+  claim not splits_flag(classes, seen, all[at].end)
+
+  signs = kept_signs(policy, classes, text)
+  searching.are_occurrences(signs, kept_signs_of_each(policy, classes, phrases), signs.size)
+  searching.signs_are_what_is_visible(policy, classes, text)
+  searching.pairs_flag_letters(classes, signs, all[at].start)
+  searching.pairs_flag_letters(classes, signs, all[at].end)
+}
+
 // The match may be another one that overlaps it.
 pub proof fn each_occurrence_starts_in_a_match(
   text: Str,
@@ -357,6 +379,7 @@ pub proof fn nothing_hides_a_phrase_without_emoji(
   require every c in wanted { not is_emoji_part(class_of(classes, c)) }
   require end == seen.size
     or not (is_mark(class_of(classes, seen[end])) or class_of(classes, seen[end]) is :skin_tone)
+  require not splits_flag(classes, seen, start), not splits_flag(classes, seen, end)
 
   claim any found in found_by(classes, text.char_list(), search(text, phrases, policy, classes)) {
     found.start <= start < found.end
@@ -364,6 +387,11 @@ pub proof fn nothing_hides_a_phrase_without_emoji(
 
   searching.signs_are_what_is_visible(policy, classes, text)
   searching.signs_are_what_is_visible(policy, classes, phrases[index])
+  signs = kept_signs(policy, classes, text)
+  phrase = kept_signs(policy, classes, phrases[index])
+  searching.pairs_flag_letters(classes, signs, start)
+  searching.pairs_flag_letters(classes, signs, end)
+  searching.are_joined_alike(classes, signs, start, phrase, phrase.size)
   each_occurrence_starts_in_a_match(text, phrases, policy, classes, index, start)
 }
 

@@ -40,6 +40,23 @@ pub spec fn signs(classes: Classes, chars: [Char]) -> [Sign] {
   earlier + [Sign { char, class, is_joined: is_in_emoji or is_in_flag, tags: [] }]
 }
 
+// Whether the place before `seen[at]` is inside a country's flag. It goes by the visible characters
+// alone, and counts the letters where `signs` pairs them.
+pub spec fn splits_flag(classes: Classes, seen: [Char], at: Int) -> Bool {
+  0 <= at < seen.size
+    and class_of(classes, seen[at]) is :flag_letter
+    and flag_letters_before(classes, seen, at) % 2 == 1
+}
+
+pub spec fn flag_letters_before(classes: Classes, seen: [Char], at: Int) -> Int {
+  decreases max(at, 0)
+  claim result >= 0
+
+  previous = seen.get(at - 1) else return 0
+  if class_of(classes, previous) is not :flag_letter { return 0 }
+  flag_letters_before(classes, seen, at - 1) + 1
+}
+
 // Only the joiners and tags that cleaning keeps count.
 pub spec fn kept_signs(policy: Policy, classes: Classes, text: Str) -> [Sign] {
   signs(classes, pass.cleaned(policy, classes, text.char_list()))

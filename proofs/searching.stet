@@ -7,7 +7,8 @@ import ../policy { Policy }
 import ../tokens { Token }
 import ./leftovers
 import ./occurrences {
-  Found, Sign, are_in_order, kept_signs, occurs_at, signs, winner_at, winners, wins_at,
+  Found, Sign, are_in_order, flag_letters_before, kept_signs, occurs_at, signs, splits_flag,
+  winner_at, winners, wins_at,
 }
 import ./pass { class_of }
 import ./purposes { end_of }
@@ -88,13 +89,18 @@ pub proof fn are_occurrences(text: [Sign], phrases: [[Sign]], count: Int) {
   if count > 0 { are_occurrences(text, phrases, count - 1) }
 }
 
-// Only an emoji is joined or has tags.
+// Only an emoji is joined or has tags, apart from flag letters, which pair off.
 pub spec fn are_bare_but_for_emoji(classes: Classes, all: [Sign]) -> Bool {
   every at, sign in all {
     sign.class == class_of(classes, sign.char)
       and (sign.tags.size == 0 or sign.class is :black_flag)
-      and (not sign.is_joined
-        or (at > 0 and is_emoji_part(all[at - 1].class) and is_emoji_part(sign.class)))
+      and if sign.class is :flag_letter {
+        sign.is_joined
+          == (at > 0 and all[at - 1].class is :flag_letter and not all[at - 1].is_joined)
+      } else {
+        not sign.is_joined
+          or (at > 0 and is_emoji_part(all[at - 1].class) and is_emoji_part(sign.class))
+      }
   }
 }
 
@@ -126,4 +132,41 @@ pub proof fn signs_are_what_is_visible(policy: Policy, classes: Classes, text: S
   chars = text.char_list()
   safety.keeps_visible(policy, classes, Behind {}, [], chars)
   start_is_bare(policy, classes, chars, pass.cleaned(policy, classes, chars).size)
+}
+
+pub proof fn pairs_flag_letters(classes: Classes, all: [Sign], at: Int) {
+  spec seen = all.map(sign => sign.char)
+
+  require are_bare_but_for_emoji(classes, all), 0 <= at
+  decreases at
+
+  claim splits_flag(classes, seen, at)
+    == (at < all.size and all[at].class is :flag_letter and all[at].is_joined)
+
+  if at > 0 { pairs_flag_letters(classes, all, at - 1) }
+}
+
+// A phrase's flag letters pair off as the text's do, if it doesn't start inside a pair.
+pub proof fn are_joined_alike(
+  classes: Classes,
+  text: [Sign],
+  start: Int,
+  phrase: [Sign],
+  count: Int,
+) {
+  require are_bare_but_for_emoji(classes, text), are_bare_but_for_emoji(classes, phrase)
+  require 0 <= start < text.size, 0 <= count <= phrase.size, start + phrase.size <= text.size
+  require every at, sign in phrase {
+    sign.char == text[start + at].char and not is_emoji_part(sign.class)
+  }
+
+  require not text[start].is_joined
+  decreases count
+
+  claim every at in 0..count { text[start + at] == phrase[at] }
+
+  if count > 0 {
+    are_joined_alike(classes, text, start, phrase, count - 1)
+    prove text[start + count - 1] == phrase[count - 1]
+  }
 }
