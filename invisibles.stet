@@ -13,6 +13,7 @@ import ./labels
 import ./matches as matching
 import ./neighbors { Behind }
 import ./policy as policies
+import ./proofs/cuts { cut_to }
 import ./proofs/decisions as reporting
 import ./proofs/occurrences { expected, found_by, with_replaced }
 import ./proofs/pass
@@ -145,7 +146,19 @@ pub fn shorten(
   policy: Policy = Policy {},
   classes: Classes = Classes.standard(),
 ) -> Shortened {
+  spec cleaned = clean(text, policy, classes).text
+
   require limit >= 0
+
+  claim result.was_too_long == (cleaned.size > limit)
+  claim if result.was_too_long {
+    result.text.char_list() == cut_to(classes, cleaned.char_list(), limit)
+  } else {
+    result.text == cleaned
+  }
+
+  claim never panics
+  claim terminates
 
   kept = cleaner.run(text.char_list(), policy, classes).kept
   whole = Text.from_chars(kept)

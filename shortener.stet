@@ -2,6 +2,11 @@
 
 import ./class { Item }
 import ./classes { Classes }
+import ./proofs/cuts { best_cut, cut_to, is_cut }
+import ./proofs/pass { class_of, closers_of, first_item }
+import ./proofs/report { encoded }
+import ./proofs/shortening
+import ./proofs/terms { awaited_by, visible }
 import ./scopes { Scopes }
 import ./tokens { Token }
 
@@ -10,26 +15,58 @@ const closer_size = 3
 
 // Returns the start of the text, with a closer for each direction control that's open there.
 pub fn cut(cleaned: [Char], limit: Int, classes: Classes) -> List<Char> {
+  claim result == cut_to(classes, cleaned, limit)
+
   start = cleaned[..last_cut(cleaned, limit, classes)]
   start + closers_due(start, classes)
 }
 
 fn closers_due(chars: [Char], classes: Classes) -> List<Char> {
+  claim result == awaited_by(classes, chars).reversed()
+
   var nest = Scopes.new()
-  for char in chars { nest.skip(Item { char, class: classes.of(char) }) }
+  for at, char in chars {
+    invariant closers_of(nest.open) == awaited_by(classes, chars[..at])
+
+    prove class_of(classes, char) == classes.of(char)
+    nest.skip(Item { char, class: classes.of(char) })
+  }
+
+  proof shortening.lists_closers(nest.open)
   nest.open.map(scope => scope.kind.closer).reversed()
 }
 
 // Returns how many characters stay.
 fn last_cut(cleaned: [Char], limit: Int, classes: Classes) -> Size {
+  claim result == best_cut(classes, cleaned, limit, cleaned.size)
+
   text = tokens.read(cleaned, classes)
   var end = 0, bytes = 0, seen = 0, nest = Scopes.new()
   for at, char in cleaned {
+    invariant end == best_cut(classes, cleaned, limit, at)
+    invariant bytes == encoded(cleaned[..at]).size and seen == visible(classes, cleaned[..at]).size
+    invariant closers_of(nest.open) == awaited_by(classes, cleaned[..at])
+
     bytes += char.utf8_size()
-    if bytes > limit { break }
+    prove bytes == encoded(cleaned[..at + 1]).size
+    if bytes > limit {
+      proof shortening.none_fits_later(classes, cleaned, limit, at, cleaned.size)
+      break
+    }
+
     class = classes.of(char)
+    prove class == class_of(classes, char)
     if not class.is_hidden { seen += 1 }
     nest.skip(Item { char, class })
+    proof pass.awaits_one_more(classes, cleaned, at)
+    proof shortening.closing_adds_only_bytes(classes, cleaned[..at + 1])
+    prove seen == visible(classes, cleaned[..at + 1]).size
+    prove if at + 1 < cleaned.size {
+      class_of(classes, cleaned[at + 1]) == classes.of(cleaned[at + 1])
+    }
+
+    prove is_cut(classes, cleaned, at + 1)
+      == (ends_token(cleaned, at, classes) and may_cut_at(text, seen))
     fits = closer_size * nest.open.size <= limit - bytes
     if fits and ends_token(cleaned, at, classes) and may_cut_at(text, seen) { end = at + 1 }
   }

@@ -1,0 +1,75 @@
+// Why a cut's size can be counted as the text is read, and why its closers balance it.
+
+import ../class { Item }
+import ../classes { Classes }
+import ../scopes { Scope }
+import ./cuts { best_cut, closed }
+import ./decisions
+import ./pass { closers_of, first_item }
+import ./report { encoded }
+import ./terms { awaited_after, awaited_by, is_balanced, visible }
+
+pub proof fn lists_closers(open: [Scope]) {
+  decreases open.size
+  claim closers_of(open) == open.map(scope => scope.kind.closer)
+
+  if open.size > 0 { lists_closers(open[..open.size - 1]) }
+}
+
+spec fn are_closers(chars: [Char]) -> Bool {
+  every c in chars { c is '\u{202c}' | '\u{2069}' }
+}
+
+proof fn still_awaits_closers(awaited: [Char], item: Item) {
+  require are_closers(awaited)
+  decreases awaited.size
+  claim are_closers(awaited_after(awaited, item))
+
+  if awaited.size > 0 { still_awaits_closers(awaited[..awaited.size - 1], item) }
+}
+
+proof fn awaits_closers(classes: Classes, chars: [Char]) {
+  decreases chars.size
+  claim are_closers(awaited_by(classes, chars))
+
+  if chars.size > 0 {
+    last = chars.size - 1
+    awaits_closers(classes, chars[..last])
+    still_awaits_closers(awaited_by(classes, chars[..last]), first_item(classes, chars[last..]))
+  }
+}
+
+proof fn closers_add_only_bytes(classes: Classes, start: [Char], closers: [Char]) {
+  require are_closers(closers)
+  decreases closers.size
+  claim encoded(start + closers).size == encoded(start).size + 3 * closers.size
+  claim visible(classes, start + closers) == visible(classes, start)
+
+  if closers.size > 0 {
+    closers_add_only_bytes(classes, start, closers[..closers.size - 1])
+  }
+}
+
+pub proof fn closing_adds_only_bytes(classes: Classes, start: [Char]) {
+  claim encoded(closed(classes, start)).size
+    == encoded(start).size + 3 * awaited_by(classes, start).size
+  claim visible(classes, closed(classes, start)) == visible(classes, start)
+
+  awaits_closers(classes, start)
+  closers_add_only_bytes(classes, start, awaited_by(classes, start).reversed())
+}
+
+// Once `cleaned[at]` is past the limit, no later cut fits.
+pub proof fn none_fits_later(classes: Classes, cleaned: [Char], limit: Int, at: Int, count: Int) {
+  require 0 <= at <= count <= cleaned.size,
+    at < cleaned.size,
+    encoded(cleaned[..at + 1]).size > limit
+  decreases count
+  claim best_cut(classes, cleaned, limit, count) == best_cut(classes, cleaned, limit, at)
+
+  if count > at {
+    none_fits_later(classes, cleaned, limit, at, count - 1)
+    closing_adds_only_bytes(classes, cleaned[..count])
+    if count > at + 1 { decisions.offsets_rise(cleaned, at + 1, count) }
+  }
+}
