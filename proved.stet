@@ -1,9 +1,10 @@
 // The laws that are proved of the package's calls, for every text, policy and set of classes. Their
-// terms are in terms.stet, purposes.stet, report.stet and occurrences.stet, in proofs/. The
-// package's users can't import this file.
+// terms are in terms.stet, purposes.stet, report.stet, occurrences.stet and cuts.stet, in proofs/.
+// The package's users can't import this file.
 
-import ./invisibles { Classes, Policy, annotate, clean, replace, search }
+import ./invisibles { Classes, Policy, annotate, clean, replace, search, shorten }
 import ./neighbors { Behind }
+import ./proofs/cuts { best_cut, is_fitting_cut }
 import ./proofs/decisions
 import ./proofs/joiners
 import ./proofs/leftovers
@@ -21,6 +22,7 @@ import ./proofs/runs
 import ./proofs/safety
 import ./proofs/searching
 import ./proofs/sequences
+import ./proofs/shortening
 import ./proofs/terms {
   Limited, has_content_first, has_no_override, is_allowed_joiner, is_allowed_selector, is_balanced,
   is_control, is_emoji_part, is_flag, is_in_gap, is_intact, is_letter, is_mark, is_plain,
@@ -424,4 +426,86 @@ pub proof fn a_replaced_text_is_clean(
   claim is_balanced(classes, replaced.char_list(), [])
 
   safety.balances(policy, classes, Behind {}, [], replaced.char_list())
+}
+
+// What's left of a shortened text. `shorten` itself claims exactly where it cuts.
+
+pub proof fn a_shortened_text_fits(text: Str, limit: Int, policy: Policy, classes: Classes) {
+  require limit >= 0
+
+  claim shorten(text, limit, policy, classes).text.size <= limit
+
+  decisions.encodes_text(shorten(text, limit, policy, classes).text)
+}
+
+pub proof fn a_shortened_text_shows_the_start(
+  text: Str,
+  limit: Int,
+  policy: Policy,
+  classes: Classes,
+) {
+  require limit >= 0
+
+  claim visible(classes, shorten(text, limit, policy, classes).text.char_list())
+    .is_prefix_of(visible(classes, text.char_list()))
+
+  cleaned = clean(text, policy, classes).text.char_list()
+  end = best_cut(classes, cleaned, limit, cleaned.size)
+  visible_characters_never_change(text, policy, classes)
+  shortening.closing_adds_only_bytes(classes, cleaned[..end])
+  prove cleaned == cleaned[..end] + cleaned[end..]
+}
+
+pub proof fn a_cut_leaves_no_control_open(text: Str, limit: Int, policy: Policy, classes: Classes) {
+  require limit >= 0
+
+  claim is_balanced(classes, shorten(text, limit, policy, classes).text.char_list(), [])
+
+  cleaned = clean(text, policy, classes).text.char_list()
+  no_control_outlives_its_line(text, policy, classes)
+  shortening.closing_balances(classes, cleaned, best_cut(classes, cleaned, limit, cleaned.size))
+}
+
+// This one goes by the visible characters of the caller's text alone.
+pub proof fn a_cut_breaks_no_mark_flag_or_line_end(
+  text: Str,
+  limit: Int,
+  policy: Policy,
+  classes: Classes,
+) {
+  spec seen = visible(classes, text.char_list())
+  spec count = visible(classes, shorten(text, limit, policy, classes).text.char_list()).size
+
+  require limit >= 0, 0 < count < seen.size
+
+  claim not is_mark(class_of(classes, seen[count]))
+  claim class_of(classes, seen[count]) is not :skin_tone
+  claim class_of(classes, seen[count - 1]) is not :virama
+  claim not (seen[count - 1] == '\r' and seen[count] == '\n')
+  claim not splits_flag(classes, seen, count)
+
+  cleaned = clean(text, policy, classes).text.char_list()
+  visible_characters_never_change(text, policy, classes)
+  shortening.closing_adds_only_bytes(
+    classes,
+    cleaned[..best_cut(classes, cleaned, limit, cleaned.size)],
+  )
+  searching.signs_are_what_is_visible(policy, classes, text)
+  searching.pairs_flag_letters(classes, kept_signs(policy, classes, text), count)
+}
+
+pub proof fn all_that_fits_is_left(
+  text: Str,
+  limit: Int,
+  policy: Policy,
+  classes: Classes,
+  at: Size,
+) {
+  spec cleaned = clean(text, policy, classes).text.char_list()
+
+  require limit >= 0, is_fitting_cut(classes, cleaned, limit, at)
+
+  claim cleaned[..at].is_prefix_of(shorten(text, limit, policy, classes).text.char_list())
+
+  shortening.leaves_no_later_cut(classes, cleaned, limit, at, cleaned.size)
 }

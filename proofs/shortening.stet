@@ -3,7 +3,7 @@
 import ../class { Item }
 import ../classes { Classes }
 import ../scopes { Scope }
-import ./cuts { best_cut, closed }
+import ./cuts { best_cut, closed, is_fitting_cut }
 import ./decisions
 import ./pass { closers_of, first_item }
 import ./report { encoded }
@@ -72,4 +72,57 @@ pub proof fn none_fits_later(classes: Classes, cleaned: [Char], limit: Int, at: 
     closing_adds_only_bytes(classes, cleaned[..count])
     if count > at + 1 { decisions.offsets_rise(cleaned, at + 1, count) }
   }
+}
+
+pub proof fn leaves_no_later_cut(
+  classes: Classes,
+  cleaned: [Char],
+  limit: Int,
+  at: Int,
+  count: Int,
+) {
+  require at <= count, is_fitting_cut(classes, cleaned, limit, at)
+  decreases max(count, 0)
+  claim at <= best_cut(classes, cleaned, limit, count)
+
+  if at < count { leaves_no_later_cut(classes, cleaned, limit, at, count - 1) }
+}
+
+proof fn closers_balance(classes: Classes, awaited: [Char]) {
+  require are_closers(awaited)
+  decreases awaited.size
+  claim is_balanced(classes, awaited.reversed(), awaited)
+
+  if awaited.size > 0 {
+    closers_balance(classes, awaited[..awaited.size - 1])
+    prove awaited.reversed()[1..] == awaited[..awaited.size - 1].reversed()
+  }
+}
+
+// In a balanced text, all that matters of the first `at` characters is which closers they await.
+proof fn rest_can_be_swapped(classes: Classes, chars: [Char], at: Int, rest: [Char]) {
+  spec awaited = awaited_by(classes, chars[..at])
+
+  require 0 <= at <= chars.size, is_balanced(classes, chars, [])
+  decreases at
+
+  claim is_balanced(classes, chars[at..], awaited)
+  claim is_balanced(classes, chars[..at] + rest, []) == is_balanced(classes, rest, awaited)
+
+  if at > 0 {
+    longer = [chars[at - 1]] + rest
+    rest_can_be_swapped(classes, chars, at - 1, longer)
+    pass.awaits_one_more(classes, chars, at - 1)
+    prove chars[..at - 1] + longer == chars[..at] + rest and longer[1..] == rest
+  }
+}
+
+pub proof fn closing_balances(classes: Classes, chars: [Char], at: Int) {
+  require 0 <= at <= chars.size, is_balanced(classes, chars, [])
+  claim is_balanced(classes, closed(classes, chars[..at]), [])
+
+  awaited = awaited_by(classes, chars[..at])
+  awaits_closers(classes, chars[..at])
+  closers_balance(classes, awaited)
+  rest_can_be_swapped(classes, chars, at, awaited.reversed())
 }
