@@ -318,7 +318,6 @@ pub proof fn each_match_shows_its_phrase(
 
   seen = kept_signs(policy, classes, text)
   searching.are_occurrences(seen, kept_signs_of_each(policy, classes, phrases), seen.size)
-  searching.signs_are_what_is_visible(policy, classes, text)
   searching.signs_are_what_is_visible(policy, classes, phrases[found.phrase])
 }
 
@@ -453,7 +452,6 @@ pub proof fn a_shortened_text_shows_the_start(
   end = best_cut(classes, cleaned, limit, cleaned.size)
   visible_characters_never_change(text, policy, classes)
   shortening.closing_adds_only_bytes(classes, cleaned[..end])
-  prove cleaned == cleaned[..end] + cleaned[end..]
 }
 
 pub proof fn a_cut_leaves_no_control_open(text: Str, limit: Int, policy: Policy, classes: Classes) {

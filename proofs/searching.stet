@@ -165,8 +165,5 @@ pub proof fn are_joined_alike(
 
   claim every at in 0..count { text[start + at] == phrase[at] }
 
-  if count > 0 {
-    are_joined_alike(classes, text, start, phrase, count - 1)
-    prove text[start + count - 1] == phrase[count - 1]
-  }
+  if count > 0 { are_joined_alike(classes, text, start, phrase, count - 1) }
 }

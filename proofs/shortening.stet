@@ -1,6 +1,5 @@
 // Why a cut's size can be counted as the text is read, and why its closers balance it.
 
-import ../class { Item }
 import ../classes { Classes }
 import ../scopes { Scope }
 import ./cuts { best_cut, closed, is_fitting_cut }
@@ -20,23 +19,11 @@ spec fn are_closers(chars: [Char]) -> Bool {
   every c in chars { c is '\u{202c}' | '\u{2069}' }
 }
 
-proof fn still_awaits_closers(awaited: [Char], item: Item) {
-  require are_closers(awaited)
-  decreases awaited.size
-  claim are_closers(awaited_after(awaited, item))
-
-  if awaited.size > 0 { still_awaits_closers(awaited[..awaited.size - 1], item) }
-}
-
 proof fn awaits_closers(classes: Classes, chars: [Char]) {
   decreases chars.size
   claim are_closers(awaited_by(classes, chars))
 
-  if chars.size > 0 {
-    last = chars.size - 1
-    awaits_closers(classes, chars[..last])
-    still_awaits_closers(awaited_by(classes, chars[..last]), first_item(classes, chars[last..]))
-  }
+  if chars.size > 0 { awaits_closers(classes, chars[..chars.size - 1]) }
 }
 
 proof fn closers_add_only_bytes(classes: Classes, start: [Char], closers: [Char]) {
@@ -93,10 +80,7 @@ proof fn closers_balance(classes: Classes, awaited: [Char]) {
   decreases awaited.size
   claim is_balanced(classes, awaited.reversed(), awaited)
 
-  if awaited.size > 0 {
-    closers_balance(classes, awaited[..awaited.size - 1])
-    prove awaited.reversed()[1..] == awaited[..awaited.size - 1].reversed()
-  }
+  if awaited.size > 0 { closers_balance(classes, awaited[..awaited.size - 1]) }
 }
 
 // In a balanced text, all that matters of the first `at` characters is which closers they await.
@@ -110,10 +94,7 @@ proof fn rest_can_be_swapped(classes: Classes, chars: [Char], at: Int, rest: [Ch
   claim is_balanced(classes, chars[..at] + rest, []) == is_balanced(classes, rest, awaited)
 
   if at > 0 {
-    longer = [chars[at - 1]] + rest
-    rest_can_be_swapped(classes, chars, at - 1, longer)
-    pass.awaits_one_more(classes, chars, at - 1)
-    prove chars[..at - 1] + longer == chars[..at] + rest and longer[1..] == rest
+    rest_can_be_swapped(classes, chars, at - 1, [chars[at - 1]] + rest)
   }
 }
 
