@@ -3,7 +3,8 @@
 A Stet package that removes or reveals the hidden characters that serve no purpose where they stand,
 such as a zero-width space in a word or an override in a file name. It keeps those that Persian,
 Indian scripts and emoji need, closes direction controls that were left open, and gives a reason for
-each decision. It also searches and replaces through hidden characters.
+each decision. It also searches and replaces through hidden characters, and shortens a text to fit a
+limit.
 
 Add it with `stet add PATH/TO/THIS/FOLDER text/invisibles`, and then:
 
@@ -40,6 +41,7 @@ demo/main.stet is a longer example.
 | `label(char)` | That label. |
 | `search(text, phrases, policy, classes)` | Each `Match` of a phrase, in order. The policy and classes are optional here too. |
 | `replace(text, phrases, replacement, policy, classes)` | A `Replaced`, with those `matches` and the new `text`. |
+| `shorten(text, limit, policy, classes)` | A `Shortened`, with a `text` of at most `limit` UTF-8 bytes, and whether the cleaned text `was_too_long`. |
 
 A `Decision` has the `char`, its byte `offset` in your text, a `reason` (see decision.stet) and an
 `action()`, which is `:kept`, `:removed` or `:added`. Time and memory grow in step with the text.
@@ -88,6 +90,32 @@ gives `ab`.
 
 For given phrases and replacement, time and memory grow in step with the text. At each visible
 character, the search tries every phrase that starts with it.
+
+## Shortening
+```stet
+import text/invisibles
+
+fn main() {
+  Console.print(invisibles.shorten("in\u{ad}voice\u{200b}", 7).text)  // invoice
+
+  preview = invisibles.shorten("Hi 👩\u{200d}🚀!", 13)
+  Console.print("[{preview.text}] {preview.was_too_long}")  // [Hi ] true
+}
+```
+
+`shorten` cleans the text first, so junk takes up no room. If the cleaned text fits, that's the
+answer. Otherwise you get as much of its start as fits, which may be nothing. No dots are added, and
+spaces aren't trimmed. The policy and classes are optional, and a limit below zero panics.
+- The cut falls where a match could end: after a visible character and its kept selector or tags,
+  never between joined emoji or inside a country's flag, and never before a combining mark or a skin
+  tone. Nor does it fall after a virama, or between CR and LF. It may fall inside a word, and so
+  inside a Hangul syllable that's spelled in separate jamo.
+- **Direction controls that the cut leaves open are closed.** Each closer takes 3 bytes of the
+  limit.
+- What's left isn't cleaned again. So it can have a hidden character whose purpose was cut off, such
+  as a direction mark in a line whose right-to-left text is gone.
+
+Time and memory grow in step with the whole text, however small the limit is.
 
 ## Policies
 `Policy {}` suits prose in any language. Change any field, as in `Policy { soft_hyphens: true }`.
@@ -157,7 +185,8 @@ table of policies, and proofs/purposes.stet says exactly what they are.
 - In the cleaned text, every direction control has its own closer in its own line, and every closer
   has an opener. That goes for line breaks that you add to the classes too.
 - Cleaning twice gives the same text as cleaning once.
-- `clean`, `annotate`, `search` and `replace` always return, unless memory runs out.
+- `clean`, `annotate`, `search`, `replace` and `shorten` always return, unless memory runs out or a
+  limit is below zero.
 - `assign` and `assign_range` change just the characters that you name. Given a range that's in
   order, they fail only if one of those has a fixed class that would change, and then they change
   nothing.
@@ -209,10 +238,20 @@ table of policies, and proofs/purposes.stet says exactly what they are.
 - No hidden character can hide a phrase, other than a kept joiner between emoji or a flag's kept
   tags. Each place where a phrase could match starts inside some match. For a phrase with no emoji
   or skin tone, that holds whatever is hidden.
+- No match starts or ends inside a country's flag.
 - A text and its cleaned text match the same phrases at the same lines and columns.
 - `replace` returns the search's matches. Its text has your text's visible characters, with the
   replacement's in place of each match's.
 - Cleaning a replaced text changes nothing, and no direction control in it stays open past its line.
+
+**What's left of a shortened text**
+- It's never over its limit, and its visible characters are the first ones of your text, in order.
+- It's said to be too long just when the cleaned text is, and otherwise it's the cleaned text.
+- A text that's too long is cut at the last place that the rules above allow (proofs/cuts.stet) and
+  that fits with its closers. Nothing but those closers is added.
+- No cut parts a character from its combining mark or skin tone, a virama from the next visible
+  character, CR from LF, or the letters of a country's flag.
+- No direction control in it stays open past its line.
 
 ## What's only tested
 - A match's exact byte offsets, and so which hidden characters at its edges it takes in, and which
@@ -238,4 +277,5 @@ table of policies, and proofs/purposes.stet says exactly what they are.
   reason for an empty pair's opener, and for a character over a limit.
 - That cleaning joiners doesn't change the shape of an Arabic letter, unless a run is cut.
 - That texts of millions of characters are cleaned quickly, whatever their shape (test/large.stet),
-  and that large ones are searched and replaced quickly (test/large_search.stet).
+  and that large ones are searched, replaced and shortened quickly (test/large_search.stet and
+  test/large_shorten.stet).
