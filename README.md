@@ -175,15 +175,21 @@ would change the class of a line break or a direction control. `assign_range` pa
 comes after `last`.
 
 ## What's proved
-These hold for every text, policy and set of classes (proved.stet and invisibles.stet). "Visible",
-"hidden", "letter" and "emoji" mean what the classes say. A "purpose" is one of the contexts in the
-table of policies, and proofs/purposes.stet says exactly what they are.
+These hold for every text, policy and set of classes (proved.stet and invisibles.stet). A "purpose"
+is one of the contexts in the table of policies, and proofs/purposes.stet says exactly what they
+are. An "opener" is a direction control that starts an embedding, an override or an isolate, and a
+"closer" ends one.
+
+"Visible", "hidden", "letter", "emoji", "right-to-left" and "combining mark" mean what the classes
+say, and which class a character has is only tested. **The standard classes don't count these as
+combining marks, so a cut or a match can part them from the character before:** the marks of music
+and Duployan, the Thai and Lao vowel AM, as in น้ำ, and the halfwidth voicing marks, as in ｶﾞ.
 
 **What's safe**
-- The visible characters are the same code points, and in the same order. Two that a removed
-  character kept apart may now be drawn as one.
-- In the cleaned text, every direction control has its own closer in its own line, and every closer
-  has an opener. That goes for line breaks that you add to the classes too.
+- After cleaning, the visible characters are the same code points, in the same order. Two that a
+  removed character kept apart may now be drawn as one.
+- In the cleaned text, every opener has its own closer in its own line, and every closer has an
+  opener. That goes for line breaks that you add to the classes too.
 - Cleaning twice gives the same text as cleaning once.
 - `clean`, `annotate`, `search`, `replace` and `shorten` always return, unless memory runs out or a
   limit is below zero.
@@ -192,15 +198,17 @@ table of policies, and proofs/purposes.stet says exactly what they are.
   nothing.
 
 **What's kept,** if the policy allows it
-- A joiner or non-joiner whose visible neighbors give it a purpose is still between those neighbors.
-  So is a soft hyphen, a grapheme joiner, Mongolian's separator, an opener that isn't empty, the
-  first word boundary there, and the first 8 cluster controls, such as Hangul's fillers. So is a
-  direction mark that isn't inside a word, or comes before an embedding or isolate that isn't empty.
-  A character that's there several times is only proved to be left at least once.
-- The exception is a character of a kind that's limited above, with a limit's worth of its kind
-  before it between those neighbors. It may go, but only if that many are left there.
-- Direction marks are counted anew after each direction control that's kept or added. So the
-  exception doesn't reach a mark that has fewer than four others between such a control and itself.
+- Each of these stays between its visible neighbors, if they give it a purpose. One that's there
+  several times is only proved to stay at least once.
+  - a joiner, a non-joiner, a soft hyphen, a grapheme joiner or Mongolian's separator
+  - the first word boundary there, and the first 8 cluster controls, such as Hangul's fillers
+  - an opener whose pair isn't empty
+  - a direction mark that isn't inside a word, or that has a non-empty embedding or isolate opening
+    between it and the next visible character
+- The exception is a long run. A character may go if the limit for its kind was already reached
+  between those neighbors, and then a full limit's worth of that kind is left there.
+- Direction marks are counted anew after each direction control that's kept or added, so the limit
+  never removes one of the first four after such a control.
 - An emoji, a keycap, an ideograph, a Mongolian letter or a sign with variants keeps the selector
   that's straight after it, if that's a kind of selector that it takes.
 - A black flag with 3 to 7 tags and an end tag stays in one piece.
@@ -234,10 +242,13 @@ table of policies, and proofs/purposes.stet says exactly what they are.
 
 **What's found and replaced**
 - `search` finds exactly the matches that the rules above give (proofs/occurrences.stet), with their
-  lines and columns. A match's bytes take in its phrase's visible characters, and no others.
+  lines and columns.
+- The visible characters that begin within a match's bytes are just its phrase's. That its `start`
+  and `end` never fall inside a character, so that you can slice your text there, is only tested.
 - No hidden character can hide a phrase, other than a kept joiner between emoji or a flag's kept
-  tags. Each place where a phrase could match starts inside some match. For a phrase with no emoji
-  or skin tone, that holds whatever is hidden.
+  tags. Even those can't hide a phrase that has no emoji or skin tone.
+- Wherever a phrase could match, some match covers at least its first character. If two overlap, the
+  rest of the one that loses may be in no match.
 - No match starts or ends inside a country's flag.
 - A text and its cleaned text match the same phrases at the same lines and columns.
 - `replace` returns the search's matches. Its text has your text's visible characters, with the
@@ -254,8 +265,9 @@ table of policies, and proofs/purposes.stet says exactly what they are.
 - No direction control in it stays open past its line.
 
 ## What's only tested
-- A match's exact byte offsets, and so which hidden characters at its edges it takes in, and which
-  hidden characters a replaced text keeps. tests/search_model.tests has a slow model of both calls.
+- A match's exact byte offsets: that they fall between characters, and which hidden characters at
+  its edges it takes in. Also which hidden characters a replaced text keeps.
+  tests/search_model.tests has a slow model of both calls.
 - Which class each character has. tests/data.tests checks every code point, against Unicode's
   properties, ICU's (tests/reference/) or a list. ICU's are from Unicode 15, so nothing independent
   checks the joining types of six later Arabic letters.
