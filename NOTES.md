@@ -34,6 +34,7 @@
     from the first of their run, as if there were no hidden characters.
 13. A shortened text is never over its limit.
 14. A shortened text's visible characters are the first ones of my text, in order.
+15. A program that adds the package can be released, whichever calls it makes.
 
 ## Other rules
 - The rules go by classes, and not by exact sequences. The standard classes are the default, and the

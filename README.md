@@ -291,3 +291,5 @@ and Duployan, the Thai and Lao vowel AM, as in น้ำ, and the halfwidth voic
 - That texts of millions of characters are cleaned quickly, whatever their shape (test/large.stet),
   and that large ones are searched, replaced and shortened quickly (test/large_search.stet and
   test/large_shorten.stet).
+- That a program that adds the package can be released, whichever calls it makes (test/release.sh,
+  and slow/release_every_mix.sh for every set of the calls).

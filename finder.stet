@@ -7,6 +7,7 @@ import ./proofs/occurrences {
   are_in_order, kept_signs_of_each, line_and_column, occurs_at, signs, winner_at, winners, wins_at,
 }
 import ./proofs/searching { found_of, signs_of, signs_of_each }
+import ./proofs/terms { visible }
 import ./tokens { Token }
 
 // A match, whose `start` and `end` count visible characters. So it's the same in a text and in its
@@ -17,7 +18,7 @@ pub fn find(cleaned: [Char], phrases: [Str], policy: Policy, classes: Classes) -
   spec text = signs(classes, cleaned)
 
   claim found_of(result) == winners(text, kept_signs_of_each(policy, classes, phrases), text.size)
-  claim are_in_order(found_of(result), text.size) by {
+  claim are_in_order(found_of(result), visible(classes, cleaned).size) by {
     searching.are_occurrences(text, kept_signs_of_each(policy, classes, phrases), text.size)
   }
 

@@ -19,7 +19,6 @@ import ./proofs/occurrences { expected, found_by, with_replaced }
 import ./proofs/pass
 import ./proofs/report { edited, entries_of }
 import ./proofs/safety
-import ./proofs/searching
 import ./proofs/terms { is_balanced, visible }
 import ./proofs/twice
 import ./replacer
@@ -97,7 +96,7 @@ pub fn search(
   chars = text.char_list()
   outcome = cleaner.run(chars, policy, classes)
   hits = finder.find(outcome.kept, phrases, policy, classes)
-  proof searching.signs_are_what_is_visible(policy, classes, text)
+  proof safety.keeps_visible(policy, classes, Behind {}, [], chars)
   matching.locate(hits, chars, outcome.decisions, classes)
 }
 
@@ -127,7 +126,7 @@ pub fn replace(
   chars = text.char_list()
   outcome = cleaner.run(chars, policy, classes)
   hits = finder.find(outcome.kept, phrases, policy, classes)
-  proof searching.signs_are_what_is_visible(policy, classes, text)
+  proof safety.keeps_visible(policy, classes, Behind {}, [], chars)
   spliced = replacer.splice(outcome.kept, hits, replacement.char_list(), classes)
   proof safety.keeps_visible(policy, classes, Behind {}, [], spliced)
   proof twice.changes_nothing(policy, classes, Behind {}, [], spliced)

@@ -18,6 +18,7 @@ proof fn encodes_chars(chars: [Char]) {
 }
 
 pub proof fn encodes_text(text: Str) {
+  require text.size <= Size.max_items()
   claim encoded(text.char_list()) == text.bytes
 
   encodes_chars(text.char_list())

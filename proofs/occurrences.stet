@@ -59,6 +59,8 @@ pub spec fn flag_letters_before(classes: Classes, seen: [Char], at: Int) -> Int 
 
 // Only the joiners and tags that cleaning keeps count.
 pub spec fn kept_signs(policy: Policy, classes: Classes, text: Str) -> [Sign] {
+  // No real text is this long, but a user's release needs this function to have a value for any.
+  if text.size > Size.max_items() { return [] }
   signs(classes, pass.cleaned(policy, classes, text.char_list()))
 }
 
