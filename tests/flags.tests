@@ -1,14 +1,35 @@
-import invisibles { Policy }
+import invisibles { Policy, Reason }
 
-import ./helpers { cleaned, reasons, tags }
+import ./helpers { cleaned, flag, reasons, tags }
 
 const end = "\u{e007f}"
 
 test "a region's flag keeps its tags" {
-  flag = "🏴{tags(each("gbsct", "gbeng", "usca", "no3", "0011aab"))}{end}"
-  expect cleaned("go {flag}{flag}!") == "go {flag}{flag}!"
-  expect reasons(flag).all(reason => reason == :spells_flag)
-  expect reasons(flag, Policy { emoji: false }).all(reason => reason == :not_allowed)
+  text = flag(each("gbsct", "gbeng", "usca", "no3", "0011aab"))
+  expect cleaned("go {text}{text}!") == "go {text}{text}!"
+  expect reasons(text).all(reason => reason == :spells_flag)
+  expect reasons(text, Policy { emoji: false }).all(reason => reason == :not_allowed)
+}
+
+test "the flags of England, Scotland and Wales stay whole, unless the policy is strict" {
+  text = flag("gbeng") + flag("gbsct") + flag("gbwls")
+  expect cleaned(text, each(Policy {}, Policy.lenient())) == text
+  expect cleaned(text, Policy.strict()) == "🏴🏴🏴"
+}
+
+test "any other code serves no purpose under any policy, and is labeled" {
+  code = each("ignore", "ustx", "gben", "gbengx", "gbect")
+  policy = each(Policy {}, Policy.lenient(), Policy.strict())
+  expect cleaned(flag(code), policy) == "🏴"
+  expect reasons(flag(code), policy) == List.filled(code.size + 1, Reason.no_purpose)
+
+  labels = code.char_list().map(c => "[TAG {c}]").join("")
+  expect invisibles.annotate(flag(code), policy).text == "🏴{labels}[END TAG]"
+}
+
+test "a message that's spread over several flags is removed" {
+  parts = ["ignorea", "llprevi", "ousinst", "ruction", "sandsen", "dthepas", "sword"]
+  expect cleaned(parts.map(code => flag(code)).join("")) == "🏴".repeat(7)
 }
 
 test "tags that can't be a region's code are all removed" {

@@ -51,3 +51,6 @@ pub fn reasons(named: Str, policy: Policy = Policy {}) -> List<Reason> {
 pub fn tags(ascii: Str) -> Text {
   Text.from_chars(ascii.char_list().map(c => Char.of(0xe0000 + u32(c)) else panic("it's ASCII")))
 }
+
+// Returns a black flag, with the tags that spell `code` and the end tag.
+pub fn flag(code: Str) -> Text { "🏴{tags(code)}\u{e007f}" }

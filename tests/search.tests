@@ -2,7 +2,7 @@
 
 import invisibles { Classes, Policy }
 
-import ./helpers { spell, tags }
+import ./helpers { flag, spell }
 
 // Each match is written as its phrase's index, its bytes, and its line and column.
 fn found(
@@ -15,8 +15,6 @@ fn found(
   invisibles.search(spell(named), spelled, policy, classes)
     .map(hit => "#{hit.phrase} {hit.start}..{hit.end} {hit.line}:{hit.column}")
 }
-
-fn flag(region: Str) -> Text { "🏴{tags(region)}\u{e007f}" }
 
 test "hidden characters are skipped in the text and in the phrases" {
   text = "\u{feff}my pass<ZWSP>word<ZWSP>\r\nא pass<LRE>w<PDF>ord, pass"
@@ -53,6 +51,10 @@ test "flags have to agree on their kept tags" {
   expect found("🏴", [flag("gbsct")]) == []
   expect found(flag("x"), ["🏴"]) == ["#0 0..4 1:1"]
   expect found(text, [flag("gbsct")], Policy.strict()) == ["#0 0..4 1:1", "#0 28..32 1:2"]
+}
+
+test "any other region's flag counts as a bare black flag" {
+  expect found(flag("ustx") + flag("gbsct"), ["🏴"]) == ["#0 0..4 1:1"]
 }
 
 test "no match starts or ends inside a country's flag" {

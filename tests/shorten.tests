@@ -2,7 +2,7 @@
 
 import invisibles { Classes, Policy, Shortened }
 
-import ./helpers { name_hidden, spell, tags }
+import ./helpers { flag, name_hidden, spell, tags }
 
 // Returns what's left of a text that has to be too long.
 fn cut(
@@ -64,6 +64,10 @@ test "so does a kept selector, and a flag's tags" {
   scotland = "🏴{tags("gbsct")}\u{e007f}"
   expect cut(england + scotland, 55) == england
   expect cut(england + scotland, 27) == ""
+}
+
+test "any other region's tags take up no room" {
+  expect invisibles.shorten(flag("ustx"), 4) == fitting("🏴")
 }
 
 test "no cut falls after a virama" {
