@@ -26,7 +26,7 @@ import ./proofs/shortening
 import ./proofs/terms {
   Limited, has_content_first, has_no_override, is_allowed_joiner, is_allowed_selector, is_balanced,
   is_control, is_emoji_part, is_flag, is_in_gap, is_intact, is_letter, is_mark, is_plain,
-  is_within_limit, looks_plain, shapes_its_neighbors, visible,
+  is_region_code, is_within_limit, looks_plain, shapes_its_neighbors, visible,
 }
 import ./proofs/twice
 
@@ -185,6 +185,23 @@ pub proof fn whatever_stays_hidden_is_well_placed(
   claim is_well_placed(classes, cleaned, at)
 
   runs.all_are_well_placed(policy, classes, Behind {}, [], text.char_list(), cleaned, 0, (0, 0), at)
+}
+
+// So tags can't carry a message. This one goes by code points, and takes in Unicode's whole block.
+pub proof fn no_tag_is_left_outside_the_three_flags(text: Str, policy: Policy, at: Size) {
+  spec cleaned = clean(text, policy, Classes.standard()).text.char_list()
+
+  require at < cleaned.size, cleaned[at] is '\u{e0000}'..='\u{e007f}'
+
+  claim any start in 0..at {
+    at < start + 7 <= cleaned.size
+      and cleaned[start] == '\u{1f3f4}'
+      and is_region_code(cleaned[start + 1..start + 6])
+      and cleaned[start + 6] == '\u{e007f}'
+  }
+
+  whatever_stays_hidden_has_a_purpose(text, policy, Classes.standard(), at)
+  whatever_stays_hidden_is_well_placed(text, policy, Classes.standard(), at)
 }
 
 // No closer at all comes between an opener and its content, so it doesn't matter which is its own.
