@@ -35,10 +35,13 @@
 13. A shortened text is never over its limit.
 14. A shortened text's visible characters are the first ones of my text, in order.
 15. A program that adds the package can be released, whichever calls it makes.
+16. With the standard classes, no tag is left in a cleaned text outside the flags of England,
+    Scotland and Wales.
 
 ## Other rules
-- The rules go by classes, and not by exact sequences. The standard classes are the default, and the
-  user can change any but those of line breaks and direction controls.
+- The rules go by classes, and not by exact sequences, apart from a region's code. The standard
+  classes are the default, and the user can change any but those of line breaks and direction
+  controls.
 - A line ends at LF, CR, VT, FF, NEL, U+2028 and U+2029, and at the end of the text. U+001C to
   U+001E don't end one. They are removed like any control character.
 - By default, direction marks and controls are removed from a line with no right-to-left text.
@@ -57,8 +60,9 @@
   It goes if that joiner is over the limit, unless it has another purpose.
 - Adlam's nasalization sign and Syriac's abbreviation mark count as marks, since letters join across
   them. Like other marks, they don't make a line right-to-left by themselves.
-- A flag's tags are 3 to 7 lowercase letters or digits and an end tag, straight after a black flag.
-  If anything else is among them, they are all removed. The region needn't exist.
+- A flag's tags and end tag come straight after its black flag. If anything else is among them, they
+  are all removed. The black flag and the end tag go by class. The five tags need both their code
+  points and the class `flag_tag`, so a user's classes can't add a code.
 - A zero-width space, word joiner or non-joiner between two flag letters is kept, so that they don't
   become a flag.
 - A direction mark inside a word is removed under every policy, unless a control that's kept comes

@@ -123,7 +123,7 @@ Time and memory grow in step with the whole text, however small the limit is.
 
 | Field | Default | What it keeps |
 |-|-|-|
-| `emoji` | true | A joiner between two emoji, one style selector after an emoji or in a keycap, and the tags of a flag such as Scotland's |
+| `emoji` | true | A joiner between two emoji, one style selector after an emoji or in a keycap, and the tags of the flags of England, Scotland and Wales |
 | `cursive_joiners` | true | A non-joiner between two letters that would join, and a joiner beside a letter that can, as in Persian |
 | `conjunct_joiners` | true | A joiner or non-joiner after a virama, or between a letter and a virama or a script's own mark |
 | `ligature_joiners` | false | A joiner or non-joiner between any two letters |
@@ -149,8 +149,8 @@ An empty pair's opener and a character that's cut get the reason `:no_purpose`. 
 isolate, or cutting a run, may change how that line is drawn.**
 
 What's kept can still reorder a line that has right-to-left text. **A message can still be spread
-thinly through a long text,** in joiners, direction marks and controls, selectors and flags. So use
-`Policy.strict()` for source code, names and keys.
+thinly through a long text,** in joiners, direction marks and controls, selectors, and the choice
+among three flags. So use `Policy.strict()` for source code, names and keys.
 
 ## Classes
 The rules know a character only by its class, such as `:emoji`, `:virama` or `:joiner`. class.stet
@@ -166,8 +166,12 @@ ones:
 - a digit, # or * in text or emoji style (U+FE0E or U+FE0F) with no keycap after it
 - a joiner between a dotted circle and a virama
 
-They also keep some that do nothing, such as an undefined variant of an ideograph, or the tags of a
-region that doesn't exist.
+They also keep some that do nothing, such as an undefined variant of an ideograph.
+
+A flag's tags are the one exception to going by class, since they can spell a message. They're kept
+only where they spell exactly `gbeng`, `gbsct` or `gbwls`, for England, Scotland and Wales. **Every
+other region loses its flag,** under every policy. Its tags and end tag are said to serve no
+purpose, and a bare black flag is left.
 
 `assign(chars, class)` and `assign_range(first, last, class)` change the classes. Use `:invisible`
 to have a character removed, or `:other` to have it left alone. They fail with `FixedClass` if that
@@ -211,7 +215,7 @@ and Duployan, the Thai and Lao vowel AM, as in น้ำ, and the halfwidth voic
   never removes one of the first four after such a control.
 - An emoji, a keycap, an ideograph, a Mongolian letter or a sign with variants keeps the selector
   that's straight after it, if that's a kind of selector that it takes.
-- A black flag with 3 to 7 tags and an end tag stays in one piece.
+- The flags of England, Scotland and Wales stay in one piece.
 
 **What's removed**
 - Every hidden character in the cleaned text has a purpose there that the policy allows. So no
@@ -220,8 +224,10 @@ and Duployan, the Thai and Lao vowel AM, as in น้ำ, and the halfwidth voic
   closer does.
 - No run of joiners, non-joiners, openers, direction marks, soft hyphens, Mongolian separators or
   grapheme joiners is left over its limit.
-- A selector is left only straight after a visible character, a tag only in a whole flag, and a
-  direction mark inside a word only if a direction control is there too.
+- A selector is left only straight after a visible character, and a direction mark inside a word
+  only if a direction control is there too.
+- A tag is left only in a whole flag of England, Scotland or Wales. With the standard classes, that
+  goes for every character from U+E0000 to U+E007F.
 - At most one word boundary and 8 cluster controls are left between two visible characters. Nothing
   hidden is left straight after a copy of itself, apart from tags and direction controls.
 - Between a letter and its combining mark, only joiners and selectors are left, apart from direction

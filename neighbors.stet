@@ -5,13 +5,8 @@
 
 import ./class { Class, Item }
 import ./limits { Tally }
+import ./regions { CodeEnd }
 import ./scopes
-
-// The code of a region, such as gbsct for Scotland, has this many tags.
-const shortest_code = 3
-const longest_code = 7
-
-pub type TagCount = u8 where it <= longest_code
 
 // Between two notes, a beam, a tie, a slur and a phrase can each end and begin. Hangul needs two.
 pub const most_cluster_controls = 8
@@ -60,9 +55,9 @@ pub data Ahead {
   has_override: Bool = false,
   // Whether the rest of the line has any right-to-left text.
   has_right_to_left: Bool = false,
-  // If a short run of tags and a `flag_end` come straight away, how many tags there are. They are
-  // kept or removed together.
-  flag_tags: TagCount? = none,
+  // If the last tags of a region's code and a `flag_end` come straight away, which tags they are.
+  // They are kept or removed together.
+  flag_tags: CodeEnd? = none,
 }
 
 // Returns what is behind once `item` has been kept. `ahead` is what comes after it.
@@ -83,7 +78,7 @@ pub fn Behind.then(self, item: Item, ahead: Ahead) -> Behind {
     tally: @tally.then(item),
     has_right_to_left: class.is_right_to_left or (@has_right_to_left and class is not :line_break),
     is_in_flag: match class {
-      :black_flag => ahead.flag_tags is some(count) and count >= shortest_code
+      :black_flag => ahead.flag_tags is some(:whole)
       :flag_tag => @is_in_flag
       else => false
     },
@@ -112,8 +107,8 @@ pub fn Ahead.preceded_by(self, item: Item, fills_scope: Bool) -> Ahead {
     has_override: class.is_hidden and (@has_override or is_override),
     has_right_to_left: class.is_right_to_left or (@has_right_to_left and class is not :line_break),
     flag_tags: match class {
-      :flag_end => 0
-      :flag_tag if @flag_tags is some(count) and count < longest_code => count + 1
+      :flag_end => :empty
+      :flag_tag if @flag_tags is some(rest) => rest.preceded_by(item.char)
       else => none
     },
   }

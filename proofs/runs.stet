@@ -5,6 +5,7 @@ import ../classes { Classes }
 import ../neighbors { Ahead, Behind, line_break }
 import ../policy { Policy }
 import ../scopes { Scope }
+import ./codes
 import ./context { ahead_is_right, is_behind }
 import ./pass {
   ahead_of, ahead_of_first, class_of, closer, first_item, is_cut_off, keeps, open_after, output,
@@ -12,17 +13,6 @@ import ./pass {
 import ./purposes { Side, end_of, is_well_placed }
 import ./terms { Limited, awaited_by, is_flag, is_within_limit }
 import ./twice
-
-proof fn counts_tags(classes: Classes, chars: [Char]) {
-  decreases chars.size
-  claim if ahead_of(classes, [], chars).flag_tags is some(count) {
-    count < chars.size
-      and class_of(classes, chars[Int(count)]) is :flag_end
-      and every at in 0..Int(count) { class_of(classes, chars[at]) is :flag_tag }
-  }
-
-  if chars.size > 0 { counts_tags(classes, chars[1..]) }
-}
 
 // If the pass thinks that it's in a flag, the cleaned text has one there, from `start` to `end`.
 spec fn knows_flag(
@@ -96,8 +86,9 @@ pub proof fn all_are_well_placed(
       ahead_is_right(classes, due, tail)
     } else if policy.emoji and item.class is :black_flag and next.is_in_flag {
       twice.keeps_a_whole_flag(policy, classes, next, next_open, rest, [])
-      counts_tags(classes, tail)
-      started = (from, from + Int(ahead.flag_tags else 0) + 2)
+      codes.sees_just_the_flags(classes, [], whole, from)
+      prove is_flag(classes, whole, from, from + 7)
+      started = (from, from + 7)
       all_are_well_placed(policy, classes, next, next_open, rest, whole, from + 1, started, at)
     } else {
       all_are_well_placed(policy, classes, next, next_open, rest, whole, from + 1, flag, at)

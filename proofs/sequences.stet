@@ -4,6 +4,7 @@ import ../classes { Classes }
 import ../neighbors { Behind }
 import ../policy { Policy }
 import ../scopes { Scope }
+import ./codes
 import ./context { state_at }
 import ./pass {
   ahead_at, ahead_of, ahead_of_first, class_of, cleaned, closers_of, first_item, output,
@@ -65,19 +66,17 @@ proof fn copies_tags(
   open: [Scope],
   chars: [Char],
   count: Int,
-  awaited: [Char],
 ) {
-  require 0 <= count <= 7, count < chars.size, class_of(classes, chars[count]) is :flag_end
+  require 0 <= count < chars.size, class_of(classes, chars[count]) is :flag_end
   require every at in 0..count { class_of(classes, chars[at]) is :flag_tag }
   decreases count
-  claim ahead_of(classes, awaited, chars).flag_tags is some(tags) and tags == count
   claim if policy.emoji and behind.is_in_flag and behind.last.class is not :flag_end {
     chars[..count + 1].is_prefix_of(output(policy, classes, behind, open, chars))
   }
 
   if count > 0 {
     next = behind.then(first_item(classes, chars), ahead_of_first(classes, open, chars))
-    copies_tags(policy, classes, next, open, chars[1..], count - 1, awaited)
+    copies_tags(policy, classes, next, open, chars[1..], count - 1)
   }
 }
 
@@ -90,5 +89,6 @@ pub proof fn keeps_flag(policy: Policy, classes: Classes, chars: [Char], start: 
   awaited = awaited_by(classes, chars[..start + 1])
   behind = state.behind.then(first_item(classes, chars[start..]), ahead_of(classes, awaited, tags))
   finds_its_place(policy, classes, chars, start)
-  copies_tags(policy, classes, behind, state.open, tags, end - start - 2, awaited)
+  codes.sees_just_the_flags(classes, awaited, chars, start)
+  copies_tags(policy, classes, behind, state.open, tags, end - start - 2)
 }

@@ -1,11 +1,11 @@
-import invisibles { Policy, Reason }
+import invisibles { Classes, Policy, Reason }
 
 import ./helpers { cleaned, flag, reasons, tags }
 
 const end = "\u{e007f}"
 
 test "a region's flag keeps its tags" {
-  text = flag(each("gbsct", "gbeng", "usca", "no3", "0011aab"))
+  text = flag(each("gbsct", "gbeng", "gbwls"))
   expect cleaned("go {text}{text}!") == "go {text}{text}!"
   expect reasons(text).all(reason => reason == :spells_flag)
   expect reasons(text, Policy { emoji: false }).all(reason => reason == :not_allowed)
@@ -45,6 +45,15 @@ test "tags that can't be a region's code are all removed" {
   )
 
   expect cleaned("🏴{hidden}.") == "🏴."
+}
+
+test "the caller's classes can add a flag or an end tag, but not a code" {
+  var classes = Classes.standard()
+  classes.assign("🏳", :black_flag)
+  classes.assign(".", :flag_end)
+  classes.assign("gbsct", :flag_tag)
+  kept = "🏳{tags("gbsct")}."
+  expect invisibles.clean("{kept}🏳gbsct.🏳{tags("ustx")}.", classes: classes).text == "{kept}🏳🏳"
 }
 
 test "tags need a flag of their own" {

@@ -2,6 +2,8 @@
 
 import invisibles { Class, Classes }
 
+import ./helpers { flag }
+
 // A few characters of each kind, so that they often meet.
 pub const visible_chars: List<Char> =
   "aé1 \n\r\u{2028}אباکกᠠ葛∩❤🏴🏽🇳\u{94d}\u{301}\u{9c1}\u{20e3}\u{1100}".char_list()
@@ -13,7 +15,9 @@ pub const hidden_chars: List<Char> = [
   '\u{fe0f}', '\u{e0061}', '\u{e007f}', '\u{e0100}',
 ]
 
-pub type Piece = visible(u8) | hidden(u8) | flag
+const codes: List<Text> = ["gbeng", "gbsct", "gbwls", "usaa", "gbwct"]
+
+pub type Piece = visible(u8) | hidden(u8) | flag(u8)
 
 pub fn text_of(pieces: [Piece]) -> Text {
   var text = ""
@@ -21,7 +25,7 @@ pub fn text_of(pieces: [Piece]) -> Text {
     match piece {
       :visible(pick) => text.push_char(visible_chars[Int(pick) % visible_chars.size])
       :hidden(pick) => text.push_char(hidden_chars[Int(pick) % hidden_chars.size])
-      :flag => text.add("🏴\u{e0075}\u{e0073}\u{e0061}\u{e0061}\u{e007f}")
+      :flag(pick) => text.add(flag(codes[Int(pick) % codes.size]))
     }
   }
 

@@ -7,7 +7,14 @@ import ./generated { Change, Piece, all_texts, classes_with, text_of }
 import ./helpers { spell }
 
 // A visible character, with what's kept after it.
-data Seen { char: Char, start: Size, end: Size, joins_next: Bool = false, tags: Text = "" }
+data Seen {
+  char: Char,
+  start: Size,
+  end: Size,
+  joins_next: Bool = false,
+  ends_pair: Bool = false,
+  tags: Text = "",
+}
 
 data Model { policy: Policy = Policy {}, classes: Classes = Classes.standard() }
 
@@ -31,18 +38,18 @@ fn Model.see(self, text: Str) -> List<Seen> {
     }
   }
 
+  letters = seen.map(one => if @classes.of(one.char) is :flag_letter { "F" } else { "-" })
+  for at, sign in letters.join("").replace("FF", "()").bytes { seen[at].ends_pair = sign == ')' }
+
   seen
 }
 
 // Whether the place before `text[at]` is between two flag letters that pair off.
-fn Model.splits_flag(self, text: [Seen], at: Size) -> Bool {
-  letters = text.map(seen => if @classes.of(seen.char) is :flag_letter { "F" } else { "-" })
-  letters.join("").replace("FF", "()").get(at) == ')'
-}
+fn splits_flag(text: [Seen], at: Size) -> Bool { text.get(at)?.ends_pair else false }
 
 fn Model.matches_at(self, text: [Seen], at: Size, phrase: [Seen]) -> Bool {
   if phrase.is_empty() or (at > 0 and text[at - 1].joins_next) { return false }
-  if @splits_flag(text, at) or @splits_flag(text, at + phrase.size) { return false }
+  if splits_flag(text, at) or splits_flag(text, at + phrase.size) { return false }
   for index, wanted in phrase {
     got = text.get(at + index) else return false
     if (got.char, got.joins_next, got.tags) != (wanted.char, wanted.joins_next, wanted.tags) {
@@ -198,7 +205,7 @@ fn Model.cuts(self, cleaned: Str) -> List<Text> {
   seen = @see(cleaned)
   var cuts: List<Text> = [""]
   for at, last in seen {
-    if last.joins_next or @splits_flag(seen, at + 1) { continue }
+    if last.joins_next or splits_flag(seen, at + 1) { continue }
     if @classes.of(last.char) is :virama { continue }
     if seen.get(at + 1) is some(next) {
       if (last.char, next.char) == ('\r', '\n') { continue }
