@@ -5,15 +5,45 @@ import invisibles { Match }
 
 const count = 200_000
 
+// For a search and a replacement together. It leaves room for a slow or busy machine.
+const time_limit = 40s
+
 // Returns the matches, once it has checked the text that replacing them by * gives.
 fn check(name: Str, text: Str, phrases: [Str], expected: Str) -> List<Match> {
   started = Clock.monotonic()
   matches = invisibles.search(text, phrases)
   replaced = invisibles.replace(text, phrases, "*")
-  Console.print("{name}: {text.size} bytes in {Clock.monotonic() - started}")
+  taken = Clock.monotonic() - started
+  Console.print("{name}: {text.size} bytes in {taken}")
+  if taken > time_limit { panic("it was too slow") }
   if replaced.text != expected { panic("the replaced text is wrong") }
   if replaced.matches != matches { panic("the matches differ") }
   matches
+}
+
+fn check_links() {
+  links = List.filled_by(100_000, number => "https://site{number}.example/")
+  fox = "The quick brown fox jumps over the lazy dog.\n".repeat(25_000)
+  weather = "the weather here has held for three months, though\n".repeat(20_000)
+  for prose in [fox, weather] {
+    if not check("no links", prose, links, prose).is_empty() { panic("a link was found") }
+  }
+
+  matches = check(
+    "many links",
+    "see https://site7.example.org/ or https://site99999.exam\u{200b}ple/\n".repeat(20_000),
+    links,
+    "see https://site7.example.org/ or *\n".repeat(20_000),
+  )
+  expected = List.filled_by(20_000, at => Match {
+    phrase: 99_999,
+    start: 64 * at + 34,
+    end: 64 * at + 63,
+    line: at + 1,
+    column: 35,
+  })
+
+  if matches != expected { panic("the matches are wrong") }
 }
 
 fn main() {
@@ -42,4 +72,6 @@ fn main() {
 
   words = List.filled_by(2_000, number => "{number * 7919};")
   _ = check("many phrases", words.join("").repeat(100), words, "*".repeat(count))
+
+  check_links()
 }
