@@ -88,8 +88,12 @@ gives `ab`.
 - The replacement's stray closers go, and what it leaves open is closed. Otherwise its hidden
   characters are judged where they land.
 
-For given phrases and replacement, time and memory grow in step with the text. At each visible
-character, the search tries every phrase that starts with it.
+For given phrases and replacement, time and memory grow in step with the text. The search follows
+all the phrases at once, however alike they start or end, so looking for 100,000 links in a megabyte
+takes about a second. There are two limits:
+- **A very long phrase that nearly matches everywhere is slow.** From each visible character, the
+  search reads on for as long as any phrase agrees with the text, which can add up to minutes.
+- **Each call reads the whole list again.** With a long list, search many short texts as one.
 
 ## Shortening
 ```stet
@@ -296,6 +300,6 @@ and Duployan, the Thai and Lao vowel AM, as in น้ำ, and the halfwidth voic
 - That cleaning joiners doesn't change the shape of an Arabic letter, unless a run is cut.
 - That texts of millions of characters are cleaned quickly, whatever their shape (test/large.stet),
   and that large ones are searched, replaced and shortened quickly (test/large_search.stet and
-  test/large_shorten.stet).
+  test/large_shorten.stet), however alike the phrases are (test/alike_phrases.stet).
 - That a program that adds the package can be released, whichever calls it makes (test/release.sh,
   and slow/release_every_mix.sh for every set of the calls).

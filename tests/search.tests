@@ -90,6 +90,11 @@ test "the earliest match wins, then the longest, then the first listed" {
   expect found("ab", ["a<ZWSP><ZWSP>", "ab", "ab"]) == ["#1 0..2 1:1"]
 }
 
+test "phrases that start alike are told apart, in whatever order they're listed" {
+  expect found("abcd abce abc abd ab ac", ["abcd", "ab", "abce", "", "abd", "ab", "abcde"])
+    == ["#0 0..4 1:1", "#2 5..9 1:6", "#1 10..12 1:11", "#4 14..17 1:15", "#1 18..20 1:19"]
+}
+
 test "a phrase that can't end there doesn't stand in another's way" {
   expect found("cafe\u{301}", ["cafe", "caf"]) == ["#1 0..3 1:1"]
 }
