@@ -20,6 +20,7 @@ const samples: List<(Text, Reason, Policy)> = [
   ("\u{1100}\u{1160}", :lays_out_script, Policy { script_controls: false }),
   ("สวัสดี<ZWSP>ครับ", :bounds_word, Policy { word_boundaries: false }),
   ("ខ្មែរ<WJ>ក", :bounds_word, Policy { word_boundaries: false }),
+  ("\u{e19}\u{e49}\u{e33}<ZWSP>\u{e14}\u{e35}", :bounds_word, Policy { word_boundaries: false }),
   ("ใช้<ZWSP>Stet", :bounds_word, Policy { word_boundaries: false }),
   ("ปี<ZWSP>2570", :bounds_word, Policy { word_boundaries: false }),
   (")<ZWSP>และ", :bounds_word, Policy { word_boundaries: false }),

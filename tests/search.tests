@@ -84,6 +84,15 @@ test "a match ends after a kept selector, and never before a combining mark" {
   expect found("1<VS16>\u{20e3} क\u{94d} ক\u{9c1}", ["1", "क", "ক"]) == []
 }
 
+test "nor does one end before a voicing mark or the vowel AM" {
+  expect found("ﾊｽﾞ ﾊｽ", ["ﾊｽ"]) == ["#0 10..16 1:5"]
+  expect invisibles.replace("ﾊｽﾞ ﾊｽ", ["ﾊｽ"], "*").text == "ﾊｽﾞ *"
+
+  water = "\u{e19}\u{e49}<ZWSP>\u{e33}"
+  expect found(water, ["\u{e19}\u{e49}"]) == []
+  expect found(water, ["\u{e19}\u{e49}\u{e33}"]) == ["#0 0..12 1:1"]
+}
+
 test "the earliest match wins, then the longest, then the first listed" {
   expect found("aaaaa", ["aa"]) == ["#0 0..2 1:1", "#0 2..4 1:3"]
   expect found("abcd", ["bcd", "ab"]) == ["#1 0..2 1:1"]

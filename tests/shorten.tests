@@ -56,6 +56,20 @@ test "a skin tone or a combining mark stays with what it follows" {
   expect cut("a1<VS16>\u{20e3}", 7) == "a"
 }
 
+test "so does the vowel AM, a voicing mark, a note's stem, and Hangul's vowel or final" {
+  thai = "\u{e19}\u{e49}\u{e33}\u{e14}\u{e35}"
+  expect cut(thai, 8) == ""
+  expect cut(thai, 9) == "\u{e19}\u{e49}\u{e33}"
+  expect cut("\u{e99}\u{ec9}\u{eb3}", 8) == ""
+  expect cut("ｶﾞｽ", 5) == ""
+  expect cut("ｶﾞｽ", 6) == "ｶﾞ"
+  expect cut("\u{1d158}\u{1d165}", 4) == ""
+
+  hangul = "\u{1112}\u{1161}\u{11ab}\u{1100}\u{1173}\u{11af}"
+  expect cut(hangul, 6) == ""
+  expect cut(hangul, 15) == "\u{1112}\u{1161}\u{11ab}"
+}
+
 test "so does a kept selector, and a flag's tags" {
   expect cut("a❤<VS16>b", 6) == "a"
   expect cut("a❤<VS16>b", 7) == "a❤<VS16>"
