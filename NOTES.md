@@ -1,6 +1,10 @@
 # Notes
 
 ## Open questions
+- **Should the rest of what Unicode draws as one character stay together too?** We keep to the
+  owner's list of trailing characters. So a cut may still fall, and a match end, between two vowel
+  signs of Kirat Rai (U+16D63 and U+16D67 to U+16D6A), between a Hangul initial and another initial
+  or a whole syllable, and after a prefixed sign such as Arabic's U+0600.
 - **Is it right that `shorten` adds closers?** The cleaned text's start alone would break rule 3
   when the cut falls inside a pair of direction controls. So we close what's open, and count the
   closers toward the limit. The other way is to cut before the opener, which leaves nothing of a
@@ -76,8 +80,8 @@
 - A byte order mark is removed even at the start of the text. So is the ESC of a terminal's escape
   sequence, whose other characters are visible and stay.
 - A search goes by the classes too. A line break that the user adds starts a new line, and the
-  combining marks are the classes `accent`, `script_mark`, `virama` and `keycap`. Those of music and
-  Duployan are in `cluster_part`, so a match may end before one, and a cut may fall there.
+  combining marks are the classes `accent`, `script_mark`, `virama` and `keycap`. A user who gives a
+  trailing character another class, such as `letter`, lets a match end and a cut fall before it.
 - CR LF is one line end even with hidden characters between the two. A match may start or end
   between them, and the LF is then in the CR's line, one column on. No cut falls between them.
 - The selector that a match ends after may be of any kind, including Mongolian's. Any other hidden

@@ -68,7 +68,8 @@ accent, and a Latin a doesn't find a Cyrillic one.
 - Hidden characters in the text and the phrase are skipped, but the two have to agree on whether a
   kept joiner joins two emoji, and on a flag's kept tags. "Kept" means that cleaning that text or
   phrase would keep it, so a flag with junk among its tags counts as a bare black flag.
-- No match starts or ends between two joined emoji, or ends before a combining mark or a skin tone.
+- No match starts or ends between two joined emoji, or ends before a combining mark, a skin tone or
+  a trailing character, such as Thai's vowel AM (see Classes).
 - No match starts or ends inside a country's flag, so 🇸🇪 isn't found in 🇺🇸🇪🇸. Flag letters pair off
   from the first of their run, as if there were no hidden characters. A letter that's left over
   stands alone.
@@ -111,9 +112,9 @@ fn main() {
 answer. Otherwise you get as much of its start as fits, which may be nothing. No dots are added, and
 spaces aren't trimmed. The policy and classes are optional, and a limit below zero panics.
 - The cut falls where a match could end: after a visible character and its kept selector or tags,
-  never between joined emoji or inside a country's flag, and never before a combining mark or a skin
-  tone. Nor does it fall after a virama, or between CR and LF. It may fall inside a word, and so
-  inside a Hangul syllable that's spelled in separate jamo.
+  never between joined emoji or inside a country's flag, and never before a combining mark, a skin
+  tone or a trailing character. Nor does it fall after a virama, or between CR and LF. It may fall
+  inside a word.
 - **Direction controls that the cut leaves open are closed.** Each closer takes 3 bytes of the
   limit.
 - What's left isn't cleaned again. So it can have a hidden character whose purpose was cut off, such
@@ -162,6 +163,15 @@ lists them. `Classes.standard()` follows Unicode 17, with Unicode 15's joining t
 hidden characters are the default ignorable ones, the interlinear annotation marks, and the control
 characters other than tabs and line breaks. Spaces of any width are visible.
 
+A trailing character is drawn as part of the one before it, so no cut falls and no match ends before
+it. But cleaning doesn't take it for a combining mark. There are three such classes:
+
+| Class | Its standard members | Cleaned as |
+|-|-|-|
+| `:trailing_unspaced_letter` | The Thai and Lao vowel AM, as in น้ำ | `:unspaced_letter` |
+| `:trailing_letter` | The halfwidth voicing marks, as in ｶﾞ | `:letter` |
+| `:trailing_cluster_part` | Hangul's vowel and final jamo, and the 32 marks of music and Duployan | `:cluster_part` |
+
 Since the rules don't know exact sequences, every policy loses the hidden character of these real
 ones:
 - a slashed zero, which is 0 and U+FE00
@@ -188,10 +198,8 @@ is one of the contexts in the table of policies, and proofs/purposes.stet says e
 are. An "opener" is a direction control that starts an embedding, an override or an isolate, and a
 "closer" ends one.
 
-"Visible", "hidden", "letter", "emoji", "right-to-left" and "combining mark" mean what the classes
-say, and which class a character has is only tested. **The standard classes don't count these as
-combining marks, so a cut or a match can part them from the character before:** the marks of music
-and Duployan, the Thai and Lao vowel AM, as in น้ำ, and the halfwidth voicing marks, as in ｶﾞ.
+"Visible", "hidden", "letter", "emoji", "right-to-left", "combining mark" and "trailing character"
+mean what the classes say, and which class a character has is only tested.
 
 **What's safe**
 - After cleaning, the visible characters are the same code points, in the same order. Two that a
@@ -238,8 +246,9 @@ and Duployan, the Thai and Lao vowel AM, as in น้ำ, and the halfwidth voic
   controls and the direction marks beside them.
 - Under the default policy, nothing hidden is left between plain neighbors, whatever else is in the
   text. The exception is direction marks and controls, in a line that has right-to-left text. Plain
-  means the classes `letter`, `keycap_base`, `space`, `line_break` and `other`, with or without an
-  `accent`. In the standard classes, those take in ASCII and accented Latin letters.
+  means the classes `letter`, `trailing_letter`, `keycap_base`, `space`, `line_break` and `other`,
+  with or without an `accent`. In the standard classes, those take in ASCII and accented Latin
+  letters.
 
 **What you're told**
 - Each hidden character has exactly one decision, in order and at its byte offset.
@@ -270,8 +279,8 @@ and Duployan, the Thai and Lao vowel AM, as in น้ำ, and the halfwidth voic
 - It's said to be too long just when the cleaned text is, and otherwise it's the cleaned text.
 - A text that's too long is cut at the last place that the rules above allow (proofs/cuts.stet) and
   that fits with its closers. Nothing but those closers is added.
-- No cut parts a character from its combining mark or skin tone, a virama from the next visible
-  character, CR from LF, or the letters of a country's flag.
+- No cut parts a character from its combining mark, skin tone or trailing character, a virama from
+  the next visible character, CR from LF, or the letters of a country's flag.
 - No direction control in it stays open past its line.
 
 ## What's only tested
@@ -281,6 +290,9 @@ and Duployan, the Thai and Lao vowel AM, as in น้ำ, and the halfwidth voic
 - Which class each character has. tests/data.tests checks every code point, against Unicode's
   properties, ICU's (tests/reference/) or a list. ICU's are from Unicode 15, so nothing independent
   checks the joining types of six later Arabic letters.
+- That no cut falls and no match ends before any visible character that Unicode counts as part of a
+  Latin letter or a Hangul syllable before it, apart from five vowel signs of Kirat Rai. Also that
+  trailing characters are cleaned as the table above says (tests/graphemes.tests).
 - The labels, the wording of the reasons, and the defaults of a policy.
 - That a selector is kept when there's junk before it, a non-joiner when it needs the joiner before
   it for its purpose, and a direction mark inside a word when it follows a control or comes before

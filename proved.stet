@@ -26,7 +26,7 @@ import ./proofs/shortening
 import ./proofs/terms {
   Limited, has_content_first, has_no_override, is_allowed_joiner, is_allowed_selector, is_balanced,
   is_control, is_emoji_part, is_flag, is_in_gap, is_intact, is_letter, is_mark, is_plain,
-  is_region_code, is_within_limit, looks_plain, shapes_its_neighbors, visible,
+  is_region_code, is_trailing, is_within_limit, looks_plain, shapes_its_neighbors, visible,
 }
 import ./proofs/twice
 
@@ -395,8 +395,7 @@ pub proof fn nothing_hides_a_phrase_without_emoji(
 
   require index < phrases.size, start < end <= seen.size, seen[start..end] == wanted
   require every c in wanted { not is_emoji_part(class_of(classes, c)) }
-  require end == seen.size
-    or not (is_mark(class_of(classes, seen[end])) or class_of(classes, seen[end]) is :skin_tone)
+  require end == seen.size or not is_trailing(class_of(classes, seen[end]))
   require not splits_flag(classes, seen, start), not splits_flag(classes, seen, end)
 
   claim any found in found_by(classes, text.char_list(), search(text, phrases, policy, classes)) {
@@ -493,8 +492,7 @@ pub proof fn a_cut_breaks_no_mark_flag_or_line_end(
 
   require limit >= 0, 0 < count < seen.size
 
-  claim not is_mark(class_of(classes, seen[count]))
-  claim class_of(classes, seen[count]) is not :skin_tone
+  claim not is_trailing(class_of(classes, seen[count]))
   claim class_of(classes, seen[count - 1]) is not :virama
   claim not (seen[count - 1] == '\r' and seen[count] == '\n')
   claim not splits_flag(classes, seen, count)

@@ -137,14 +137,14 @@ fn has_emoji_style(behind: Behind, ahead: Ahead) -> Bool {
 // Some of Myanmar's variants are of marks, so this goes by the base.
 fn has_variants(behind: Behind) -> Bool {
   not behind.last.class.is_hidden
-    and behind.base is :symbol | :ideograph | :unspaced_letter | :mongolian_letter
+    and (behind.base.is_unspaced() or behind.base is :symbol | :ideograph | :mongolian_letter)
 }
 
 // A space already ends a word, but a digit or a bracket may not. No word ends before its own mark.
 fn is_in_unspaced_text(behind: Behind, ahead: Ahead) -> Bool {
   if ahead.visible.is_mark() { return false }
-  (behind.base is :unspaced_letter and ahead.visible is not :space | :line_break)
-    or (ahead.visible is :unspaced_letter and behind.base is not :space | :line_break)
+  (behind.base.is_unspaced() and ahead.visible is not :space | :line_break)
+    or (ahead.visible.is_unspaced() and behind.base is not :space | :line_break)
 }
 
 fn lays_out_script(class: Class, behind: Behind, ahead: Ahead) -> Bool {
@@ -153,7 +153,7 @@ fn lays_out_script(class: Class, behind: Behind, ahead: Ahead) -> Bool {
     :mongolian_separator => (behind.base is :mongolian_letter or ahead.visible is :mongolian_letter)
       and not ahead.visible.is_mark()
     :grapheme_joiner => orders_marks(behind, ahead)
-    :cluster_control => (behind.visible is :cluster_part or ahead.visible is :cluster_part)
+    :cluster_control => (behind.visible.is_cluster_part() or ahead.visible.is_cluster_part())
       and behind.cluster_controls < most_cluster_controls
     else => false
   }

@@ -20,11 +20,22 @@ table named_class(c: Char) -> Class? {
   '\u{61c}' or '\u{200e}' or '\u{200f}'     => :direction_mark
   // Unicode doesn't call these marks, but Syriac and Adlam letters join across them.
   '\u{70f}' or '\u{1e94b}'                  => :script_mark
+  // Nor these: the Thai and Lao vowel AM, and the halfwidth voicing marks.
+  '\u{e33}' or '\u{eb3}'                    => :trailing_unspaced_letter
+  '\u{ff9e}' or '\u{ff9f}'                  => :trailing_letter
   '\u{115f}' or '\u{1160}'                  => :cluster_control
   '\u{1bca0}'..='\u{1bca3}'                 => :cluster_control
   '\u{1d173}'..='\u{1d17a}'                 => :cluster_control
-  '\u{1100}'..='\u{11ff}'                   => :cluster_part
-  '\u{a960}'..='\u{a97c}' or '\u{d7b0}'..='\u{d7fb}' => :cluster_part
+  // Hangul's initials, and then its vowels and finals.
+  '\u{1100}'..='\u{115e}' or '\u{a960}'..='\u{a97c}' => :cluster_part
+  '\u{1161}'..='\u{11ff}' or '\u{d7b0}'..='\u{d7fb}' => :trailing_cluster_part
+  // The combining marks of Duployan and music, and then the rest of each.
+  '\u{1bc9d}' or '\u{1bc9e}'                => :trailing_cluster_part
+  '\u{1d165}'..='\u{1d169}'                 => :trailing_cluster_part
+  '\u{1d16d}'..='\u{1d172}'                 => :trailing_cluster_part
+  '\u{1d17b}'..='\u{1d182}'                 => :trailing_cluster_part
+  '\u{1d185}'..='\u{1d18b}'                 => :trailing_cluster_part
+  '\u{1d1aa}'..='\u{1d1ad}'                 => :trailing_cluster_part
   '\u{1bc00}'..='\u{1bc9f}'                 => :cluster_part
   '\u{1d100}'..='\u{1d1ff}'                 => :cluster_part
   '\u{1807}' or '\u{180a}'                  => :mongolian_letter

@@ -54,7 +54,7 @@ fn joins_next(token: Token, has_joiner: Bool, next: Class) -> Bool {
 // Whether a match may end after the first `end` tokens.
 pub fn may_end_at(text: [Token], end: Size) -> Bool {
   next = text.get(end) else return true
-  not (next.is_joined or next.class.is_mark() or next.class is :skin_tone)
+  not (next.is_joined or next.class.extends_previous())
 }
 
 // Whether the token at `at` is the CR of a CR LF.

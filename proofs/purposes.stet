@@ -7,8 +7,8 @@ import ../decision { Reason }
 import ../policy { Policy }
 import ./pass { class_of, first_item }
 import ./terms {
-  Limited, awaited_after, awaited_by, count_in_gap, fills_pair, is_flag, is_in_gap, is_letter,
-  is_mark, is_right_to_left, limited_kind, visible,
+  Limited, awaited_after, awaited_by, count_in_gap, fills_pair, is_cluster_part, is_flag, is_in_gap,
+  is_letter, is_mark, is_right_to_left, is_unspaced, limited_kind, visible,
 }
 
 // The text on one side of a character.
@@ -234,7 +234,7 @@ pub spec fn Place.serves(self, reason: Reason, policy: Policy) -> Bool {
     :lays_out_script => policy.script_controls and @lays_out_script()
     :bounds_word => policy.word_boundaries
       and @class is :word_boundary
-      and (@before.base is :unspaced_letter or @after.visible is :unspaced_letter)
+      and (is_unspaced(@before.base) or is_unspaced(@after.visible))
       and @before.base is not :space | :line_break
       and @after.visible is not :space | :line_break
       and not is_mark(@after.visible)
@@ -258,7 +258,8 @@ spec fn Place.shapes_letter(self) -> Bool {
 spec fn Place.selects_variant(self) -> Bool {
   match @class {
     :ideograph_selector => @before.visible is :ideograph
-    :variant_selector => @before.base is :symbol | :ideograph | :unspaced_letter | :mongolian_letter
+    :variant_selector =>
+      is_unspaced(@before.base) or @before.base is :symbol | :ideograph | :mongolian_letter
     else => false
   }
 }
@@ -269,7 +270,7 @@ spec fn Place.lays_out_script(self) -> Bool {
     :mongolian_separator => (@before.base is :mongolian_letter
         or @after.visible is :mongolian_letter)
       and not is_mark(@after.visible)
-    :cluster_control => @before.visible is :cluster_part or @after.visible is :cluster_part
+    :cluster_control => is_cluster_part(@before.visible) or is_cluster_part(@after.visible)
     :grapheme_joiner => (is_right_to_left(@before.base) and is_mark(@after.visible))
       or (is_letter(@before.base) and @after.visible is :script_mark)
     else => false

@@ -145,10 +145,19 @@ pub spec fn count_in_gap(classes: Classes, chars: [Char], count: Int, kind: Limi
   }
 }
 
-// These three repeat class.stet on purpose, so that a slip there breaks a proof.
+// These repeat class.stet on purpose, so that a slip there breaks a proof.
 pub spec fn is_letter(class: Class) -> Bool {
-  class is :letter | :unspaced_letter | :ideograph | :right_to_left_letter
+  is_unspaced(class)
+    or class is :letter | :trailing_letter | :ideograph | :right_to_left_letter
     or class is :dual_joining_letter | :right_joining_letter | :mongolian_letter
+}
+
+pub spec fn is_unspaced(class: Class) -> Bool {
+  class is :unspaced_letter | :trailing_unspaced_letter
+}
+
+pub spec fn is_cluster_part(class: Class) -> Bool {
+  class is :cluster_part | :trailing_cluster_part
 }
 
 pub spec fn is_right_to_left(class: Class) -> Bool {
@@ -157,6 +166,12 @@ pub spec fn is_right_to_left(class: Class) -> Bool {
 }
 
 pub spec fn is_mark(class: Class) -> Bool { class is :accent | :script_mark | :virama | :keycap }
+
+// Whether it's drawn as one with the character before it.
+pub spec fn is_trailing(class: Class) -> Bool {
+  is_mark(class)
+    or class is :skin_tone | :trailing_letter | :trailing_unspaced_letter | :trailing_cluster_part
+}
 
 pub spec fn is_emoji_part(class: Class) -> Bool { class is :emoji | :black_flag | :skin_tone }
 
@@ -256,7 +271,7 @@ pub spec fn is_allowed_selector(policy: Policy, classes: Classes, chars: [Char],
       policy.script_controls and not previous.is_hidden and base is :mongolian_letter
     :variant_selector => policy.variants
       and not previous.is_hidden
-      and base is :symbol | :ideograph | :unspaced_letter | :mongolian_letter
+      and (is_unspaced(base) or base is :symbol | :ideograph | :mongolian_letter)
     else => false
   }
 }
@@ -281,7 +296,7 @@ pub spec fn is_region_code(tags: [Char]) -> Bool {
 
 // The visible classes of ordinary English, Russian or Greek.
 pub spec fn is_plain(class: Class) -> Bool {
-  class is :letter | :accent | :keycap_base | :space | :line_break | :other
+  class is :letter | :trailing_letter | :accent | :keycap_base | :space | :line_break | :other
 }
 
 pub spec fn looks_plain(classes: Classes, chars: [Char]) -> Bool {

@@ -101,15 +101,24 @@ test "right-to-left text is known in every script that has it, and in no other" 
 test "the scripts without spaces are those that need a dictionary to break lines, and three more" {
   since_unicode_15 = letters_of("Tai_Yo")
   expected = in_icu("complex_context").union(letters_of("Tibetan Javanese Balinese"))
-  expect_members([:unspaced_letter], expected.union(since_unicode_15))
+  expect_members([:unspaced_letter, :trailing_unspaced_letter], expected.union(since_unicode_15))
 }
 
 test "every letter counts as one, unless it's hidden, an emoji, a sign or part of a cluster" {
   letters = having("Letter Ideographic").difference(having("Mark Default_Ignorable_Code_Point"))
   joining = members([:dual_joining_letter, :right_joining_letter, :mongolian_letter])
-  others = letters.difference(joining).difference(members([:emoji, :symbol, :cluster_part]))
+  others = letters
+    .difference(joining)
+    .difference(members([:emoji, :symbol, :cluster_part, :trailing_cluster_part]))
   expect_members(
-    [:letter, :unspaced_letter, :ideograph, :right_to_left_letter],
+    [
+      :letter,
+      :trailing_letter,
+      :unspaced_letter,
+      :trailing_unspaced_letter,
+      :ideograph,
+      :right_to_left_letter,
+    ],
     others.difference(transparent_signs()),
   )
   expect_members([:ideograph], letters.intersection(having("Ideographic")))
@@ -120,7 +129,7 @@ test "every combining mark counts as one, unless it's hidden or part of a cluste
   expect_members([:virama], in_icu("virama").union(since_unicode_15))
 
   marks = having("Mark").difference(having("Default_Ignorable_Code_Point"))
-  others = marks.difference(members([:virama, :keycap, :cluster_part]))
+  others = marks.difference(members([:virama, :keycap, :cluster_part, :trailing_cluster_part]))
   widespread = having("Inherited Common Cyrillic")
   expect_members([:accent], others.intersection(widespread))
   expect_members([:script_mark], others.difference(widespread).union(transparent_signs()))
@@ -176,5 +185,15 @@ test "the clusters of Hangul, Duployan and music" {
   all = jamo.union(span(0x1bc00, 0x1bca3)).union(span(0x1d100, 0x1d1ff))
   ignorable = having("Default_Ignorable_Code_Point")
   expect_members([:cluster_control], all.intersection(ignorable))
-  expect_members([:cluster_part], all.difference(ignorable))
+  expect_members([:cluster_part, :trailing_cluster_part], all.difference(ignorable))
+}
+
+test "what's drawn as part of the character before it, but isn't cleaned as a mark" {
+  expect_members([:trailing_unspaced_letter], listed("\u{e33}\u{eb3}"))
+  expect_members([:trailing_letter], listed("\u{ff9e}\u{ff9f}"))
+
+  marks = span(0x1bc00, 0x1bc9f).union(span(0x1d100, 0x1d1ff)).intersection(having("Mark"))
+  jamo = span(0x1161, 0x11ff).union(span(0xd7b0, 0xd7fb))
+  expect marks.size == 32
+  expect_members([:trailing_cluster_part], marks.union(jamo))
 }

@@ -5,8 +5,7 @@ import invisibles { Class, Classes }
 import ./helpers { flag }
 
 // A few characters of each kind, so that they often meet.
-pub const visible_chars: List<Char> =
-  "aé1 \n\r\u{2028}אباکกᠠ葛∩❤🏴🏽🇳\u{94d}\u{301}\u{9c1}\u{20e3}\u{1100}".char_list()
+pub const visible_chars: List<Char> = "aé1 \n\r\u{2028}אباکกᠠ葛∩❤🏴🏽🇳\u{94d}\u{301}\u{9c1}\u{20e3}\u{1100}\u{1161}\u{e33}\u{ff9e}".char_list()
 
 pub const hidden_chars: List<Char> = [
   '\u{0}', '\u{ad}', '\u{34f}', '\u{115f}', '\u{1160}', '\u{180b}', '\u{180c}', '\u{180e}',

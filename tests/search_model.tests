@@ -47,6 +47,13 @@ fn Model.see(self, text: Str) -> List<Seen> {
 // Whether the place before `text[at]` is between two flag letters that pair off.
 fn splits_flag(text: [Seen], at: Size) -> Bool { text.get(at)?.ends_pair else false }
 
+// Whether it's drawn as part of the character before it.
+fn Model.trails(self, c: Char) -> Bool {
+  class = @classes.of(c)
+  class is :accent | :script_mark | :virama | :keycap | :skin_tone
+    or class.name.starts_with("trailing")
+}
+
 fn Model.matches_at(self, text: [Seen], at: Size, phrase: [Seen]) -> Bool {
   if phrase.is_empty() or (at > 0 and text[at - 1].joins_next) { return false }
   if splits_flag(text, at) or splits_flag(text, at + phrase.size) { return false }
@@ -58,7 +65,7 @@ fn Model.matches_at(self, text: [Seen], at: Size, phrase: [Seen]) -> Bool {
   }
 
   next = text.get(at + phrase.size) else return true
-  @classes.of(next.char) is not :accent | :script_mark | :virama | :keycap | :skin_tone
+  not @trails(next.char)
 }
 
 fn Model.line_and_column(self, text: [Seen], at: Size) -> (Size, Size) {
@@ -209,9 +216,7 @@ fn Model.cuts(self, cleaned: Str) -> List<Text> {
     if @classes.of(last.char) is :virama { continue }
     if seen.get(at + 1) is some(next) {
       if (last.char, next.char) == ('\r', '\n') { continue }
-      if @classes.of(next.char) is :accent | :script_mark | :virama | :keycap | :skin_tone {
-        continue
-      }
+      if @trails(next.char) { continue }
     }
 
     cuts.push(@balance(cleaned[..last.end]))
