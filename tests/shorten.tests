@@ -125,7 +125,19 @@ test "a closer that cleaning adds can make a text too long" {
   expect invisibles.shorten(spell("<RLI>אב"), 10) == fitting("<RLI>אב<PDI>")
 }
 
-test "a shortened text isn't cleaned again" { expect cut("a!<RLM> b א", 7) == "a!<RLM> b" }
+test "a line that loses its right-to-left text loses its direction controls too" {
+  text = "pay <RLI>100 - 5<PDI> now א"
+  expect invisibles.shorten(spell(text), 24) == fitting(text)
+  expect cut(text, 21) == "pay 100 - 5 now"
+  expect cut(text, 21, Policy.lenient()) == "pay <RLI>100 - 5<PDI> now"
+  expect cut("<RLI>אבג<PDI>", 10) == "<RLI>אב<PDI>"
+}
+
+test "the cut doesn't move to fill the room that cleaning again frees" {
+  expect cut("pay <RLI>100 - 5<PDI> now א", 13) == "pay 100"
+  expect cut("<RLM>abc א", 6) == "abc"
+  expect cut("a!<RLM> b א", 7) == "a! b"
+}
 
 test "the caller's classes say what's junk and where a cut may fall" {
   var classes = Classes.standard()
