@@ -453,6 +453,17 @@ pub proof fn a_shortened_text_fits(text: Str, limit: Int, policy: Policy, classe
   decisions.encodes_text(shorten(text, limit, policy, classes).text)
 }
 
+// So every law about a cleaned text holds of it too.
+pub proof fn a_shortened_text_is_clean(text: Str, limit: Int, policy: Policy, classes: Classes) {
+  spec shortened = shorten(text, limit, policy, classes).text
+
+  require limit >= 0
+
+  claim clean(shortened, policy, classes).text == shortened
+
+  cleaning_twice_is_cleaning_once(text, policy, classes)
+}
+
 pub proof fn a_shortened_text_shows_the_start(
   text: Str,
   limit: Int,
