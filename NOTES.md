@@ -5,13 +5,6 @@
   owner's list of trailing characters. So a cut may still fall, and a match end, between two vowel
   signs of Kirat Rai (U+16D63 and U+16D67 to U+16D6A), between a Hangul initial and another initial
   or a whole syllable, and after a prefixed sign such as Arabic's U+0600.
-- **Is it right that `shorten` adds closers?** The cleaned text's start alone would break rule 3
-  when the cut falls inside a pair of direction controls. So we close what's open, and count the
-  closers toward the limit. The other way is to cut before the opener, which leaves nothing of a
-  text that's all in one isolate.
-- **Should a shortened text be cleaned again?** We don't, since it's meant to be the cleaned text's
-  start. So it can have a hidden character whose purpose was cut off, such as a direction mark in a
-  line whose right-to-left text is gone, and cleaning it would remove that.
 
 ## Rules that must always hold
 1. After cleaning, every character that I can see is still there, in the same order, and none is
@@ -36,7 +29,7 @@
     its line.
 12. No match starts or ends inside a country's flag, and no cut falls there. Flag letters pair off
     from the first of their run, as if there were no hidden characters.
-13. A shortened text is never over its limit.
+13. A shortened text is clean, so that cleaning it changes nothing, and is never over its limit.
 14. A shortened text's visible characters are the first ones of my text, in order.
 15. A program that adds the package can be released, whichever calls it makes.
 16. With the standard classes, no tag is left in a cleaned text outside the flags of England,

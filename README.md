@@ -117,8 +117,9 @@ spaces aren't trimmed. The policy and classes are optional, and a limit below ze
   inside a word.
 - **Direction controls that the cut leaves open are closed.** Each closer takes 3 bytes of the
   limit.
-- What's left isn't cleaned again. So it can have a hidden character whose purpose was cut off, such
-  as a direction mark in a line whose right-to-left text is gone.
+- What's left is then cleaned again, with the same policy and classes. That removes a hidden
+  character whose purpose was cut off, such as a direction mark in a line whose right-to-left text
+  is gone. The cut doesn't move to fill the room that this frees.
 
 Time and memory grow in step with the whole text, however small the limit is.
 
@@ -278,10 +279,10 @@ mean what the classes say, and which class a character has is only tested.
 - It's never over its limit, and its visible characters are the first ones of your text, in order.
 - It's said to be too long just when the cleaned text is, and otherwise it's the cleaned text.
 - A text that's too long is cut at the last place that the rules above allow (proofs/cuts.stet) and
-  that fits with its closers. Nothing but those closers is added.
+  that fits with its closers. You get just what cleaning that start and those closers gives.
 - No cut parts a character from its combining mark, skin tone or trailing character, a virama from
   the next visible character, CR from LF, or the letters of a country's flag.
-- No direction control in it stays open past its line.
+- Cleaning it changes nothing, and no direction control in it stays open past its line.
 
 ## What's only tested
 - A match's exact byte offsets: that they fall between characters, and which hidden characters at

@@ -128,17 +128,15 @@ pub fn replace(
   hits = finder.find(outcome.kept, phrases, policy, classes)
   proof safety.keeps_visible(policy, classes, Behind {}, [], chars)
   spliced = replacer.splice(outcome.kept, hits, replacement.char_list(), classes)
-  proof safety.keeps_visible(policy, classes, Behind {}, [], spliced)
-  proof twice.changes_nothing(policy, classes, Behind {}, [], spliced)
   Replaced {
-    text: Text.from_chars(cleaner.run(spliced, policy, classes).kept),
+    text: clean_again(spliced, policy, classes),
     matches: matching.locate(hits, chars, outcome.decisions, classes),
   }
 }
 
 // Returns the cleaned text if it fits in `limit` bytes, or else as much of its start as does. The
 // cut falls where a match could end, but not after a virama or between CR and LF. The direction
-// controls that it leaves open are closed, within the limit.
+// controls that it leaves open are closed, within the limit. What's left is then cleaned again.
 pub fn shorten(
   text: Str,
   limit: Int,
@@ -151,7 +149,8 @@ pub fn shorten(
 
   claim result.was_too_long == (cleaned.size > limit)
   claim if result.was_too_long {
-    result.text.char_list() == cut_to(classes, cleaned.char_list(), limit)
+    result.text.char_list()
+      == pass.cleaned(policy, classes, cut_to(classes, cleaned.char_list(), limit))
   } else {
     result.text == cleaned
   }
@@ -162,7 +161,21 @@ pub fn shorten(
   kept = cleaner.run(text.char_list(), policy, classes).kept
   whole = Text.from_chars(kept)
   if whole.size <= limit { return Shortened { text: whole, was_too_long: false } }
-  Shortened { text: Text.from_chars(shortener.cut(kept, limit, classes)), was_too_long: true }
+  left = shortener.cut(kept, limit, classes)
+  Shortened { text: clean_again(left, policy, classes), was_too_long: true }
+}
+
+// An edit gives hidden characters new neighbors, among which they may have no purpose.
+fn clean_again(chars: [Char], policy: Policy, classes: Classes) -> Text {
+  spec written = result.char_list()
+
+  claim written == pass.cleaned(policy, classes, chars)
+  claim visible(classes, written) == visible(classes, chars)
+  claim written == pass.cleaned(policy, classes, written)
+
+  proof safety.keeps_visible(policy, classes, Behind {}, [], chars)
+  proof twice.changes_nothing(policy, classes, Behind {}, [], chars)
+  Text.from_chars(cleaner.run(chars, policy, classes).kept)
 }
 
 // Returns the label that `annotate` uses for a character.

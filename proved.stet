@@ -4,7 +4,7 @@
 
 import ./invisibles { Classes, Policy, annotate, clean, replace, search, shorten }
 import ./neighbors { Behind }
-import ./proofs/cuts { best_cut, is_fitting_cut }
+import ./proofs/cuts { best_cut, cut_to, is_fitting_cut }
 import ./proofs/decisions
 import ./proofs/joiners
 import ./proofs/leftovers
@@ -450,6 +450,10 @@ pub proof fn a_shortened_text_fits(text: Str, limit: Int, policy: Policy, classe
 
   claim shorten(text, limit, policy, classes).text.size <= limit
 
+  cleaned = clean(text, policy, classes).text.char_list()
+  no_control_outlives_its_line(text, policy, classes)
+  shortening.closing_balances(classes, cleaned, best_cut(classes, cleaned, limit, cleaned.size))
+  shortening.cleaning_adds_no_bytes(policy, classes, cut_to(classes, cleaned, limit))
   decisions.encodes_text(shorten(text, limit, policy, classes).text)
 }
 
@@ -461,7 +465,9 @@ pub proof fn a_shortened_text_is_clean(text: Str, limit: Int, policy: Policy, cl
 
   claim clean(shortened, policy, classes).text == shortened
 
+  cleaned = clean(text, policy, classes).text.char_list()
   cleaning_twice_is_cleaning_once(text, policy, classes)
+  twice.changes_nothing(policy, classes, Behind {}, [], cut_to(classes, cleaned, limit))
 }
 
 pub proof fn a_shortened_text_shows_the_start(
@@ -479,6 +485,7 @@ pub proof fn a_shortened_text_shows_the_start(
   end = best_cut(classes, cleaned, limit, cleaned.size)
   visible_characters_never_change(text, policy, classes)
   shortening.closing_adds_only_bytes(classes, cleaned[..end])
+  safety.keeps_visible(policy, classes, Behind {}, [], cut_to(classes, cleaned, limit))
 }
 
 pub proof fn a_cut_leaves_no_control_open(text: Str, limit: Int, policy: Policy, classes: Classes) {
@@ -488,7 +495,7 @@ pub proof fn a_cut_leaves_no_control_open(text: Str, limit: Int, policy: Policy,
 
   cleaned = clean(text, policy, classes).text.char_list()
   no_control_outlives_its_line(text, policy, classes)
-  shortening.closing_balances(classes, cleaned, best_cut(classes, cleaned, limit, cleaned.size))
+  safety.balances(policy, classes, Behind {}, [], cut_to(classes, cleaned, limit))
 }
 
 // This one goes by the visible characters of the caller's text alone.
@@ -514,10 +521,12 @@ pub proof fn a_cut_breaks_no_mark_flag_or_line_end(
     classes,
     cleaned[..best_cut(classes, cleaned, limit, cleaned.size)],
   )
+  safety.keeps_visible(policy, classes, Behind {}, [], cut_to(classes, cleaned, limit))
   searching.signs_are_what_is_visible(policy, classes, text)
   searching.pairs_flag_letters(classes, kept_signs(policy, classes, text), count)
 }
 
+// Only the second cleaning can take any of it away, and that takes nothing visible.
 pub proof fn all_that_fits_is_left(
   text: Str,
   limit: Int,
@@ -529,7 +538,10 @@ pub proof fn all_that_fits_is_left(
 
   require limit >= 0, is_fitting_cut(classes, cleaned, limit, at)
 
-  claim cleaned[..at].is_prefix_of(shorten(text, limit, policy, classes).text.char_list())
+  claim cleaned[..at].is_prefix_of(cut_to(classes, cleaned, limit))
+  claim visible(classes, cleaned[..at])
+    .is_prefix_of(visible(classes, shorten(text, limit, policy, classes).text.char_list()))
 
+  safety.keeps_visible(policy, classes, Behind {}, [], cut_to(classes, cleaned, limit))
   shortening.leaves_no_later_cut(classes, cleaned, limit, at, cleaned.size)
 }

@@ -1,10 +1,13 @@
-// Why a cut's size can be counted as the text is read, and why its closers balance it.
+// Why a cut's size can be counted as the text is read, why its closers balance it, and why it
+// still fits once it's cleaned again.
 
 import ../classes { Classes }
+import ../neighbors { Behind }
+import ../policy { Policy }
 import ../scopes { Scope }
 import ./cuts { best_cut, closed, is_fitting_cut }
 import ./decisions
-import ./pass { closers_of, first_item }
+import ./pass { ahead_of_first, closers_of, first_item, is_cut_off, keeps, open_after, output }
 import ./report { encoded }
 import ./terms { awaited_after, awaited_by, is_balanced, visible }
 
@@ -106,4 +109,43 @@ pub proof fn closing_balances(classes: Classes, chars: [Char], at: Int) {
   awaits_closers(classes, chars[..at])
   closers_balance(classes, awaited)
   rest_can_be_swapped(classes, chars, at, awaited.reversed())
+}
+
+spec fn byte_count(chars: [Char]) -> Int { chars.sum(c => utf8_of(Int(c)).size) }
+
+proof fn counts_bytes(chars: [Char]) {
+  decreases chars.size
+  claim encoded(chars).size == byte_count(chars)
+
+  if chars.size > 0 { counts_bytes(chars[..chars.size - 1]) }
+}
+
+proof fn adds_no_closer(
+  policy: Policy,
+  classes: Classes,
+  behind: Behind,
+  open: [Scope],
+  chars: [Char],
+) {
+  require is_balanced(classes, chars, closers_of(open))
+  decreases chars.size
+  claim byte_count(output(policy, classes, behind, open, chars)) <= byte_count(chars)
+
+  item = first_item(classes, chars)
+  prove not is_cut_off(open, item)
+  if chars.size > 0 {
+    ahead = ahead_of_first(classes, open, chars)
+    is_kept = keeps(policy, behind, open, item, ahead)
+    next = if is_kept { behind.then(item, ahead) } else { behind }
+    adds_no_closer(policy, classes, next, open_after(open, item.char, is_kept), chars[1..])
+  }
+}
+
+pub proof fn cleaning_adds_no_bytes(policy: Policy, classes: Classes, chars: [Char]) {
+  require is_balanced(classes, chars, [])
+  claim encoded(pass.cleaned(policy, classes, chars)).size <= encoded(chars).size
+
+  adds_no_closer(policy, classes, Behind {}, [], chars)
+  counts_bytes(chars)
+  counts_bytes(pass.cleaned(policy, classes, chars))
 }

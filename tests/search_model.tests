@@ -232,7 +232,7 @@ fn Model.check_limits(self, text: Str, limits: [Int]) {
     longest = cuts.last_where(cut => cut.size <= limit) else panic("the empty text fits")
     was_too_long = cleaned.size > limit
     expect invisibles.shorten(text, limit, @policy, @classes)
-      == Shortened { text: if was_too_long { longest } else { cleaned }, was_too_long }
+      == Shortened { text: if was_too_long { @clean(longest) } else { cleaned }, was_too_long }
   }
 }
 
