@@ -54,7 +54,6 @@ fn look_ahead(chars: [Char], classes: Classes) -> (List<Class>, List<Ahead>) {
     invariant ahead == pass.ahead_at(classes, chars, at)
     invariant filled == filled_depth(classes, awaited_by(classes, chars[..at]), chars[at..])
 
-    proof pass.awaits_one_more(classes, chars, at)
     aheads[at] = ahead
     item = Item { char: chars[at], class: classes.of(chars[at]) }
     prove item == pass.first_item(classes, chars[at..])

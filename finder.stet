@@ -33,11 +33,11 @@ pub fn find(cleaned: [Char], phrases: [Str], policy: Policy, classes: Classes) -
 fn scan(text: [Token], patterns: [List<Token>]) -> List<Hit> {
   claim found_of(result) == winners(signs_of(text), signs_of_each(patterns), text.size)
 
-  proof searching.are_occurrences(signs_of(text), signs_of_each(patterns), text.size)
   if patterns.is_empty() { return [] }
   index = Trie.new(patterns)
   var hits = List<Hit>(), free_from = 0, line = 1, column = 1
   for start in 0..text.size {
+    // The hits so far are the matches that start before here.
     invariant found_of(hits) == winners(signs_of(text), signs_of_each(patterns), start)
     invariant free_from == (hits.last()?.end else 0)
     invariant (line, column) == line_and_column(signs_of(text), start)
@@ -69,6 +69,8 @@ fn longest_at(text: [Token], start: Size, patterns: [List<Token>], index: Trie) 
   var leader = index.root, best: Size? = none
   for at in start..text.size {
     invariant leader < patterns.size and leader_of(index, patterns, text[start..at]) == leader
+
+    // `best` beats every phrase that ends by here.
     invariant wins_within(seen, start, phrases, best, at - start)
 
     proof prefixes.meets_all(index, patterns, text, start, at + 1, best)
@@ -79,7 +81,6 @@ fn longest_at(text: [Token], start: Size, patterns: [List<Token>], index: Trie) 
 
   prove wins_within(seen, start, phrases, best, text.size - start)
   proof searching.has_one_winner(seen, start, phrases, best else 0)
-  prove if best is some(held) { wins_at(seen, start, phrases, held) }
   best
 }
 

@@ -465,9 +465,7 @@ pub proof fn a_shortened_text_is_clean(text: Str, limit: Int, policy: Policy, cl
 
   claim clean(shortened, policy, classes).text == shortened
 
-  cleaned = clean(text, policy, classes).text.char_list()
   cleaning_twice_is_cleaning_once(text, policy, classes)
-  twice.changes_nothing(policy, classes, Behind {}, [], cut_to(classes, cleaned, limit))
 }
 
 pub proof fn a_shortened_text_shows_the_start(
@@ -485,7 +483,6 @@ pub proof fn a_shortened_text_shows_the_start(
   end = best_cut(classes, cleaned, limit, cleaned.size)
   visible_characters_never_change(text, policy, classes)
   shortening.closing_adds_only_bytes(classes, cleaned[..end])
-  safety.keeps_visible(policy, classes, Behind {}, [], cut_to(classes, cleaned, limit))
 }
 
 pub proof fn a_cut_leaves_no_control_open(text: Str, limit: Int, policy: Policy, classes: Classes) {
@@ -521,7 +518,6 @@ pub proof fn a_cut_breaks_no_mark_flag_or_line_end(
     classes,
     cleaned[..best_cut(classes, cleaned, limit, cleaned.size)],
   )
-  safety.keeps_visible(policy, classes, Behind {}, [], cut_to(classes, cleaned, limit))
   searching.signs_are_what_is_visible(policy, classes, text)
   searching.pairs_flag_letters(classes, kept_signs(policy, classes, text), count)
 }
@@ -542,6 +538,5 @@ pub proof fn all_that_fits_is_left(
   claim visible(classes, cleaned[..at])
     .is_prefix_of(visible(classes, shorten(text, limit, policy, classes).text.char_list()))
 
-  safety.keeps_visible(policy, classes, Behind {}, [], cut_to(classes, cleaned, limit))
   shortening.leaves_no_later_cut(classes, cleaned, limit, at, cleaned.size)
 }

@@ -20,7 +20,7 @@ pub fn Trie.new(patterns: [List<Token>]) -> Trie {
   order = shortest_first(patterns)
   var trie = Trie { root: order[0], forks: Map() }
   for at, phrase in order {
-    invariant trie.root == order[0] and are_forks_of(trie, patterns)
+    // No leader comes later in the order than the phrase that was added last.
     invariant every _, leader in trie.forks { at > 0 and leads(patterns, leader, order[at - 1]) }
     invariant every added in order[..at] { is_reached(trie, patterns, added) }
 
@@ -39,7 +39,6 @@ fn shortest_first(patterns: [List<Token>]) -> List<Size> {
   }
 
   var phrases = List.filled_by(patterns.size, phrase => Size(phrase))
-  prove every phrase in 0..patterns.size { phrases[phrase] == phrase and phrases.has(phrase) }
   phrases.sort_by_int(phrase => patterns[phrase].size)  // Ties keep their order.
   phrases
 }

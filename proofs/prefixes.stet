@@ -85,15 +85,6 @@ proof fn passes_each_prefix(trie: Trie, patterns: [List<Token>], whole: [Token],
   }
 }
 
-proof fn occurs_as_tokens(text: [Token], start: Int, pattern: [Token]) {
-  spec end = start + pattern.size
-
-  claim occurs_at(signs_of(text), start, signs_of(pattern))
-    == (0 <= start < end <= text.size
-      and text[start..end] == pattern
-      and occurs_at(signs_of(text), start, signs_of(text[start..end])))
-}
-
 // What the leader of `size` tokens of the text says of a phrase that occurs there.
 proof fn meets_occurrence(
   trie: Trie,
@@ -113,11 +104,8 @@ proof fn meets_occurrence(
         or (leader <= phrase and patterns[leader] == patterns[phrase]))
   }
 
-  occurs_as_tokens(text, start, patterns[phrase])
-  prove is_reached(trie, patterns, phrase)
   if occurs_at(signs_of(text), start, signs_of(patterns[phrase]))
       and size <= patterns[phrase].size {
-    prove text[start..start + size] == patterns[phrase][..size]
     passes_each_prefix(trie, patterns, patterns[phrase], size)
     starts_its_leader(trie, patterns, patterns[phrase])
   }

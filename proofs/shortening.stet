@@ -131,6 +131,7 @@ proof fn adds_no_closer(
   decreases chars.size
   claim byte_count(output(policy, classes, behind, open, chars)) <= byte_count(chars)
 
+  // The pass only adds a closer for a scope that's cut off.
   item = first_item(classes, chars)
   prove not is_cut_off(open, item)
   if chars.size > 0 {
@@ -147,5 +148,4 @@ pub proof fn cleaning_adds_no_bytes(policy: Policy, classes: Classes, chars: [Ch
 
   adds_no_closer(policy, classes, Behind {}, [], chars)
   counts_bytes(chars)
-  counts_bytes(pass.cleaned(policy, classes, chars))
 }
