@@ -197,7 +197,7 @@ comes after `last`.
 These hold for every text, policy and set of classes (proved.stet and invisibles.stet). A "purpose"
 is one of the contexts in the table of policies, and proofs/purposes.stet says exactly what they
 are. An "opener" is a direction control that starts an embedding, an override or an isolate, and a
-"closer" ends one.
+"closer" ends one. The proofs about searching take a few claims of Stet's own library on trust.
 
 "Visible", "hidden", "letter", "emoji", "right-to-left", "combining mark" and "trailing character"
 mean what the classes say, and which class a character has is only tested.
@@ -305,6 +305,8 @@ mean what the classes say, and which class a character has is only tested.
 - That a well-formed line reads in the same order after a lenient cleaning, unless it has a
   direction mark inside a word or a run over a limit. One that has an empty isolate reads as it
   would without its empty pairs. The test's lines have no digits, brackets or first-strong isolates.
+  With digits it can fail: in a right-to-left line, removing the junk from `10-[CGJ]20` swaps the
+  order in which the two numbers are drawn.
 - That a joiner is dropped as `:repeated` only straight after a kept copy of itself, so that a
   joiner, a non-joiner and a joiner all stay.
 - When else `:repeated` is given, which reason a removed closer gets, and the choice between
