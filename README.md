@@ -150,6 +150,11 @@ of its line, no more than these stay, of those that the other rules would keep:
 - the first four openers, each with its closer
 - the first four direction marks, counted anew after each direction control that's kept or added
 - the first soft hyphen, the first Mongolian separator and the first grapheme joiner
+- the first word boundary, which is a zero-width space or a word joiner
+- the first eight cluster controls, which lay out Hangul, Duployan and music
+
+These are counted by class. A hidden character that repeats the one just kept is removed too, unless
+it's a flag's tag or a direction control.
 
 An empty pair's opener and a character that's cut get the reason `:no_purpose`. **Removing an empty
 isolate, or cutting a run, may change how that line is drawn.**
@@ -172,6 +177,10 @@ it. But cleaning doesn't take it for a combining mark. There are three such clas
 | `:trailing_unspaced_letter` | The Thai and Lao vowel AM, as in น้ำ | `:unspaced_letter` |
 | `:trailing_letter` | The halfwidth voicing marks, as in ｶﾞ | `:letter` |
 | `:trailing_cluster_part` | Hangul's vowel and final jamo, and the 32 marks of music and Duployan | `:cluster_part` |
+
+Those classes don't cover all that Unicode draws as one character. **A cut or a match can still
+split** Kirat Rai's vowel signs, a Hangul initial from the initial or syllable after it, or a
+prefixed sign such as Arabic's U+0600 from what follows.
 
 Since the rules don't know exact sequences, every policy loses the hidden character of these real
 ones:

@@ -1,5 +1,5 @@
 // Compares the cleaner with a slow model of the rules for direction marks and controls. The model
-// is written from NOTES.md, for the default policy and one right-to-left line.
+// is written from README.md and NOTES.md, for the default policy and one right-to-left line.
 
 import invisibles
 

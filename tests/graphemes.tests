@@ -24,7 +24,7 @@ fn is_split(base: Str, next: Char) -> Bool {
 }
 
 test "no cut falls and no match ends before a character that continues a letter or a syllable" {
-  // Unicode treats these vowel signs of Kirat Rai as Hangul's. NOTES.md asks whether we should.
+  // Unicode treats these vowel signs of Kirat Rai as Hangul's. README.md warns that we don't.
   kirat_rai = "16d63 16d67 16d68 16d69 16d6a"
   (base, split) = each(("a", ""), ("가", kirat_rai))
   all = continuations(base)

@@ -91,8 +91,8 @@ fn reading_order(line: Str, base: Int) -> List<Bool> {
   order
 }
 
-// NOTES.md has three kinds of thing removed even though they can reorder a line. One is a mark
-// inside a word, with no control beside it.
+// README.md names three kinds of thing that are removed even though they can reorder a line. One is
+// a direction mark inside a word, with no control beside it.
 fn has_mark_in_word(chars: [Char]) -> Bool {
   first = chars.find_where(is_letter) else return false
   last = chars.find_last_where(is_letter) else return false
