@@ -10,6 +10,8 @@ test cleaned {
   "\u{feff}name,age"           => "name,age"
   "hy\u{ad}phen\u{ad}ation"    => "hyphenation"
   "a\u{0}b\u{7f}c\u{9b}"       => "abc"
+  "12\u{1f}34"                 => "1234"
+  "👍\u{200b}🏽"               => "👍🏽"
   "\u{1b}[1mbold"              => "[1mbold"
   "it’s a pass\u{200b}word 😀" => "it’s a password 😀"
   "ad\u{3164}min\u{2063}"      => "admin"

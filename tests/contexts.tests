@@ -94,6 +94,12 @@ test "a Mongolian letter keeps one selector, straight after it, and its separato
   expect cleaned("a \u{180b}ᠠ") == "a ᠠ"
 }
 
+test "a Mongolian selector goes if a kept joiner parts it from its letter" {
+  policy = each(Policy {}, Policy.lenient())
+  expect cleaned("\u{182d}<ZWJ>\u{180b}", policy) == "\u{182d}<ZWJ>"
+  expect reasons("\u{182d}<ZWJ>\u{180b}", policy) == [:shapes_letter, :no_purpose]
+}
+
 test "a message in cluster controls is cut down to as many as two notes can need" {
   // A beam, a tie, a slur and a phrase all end, and then begin again.
   needed = "\u{1d174}\u{1d176}\u{1d178}\u{1d17a}\u{1d179}\u{1d177}\u{1d175}\u{1d173}"

@@ -17,6 +17,13 @@ test "a mark in any other line stays only if the policy asks" {
   expect cleaned(text, all_lines) == text
 }
 
+test "so a date that's alone in its line loses its marks by default" {
+  date = "8<RLM>/1<RLM>/2027"
+  expect cleaned(date) == "8/1/2027"
+  expect reasons(date) == [:left_to_right, :left_to_right]
+  expect cleaned(date, all_lines) == date
+}
+
 test "a mark inside a word is removed" {
   expect cleaned("א<RLM>ב pass<LRM>word", all_lines) == "אב password"
   expect cleaned("می<ZWNJ><RLM>خواهم") == "می<ZWNJ>خواهم"
@@ -56,6 +63,13 @@ test "controls that are closed stay as they are" {
 test "a control that is open at the end of its line is closed there" {
   end = each("", "\n", "\r\n", "\r", "\u{b}", "\u{c}", "\u{85}", "\u{2028}", "\u{2029}")
   expect cleaned("<RLE>א<LRI>a<LRE>b{end}") == "<RLE>א<LRI>a<LRE>b<PDF><PDI><PDF>{end}"
+}
+
+test "a record separator ends no line" {
+  text = "<RLI>א\u{1e}ב"
+  expect cleaned(text) == "<RLI>אב<PDI>"
+  expect invisibles.clean(spell(text)).decisions.last()
+    == Decision { offset: 8, char: '\u{2069}', reason: :left_open }
 }
 
 test "a closer on the next line closes nothing" {

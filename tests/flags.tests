@@ -18,7 +18,7 @@ test "the flags of England, Scotland and Wales stay whole, unless the policy is 
 }
 
 test "any other code serves no purpose under any policy, and is labeled" {
-  code = each("ignore", "ustx", "gben", "gbengx", "gbect")
+  code = each("ignore", "ustx", "gben", "gbengx", "gbect", "gbwct", "gbsls", "gbwng", "beng")
   policy = each(Policy {}, Policy.lenient(), Policy.strict())
   expect cleaned(flag(code), policy) == "🏴"
   expect reasons(flag(code), policy) == List.filled(code.size + 1, Reason.no_purpose)

@@ -99,6 +99,35 @@ test "one that would have gone anyway keeps its reason" {
   expect reasons("{"<RLE>".repeat(4)}<RLO>א")[4] == :forces_order
 }
 
+test "one word boundary stays, and only a copy of that one is called a repeat" {
+  text = "ก<ZWSP><WJ><WJ><ZWSP>ข"
+  expect cleaned(text) == "ก<ZWSP>ข"
+  expect reasons(text) == [:bounds_word, :no_purpose, :no_purpose, :repeated]
+
+  refusing = Policy { word_boundaries: false }
+  expect cleaned("ก<ZWSP><WJ>ข", refusing) == "กข"
+  expect reasons("ก<ZWSP><WJ>ข", refusing) == [:not_allowed, :not_allowed]
+}
+
+test "eight cluster controls stay, and only a copy of the last is called a repeat" {
+  eight = "\u{115f}\u{1160}".repeat(4)
+  text = "\u{1100}{eight}\u{1160}\u{115f}\u{115f}\u{1160}\u{1161}"
+  expect cleaned(text) == "\u{1100}{eight}\u{1161}"
+  expect reasons(text)
+    == times(8, :lays_out_script) + [:repeated, :no_purpose, :no_purpose, :repeated]
+}
+
+test "an extra direction mark parts a joiner from its copy, but an extra word boundary doesn't" {
+  expect reasons("🇳<ZWSP><ZWNJ><WJ><ZWNJ>🇴").last() == :repeated
+  expect reasons("ب<ZWJ><LRM><RLM><LRM><RLM><ZWJ><LRM><ZWJ> ").last() == :no_purpose
+}
+
+test "a non-joiner that lost its joiner gets its own reason, until it's over the limit itself" {
+  expect reasons("ب<ZWJ><ZWNJ><ZWJ><ZWNJ><ZWJ>a")[3..] == [:not_allowed, :no_purpose]
+  expect reasons("ب<ZWNJ><ZWJ><ZWNJ><ZWJ><ZWNJ><ZWNJ><ZWJ>a")[4..]
+    == [:no_purpose, :not_allowed, :no_purpose]
+}
+
 test "the labeled version shows all that is cut" {
   expect invisibles.annotate(spell("{"<RLE>".repeat(5)}א{"<PDF>".repeat(5)}")).text
     == spell("{"<RLE>".repeat(4)}[RLE]א[PDF]{"<PDF>".repeat(4)}")

@@ -29,6 +29,20 @@ test "what the first cleaning removed doesn't come back" {
   expect replaced("<RLE>a<PDF> name", ["name"], "א") == "a א"
 }
 
+test "so a template's isolate stays only if the policy keeps it in every line" {
+  template = "<FSI>NAME<PDI>: 5 stars"
+  name = "\u{5d3}\u{5df}"
+  expect replaced(template, ["NAME"], name) == "{name}: 5 stars"
+  expect replaced(template, ["NAME"], name, Policy { direction: :all_lines })
+    == "<FSI>{name}<PDI>: 5 stars"
+}
+
+test "where two phrases overlap, the rest of the later one is left" {
+  masked = invisibles.replace("my password", ["my pass", "password"], "***")
+  expect masked.text == "***word"
+  expect masked.matches == [invisibles.Match { phrase: 0, start: 0, end: 7, line: 1, column: 1 }]
+}
+
 test "a match takes its selector or its tags with it" {
   expect replaced("I ❤<ZWSP><VS16> cafe<ZWSP>\u{301}", ["❤", "cafe"], "☺") == "I ☺ cafe\u{301}"
 

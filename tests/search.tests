@@ -2,7 +2,7 @@
 
 import invisibles { Classes, Policy }
 
-import ./helpers { flag, spell }
+import ./helpers { flag, spell, tags }
 
 // Each match is written as its phrase's index, its bytes, and its line and column.
 fn found(
@@ -34,6 +34,7 @@ test "joined emoji match only as a whole, and a skin tone stays with its emoji" 
   expect found(text, ["👩<ZWJ>🚀"]) == ["#0 0..11 1:1"]
   expect found(text, ["👩🚀"]) == ["#0 21..32 1:7"]
   expect found(text, ["👩"], Policy.strict()) == ["#0 0..4 1:1", "#0 21..25 1:7"]
+  expect found("👍<ZWSP>🏽", ["👍"]) == []
 }
 
 test "it only matters whether emoji are joined, and not by how many joiners" {
@@ -55,6 +56,12 @@ test "flags have to agree on their kept tags" {
 
 test "any other region's flag counts as a bare black flag" {
   expect found(flag("ustx") + flag("gbsct"), ["🏴"]) == ["#0 0..4 1:1"]
+}
+
+test "so does a flag with junk among its tags" {
+  text = "🏴{tags("gb")}<ZWSP>{tags("sct")}\u{e007f}"
+  expect found(text, [flag("gbsct")]) == []
+  expect found(text, ["🏴"]) == ["#0 0..4 1:1"]
 }
 
 test "no match starts or ends inside a country's flag" {
@@ -93,6 +100,12 @@ test "nor does one end before a voicing mark or the vowel AM" {
   expect found(water, ["\u{e19}\u{e49}\u{e33}"]) == ["#0 0..12 1:1"]
 }
 
+test "one does end before a voicing mark that the caller calls a letter" {
+  var classes = Classes.standard()
+  classes.assign("\u{ff9e}", :letter)
+  expect found("ｶﾞｽ", ["ｶ"], classes: classes) == ["#0 0..3 1:1"]
+}
+
 test "the earliest match wins, then the longest, then the first listed" {
   expect found("aaaaa", ["aa"]) == ["#0 0..2 1:1", "#0 2..4 1:3"]
   expect found("abcd", ["bcd", "ab"]) == ["#1 0..2 1:1"]
@@ -122,6 +135,10 @@ test "each line end starts one new line, and a match can cross it" {
   end = each("\n", "\r", "\u{b}", "\u{c}", "\u{85}", "\u{2028}", "\u{2029}", "\r\n", "\r\u{200b}\n")
   size = end.size + 2
   expect found("a{end}bc", ["a{end}b", "c"]) == ["#0 0..{size} 1:1", "#1 {size}..{size + 1} 2:2"]
+}
+
+test "a record separator starts no line, and takes no column" {
+  expect found("<RLI>א\u{1e}ב", ["ב"]) == ["#0 6..8 1:2"]
 }
 
 test "the LF of a CR LF is in the line that they end" {

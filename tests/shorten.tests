@@ -51,6 +51,7 @@ test "joined emoji stay together, and spaces aren't trimmed" {
 test "a skin tone or a combining mark stays with what it follows" {
   expect cut("👍🏽👍🏽", 15) == "👍🏽"
   expect cut("👍🏽👍🏽", 7) == ""
+  expect cut("👍<ZWSP>🏽", 7) == ""
   expect cut("cafe\u{301}s", 5) == "caf"
   expect cut("cafe\u{301}s", 6) == "cafe\u{301}"
   expect cut("a1<VS16>\u{20e3}", 7) == "a"
@@ -78,6 +79,12 @@ test "so does a kept selector, and a flag's tags" {
   scotland = "🏴{tags("gbsct")}\u{e007f}"
   expect cut(england + scotland, 55) == england
   expect cut(england + scotland, 27) == ""
+}
+
+test "the characters that README.md says a cut can split are split" {
+  expect cut("\u{1100}\u{1100}\u{1161}", 8) == "\u{1100}"
+  expect cut("\u{600}\u{661}", 3) == "\u{600}"
+  expect cut("\u{16d43}\u{16d63}\u{16d67}", 11) == "\u{16d43}\u{16d63}"
 }
 
 test "any other region's tags take up no room" {
@@ -143,5 +150,7 @@ test "the caller's classes say what's junk and where a cut may fall" {
   var classes = Classes.standard()
   classes.assign("-", :invisible)
   classes.assign("'", :accent)
+  classes.assign("\u{ff9e}", :letter)
   expect cut("a-b-c'd", 3, classes: classes) == "ab"
+  expect cut("ｶﾞｽ", 5, classes: classes) == "ｶ"
 }
