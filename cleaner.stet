@@ -89,8 +89,8 @@ type Cleaner {
   kept: List<Char> = [],
   decisions: List<Decision> = [],
   behind: Behind = Behind {},
-  // What `behind.last` would be if no run were cut short. It affects only the reasons.
-  uncut_last: Item = line_break,
+  // This can be a character that was removed, so `behind` can't hold it. It affects only reasons.
+  last_standing: Item = line_break,
   scopes: Scopes = Scopes.new(),
   // How many bytes of the text have been read.
   offset: Size = 0,
@@ -101,7 +101,7 @@ spec fn Cleaner.state(self) -> pass.State {
     kept: @kept,
     entries: entries_of(@decisions),
     behind: @behind,
-    uncut_last: @uncut_last,
+    last_standing: @last_standing,
     open: @scopes.open,
     offset: @offset,
   }
@@ -142,14 +142,11 @@ fn Cleaner.read(edit self, item: Item, ahead: Ahead, policy: Policy) {
 fn Cleaner.judge(edit self, item: Item, ahead: Ahead, policy: Policy) -> Reason {
   control = scopes.control(item.char)
   if control is some(:closes(kind)) { return @scopes.close(kind) }
-  reason = rules.judge(item, @behind, ahead, policy)
-  is_kept = reason.action is :kept
-  if control is some(:opens(kind)) { @scopes.push(Scope { kind, is_kept }) }
-
-  // A cut can bring the rest of a run up against a kept copy, which it didn't repeat in the text.
-  if not is_kept and rules.stays_without_limits(item, @uncut_last, @behind, ahead, policy) {
-    @uncut_last = item
-    if not @behind.tally.has_room_for(item) { return :no_purpose }
+  verdict = rules.judge(item, @behind, ahead, policy)
+  reason = @behind.tally.judge(item, verdict, @behind.last, @last_standing)
+  if @behind.tally.stands(item, verdict) { @last_standing = item }
+  if control is some(:opens(kind)) {
+    @scopes.push(Scope { kind, is_kept: reason.action is :kept })
   }
 
   reason
@@ -157,6 +154,6 @@ fn Cleaner.judge(edit self, item: Item, ahead: Ahead, policy: Policy) -> Reason 
 
 fn Cleaner.keep(edit self, item: Item, ahead: Ahead) {
   @kept.push(item.char)
-  @uncut_last = item
+  @last_standing = item
   @behind = @behind.then(item, ahead)
 }

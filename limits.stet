@@ -1,62 +1,81 @@
-// Limits how many hidden characters of a kind stay between two visible ones. Real text needs only a
-// few, and a longer run could carry a message.
+// Says how many hidden characters of each kind may stay between two visible ones, and which reason
+// the others get. Real text needs only a few, and a longer run could carry a message.
 
 import ./class { Item }
+import ./decision { Reason, Verdict }
 import ./scopes
 
-// Joiners and non-joiners are counted apart.
-const most_joiners = 2
-const most_openers = 4
-const most_direction_marks = 4
-
-pub type JoinerCount = u8 where it <= most_joiners
-pub type OpenerCount = u8 where it <= most_openers
-pub type DirectionMarkCount = u8 where it <= most_direction_marks
-
-// How many of each have been kept since the last visible character.
-pub data Tally {
-  joiners: JoinerCount = 0,
-  non_joiners: JoinerCount = 0,
-  openers: OpenerCount = 0,
-  // This one also starts again after each direction control.
-  direction_marks: DirectionMarkCount = 0,
-  // Only one of each of these stays.
-  has_soft_hyphen: Bool = false,
-  has_mongolian_separator: Bool = false,
-  has_grapheme_joiner: Bool = false,
+// `parts_copies` affects only reasons. It says whether one that's over its limit still counts as
+// standing between its neighbors, so that the later of them isn't said to repeat the earlier.
+pub table Limit       | most: u8 | parts_copies: Bool {
+  joiner              | 2        | true
+  non_joiner          | 2        | true
+  opener              | 4        | true
+  // These are also counted anew after each direction control.
+  direction_mark      | 4        | true
+  soft_hyphen         | 1        | true
+  mongolian_separator | 1        | true
+  grapheme_joiner     | 1        | true
+  // A word ends only once.
+  word_boundary       | 1        | false
+  // Between two notes, a beam, a tie, a slur and a phrase can each end and begin. Hangul needs two.
+  cluster_control     | 8        | false
 }
 
-pub fn Tally.has_room_for(self, item: Item) -> Bool {
+fn limit_on(item: Item) -> Limit? {
   match item.class {
-    :joiner => @has_room_for_joiner()
-    :non_joiner => @non_joiners < most_joiners
-    :direction_mark => @direction_marks < most_direction_marks
-    :soft_hyphen => not @has_soft_hyphen
-    :mongolian_separator => not @has_mongolian_separator
-    :grapheme_joiner => not @has_grapheme_joiner
-    else => @has_room_for_opener() or not scopes.is_opener(item.char)
+    :joiner => :joiner
+    :non_joiner => :non_joiner
+    :direction_mark => :direction_mark
+    :soft_hyphen => :soft_hyphen
+    :mongolian_separator => :mongolian_separator
+    :grapheme_joiner => :grapheme_joiner
+    :word_boundary => :word_boundary
+    :cluster_control => :cluster_control
+    else => if scopes.is_opener(item.char) { :opener } else { none }
   }
 }
 
-pub fn Tally.has_room_for_joiner(self) -> Bool { @joiners < most_joiners }
+// How many have been kept since the last visible character, for each `Limit`.
+pub data Tally { counts: [u8; 9] = [0; 9] }
 
-pub fn Tally.has_room_for_opener(self) -> Bool { @openers < most_openers }
+pub fn Tally.count(self, limit: Limit) -> u8 { @counts[Int(limit)] }
+
+pub fn Tally.has_room(self, limit: Limit) -> Bool { @count(limit) < limit.most }
+
+pub fn Tally.has_room_for(self, item: Item) -> Bool { @has_room(limit_on(item) else return true) }
 
 // Returns the tally once `item` has been kept.
 pub fn Tally.then(self, item: Item) -> Tally {
   if not item.class.is_hidden { return Tally {} }
-  if not @has_room_for(item) { return self }
-  match item.class {
-    :joiner => Tally { ..self, joiners: @joiners + 1 }
-    :non_joiner => Tally { ..self, non_joiners: @non_joiners + 1 }
-    :direction_mark => Tally { ..self, direction_marks: @direction_marks + 1 }
-    :soft_hyphen => Tally { ..self, has_soft_hyphen: true }
-    :mongolian_separator => Tally { ..self, has_mongolian_separator: true }
-    :grapheme_joiner => Tally { ..self, has_grapheme_joiner: true }
-    else => match scopes.control(item.char) {
-      some(:opens(_)) => Tally { ..self, openers: @openers + 1, direction_marks: 0 }
-      some(:closes(_)) => Tally { ..self, direction_marks: 0 }
-      none => self
-    }
-  }
+  var counts = @counts
+  if limit_on(item) is some(limit) and @has_room(limit) { counts[Int(limit)] += 1 }
+  if scopes.control(item.char) is not none { counts[Int(Limit.direction_mark)] = 0 }
+  Tally { counts }
+}
+
+// Returns a hidden character's final reason, given the rules' verdict. `last_standing` is the last
+// character that was kept, or that was removed but `stands`.
+pub fn Tally.judge(
+  self,
+  item: Item,
+  verdict: Verdict,
+  last_kept: Item,
+  last_standing: Item,
+) -> Reason {
+  is_over = not @has_room_for(item)
+  if is_over and @stands(item, verdict) and not repeats(item, last_standing) { return :no_purpose }
+
+  if repeats(item, last_kept) { return :repeated }
+  if is_over and verdict.reason.action is :kept { :no_purpose } else { verdict.reason }
+}
+
+// Whether a character counts as standing between its neighbors, even if it's removed.
+pub fn Tally.stands(self, item: Item, verdict: Verdict) -> Bool {
+  verdict.is_wanted and (@has_room_for(item) or limit_on(item)?.parts_copies == true)
+}
+
+// Openers nest, and a region's code may have a double letter.
+fn repeats(item: Item, last: Item) -> Bool {
+  item == last and item.class is not :flag_tag and not scopes.is_opener(item.char)
 }

@@ -8,11 +8,6 @@ import ./limits { Tally }
 import ./regions { CodeEnd }
 import ./scopes
 
-// Between two notes, a beam, a tie, a slur and a phrase can each end and begin. Hangul needs two.
-pub const most_cluster_controls = 8
-
-pub type ClusterControlCount = u8 where it <= most_cluster_controls
-
 // The start and the end of the text count as line breaks.
 pub const line_break = Item { char: '\n', class: :line_break }
 
@@ -26,10 +21,8 @@ pub data Behind {
   base: Class = :line_break,
   // Whether a joiner has been kept since `base`.
   has_joiner: Bool = false,
-  // What has been kept since `visible`. `has_control` is for direction controls.
+  // Whether a direction control has been kept since `visible`.
   has_control: Bool = false,
-  has_boundary: Bool = false,
-  cluster_controls: ClusterControlCount = 0,
   tally: Tally = Tally {},
   // Whether the line has had any right-to-left text.
   has_right_to_left: Bool = false,
@@ -70,11 +63,6 @@ pub fn Behind.then(self, item: Item, ahead: Ahead) -> Behind {
     base: if is_base { class } else { @base },
     has_joiner: class is :joiner or (@has_joiner and not is_base),
     has_control: class.is_hidden and (@has_control or scopes.control(item.char) is not none),
-    has_boundary: class.is_hidden and (@has_boundary or class is :word_boundary),
-    cluster_controls: match class {
-      :cluster_control if @cluster_controls < most_cluster_controls => @cluster_controls + 1
-      else => if class.is_hidden { @cluster_controls } else { 0 }
-    },
     tally: @tally.then(item),
     has_right_to_left: class.is_right_to_left or (@has_right_to_left and class is not :line_break),
     is_in_flag: match class {

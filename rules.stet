@@ -1,36 +1,23 @@
-// Judges a hidden character by its neighbors.
+// Judges a hidden character by its neighbors. limits.stet then removes repeats and long runs.
 
 import ./class { Class, Item }
-import ./decision { Reason }
-import ./limits { Tally }
-import ./neighbors { Ahead, Behind, most_cluster_controls }
+import ./decision { Reason, Verdict }
+import ./neighbors { Ahead, Behind }
 import ./policy { Policy }
 import ./scopes
 
 // Judges any hidden character but the closer of a direction control.
-pub fn judge(item: Item, behind: Behind, ahead: Ahead, policy: Policy) -> Reason {
+pub fn judge(item: Item, behind: Behind, ahead: Ahead, policy: Policy) -> Verdict {
   reason = judge_context(item, behind, ahead, policy)
-  if reason.action is :kept and not behind.tally.has_room_for(item) { :no_purpose } else { reason }
-}
 
-// Whether a character that was removed would have stayed if no run were cut short, in which case
-// `last` would be just before it.
-pub fn stays_without_limits(
-  item: Item,
-  last: Item,
-  behind: Behind,
-  ahead: Ahead,
-  policy: Policy,
-) -> Bool {
-  if behind.tally == Tally {} { return false }
-  judge_context(item, Behind { ..behind, last, tally: Tally {} }, ahead, policy).action is :kept
+  // A non-joiner may have lost its purpose only because the joiner after it is over the limit.
+  is_before_joiner = item.class is :non_joiner and behind.base.joins_next() and ahead.has_joiner
+  is_wanted = reason.action is :kept or (policy.cursive_joiners and is_before_joiner)
+  Verdict { reason, is_wanted }
 }
 
 fn judge_context(item: Item, behind: Behind, ahead: Ahead, policy: Policy) -> Reason {
   if scopes.is_opener(item.char) { return judge_opener(item.char, behind, ahead, policy) }
-
-  // A region's code may have a double letter.
-  if item == behind.last and item.class is not :flag_tag { return :repeated }
   if item.class is :direction_mark { return judge_mark(behind, ahead, policy) }
   if purpose(item.class, behind, ahead, policy) is some(reason) { return reason }
   if purpose(item.class, behind, ahead, Policy.lenient()) is none {
@@ -49,7 +36,7 @@ fn judge_opener(opener: Char, behind: Behind, ahead: Ahead, policy: Policy) -> R
 // Letters have a direction of their own, so a mark inside a word can only split it. One beside a
 // direction control is at the edge of that control's text, where it can matter.
 fn judge_mark(behind: Behind, ahead: Ahead, policy: Policy) -> Reason {
-  has_opener = has_allowed_opener(ahead, policy) and behind.tally.has_room_for_opener()
+  has_opener = has_allowed_opener(ahead, policy) and behind.tally.has_room(:opener)
   if is_in_word(behind, ahead) and not (behind.has_control or has_opener) { return :no_purpose }
   judge_line(behind, ahead, policy)
 }
@@ -70,8 +57,6 @@ fn judge_line(behind: Behind, ahead: Ahead, policy: Policy) -> Reason {
 // Returns a reason to keep a hidden character, if the policy allows one.
 fn purpose(class: Class, behind: Behind, ahead: Ahead, policy: Policy) -> Reason? {
   match class {
-    // A word ends only once, so a run of boundaries could only carry a message.
-    :word_boundary if behind.has_boundary => none
     :non_joiner | :word_boundary if policy.emoji and is_between_flag_letters(behind, ahead) =>
       :prevents_flag
     :flag_tag | :flag_end if policy.emoji and behind.is_in_flag => :spells_flag
@@ -112,7 +97,7 @@ fn shapes_letter(class: Class, behind: Behind, ahead: Ahead) -> Bool {
   from_ahead = ahead.base.joins_previous()
   if class is :joiner { return from_behind or from_ahead }
   has_joiner_ahead =
-    ahead.has_joiner and (behind.tally.has_room_for_joiner() or ahead.has_joiner_past_mark)
+    ahead.has_joiner and (behind.tally.has_room(:joiner) or ahead.has_joiner_past_mark)
   (from_behind and (from_ahead or has_joiner_ahead)) or (behind.has_joiner and from_ahead)
 }
 
@@ -153,8 +138,7 @@ fn lays_out_script(class: Class, behind: Behind, ahead: Ahead) -> Bool {
     :mongolian_separator => (behind.base is :mongolian_letter or ahead.visible is :mongolian_letter)
       and not ahead.visible.is_mark()
     :grapheme_joiner => orders_marks(behind, ahead)
-    :cluster_control => (behind.visible.is_cluster_part() or ahead.visible.is_cluster_part())
-      and behind.cluster_controls < most_cluster_controls
+    :cluster_control => behind.visible.is_cluster_part() or ahead.visible.is_cluster_part()
     else => false
   }
 }

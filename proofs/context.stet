@@ -6,7 +6,6 @@ import ../neighbors { Ahead, Behind }
 import ../policy { Policy }
 import ./pass { State, ahead_of, class_of, first_item, is_cut_off, state_after }
 import ./purposes { Side, end_of, start_of }
-import ./runs { tallied }
 import ./terms { awaited_after, first_visible, last_visible, visible }
 
 // A joiner that was removed isn't in `behind`, but may be in the text.
@@ -15,17 +14,17 @@ pub spec fn is_behind(behind: Behind, side: Side) -> Bool {
     and behind.base == side.base
     and behind.has_right_to_left == side.has_right_to_left
     and (side.has_joiner or not behind.has_joiner)
-    and (side.has_boundary or not behind.has_boundary)
-    and side.cluster_controls >= behind.cluster_controls
-    and side.joiners >= behind.tally.joiners
-    and side.non_joiners >= behind.tally.non_joiners
-    and side.openers >= behind.tally.openers
-    and side.direction_marks >= behind.tally.direction_marks
-    and side.soft_hyphens >= tallied(behind, :soft_hyphen)
-    and side.mongolian_separators >= tallied(behind, :mongolian_separator)
-    and side.grapheme_joiners >= tallied(behind, :grapheme_joiner)
-    and (behind.has_joiner or behind.tally.joiners == 0)
-    and (behind.has_control or behind.tally.openers == 0)
+    and (side.has_boundary or behind.tally.count(:word_boundary) == 0)
+    and side.cluster_controls >= behind.tally.count(:cluster_control)
+    and side.joiners >= behind.tally.count(:joiner)
+    and side.non_joiners >= behind.tally.count(:non_joiner)
+    and side.openers >= behind.tally.count(:opener)
+    and side.direction_marks >= behind.tally.count(:direction_mark)
+    and side.soft_hyphens >= behind.tally.count(:soft_hyphen)
+    and side.mongolian_separators >= behind.tally.count(:mongolian_separator)
+    and side.grapheme_joiners >= behind.tally.count(:grapheme_joiner)
+    and (behind.has_joiner or behind.tally.count(:joiner) == 0)
+    and (behind.has_control or behind.tally.count(:opener) == 0)
     and (behind.last.class.is_hidden or behind.last.class == side.visible)
     and (side.visible is :black_flag or not behind.is_in_flag)
 }

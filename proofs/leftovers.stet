@@ -28,8 +28,8 @@ pub proof fn keeps_for_a_purpose(
   place: Place,
   ahead: Ahead,
 ) {
-  spec reason =
-    reason_for(policy, behind, open, Item { char: place.char, class: place.class }, ahead)
+  spec item = Item { char: place.char, class: place.class }
+  spec reason = reason_for(policy, behind, behind.last, open, item, ahead)
 
   require is_behind(behind, place.before), is_ahead(ahead, place.after)
 

@@ -14,7 +14,7 @@ import ./terms { is_control, is_in_gap, visible }
 // Once `control` has been reported, no more than `marks` are counted.
 spec fn counts_from(state: State, control: Entry, marks: Int) -> Bool {
   not state.entries.has(control)
-    or (control.offset <= state.offset and state.behind.tally.direction_marks <= marks)
+    or (control.offset <= state.offset and state.behind.tally.count(:direction_mark) <= marks)
 }
 
 spec fn knows_last(state: State) -> Bool {

@@ -28,7 +28,7 @@ proof fn writes_content_first(
   require filled > 0, every at in filled..open.size { not open[at].is_kept }
   require allows_direction(policy, behind, ahead_of(classes, closers_of(open), chars))
   require behind.has_control, behind.last.class is not :direction_mark
-  require behind.tally.direction_marks == 0
+  require behind.tally.count(:direction_mark) == 0
   decreases (chars.size, open.size)
 
   claim has_content_first(classes, output(policy, classes, behind, open, chars))

@@ -70,10 +70,15 @@ pub spec fn is_cut_off(open: [Scope], next: Item) -> Bool {
         and open.count(scope => scope.kind is :isolate) > 0))
 }
 
+// The reason for any hidden character but a closer.
+spec fn judged(policy: Policy, behind: Behind, standing: Item, item: Item, ahead: Ahead) -> Reason {
+  behind.tally.judge(item, rules.judge(item, behind, ahead, policy), behind.last, standing)
+}
+
 pub spec fn keeps(policy: Policy, behind: Behind, open: [Scope], item: Item, ahead: Ahead) -> Bool {
   if not item.class.is_hidden { return true }
   match scopes.control(item.char) {
-    none | some(:opens(_)) => rules.judge(item, behind, ahead, policy).action is :kept
+    none | some(:opens(_)) => judged(policy, behind, behind.last, item, ahead).action is :kept
     some(:closes(kind)) => open.size > 0 and open[open.size - 1] == Scope { kind, is_kept: true }
   }
 }
@@ -138,6 +143,7 @@ pub spec fn cleaned(policy: Policy, classes: Classes, chars: [Char]) -> [Char] {
 pub spec fn reason_for(
   policy: Policy,
   behind: Behind,
+  standing: Item,
   open: [Scope],
   item: Item,
   ahead: Ahead,
@@ -148,7 +154,7 @@ pub spec fn reason_for(
   }
 
   match scopes.control(item.char) {
-    none | some(:opens(_)) => rules.judge(item, behind, ahead, policy)
+    none | some(:opens(_)) => judged(policy, behind, standing, item, ahead)
     some(:closes(kind)) if open.size == 0 or open[open.size - 1].kind != kind => :closes_nothing
     some(:closes(_)) => if open[open.size - 1].is_kept { :ends_direction } else { :opener_removed }
   }
@@ -159,7 +165,7 @@ pub spec data State {
   kept: List<Char>,
   entries: List<Entry>,
   behind: Behind,
-  uncut_last: Item,
+  last_standing: Item,
   open: List<Scope>,
   offset: Int,
 }
@@ -178,31 +184,30 @@ pub spec fn State.closed_before(self, next: Item) -> State {
 }
 
 pub spec fn State.keeping(self, item: Item, ahead: Ahead) -> State {
-  State { ..self, kept: @kept + [item.char], behind: @behind.then(item, ahead), uncut_last: item }
+  State {
+    ..self,
+    kept: @kept + [item.char],
+    behind: @behind.then(item, ahead),
+    last_standing: item,
+  }
 }
 
 pub spec fn State.reporting(self, char: Char, reason: Reason) -> State {
   State { ..self, entries: @entries + [Entry { offset: @offset, char, reason }] }
 }
 
-spec fn State.cuts(self, item: Item, ahead: Ahead, policy: Policy) -> Bool {
+spec fn State.stands(self, item: Item, ahead: Ahead, policy: Policy) -> Bool {
   scopes.control(item.char) is not some(:closes(_))
-    and not keeps(policy, @behind, @open, item, ahead)
-    and rules.stays_without_limits(item, @uncut_last, @behind, ahead, policy)
-}
-
-pub spec fn State.reported_reason(self, item: Item, ahead: Ahead, policy: Policy) -> Reason {
-  if @cuts(item, ahead, policy) and not @behind.tally.has_room_for(item) { return :no_purpose }
-  reason_for(policy, @behind, @open, item, ahead)
+    and @behind.tally.stands(item, rules.judge(item, @behind, ahead, policy))
 }
 
 pub spec fn State.reading(self, item: Item, ahead: Ahead, policy: Policy) -> State {
   is_kept = keeps(policy, @behind, @open, item, ahead)
-  reason = @reported_reason(item, ahead, policy)
+  reason = reason_for(policy, @behind, @last_standing, @open, item, ahead)
   reported = if item.class.is_hidden { @reporting(item.char, reason) } else { self }
   next = State {
     ..reported,
-    uncut_last: if @cuts(item, ahead, policy) { item } else { @uncut_last },
+    last_standing: if @stands(item, ahead, policy) { item } else { @last_standing },
     open: open_after(@open, item.char, is_kept),
     offset: @offset + item.char.utf8_size(),
   }
@@ -219,7 +224,7 @@ pub spec fn state_after(policy: Policy, classes: Classes, chars: [Char], count: 
       kept: [],
       entries: [],
       behind: Behind {},
-      uncut_last: line_break,
+      last_standing: line_break,
       open: [],
       offset: 0,
     }

@@ -17,6 +17,7 @@ import ./terms { awaited_by }
 proof fn gives_a_true_reason(
   policy: Policy,
   behind: Behind,
+  standing: Item,
   open: [Scope],
   place: Place,
   ahead: Ahead,
@@ -26,7 +27,7 @@ proof fn gives_a_true_reason(
   require is_behind(behind, place.before), is_ahead(ahead, place.after)
   require place.class is :invisible or not (place.is_opener() or place.is_closer())
 
-  claim place.is_explained_by(reason_for(policy, behind, open, item, ahead), policy)
+  claim place.is_explained_by(reason_for(policy, behind, standing, open, item, ahead), policy)
 
   keeps_for_a_purpose(Policy.lenient(), behind, open, place, ahead)
 }
@@ -65,11 +66,11 @@ pub proof fn explains(policy: Policy, classes: Classes, chars: [Char], at: Int) 
   state = state_at(policy, classes, chars, at)
   item = first_item(classes, chars[at..])
   ahead = ahead_at(classes, chars, at + 1)
-  reason = state.reported_reason(item, ahead, policy)
+  reason = reason_for(policy, state.behind, state.last_standing, state.open, item, ahead)
   made = Entry { offset: state.offset, char: item.char, reason }
   context.behind_is_right(policy, classes, chars, at)
   context.ahead_is_right(classes, awaited_by(classes, chars[..at + 1]), chars[at + 1..])
-  gives_a_true_reason(policy, state.behind, state.open, place, ahead)
+  gives_a_true_reason(policy, state.behind, state.last_standing, state.open, place, ahead)
   decisions.reports_so_far(policy, classes, chars, at)
   closing_loses_no_entry(pass.state_after(policy, classes, chars, at), item, made)
   loses_no_entry(policy, classes, chars, at + 1, made)

@@ -34,7 +34,7 @@ spec fn is_plain_behind(behind: Behind) -> Bool {
 proof fn default_rules_refuse(item: Item, behind: Behind, ahead: Ahead) {
   require is_plain_behind(behind)
   require is_plain(ahead.visible), is_plain(ahead.base), not ahead.has_right_to_left
-  claim rules.judge(item, behind, ahead, Policy {}).action is :removed
+  claim rules.judge(item, behind, ahead, Policy {}).reason.action is :removed
 }
 
 pub proof fn keeps_nothing_hidden(

@@ -31,8 +31,8 @@ spec fn knows_flag(
 // The pass remembers just what it has written since the last visible character.
 spec fn knows_gap(behind: Behind, side: Side) -> Bool {
   (side.has_control or not behind.has_control)
-    and side.has_boundary == behind.has_boundary
-    and side.cluster_controls == behind.cluster_controls
+    and side.has_boundary == (behind.tally.count(:word_boundary) > 0)
+    and side.cluster_controls == behind.tally.count(:cluster_control)
 }
 
 // The pass has written `whole[..from]`, and has `chars` left to read.
@@ -98,13 +98,13 @@ pub proof fn all_are_well_placed(
 
 pub spec fn tallied(behind: Behind, kind: Limited) -> Int {
   match kind {
-    :joiner => behind.tally.joiners
-    :non_joiner => behind.tally.non_joiners
-    :opener => behind.tally.openers
-    :direction_mark => behind.tally.direction_marks
-    :soft_hyphen => if behind.tally.has_soft_hyphen { 1 } else { 0 }
-    :mongolian_separator => if behind.tally.has_mongolian_separator { 1 } else { 0 }
-    :grapheme_joiner => if behind.tally.has_grapheme_joiner { 1 } else { 0 }
+    :joiner => behind.tally.count(:joiner)
+    :non_joiner => behind.tally.count(:non_joiner)
+    :opener => behind.tally.count(:opener)
+    :direction_mark => behind.tally.count(:direction_mark)
+    :soft_hyphen => behind.tally.count(:soft_hyphen)
+    :mongolian_separator => behind.tally.count(:mongolian_separator)
+    :grapheme_joiner => behind.tally.count(:grapheme_joiner)
   }
 }
 
@@ -116,6 +116,7 @@ pub proof fn stays_within_limit(
   chars: [Char],
   kind: Limited,
 ) {
+  require tallied(behind, kind) <= kind.most
   decreases (chars.size, open.size)
   claim is_within_limit(
     classes,

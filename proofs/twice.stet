@@ -20,12 +20,12 @@ spec fn keeps_next_joiner(policy: Policy, behind: Behind, first: Ahead, second: 
   second.has_joiner
     or not first.has_joiner
     or behind.last.class is :joiner
-    or not behind.tally.has_room_for_joiner()
+    or not behind.tally.has_room(:joiner)
 }
 
 // So is the opener that a mark's purpose may depend on.
 spec fn keeps_direction(policy: Policy, behind: Behind, first: Ahead, second: Ahead) -> Bool {
-  if not (allows_direction(policy, behind, first) and behind.tally.has_room_for_opener()) {
+  if not (allows_direction(policy, behind, first) and behind.tally.has_room(:opener)) {
     return true
   }
 
