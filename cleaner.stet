@@ -5,11 +5,12 @@ import ./classes { Classes }
 import ./decision { Decision, Reason }
 import ./neighbors { Ahead, Behind, line_break }
 import ./policy { Policy }
+import ./proofs/nesting { closers_for, lasting, paired, role_of }
 import ./proofs/pass
 import ./proofs/report { entries_of }
 import ./proofs/terms { awaited_by, filled_depth }
 import ./rules
-import ./scopes { Scope, Scopes }
+import ./scopes { Kind, Role, Scopes }
 
 pub data Outcome { kept: List<Char>, decisions: List<Decision> }
 
@@ -23,15 +24,15 @@ pub fn run(chars: [Char], policy: Policy, classes: Classes) -> Outcome {
   (char_classes, aheads) = look_ahead(chars, classes)
   var cleaner = Cleaner {}
   for at, char in chars {
+    invariant cleaner.kept_openers.size == cleaner.scopes.open.size
     invariant cleaner.state() == pass.state_after(policy, classes, chars, at)
 
     item = Item { char, class: char_classes[at] }
     prove item == pass.first_item(classes, chars[at..])
-    cleaner.close_scopes_before(item)
     cleaner.read(item, aheads[at], policy)
   }
 
-  cleaner.close_scopes_before(line_break)
+  _ = cleaner.advance_scopes(line_break)
   Outcome { kept: cleaner.kept, decisions: cleaner.decisions }
 }
 
@@ -72,14 +73,14 @@ fn nesting_depths(chars: [Char], classes: Classes) -> List<Size> {
 
   var depths = List.filled(chars.size, Size(0)), nest = Scopes.new()
   for at, char in chars {
-    invariant pass.closers_of(nest.open) == awaited_by(classes, chars[..at])
+    invariant closers_for(nest.open) == awaited_by(classes, chars[..at])
 
     prove pass.class_of(classes, char) == classes.of(char)
 
     // Most text is outside any scope, and this saves looking up its classes.
     if nest.open.is_empty() and scopes.control(char) is none { continue }
     depths[at] = nest.open.size
-    nest.skip(Item { char, class: classes.of(char) })
+    _ = nest.read(Item { char, class: classes.of(char) })
   }
 
   depths
@@ -92,44 +93,43 @@ type Cleaner {
   // This can be a character that was removed, so `behind` can't hold it. It affects only reasons.
   last_standing: Item = line_break,
   scopes: Scopes = Scopes.new(),
+  // Whether each open scope's opener was kept. One that was removed still has a scope, so that its
+  // closer doesn't end some other one.
+  kept_openers: List<Bool> = [],
   // How many bytes of the text have been read.
   offset: Size = 0,
 }
 
-spec fn Cleaner.state(self) -> pass.State {
+spec fn Cleaner.state(self) -> pass.State { @state_in(@scopes.open) }
+
+// Partway through a character, `kept_openers` is still about the scopes that were open before it.
+spec fn Cleaner.state_in(self, kinds: [Kind]) -> pass.State {
   pass.State {
     kept: @kept,
     entries: entries_of(@decisions),
     behind: @behind,
     last_standing: @last_standing,
-    open: @scopes.open,
+    open: paired(kinds, @kept_openers),
     offset: @offset,
-  }
-}
-
-fn Cleaner.close_scopes_before(edit self, next: Item) {
-  claim @state() == (old self).state().closed_before(next)
-  claim terminates
-
-  while @scopes.is_cut_off_by(next) {
-    invariant @state().closed_before(next) == (old self).state().closed_before(next)
-    decreases @scopes.open.size
-
-    scope = @scopes.pop()
-    if scope.is_kept {
-      char = scope.kind.closer
-      @decisions.push(Decision { offset: @offset, char, reason: :left_open })
-      @keep(Item { char, class: :invisible }, Ahead {})
-    }
   }
 }
 
 fn Cleaner.read(edit self, item: Item, ahead: Ahead, policy: Policy) {
   proved require item.class.is_hidden or scopes.control(item.char) is none
-  claim @state() == (old self).state().reading(item, ahead, policy)
+  proved require @kept_openers.size == @scopes.open.size
 
+  claim @kept_openers.size == @scopes.open.size
+  claim @state() == (old self).state().closed_before(item).reading(item, ahead, policy)
+
+  role = @advance_scopes(item)
   if item.class.is_hidden {
-    reason = @judge(item, ahead, policy)
+    reason: Reason = match role {
+      :opener | :other => @judge(item, ahead, policy)
+      :closer => if @pop_was_kept() { :ends_direction } else { :opener_removed }
+      :stray_closer => :closes_nothing
+    }
+
+    if role is :opener { @kept_openers.push(reason.action is :kept) }
     @decisions.push(Decision { offset: @offset, char: item.char, reason })
     if reason.action is :kept { @keep(item, ahead) }
   } else {
@@ -139,16 +139,45 @@ fn Cleaner.read(edit self, item: Item, ahead: Ahead, policy: Policy) {
   @offset += item.char.utf8_size()
 }
 
-fn Cleaner.judge(edit self, item: Item, ahead: Ahead, policy: Policy) -> Reason {
-  control = scopes.control(item.char)
-  if control is some(:closes(kind)) { return @scopes.close(kind) }
-  verdict = rules.judge(item, @behind, ahead, policy)
-  reason = @behind.tally.judge(item, verdict, @behind.last, @last_standing)
-  if @behind.tally.stands(item, verdict) { @last_standing = item }
-  if control is some(:opens(kind)) {
-    @scopes.push(Scope { kind, is_kept: reason.action is :kept })
+// Adds a closer for each kept opener that's left open before `next`, and returns the role of
+// `next`.
+inline fn Cleaner.advance_scopes(edit self, next: Item) -> Role {
+  spec before = old @scopes.open
+  spec lasted = before[..lasting(before, next)]
+
+  proved require next.class.is_hidden or scopes.control(next.char) is none
+  proved require @kept_openers.size == @scopes.open.size
+
+  claim @state_in(before) == (old self).state().closed_before(next)
+  claim @kept_openers.size == lasted.size and result == role_of(lasted, next.char)
+  claim @scopes.open == nesting.open_after(lasted, next.char)
+
+  step = @scopes.read(next)
+  for ended, kind in step.left_open {
+    invariant @kept_openers.size == before.size - ended
+    invariant @state_in(before).closed_before(next) == (old self).state().closed_before(next)
+
+    proof nesting.ends_the_same_scopes(before, @kept_openers, next)
+    spec closed = @state_in(before).closing_one()
+    prove kind == before[@kept_openers.size - 1]
+    if @pop_was_kept() {
+      @decisions.push(Decision { offset: @offset, char: kind.closer, reason: :left_open })
+      @keep(Item { char: kind.closer, class: :invisible }, Ahead {})
+    }
+
+    prove @state_in(before) == closed
   }
 
+  proof nesting.ends_the_same_scopes(before, @kept_openers, next)
+  step.role
+}
+
+fn Cleaner.pop_was_kept(edit self) -> Bool { @kept_openers.remove(@kept_openers.size - 1) }
+
+fn Cleaner.judge(edit self, item: Item, ahead: Ahead, policy: Policy) -> Reason {
+  verdict = rules.judge(item, @behind, ahead, policy)
+  (reason, stands) = @behind.tally.judge(item, verdict, @behind.last, @last_standing)
+  if stands { @last_standing = item }
   reason
 }
 

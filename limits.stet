@@ -22,7 +22,7 @@ pub table Limit       | most: u8 | parts_copies: Bool {
   cluster_control     | 8        | false
 }
 
-fn limit_on(item: Item) -> Limit? {
+pub fn limit_on(item: Item) -> Limit? {
   match item.class {
     :joiner => :joiner
     :non_joiner => :non_joiner
@@ -43,8 +43,6 @@ pub fn Tally.count(self, limit: Limit) -> u8 { @counts[Int(limit)] }
 
 pub fn Tally.has_room(self, limit: Limit) -> Bool { @count(limit) < limit.most }
 
-pub fn Tally.has_room_for(self, item: Item) -> Bool { @has_room(limit_on(item) else return true) }
-
 // Returns the tally once `item` has been kept.
 pub fn Tally.then(self, item: Item) -> Tally {
   if not item.class.is_hidden { return Tally {} }
@@ -54,25 +52,23 @@ pub fn Tally.then(self, item: Item) -> Tally {
   Tally { counts }
 }
 
-// Returns a hidden character's final reason, given the rules' verdict. `last_standing` is the last
-// character that was kept, or that was removed but `stands`.
+// Returns a hidden character's final reason, given the rules' verdict, and whether it stands
+// between its neighbors even if it's removed. `last_standing` is the last character that did, or
+// was kept.
 pub fn Tally.judge(
   self,
   item: Item,
   verdict: Verdict,
   last_kept: Item,
   last_standing: Item,
-) -> Reason {
-  is_over = not @has_room_for(item)
-  if is_over and @stands(item, verdict) and not repeats(item, last_standing) { return :no_purpose }
+) -> (Reason, Bool) {
+  reason = if repeats(item, last_kept) { Reason.repeated } else { verdict.reason }
+  if verdict.is_wanted and limit_on(item) is some(limit) and not @has_room(limit) {
+    would_stay = reason.action is :kept or (limit.parts_copies and not repeats(item, last_standing))
+    return (if would_stay { :no_purpose } else { reason }, limit.parts_copies)
+  }
 
-  if repeats(item, last_kept) { return :repeated }
-  if is_over and verdict.reason.action is :kept { :no_purpose } else { verdict.reason }
-}
-
-// Whether a character counts as standing between its neighbors, even if it's removed.
-pub fn Tally.stands(self, item: Item, verdict: Verdict) -> Bool {
-  verdict.is_wanted and (@has_room_for(item) or limit_on(item)?.parts_copies == true)
+  (reason, verdict.is_wanted)
 }
 
 // Openers nest, and a region's code may have a double letter.

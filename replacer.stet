@@ -9,7 +9,7 @@ import ./proofs/pass { class_of }
 import ./proofs/searching { found_of }
 import ./proofs/splicing { controls_are_hidden, cuts_alike }
 import ./proofs/terms { visible }
-import ./scopes { Scope, Scopes }
+import ./scopes { Scopes }
 
 // `hits` were found in `cleaned`. The result has to be cleaned again, since hidden characters have
 // new neighbors in it.
@@ -115,29 +115,11 @@ fn balance(chars: [Char], classes: Classes) -> List<Char> {
   for at, char in chars {
     invariant visible(classes, balanced) == visible(classes, chars[..at])
 
-    balanced.append(close_before(edit nest, Item { char, class: classes.of(char) }))
-    match scopes.control(char) {
-      some(:opens(kind)) => nest.push(Scope { kind, is_kept: true })
-      some(:closes(kind)) => if nest.close(kind) is :closes_nothing { continue }
-      none => {}
-    }
-
-    balanced.push(char)
+    step = nest.read(Item { char, class: classes.of(char) })
+    for kind in step.left_open { balanced.push(kind.closer) }
+    if step.role is not :stray_closer { balanced.push(char) }
   }
 
-  balanced + close_before(edit nest, line_break)
-}
-
-// Ends the scopes that `next` cuts off, and returns their closers.
-fn close_before(edit nest: Scopes, next: Item) -> List<Char> {
-  claim every c in result { scopes.control(c) is not none }
-
-  var closers = List<Char>()
-  while nest.is_cut_off_by(next) {
-    decreases nest.open.size
-
-    closers.push(nest.pop().kind.closer)
-  }
-
-  closers
+  for kind in nest.read(line_break).left_open { balanced.push(kind.closer) }
+  balanced
 }

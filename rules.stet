@@ -7,7 +7,7 @@ import ./policy { Policy }
 import ./scopes
 
 // Judges any hidden character but the closer of a direction control.
-pub fn judge(item: Item, behind: Behind, ahead: Ahead, policy: Policy) -> Verdict {
+pub inline fn judge(item: Item, behind: Behind, ahead: Ahead, policy: Policy) -> Verdict {
   reason = judge_context(item, behind, ahead, policy)
 
   // A non-joiner may have lost its purpose only because the joiner after it is over the limit.
@@ -16,7 +16,7 @@ pub fn judge(item: Item, behind: Behind, ahead: Ahead, policy: Policy) -> Verdic
   Verdict { reason, is_wanted }
 }
 
-fn judge_context(item: Item, behind: Behind, ahead: Ahead, policy: Policy) -> Reason {
+inline fn judge_context(item: Item, behind: Behind, ahead: Ahead, policy: Policy) -> Reason {
   if scopes.is_opener(item.char) { return judge_opener(item.char, behind, ahead, policy) }
   if item.class is :direction_mark { return judge_mark(behind, ahead, policy) }
   if purpose(item.class, behind, ahead, policy) is some(reason) { return reason }

@@ -1,8 +1,7 @@
 // Pairs each direction control with its closer, as Unicode's bidirectional algorithm does (UAX 9).
 
 import ./class { Item }
-import ./decision { Reason }
-import ./proofs/pass { closers_of }
+import ./proofs/nesting { closers_for, lasting, role_of }
 import ./proofs/terms { awaited_after }
 
 // An override is a kind of embedding, since the same character closes both.
@@ -25,60 +24,80 @@ pub fn is_opener(c: Char) -> Bool { control(c) is some(:opens(_)) }
 
 pub fn is_override(c: Char) -> Bool { c is '\u{202d}' | '\u{202e}' }
 
-// An opener that was removed still has a scope, so that its closer doesn't end some other one.
-pub data Scope { kind: Kind, is_kept: Bool }
+// What a character does to the scopes. A stray closer has none to close.
+pub type Role = opener | closer | stray_closer | other
+
+// `left_open` is the scopes that end just before the character without a closer of their own,
+// innermost first.
+pub data Step { left_open: List<Kind>, role: Role }
 
 // The scopes that are open, innermost last. The count saves searching them at each stray closer.
-pub type Scopes { pub readonly open: List<Scope>, isolates: Size }
-  claim @isolates == @open.count(scope => scope.kind is :isolate)
+pub type Scopes { pub readonly open: List<Kind>, isolates: Size }
+  claim @isolates == @open.count(kind => kind is :isolate)
 
 pub fn Scopes.new() -> Scopes { Scopes { open: [], isolates: 0 } }
 
-pub fn Scopes.push(edit self, scope: Scope) {
-  @open.push(scope)
-  if scope.kind is :isolate { @isolates += 1 }
-}
+// Opens and ends the scopes that the text's next character does. At the end of a text, pass it a
+// line break. It's inline because it runs for every character, and seldom has anything to do.
+pub inline fn Scopes.read(edit self, item: Item) -> Step {
+  spec before = old @open
+  spec count = lasting(before, item)
 
-pub fn Scopes.pop(edit self) -> Scope {
-  require @open.size > 0
-
-  scope = @open.remove(@open.size - 1)
-  if scope.kind is :isolate { @isolates -= 1 }
-  scope
-}
-
-// Whether the innermost scope has to be closed before `next`, for lack of a closer of its own. A
-// line break ends every scope, and an isolate's closer ends the embeddings inside that isolate.
-pub fn Scopes.is_cut_off_by(self, next: Item) -> Bool {
-  innermost = @open.last() else return false
-  next.class is :line_break
-    or (next.char == Kind.isolate.closer and innermost.kind is :embedding and @isolates > 0)
-}
-
-// Judges a closer, and ends its scope if it has one.
-pub fn Scopes.close(edit self, kind: Kind) -> Reason {
-  if @open.last()?.kind != kind { return :closes_nothing }
-  if @pop().is_kept { :ends_direction } else { :opener_removed }
-}
-
-// Opens and ends the scopes that `item` does, without judging it.
-pub fn Scopes.skip(edit self, item: Item) {
   proved require item.class.is_hidden or control(item.char) is none
-  claim closers_of(@open) == awaited_after(closers_of(old @open), item)
+
+  claim closers_for(@open) == awaited_after(closers_for(before), item)
+  claim result.left_open == before[count..].reversed()
+  claim result.role == role_of(before[..count], item.char)
+  claim @open == nesting.open_after(before[..count], item.char)
   claim terminates
 
-  while @is_cut_off_by(item) {
-    invariant awaited_after(closers_of(@open), item) == awaited_after(closers_of(old @open), item)
+  proof nesting.follows_uax_9(@open, item)
+  if control(item.char) is none and item.class is not :line_break {
+    return Step { left_open: [], role: :other }
+  }
+
+  var left_open = List<Kind>()
+  while @ends_before(item) {
+    invariant @open.size <= before.size and @open == before[..@open.size]
+    invariant lasting(@open, item) == count and left_open == before[@open.size..].reversed()
     decreases @open.size
 
-    proof pass.follows_nesting(@open, item)
-    _ = @pop()
+    left_open.push(@pop())
   }
 
-  proof pass.follows_nesting(@open, item)
-  match control(item.char) {
-    some(:opens(kind)) => @push(Scope { kind, is_kept: false })
-    some(:closes(kind)) => _ = @close(kind)
-    none => {}
+  role: Role = match control(item.char) {
+    some(:opens(kind)) => {
+      @push(kind)
+      :opener
+    }
+    some(:closes(kind)) if @open.last() == kind => {
+      _ = @pop()
+      :closer
+    }
+    some(:closes(_)) => :stray_closer
+    none => :other
   }
+
+  Step { left_open, role }
+}
+
+// Whether the innermost scope ends before `next`, for lack of a closer of its own. A line break
+// ends every scope, and an isolate's closer ends the embeddings inside that isolate.
+fn Scopes.ends_before(self, next: Item) -> Bool {
+  innermost = @open.last() else return false
+  next.class is :line_break
+    or (next.char == Kind.isolate.closer and innermost is :embedding and @isolates > 0)
+}
+
+fn Scopes.push(edit self, kind: Kind) {
+  @open.push(kind)
+  if kind is :isolate { @isolates += 1 }
+}
+
+fn Scopes.pop(edit self) -> Kind {
+  require @open.size > 0
+
+  kind = @open.remove(@open.size - 1)
+  if kind is :isolate { @isolates -= 1 }
+  kind
 }

@@ -3,7 +3,8 @@
 import ./class { Item }
 import ./classes { Classes }
 import ./proofs/cuts { best_cut, cut_to, is_cut }
-import ./proofs/pass { class_of, closers_of, first_item }
+import ./proofs/nesting { closers_for }
+import ./proofs/pass { class_of }
 import ./proofs/report { encoded }
 import ./proofs/shortening
 import ./proofs/terms { awaited_by, visible }
@@ -26,14 +27,14 @@ fn closers_due(chars: [Char], classes: Classes) -> List<Char> {
 
   var nest = Scopes.new()
   for at, char in chars {
-    invariant closers_of(nest.open) == awaited_by(classes, chars[..at])
+    invariant closers_for(nest.open) == awaited_by(classes, chars[..at])
 
     prove class_of(classes, char) == classes.of(char)
-    nest.skip(Item { char, class: classes.of(char) })
+    _ = nest.read(Item { char, class: classes.of(char) })
   }
 
   proof shortening.lists_closers(nest.open)
-  nest.open.map(scope => scope.kind.closer).reversed()
+  nest.open.map(kind => kind.closer).reversed()
 }
 
 // Returns how many characters stay.
@@ -45,7 +46,7 @@ fn last_cut(cleaned: [Char], limit: Int, classes: Classes) -> Size {
   for at, char in cleaned {
     invariant end == best_cut(classes, cleaned, limit, at)
     invariant bytes == encoded(cleaned[..at]).size and seen == visible(classes, cleaned[..at]).size
-    invariant closers_of(nest.open) == awaited_by(classes, cleaned[..at])
+    invariant closers_for(nest.open) == awaited_by(classes, cleaned[..at])
 
     bytes += char.utf8_size()
     prove bytes == encoded(cleaned[..at + 1]).size
@@ -57,7 +58,7 @@ fn last_cut(cleaned: [Char], limit: Int, classes: Classes) -> Size {
     class = classes.of(char)
     prove class == class_of(classes, char)
     if not class.is_hidden { seen += 1 }
-    nest.skip(Item { char, class })
+    _ = nest.read(Item { char, class })
     proof pass.awaits_one_more(classes, cleaned, at)
     proof shortening.closing_adds_only_bytes(classes, cleaned[..at + 1])
     prove seen == visible(classes, cleaned[..at + 1]).size

@@ -4,7 +4,7 @@ import ../class { Item }
 import ../classes { Classes }
 import ../neighbors { Ahead, Behind }
 import ../policy { Policy }
-import ./pass { State, ahead_of, class_of, first_item, is_cut_off, state_after }
+import ./pass { State, ahead_of, class_of, first_item, ends_before, state_after }
 import ./purposes { Side, end_of, start_of }
 import ./terms { awaited_after, first_visible, last_visible, visible }
 
@@ -68,7 +68,7 @@ proof fn closing_changes_no_context(state: State, classes: Classes, read: [Char]
   decreases state.open.size
   claim has_read(state.closed_before(next), classes, read)
 
-  if is_cut_off(state.open, next) {
+  if ends_before(state.open, next) {
     closing_changes_no_context(state.closing_one(), classes, read, next)
   }
 }

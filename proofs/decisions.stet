@@ -55,7 +55,7 @@ proof fn closing_is_reported(state: State, next: Item, read: [u8]) {
   claim is_accounted_for(state.closed_before(next), read)
   claim judged_places(state.closed_before(next).entries) == judged_places(state.entries)
 
-  if pass.is_cut_off(state.open, next) { closing_is_reported(state.closing_one(), next, read) }
+  if pass.ends_before(state.open, next) { closing_is_reported(state.closing_one(), next, read) }
 }
 
 proof fn reading_is_reported(state: State, item: Item, ahead: Ahead, policy: Policy, read: [u8]) {

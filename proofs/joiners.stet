@@ -1,13 +1,13 @@
 // Why a joiner, or another character that goes by its neighbors, is kept in an allowed context.
 
 import ../classes { Classes }
+import ../limits { limit_on }
 import ../neighbors { Ahead, Behind }
 import ../policy { Policy }
-import ../scopes { Scope }
 import ./context { ahead_is_right, describes }
 import ./pass {
-  ahead_at, ahead_of_first, class_of, closer, closers_of, first_item, is_cut_off, keeps, open_after,
-  output,
+  Scope, ahead_at, ahead_of_first, class_of, closer, closers_of, first_item, ends_before, keeps,
+  open_after, output,
 }
 import ./purposes { place_of }
 import ./runs { tallied }
@@ -38,7 +38,7 @@ pub proof fn is_kept_unless_surplus(
     describes(behind, classes, chars[..at])
 
   claim item == behind.last
-    or not behind.tally.has_room_for(item)
+    or (limit_on(item) is some(limit) and not behind.tally.has_room(limit))
     or keeps(policy, behind, open, item, ahead_at(classes, chars, at + 1))
 
   ahead_is_right(classes, awaited_by(classes, chars[..at + 1]), chars[at + 1..])
@@ -76,7 +76,7 @@ pub proof fn survives(
 
   item = first_item(classes, chars[from..])
   pass.follows_nesting(open, item)
-  if is_cut_off(open, item) {
+  if ends_before(open, item) {
     scope = open[open.size - 1]
     next = if scope.is_kept { behind.then(closer(scope.kind), Ahead {}) } else { behind }
     survives(policy, classes, next, open[..open.size - 1], chars, from, at)

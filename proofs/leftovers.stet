@@ -5,12 +5,11 @@ import ../classes { Classes }
 import ../decision { Reason }
 import ../neighbors { Ahead, Behind }
 import ../policy { Policy }
-import ../scopes { Scope }
 import ./context { ahead_is_right, is_ahead, is_behind }
 import ./pairs { allows_direction }
 import ./pass {
-  ahead_of, ahead_of_first, class_of, closer, closers_of, first_item, is_cut_off, keeps, open_after,
-  output, reason_for,
+  Scope, ahead_of, ahead_of_first, class_of, closer, closers_of, first_item, ends_before, keeps,
+  open_after, output, reason_for,
 }
 import ./purposes { Place, end_of, place_of }
 import ./terms { awaited_by }
@@ -58,7 +57,7 @@ pub proof fn all_serve(
   item = first_item(classes, chars)
   due = awaited_by(classes, whole[..at + 1])
   pass.follows_nesting(open, item)
-  if is_cut_off(open, item) {
+  if ends_before(open, item) {
     scope = open[open.size - 1]
     outer = open[..open.size - 1]
     next = behind.then(closer(scope.kind), Ahead {})

@@ -6,7 +6,7 @@ import ../policy { Policy }
 import ./context { state_at }
 import ./decisions
 import ./joiners
-import ./pass { State, class_of, cleaned, first_item, is_cut_off, last_state, output, state_after }
+import ./pass { State, class_of, cleaned, first_item, ends_before, last_state, output, state_after }
 import ./purposes { place_of }
 import ./report { Entry, encoded, marks_from }
 import ./terms { is_control, is_in_gap, visible }
@@ -34,7 +34,7 @@ proof fn closing_counts_no_mark(state: State, next: Item, control: Entry, marks:
     state.entries.has(control) or control.offset == state.offset
   }
 
-  if is_cut_off(state.open, next) {
+  if ends_before(state.open, next) {
     closing_counts_no_mark(state.closing_one(), next, control, marks)
   }
 }

@@ -3,9 +3,10 @@
 import ../classes { Classes }
 import ../neighbors { Ahead, Behind }
 import ../policy { Policy }
-import ../scopes { Scope }
+import ../scopes
 import ./pass {
-  ahead_of, ahead_of_first, closer, closers_of, first_item, is_cut_off, keeps, open_after, output,
+  Scope, ahead_of, ahead_of_first, closer, closers_of, first_item, ends_before, keeps, open_after,
+  output,
 }
 import ./terms { awaited_after, filled_depth, has_content_first }
 
@@ -35,7 +36,7 @@ proof fn writes_content_first(
 
   item = first_item(classes, chars)
   pass.follows_nesting(open, item)
-  if is_cut_off(open, item) {
+  if ends_before(open, item) {
     writes_content_first(policy, classes, behind, open[..open.size - 1], chars)
   } else if item.class.is_hidden and item.class is not :direction_mark {
     ahead = ahead_of_first(classes, open, chars)
@@ -106,7 +107,7 @@ pub proof fn none_is_empty(
   claim has_content_first(classes, written[at + 1..])
 
   item = first_item(classes, chars)
-  if is_cut_off(open, item) {
+  if ends_before(open, item) {
     scope = open[open.size - 1]
     next = if scope.is_kept { behind.then(closer(scope.kind), Ahead {}) } else { behind }
     left = if scope.is_kept { at - 1 } else { at }

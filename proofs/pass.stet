@@ -7,9 +7,11 @@ import ../decision { Reason }
 import ../neighbors { Ahead, Behind, line_break }
 import ../policy { Policy }
 import ../rules
-import ../scopes { Kind, Scope }
+import ../scopes { Kind }
 import ./report { Entry }
 import ./terms { awaited_after, awaited_by, fills_pair }
+
+pub spec data Scope { kind: Kind, is_kept: Bool }
 
 pub spec fn class_of(classes: Classes, c: Char) -> Class {
   opaque
@@ -62,7 +64,7 @@ pub spec fn closers_of(open: [Scope]) -> [Char] {
 
 pub spec fn closer(kind: Kind) -> Item { Item { char: kind.closer, class: :invisible } }
 
-pub spec fn is_cut_off(open: [Scope], next: Item) -> Bool {
+pub spec fn ends_before(open: [Scope], next: Item) -> Bool {
   open.size > 0
     and (next.class is :line_break
       or (next.char == Kind.isolate.closer
@@ -70,15 +72,21 @@ pub spec fn is_cut_off(open: [Scope], next: Item) -> Bool {
         and open.count(scope => scope.kind is :isolate) > 0))
 }
 
-// The reason for any hidden character but a closer.
-spec fn judged(policy: Policy, behind: Behind, standing: Item, item: Item, ahead: Ahead) -> Reason {
+// What the rules and the limits make of any hidden character but a closer.
+spec fn judged(
+  policy: Policy,
+  behind: Behind,
+  standing: Item,
+  item: Item,
+  ahead: Ahead,
+) -> (Reason, Bool) {
   behind.tally.judge(item, rules.judge(item, behind, ahead, policy), behind.last, standing)
 }
 
 pub spec fn keeps(policy: Policy, behind: Behind, open: [Scope], item: Item, ahead: Ahead) -> Bool {
   if not item.class.is_hidden { return true }
   match scopes.control(item.char) {
-    none | some(:opens(_)) => judged(policy, behind, behind.last, item, ahead).action is :kept
+    none | some(:opens(_)) => judged(policy, behind, behind.last, item, ahead).0.action is :kept
     some(:closes(kind)) => open.size > 0 and open[open.size - 1] == Scope { kind, is_kept: true }
   }
 }
@@ -98,7 +106,7 @@ pub proof fn follows_nesting(open: [Scope], item: Item) {
 
   require item.class.is_hidden or scopes.control(item.char) is none
 
-  claim if is_cut_off(open, item) {
+  claim if ends_before(open, item) {
     awaited_after(closers_of(open[..open.size - 1]), item) == awaited
   } else {
     closers_of(open_after(open, item.char, true)) == awaited
@@ -117,7 +125,7 @@ pub spec fn output(
   decreases (chars.size, open.size)
 
   item = first_item(classes, chars)
-  if is_cut_off(open, item) {
+  if ends_before(open, item) {
     scope = open[open.size - 1]
     outer = open[..open.size - 1]
     if not scope.is_kept { return output(policy, classes, behind, outer, chars) }
@@ -154,7 +162,7 @@ pub spec fn reason_for(
   }
 
   match scopes.control(item.char) {
-    none | some(:opens(_)) => judged(policy, behind, standing, item, ahead)
+    none | some(:opens(_)) => judged(policy, behind, standing, item, ahead).0
     some(:closes(kind)) if open.size == 0 or open[open.size - 1].kind != kind => :closes_nothing
     some(:closes(_)) => if open[open.size - 1].is_kept { :ends_direction } else { :opener_removed }
   }
@@ -180,7 +188,7 @@ pub spec fn State.closing_one(self) -> State {
 pub spec fn State.closed_before(self, next: Item) -> State {
   decreases @open.size
 
-  if is_cut_off(@open, next) { @closing_one().closed_before(next) } else { self }
+  if ends_before(@open, next) { @closing_one().closed_before(next) } else { self }
 }
 
 pub spec fn State.keeping(self, item: Item, ahead: Ahead) -> State {
@@ -198,7 +206,7 @@ pub spec fn State.reporting(self, char: Char, reason: Reason) -> State {
 
 spec fn State.stands(self, item: Item, ahead: Ahead, policy: Policy) -> Bool {
   scopes.control(item.char) is not some(:closes(_))
-    and @behind.tally.stands(item, rules.judge(item, @behind, ahead, policy))
+    and judged(policy, @behind, @last_standing, item, ahead).1
 }
 
 pub spec fn State.reading(self, item: Item, ahead: Ahead, policy: Policy) -> State {
@@ -252,11 +260,11 @@ proof fn closing_is_a_step(state: State, policy: Policy, classes: Classes, rest:
 
   claim state.closed_before(next).finished(policy, classes, rest)
     == state.finished(policy, classes, rest)
-  claim not is_cut_off(state.closed_before(next).open, next)
+  claim not ends_before(state.closed_before(next).open, next)
   claim awaited_after(closers_of(state.closed_before(next).open), next)
     == awaited_after(closers_of(state.open), next)
 
-  if is_cut_off(state.open, next) {
+  if ends_before(state.open, next) {
     closing_is_a_step(state.closing_one(), policy, classes, rest)
   }
 }

@@ -5,11 +5,10 @@ import ../classes { Classes }
 import ../decision { Reason }
 import ../neighbors { Ahead, Behind }
 import ../policy { Policy }
-import ../scopes { Scope }
 import ./context { is_ahead, is_behind, state_at }
 import ./decisions
 import ./leftovers { keeps_for_a_purpose }
-import ./pass { State, ahead_at, first_item, is_cut_off, last_state, reason_for }
+import ./pass { Scope, State, ahead_at, first_item, ends_before, last_state, reason_for }
 import ./purposes { Place, place_of }
 import ./report { Entry, encoded }
 import ./terms { awaited_by }
@@ -37,7 +36,7 @@ proof fn closing_loses_no_entry(state: State, next: Item, entry: Entry) {
   claim if state.entries.has(entry) { state.closed_before(next).entries.has(entry) }
   claim state.closed_before(next).offset == state.offset
 
-  if is_cut_off(state.open, next) { closing_loses_no_entry(state.closing_one(), next, entry) }
+  if ends_before(state.open, next) { closing_loses_no_entry(state.closing_one(), next, entry) }
 }
 
 proof fn loses_no_entry(policy: Policy, classes: Classes, chars: [Char], count: Int, entry: Entry) {

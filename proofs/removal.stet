@@ -5,9 +5,9 @@ import ../classes { Classes }
 import ../neighbors { Ahead, Behind }
 import ../policy { Policy }
 import ../rules
-import ../scopes { Scope }
 import ./pass {
-  ahead_of, ahead_of_first, closer, closers_of, first_item, is_cut_off, keeps, open_after, output,
+  Scope, ahead_of, ahead_of_first, closer, closers_of, first_item, ends_before, keeps, open_after,
+  output,
 }
 import ./terms { awaited_after, has_no_override, is_plain, looks_plain, visible }
 
@@ -51,7 +51,7 @@ pub proof fn keeps_nothing_hidden(
   claim output(policy, classes, behind, open, chars) == visible(classes, chars)
 
   item = first_item(classes, chars)
-  if is_cut_off(open, item) {
+  if ends_before(open, item) {
     keeps_nothing_hidden(policy, classes, behind, open[..open.size - 1], chars)
   } else if chars.size > 0 {
     ahead = ahead_of_first(classes, open, chars)
@@ -80,7 +80,7 @@ pub proof fn keeps_no_override(
   claim has_no_override(output(policy, classes, behind, open, chars))
 
   item = first_item(classes, chars)
-  if is_cut_off(open, item) {
+  if ends_before(open, item) {
     scope = open[open.size - 1]
     next = if scope.is_kept { behind.then(closer(scope.kind), Ahead {}) } else { behind }
     keeps_no_override(policy, classes, next, open[..open.size - 1], chars)

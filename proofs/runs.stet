@@ -4,11 +4,11 @@
 import ../classes { Classes }
 import ../neighbors { Ahead, Behind, line_break }
 import ../policy { Policy }
-import ../scopes { Scope }
 import ./codes
 import ./context { ahead_is_right, is_behind }
 import ./pass {
-  ahead_of, ahead_of_first, class_of, closer, first_item, is_cut_off, keeps, open_after, output,
+  Scope, ahead_of, ahead_of_first, class_of, closer, first_item, ends_before, keeps, open_after,
+  output,
 }
 import ./purposes { Side, end_of, is_well_placed }
 import ./terms { Limited, awaited_by, is_flag, is_within_limit }
@@ -57,7 +57,7 @@ pub proof fn all_are_well_placed(
   claim is_well_placed(classes, whole, at)
 
   item = first_item(classes, chars)
-  if is_cut_off(open, item) {
+  if ends_before(open, item) {
     scope = open[open.size - 1]
     outer = open[..open.size - 1]
     next = behind.then(closer(scope.kind), Ahead {})
@@ -126,7 +126,7 @@ pub proof fn stays_within_limit(
   )
 
   item = first_item(classes, chars)
-  if is_cut_off(open, item) {
+  if ends_before(open, item) {
     scope = open[open.size - 1]
     next = if scope.is_kept { behind.then(closer(scope.kind), Ahead {}) } else { behind }
     stays_within_limit(policy, classes, next, open[..open.size - 1], chars, kind)

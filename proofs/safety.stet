@@ -3,8 +3,7 @@
 import ../classes { Classes }
 import ../neighbors { Ahead, Behind }
 import ../policy { Policy }
-import ../scopes { Scope }
-import ./pass { ahead_of_first, closer, first_item, is_cut_off, keeps, open_after, output }
+import ./pass { Scope, ahead_of_first, closer, first_item, ends_before, keeps, open_after, output }
 import ./terms { is_balanced, visible }
 
 pub proof fn keeps_visible(
@@ -18,7 +17,7 @@ pub proof fn keeps_visible(
   claim visible(classes, output(policy, classes, behind, open, chars)) == visible(classes, chars)
 
   item = first_item(classes, chars)
-  if is_cut_off(open, item) {
+  if ends_before(open, item) {
     scope = open[open.size - 1]
     next = if scope.is_kept { behind.then(closer(scope.kind), Ahead {}) } else { behind }
     keeps_visible(policy, classes, next, open[..open.size - 1], chars)
@@ -47,7 +46,7 @@ pub proof fn balances(
   claim is_balanced(classes, output(policy, classes, behind, open, chars), awaited(open))
 
   item = first_item(classes, chars)
-  if is_cut_off(open, item) {
+  if ends_before(open, item) {
     scope = open[open.size - 1]
     next = if scope.is_kept { behind.then(closer(scope.kind), Ahead {}) } else { behind }
     balances(policy, classes, next, open[..open.size - 1], chars)

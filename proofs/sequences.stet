@@ -3,11 +3,10 @@
 import ../classes { Classes }
 import ../neighbors { Behind }
 import ../policy { Policy }
-import ../scopes { Scope }
 import ./codes
 import ./context { state_at }
 import ./pass {
-  ahead_at, ahead_of, ahead_of_first, class_of, cleaned, closers_of, first_item, output,
+  Scope, ahead_at, ahead_of, ahead_of_first, class_of, cleaned, closers_of, first_item, output,
 }
 import ./terms { awaited_by, from_visible, is_allowed_selector, is_flag, is_intact, visible }
 

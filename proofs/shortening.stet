@@ -4,16 +4,19 @@
 import ../classes { Classes }
 import ../neighbors { Behind }
 import ../policy { Policy }
-import ../scopes { Scope }
+import ../scopes { Kind }
 import ./cuts { best_cut, closed, is_fitting_cut }
 import ./decisions
-import ./pass { ahead_of_first, closers_of, first_item, is_cut_off, keeps, open_after, output }
+import ./nesting
+import ./pass {
+  Scope, ahead_of_first, closers_of, first_item, ends_before, keeps, open_after, output,
+}
 import ./report { encoded }
 import ./terms { awaited_after, awaited_by, is_balanced, visible }
 
-pub proof fn lists_closers(open: [Scope]) {
+pub proof fn lists_closers(open: [Kind]) {
   decreases open.size
-  claim closers_of(open) == open.map(scope => scope.kind.closer)
+  claim nesting.closers_for(open) == open.map(kind => kind.closer)
 
   if open.size > 0 { lists_closers(open[..open.size - 1]) }
 }
@@ -131,9 +134,9 @@ proof fn adds_no_closer(
   decreases chars.size
   claim byte_count(output(policy, classes, behind, open, chars)) <= byte_count(chars)
 
-  // The pass only adds a closer for a scope that's cut off.
+  // The pass only adds a closer for a scope that's left open.
   item = first_item(classes, chars)
-  prove not is_cut_off(open, item)
+  prove not ends_before(open, item)
   if chars.size > 0 {
     ahead = ahead_of_first(classes, open, chars)
     is_kept = keeps(policy, behind, open, item, ahead)

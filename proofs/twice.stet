@@ -6,10 +6,11 @@ import ../classes { Classes }
 import ../neighbors { Ahead, Behind }
 import ../policy { Policy }
 import ../rules
-import ../scopes { Scope }
+import ../scopes
 import ./pairs { allows_direction }
 import ./pass {
-  ahead_of, ahead_of_first, closer, closers_of, first_item, is_cut_off, keeps, open_after, output,
+  Scope, ahead_of, ahead_of_first, closer, closers_of, first_item, ends_before, keeps, open_after,
+  output,
 }
 import ./terms { awaited_after }
 
@@ -60,7 +61,7 @@ pub proof fn sees_the_same_ahead(
 
   item = first_item(classes, chars)
   pass.follows_nesting(open, item)
-  if is_cut_off(open, item) {
+  if ends_before(open, item) {
     scope = open[open.size - 1]
     next = if scope.is_kept { behind.then(closer(scope.kind), Ahead {}) } else { behind }
     due = if scope.is_kept { awaited_after(awaited, closer(scope.kind)) } else { awaited }
@@ -117,7 +118,7 @@ proof fn makes_no_new_flag(
   claim ahead_of(classes, awaited, output(policy, classes, behind, open, chars)).flag_tags is none
 
   item = first_item(classes, chars)
-  if is_cut_off(open, item) {
+  if ends_before(open, item) {
     makes_no_new_flag(policy, classes, behind, open[..open.size - 1], chars, awaited)
   } else if chars.size > 0 {
     next_open = open_after(open, item.char, false)
@@ -165,7 +166,7 @@ pub proof fn changes_nothing(
   claim output(policy, classes, second_behind(policy, behind), kept_scopes(open), once) == once
 
   item = first_item(classes, chars)
-  if is_cut_off(open, item) {
+  if ends_before(open, item) {
     scope = open[open.size - 1]
     next = if scope.is_kept { behind.then(closer(scope.kind), Ahead {}) } else { behind }
     changes_nothing(policy, classes, next, open[..open.size - 1], chars)
@@ -195,7 +196,7 @@ pub proof fn changes_nothing(
 
       prove second_behind(policy, behind).then(item, second) == second_behind(policy, next)
       prove open_after(kept_scopes(open), item.char, true) == kept_scopes(next_open)
-      prove not is_cut_off(kept_scopes(open), item)
+      prove not ends_before(kept_scopes(open), item)
       prove once == [item.char] + tail
       prove once[1..] == tail and first_item(classes, once) == item
     } else {
