@@ -19,6 +19,7 @@ import ./proofs/occurrences { expected, found_by, with_replaced }
 import ./proofs/pass
 import ./proofs/report { edited, entries_of }
 import ./proofs/safety
+import ./proofs/shortening
 import ./proofs/terms { is_balanced, visible }
 import ./proofs/twice
 import ./replacer
@@ -161,7 +162,8 @@ pub fn shorten(
   kept = cleaner.run(text.char_list(), policy, classes).kept
   whole = Text.from_chars(kept)
   if whole.size <= limit { return Shortened { text: whole, was_too_long: false } }
-  left = shortener.cut(kept, limit, classes)
+  left = kept[..shortener.last_cut(kept, limit, classes)]
+  proof shortening.cleaning_adds_the_closers(policy, classes, left)
   Shortened { text: clean_again(left, policy, classes), was_too_long: true }
 }
 

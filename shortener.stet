@@ -1,8 +1,8 @@
-// Cuts a cleaned text at the last place that fits a limit and breaks nothing.
+// Finds the last place to cut a cleaned text that fits a limit and breaks nothing.
 
 import ./class { Item }
 import ./classes { Classes }
-import ./proofs/cuts { best_cut, cut_to, is_cut }
+import ./proofs/cuts { best_cut, is_cut }
 import ./proofs/nesting { closers_for }
 import ./proofs/pass { class_of }
 import ./proofs/report { encoded }
@@ -14,31 +14,9 @@ import ./tokens { Token }
 // Both closers take this many bytes.
 const closer_size = 3
 
-// Returns the start of the text, with a closer for each direction control that's open there.
-pub fn cut(cleaned: [Char], limit: Int, classes: Classes) -> List<Char> {
-  claim result == cut_to(classes, cleaned, limit)
-
-  start = cleaned[..last_cut(cleaned, limit, classes)]
-  start + closers_due(start, classes)
-}
-
-fn closers_due(chars: [Char], classes: Classes) -> List<Char> {
-  claim result == awaited_by(classes, chars).reversed()
-
-  var nest = Scopes.new()
-  for at, char in chars {
-    invariant closers_for(nest.open) == awaited_by(classes, chars[..at])
-
-    prove class_of(classes, char) == classes.of(char)
-    _ = nest.read(Item { char, class: classes.of(char) })
-  }
-
-  proof shortening.lists_closers(nest.open)
-  nest.open.map(kind => kind.closer).reversed()
-}
-
-// Returns how many characters stay.
-fn last_cut(cleaned: [Char], limit: Int, classes: Classes) -> Size {
+// Returns how many characters stay. That leaves room for a closer for each direction control that's
+// open there, which cleaning them adds.
+pub fn last_cut(cleaned: [Char], limit: Int, classes: Classes) -> Size {
   claim result == best_cut(classes, cleaned, limit, cleaned.size)
 
   text = tokens.read(cleaned, classes)

@@ -1,25 +1,17 @@
-// Why a cut's size can be counted as the text is read, why its closers balance it, and why it
-// still fits once it's cleaned again.
+// Why a cut's size can be counted as the text is read, why its closers balance it, why cleaning
+// it again adds just those, and why it still fits then.
 
 import ../classes { Classes }
-import ../neighbors { Behind }
+import ../neighbors { Ahead, Behind }
 import ../policy { Policy }
-import ../scopes { Kind }
 import ./cuts { best_cut, closed, is_fitting_cut }
 import ./decisions
-import ./nesting
 import ./pass {
-  Scope, ahead_of_first, closers_of, first_item, ends_before, keeps, open_after, output,
+  Scope, ahead_of, ahead_of_first, closer, closers_of, first_item, ends_before, keeps, open_after,
+  output,
 }
 import ./report { encoded }
-import ./terms { awaited_after, awaited_by, is_balanced, visible }
-
-pub proof fn lists_closers(open: [Kind]) {
-  decreases open.size
-  claim nesting.closers_for(open) == open.map(kind => kind.closer)
-
-  if open.size > 0 { lists_closers(open[..open.size - 1]) }
-}
+import ./terms { awaited_after, awaited_by, filled_depth, is_balanced, visible }
 
 spec fn are_closers(chars: [Char]) -> Bool {
   every c in chars { c is '\u{202c}' | '\u{2069}' }
@@ -112,6 +104,67 @@ pub proof fn closing_balances(classes: Classes, chars: [Char], at: Int) {
   awaits_closers(classes, chars[..at])
   closers_balance(classes, awaited)
   rest_can_be_swapped(classes, chars, at, awaited.reversed())
+}
+
+proof fn closers_are_not_seen_ahead(
+  classes: Classes,
+  awaited: [Char],
+  chars: [Char],
+  closers: [Char],
+) {
+  require are_closers(closers)
+  decreases chars.size + closers.size
+  claim filled_depth(classes, awaited, chars + closers) == filled_depth(classes, awaited, chars)
+  claim ahead_of(classes, awaited, chars + closers) == ahead_of(classes, awaited, chars)
+
+  next = awaited_after(awaited, first_item(classes, chars + closers))
+  if chars.size > 0 {
+    prove (chars + closers)[1..] == chars[1..] + closers
+    closers_are_not_seen_ahead(classes, next, chars[1..], closers)
+  } else if closers.size > 0 {
+    closers_are_not_seen_ahead(classes, next, [], closers[1..])
+  }
+}
+
+// At the end of a text, a closer is only kept where the pass would have added it.
+proof fn last_closers_change_nothing(
+  policy: Policy,
+  classes: Classes,
+  behind: Behind,
+  open: [Scope],
+  chars: [Char],
+  closers: [Char],
+) {
+  require are_closers(closers)
+  decreases (chars.size + closers.size, open.size)
+  claim output(policy, classes, behind, open, chars + closers)
+    == output(policy, classes, behind, open, chars)
+
+  whole = chars + closers
+  item = first_item(classes, whole)
+  if ends_before(open, item) {
+    scope = open[open.size - 1]
+    next = if scope.is_kept { behind.then(closer(scope.kind), Ahead {}) } else { behind }
+    last_closers_change_nothing(policy, classes, next, open[..open.size - 1], chars, closers)
+  } else if whole.size > 0 {
+    (rest, later) = if chars.size > 0 { (chars[1..], closers) } else { (chars, closers[1..]) }
+    prove whole[1..] == rest + later
+    closers_are_not_seen_ahead(classes, awaited_after(closers_of(open), item), rest, later)
+    ahead = ahead_of_first(classes, open, whole)
+    is_kept = keeps(policy, behind, open, item, ahead)
+    next = if is_kept { behind.then(item, ahead) } else { behind }
+    next_open = open_after(open, item.char, is_kept)
+    last_closers_change_nothing(policy, classes, next, next_open, rest, later)
+  }
+}
+
+pub proof fn cleaning_adds_the_closers(policy: Policy, classes: Classes, start: [Char]) {
+  claim pass.cleaned(policy, classes, start)
+    == pass.cleaned(policy, classes, closed(classes, start))
+
+  awaits_closers(classes, start)
+  closers = awaited_by(classes, start).reversed()
+  last_closers_change_nothing(policy, classes, Behind {}, [], start, closers)
 }
 
 spec fn byte_count(chars: [Char]) -> Int { chars.sum(c => utf8_of(Int(c)).size) }
