@@ -9,12 +9,20 @@ import ./proofs/occurrences {
 import ./proofs/prefixes { is_trie_of, leader_of, wins_within }
 import ./proofs/searching { found_of, signs_of, signs_of_each }
 import ./proofs/terms { visible }
+import ./spans { Span }
 import ./tokens { Token }
 import ./trie { Trie }
 
 // A match, whose `start` and `end` count visible characters. So it's the same in a text and in its
 // cleaned text.
 pub data Hit { phrase: Size, start: Size, end: Size, line: Size, column: Size }
+
+// Returns where it is in a text, given the spans of that text's visible characters.
+pub fn Hit.span(self, places: [Span]) -> Span {
+  require @start < @end <= places.size
+
+  Span { start: places[@start].start, end: places[@end - 1].end }
+}
 
 pub fn find(cleaned: [Char], phrases: [Str], policy: Policy, classes: Classes) -> List<Hit> {
   spec text = signs(classes, cleaned)

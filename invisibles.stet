@@ -20,6 +20,7 @@ import ./proofs/pass
 import ./proofs/report { edited, entries_of }
 import ./proofs/safety
 import ./proofs/shortening
+import ./proofs/spanning
 import ./proofs/terms { is_balanced, visible }
 import ./proofs/twice
 import ./replacer
@@ -162,6 +163,8 @@ pub fn shorten(
   kept = cleaner.run(text.char_list(), policy, classes).kept
   whole = Text.from_chars(kept)
   if whole.size <= limit { return Shortened { text: whole, was_too_long: false } }
+  proof safety.balances(policy, classes, Behind {}, [], text.char_list())
+  proof spanning.cleaning_leaves_nothing_adrift(policy, classes, text.char_list())
   left = kept[..shortener.last_cut(kept, limit, classes)]
   proof shortening.cleaning_adds_the_closers(policy, classes, left)
   Shortened { text: clean_again(left, policy, classes), was_too_long: true }

@@ -3,11 +3,12 @@
 import ./classes { Classes }
 import ./decision { Decision }
 import ./finder { Hit }
-import ./proofs/occurrences { are_in_order, found_by, visible_before }
-import ./proofs/pass
+import ./proofs/occurrences { are_in_order, found_by }
 import ./proofs/report { encoded }
 import ./proofs/searching { found_of }
+import ./proofs/spanning
 import ./proofs/terms { visible }
+import ./spans
 
 pub data Match {
   // The phrase's index in the list that was passed in.
@@ -20,59 +21,46 @@ pub data Match {
   column: Size,
 }
 
-// The bytes from a visible character to the end of its kept selector or tags, if it has any.
-data Span { start: Size, end: Size }
-
 // `decisions` are those that were made about `chars`, and `hits` were found in its cleaned text.
 pub fn locate(hits: [Hit], chars: [Char], decisions: [Decision], classes: Classes) -> List<Match> {
   proved require are_in_order(found_of(hits), visible(classes, chars).size)
   claim found_by(classes, chars, result) == found_of(hits)
 
-  spans = visible_spans(chars, decisions, classes)
-  hits.map(hit => Match {
-    phrase: hit.phrase,
-    start: spans[hit.start].start,
-    end: spans[hit.end - 1].end,
-    line: hit.line,
-    column: hit.column,
-  })
+  places = spans.find(chars, classes, decisions)
+  var matches = List<Match>(), passed = 0, offset = 0
+  for at, hit in hits {
+    invariant found_by(classes, chars, matches) == found_of(hits[..at])
+    invariant passed == if at == 0 { 0 } else { places[hits[at - 1].end - 1].end }
+    invariant offset == encoded(chars[..passed]).size and offset <= 4 * passed
+
+    prove found_of(hits)[at].start == hit.start
+    span = hit.span(places)
+    prove visible(classes, chars[..passed]).size <= hit.start
+    prove passed <= span.start < span.end <= chars.size
+    proof spanning.counts_in_bytes_too(classes, chars, span.start)
+    proof spanning.counts_in_bytes_too(classes, chars, span.end)
+    start = offset + bytes_between(chars, passed, span.start)
+    end = start + bytes_between(chars, span.start, span.end)
+    matches.push(Match { phrase: hit.phrase, start, end, line: hit.line, column: hit.column })
+    passed = span.end
+    offset = end
+  }
+
+  matches
 }
 
-// Whether each span takes in its own visible character, and no other.
-spec fn are_spans_of(spans: [Span], classes: Classes, chars: [Char]) -> Bool {
-  every at, span in spans {
-    span.start <= span.end <= encoded(chars).size
-      and visible_before(classes, chars, span.start) == at
-      and visible_before(classes, chars, span.end) == at + 1
-  }
-}
+fn bytes_between(chars: [Char], start: Size, end: Size) -> Size {
+  require start <= end <= chars.size
+  claim result <= 4 * (end - start)
+  claim result == encoded(chars[..end]).size - encoded(chars[..start]).size
 
-fn visible_spans(chars: [Char], decisions: [Decision], classes: Classes) -> List<Span> {
-  claim are_spans_of(result, classes, chars) and result.size == visible(classes, chars).size
+  var bytes = 0
+  for at in start..end {
+    invariant bytes == encoded(chars[..at]).size - encoded(chars[..start]).size
+    invariant 0 <= bytes <= 4 * (at - start)
 
-  var attached = Set<Size>()
-  for made in decisions {
-    if made.action() is :kept and classes.of(made.char).is_selector_or_tag() {
-      attached.add(made.offset)
-    }
+    bytes += chars[at].utf8_size()
   }
 
-  var spans = List<Span>(), start = 0
-  for at, char in chars {
-    invariant start == encoded(chars[..at]).size
-      and spans.size == visible(classes, chars[..at]).size
-    invariant are_spans_of(spans, classes, chars[..at])
-
-    prove pass.class_of(classes, char) == classes.of(char)
-    end = start + char.utf8_size()
-    if not classes.of(char).is_hidden {
-      spans.push(Span { start, end })
-    } else if attached.has(start) and edit spans.last() is some(span) {
-      span.end = end
-    }
-
-    start = end
-  }
-
-  spans
+  bytes
 }

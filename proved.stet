@@ -480,9 +480,8 @@ pub proof fn a_shortened_text_shows_the_start(
     .is_prefix_of(visible(classes, text.char_list()))
 
   cleaned = clean(text, policy, classes).text.char_list()
-  end = best_cut(classes, cleaned, limit, cleaned.size)
   visible_characters_never_change(text, policy, classes)
-  shortening.closing_adds_only_bytes(classes, cleaned[..end])
+  shortening.shows_what_is_before_the_cut(policy, classes, cleaned, limit)
 }
 
 pub proof fn a_cut_leaves_no_control_open(text: Str, limit: Int, policy: Policy, classes: Classes) {
@@ -514,10 +513,7 @@ pub proof fn a_cut_breaks_no_mark_flag_or_line_end(
 
   cleaned = clean(text, policy, classes).text.char_list()
   visible_characters_never_change(text, policy, classes)
-  shortening.closing_adds_only_bytes(
-    classes,
-    cleaned[..best_cut(classes, cleaned, limit, cleaned.size)],
-  )
+  shortening.shows_what_is_before_the_cut(policy, classes, cleaned, limit)
   searching.signs_are_what_is_visible(policy, classes, text)
   searching.pairs_flag_letters(classes, kept_signs(policy, classes, text), count)
 }
@@ -539,4 +535,5 @@ pub proof fn all_that_fits_is_left(
     .is_prefix_of(visible(classes, shorten(text, limit, policy, classes).text.char_list()))
 
   shortening.leaves_no_later_cut(classes, cleaned, limit, at, cleaned.size)
+  shortening.shows_what_is_before_the_cut(policy, classes, cleaned, limit)
 }

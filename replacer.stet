@@ -5,11 +5,11 @@ import ./classes { Classes }
 import ./finder { Hit }
 import ./neighbors { line_break }
 import ./proofs/occurrences { are_in_order, with_replaced }
-import ./proofs/pass { class_of }
 import ./proofs/searching { found_of }
 import ./proofs/splicing { controls_are_hidden, cuts_alike }
 import ./proofs/terms { visible }
 import ./scopes { Scopes }
+import ./spans { Span }
 
 // `hits` were found in `cleaned`. The result has to be cleaned again, since hidden characters have
 // new neighbors in it.
@@ -22,7 +22,7 @@ pub fn splice(cleaned: [Char], hits: [Hit], replacement: [Char], classes: Classe
   claim visible(classes, result) == with_replaced(seen, all, shown)
 
   inserted = balance(replacement, classes)
-  places = visible_places(cleaned, classes)
+  places = spans.find(cleaned, classes)
   var spliced = List<Char>(), copied = 0
   spec var passed = 0
   for at, hit in hits {
@@ -31,8 +31,7 @@ pub fn splice(cleaned: [Char], hits: [Hit], replacement: [Char], classes: Classe
     invariant visible(classes, cleaned[..copied]).size == passed
     invariant visible(classes, spliced) == with_replaced(seen[..passed], all[..at], shown)
 
-    start = places[hit.start]
-    end = skip_selector_or_tags(cleaned, places[hit.end - 1] + 1, classes)
+    Span { start, end } = hit.span(places)
     prove passed <= hit.start
     proof cuts_alike(classes, cleaned, copied, start)
     spliced.extend(cleaned[copied..start])
@@ -48,44 +47,6 @@ pub fn splice(cleaned: [Char], hits: [Hit], replacement: [Char], classes: Classe
   proof cuts_alike(classes, cleaned, copied, cleaned.size)
   spliced.extend(cleaned[copied..])
   spliced
-}
-
-// Returns the index of each visible character.
-fn visible_places(chars: [Char], classes: Classes) -> List<Size> {
-  claim are_places_of(result, classes, chars)
-
-  var places = List<Size>()
-  for at, char in chars {
-    prove class_of(classes, char) == classes.of(char)
-    if not classes.of(char).is_hidden { places.push(at) }
-  }
-
-  places
-}
-
-spec fn are_places_of(places: [Size], classes: Classes, chars: [Char]) -> Bool {
-  places.size == visible(classes, chars).size and every count, at in places {
-    at < chars.size
-      and not class_of(classes, chars[at]).is_hidden
-      and visible(classes, chars[..at]).size == count
-  }
-}
-
-fn skip_selector_or_tags(cleaned: [Char], from: Size, classes: Classes) -> Size {
-  proved require from <= cleaned.size
-  claim from <= result <= cleaned.size
-  claim visible(classes, cleaned[..result]) == visible(classes, cleaned[..from])
-
-  var at = from
-  while at < cleaned.size and classes.of(cleaned[at]).is_selector_or_tag() {
-    invariant from <= at <= cleaned.size
-      and visible(classes, cleaned[..at]) == visible(classes, cleaned[..from])
-
-    prove class_of(classes, cleaned[at]).is_hidden
-    at += 1
-  }
-
-  at
 }
 
 // Returns the direction controls whose partners are outside this part of a cleaned text. Its pairs

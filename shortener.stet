@@ -2,13 +2,15 @@
 
 import ./class { Item }
 import ./classes { Classes }
-import ./proofs/cuts { best_cut, is_cut }
+import ./proofs/cuts { best_cut }
 import ./proofs/nesting { closers_for }
 import ./proofs/pass { class_of }
 import ./proofs/report { encoded }
-import ./proofs/shortening
-import ./proofs/terms { awaited_by, visible }
+import ./proofs/shortening { is_room }
+import ./proofs/spanning { has_nothing_adrift }
+import ./proofs/terms { awaited_by, is_balanced, visible }
 import ./scopes { Scopes }
+import ./spans
 import ./tokens { Token }
 
 // Both closers take this many bytes.
@@ -17,53 +19,48 @@ const closer_size = 3
 // Returns how many characters stay. That leaves room for a closer for each direction control that's
 // open there, which cleaning them adds.
 pub fn last_cut(cleaned: [Char], limit: Int, classes: Classes) -> Size {
+  proved require limit >= 0, is_balanced(classes, cleaned, []), has_nothing_adrift(classes, cleaned)
   claim result == best_cut(classes, cleaned, limit, cleaned.size)
 
+  room = count_that_fits(cleaned, limit, classes)
+  proof shortening.best_is_within_room(classes, cleaned, limit, room)
   text = tokens.read(cleaned, classes)
-  var end = 0, bytes = 0, seen = 0, nest = Scopes.new()
-  for at, char in cleaned {
-    invariant end == best_cut(classes, cleaned, limit, at)
-    invariant bytes == encoded(cleaned[..at]).size and seen == visible(classes, cleaned[..at]).size
-    invariant closers_for(nest.open) == awaited_by(classes, cleaned[..at])
 
-    bytes += char.utf8_size()
-    prove bytes == encoded(cleaned[..at + 1]).size
-    if bytes > limit {
-      proof shortening.none_fits_later(classes, cleaned, limit, at, cleaned.size)
-      break
-    }
+  // One more character shows whether the last span runs past the room.
+  places = spans.find(cleaned.first_items(room + 1), classes)
+  for at, span in reverse places {
+    invariant visible(classes, cleaned[..best_cut(classes, cleaned, limit, cleaned.size)]).size
+      <= at
 
-    class = classes.of(char)
-    prove class == class_of(classes, char)
-    if not class.is_hidden { seen += 1 }
-    _ = nest.read(Item { char, class })
-    proof pass.awaits_one_more(classes, cleaned, at)
-    proof shortening.closing_adds_only_bytes(classes, cleaned[..at + 1])
-    prove seen == visible(classes, cleaned[..at + 1]).size
-    prove if at + 1 < cleaned.size {
-      class_of(classes, cleaned[at + 1]) == classes.of(cleaned[at + 1])
-    }
-
-    prove is_cut(classes, cleaned, at + 1)
-      == (ends_token(cleaned, at, classes) and may_cut_at(text, seen))
-    fits = closer_size * nest.open.size <= limit - bytes
-    if fits and ends_token(cleaned, at, classes) and may_cut_at(text, seen) { end = at + 1 }
+    proof shortening.tries_span(classes, cleaned, limit, room, places, at)
+    if span.end <= room and may_cut_after(text, at) { return span.end }
   }
 
-  end
+  0
 }
 
-// Whether `cleaned[at]` is the last of a visible character and its selector or tags.
-fn ends_token(cleaned: [Char], at: Size, classes: Classes) -> Bool {
-  class = classes.of(cleaned[at])
-  (not class.is_hidden or class.is_selector_or_tag())
-    and not (cleaned.get(at + 1) is some(next) and classes.of(next).is_selector_or_tag())
+// Returns the most characters that fit together with the closers that are due after them.
+fn count_that_fits(cleaned: [Char], limit: Int, classes: Classes) -> Size {
+  proved require limit >= 0, is_balanced(classes, cleaned, [])
+  claim is_room(classes, cleaned, limit, result)
+
+  var bytes = 0, nest = Scopes.new()
+  for at, char in cleaned {
+    invariant bytes == encoded(cleaned[..at]).size and bytes + closer_size * nest.open.size <= limit
+    invariant closers_for(nest.open) == awaited_by(classes, cleaned[..at])
+
+    prove class_of(classes, char) == classes.of(char)
+    proof pass.awaits_one_more(classes, cleaned, at)
+    bytes += char.utf8_size()
+    _ = nest.read(Item { char, class: classes.of(char) })
+    if closer_size * nest.open.size > limit - bytes { return at }
+  }
+
+  cleaned.size
 }
 
-// Whether a cut may fall after the first `end` tokens.
-fn may_cut_at(text: [Token], end: Size) -> Bool {
-  last = text.get(end - 1) else return false
-  tokens.may_end_at(text, end)
-    and last.class is not :virama
-    and not tokens.starts_cr_lf(text, end - 1)
+fn may_cut_after(text: [Token], at: Size) -> Bool {
+  tokens.may_end_at(text, at + 1)
+    and text[at].class is not :virama
+    and not tokens.starts_cr_lf(text, at)
 }

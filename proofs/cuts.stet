@@ -8,7 +8,7 @@ import ./pass { class_of }
 import ./report { encoded }
 import ./terms { awaited_by, is_trailing, visible }
 
-spec fn is_attached(class: Class) -> Bool {
+pub spec fn is_attached(class: Class) -> Bool {
   class is :emoji_selector | :variant_selector | :ideograph_selector | :mongolian_selector
     or class is :flag_tag | :flag_end
 }

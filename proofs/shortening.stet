@@ -4,14 +4,17 @@
 import ../classes { Classes }
 import ../neighbors { Ahead, Behind }
 import ../policy { Policy }
-import ./cuts { best_cut, closed, is_fitting_cut }
-import ./decisions
+import ../spans { Span }
+import ./cuts { best_cut, closed, cut_to, is_cut, is_fitting_cut }
+import ./occurrences { signs }
 import ./pass {
   Scope, ahead_of, ahead_of_first, closer, closers_of, first_item, ends_before, keeps, open_after,
   output,
 }
 import ./report { encoded }
-import ./terms { awaited_after, awaited_by, filled_depth, is_balanced, visible }
+import ./safety
+import ./spanning { are_exact, are_spans_of }
+import ./terms { is_trailing, awaited_after, awaited_by, filled_depth, is_balanced, visible }
 
 spec fn are_closers(chars: [Char]) -> Bool {
   every c in chars { c is '\u{202c}' | '\u{2069}' }
@@ -35,7 +38,7 @@ proof fn closers_add_only_bytes(classes: Classes, start: [Char], closers: [Char]
   }
 }
 
-pub proof fn closing_adds_only_bytes(classes: Classes, start: [Char]) {
+proof fn closing_adds_only_bytes(classes: Classes, start: [Char]) {
   claim encoded(closed(classes, start)).size
     == encoded(start).size + 3 * awaited_by(classes, start).size
   claim visible(classes, closed(classes, start)) == visible(classes, start)
@@ -44,19 +47,19 @@ pub proof fn closing_adds_only_bytes(classes: Classes, start: [Char]) {
   closers_add_only_bytes(classes, start, awaited_by(classes, start).reversed())
 }
 
-// Once `cleaned[at]` is past the limit, no later cut fits.
-pub proof fn none_fits_later(classes: Classes, cleaned: [Char], limit: Int, at: Int, count: Int) {
-  require 0 <= at <= count <= cleaned.size,
-    at < cleaned.size,
-    encoded(cleaned[..at + 1]).size > limit
-  decreases count
-  claim best_cut(classes, cleaned, limit, count) == best_cut(classes, cleaned, limit, at)
+pub proof fn shows_what_is_before_the_cut(
+  policy: Policy,
+  classes: Classes,
+  cleaned: [Char],
+  limit: Int,
+) {
+  spec start = cleaned[..best_cut(classes, cleaned, limit, cleaned.size)]
 
-  if count > at {
-    none_fits_later(classes, cleaned, limit, at, count - 1)
-    closing_adds_only_bytes(classes, cleaned[..count])
-    if count > at + 1 { decisions.offsets_rise(cleaned, at + 1, count) }
-  }
+  claim visible(classes, pass.cleaned(policy, classes, cut_to(classes, cleaned, limit)))
+    == visible(classes, start)
+
+  closing_adds_only_bytes(classes, start)
+  safety.keeps_visible(policy, classes, Behind {}, [], closed(classes, start))
 }
 
 pub proof fn leaves_no_later_cut(
@@ -104,6 +107,97 @@ pub proof fn closing_balances(classes: Classes, chars: [Char], at: Int) {
   awaits_closers(classes, chars[..at])
   closers_balance(classes, awaited)
   rest_can_be_swapped(classes, chars, at, awaited.reversed())
+}
+
+// The bytes that the first `count` characters take up, with their closers.
+spec fn closed_size(classes: Classes, chars: [Char], count: Int) -> Int {
+  require 0 <= count <= chars.size
+
+  encoded(chars[..count]).size + 3 * awaited_by(classes, chars[..count]).size
+}
+
+// A closer takes up just the room that was saved for it, so a longer start is never smaller.
+proof fn closed_size_rises(classes: Classes, chars: [Char], earlier: Int, later: Int) {
+  require 0 <= earlier <= later <= chars.size, is_balanced(classes, chars, [])
+  decreases later
+  claim closed_size(classes, chars, earlier) <= closed_size(classes, chars, later)
+
+  if earlier < later {
+    closed_size_rises(classes, chars, earlier, later - 1)
+    rest_can_be_swapped(classes, chars, later - 1, [])
+    pass.awaits_one_more(classes, chars, later - 1)
+  }
+}
+
+// Whether `room` characters fit, and one more wouldn't.
+pub spec fn is_room(classes: Classes, chars: [Char], limit: Int, room: Int) -> Bool {
+  0 <= room <= chars.size
+    and closed_size(classes, chars, room) <= limit
+    and (room == chars.size or closed_size(classes, chars, room + 1) > limit)
+}
+
+proof fn fits_within_room(classes: Classes, chars: [Char], limit: Int, room: Int, at: Int) {
+  require 0 <= at <= chars.size,
+    is_balanced(classes, chars, []),
+    is_room(classes, chars, limit, room)
+  claim is_fitting_cut(classes, chars, limit, at) == (at <= room and is_cut(classes, chars, at))
+
+  closing_adds_only_bytes(classes, chars[..at])
+  if at <= room {
+    closed_size_rises(classes, chars, at, room)
+  } else {
+    closed_size_rises(classes, chars, room + 1, at)
+  }
+}
+
+// What the visible characters have to be, for a cut to fall after the one at `at`.
+spec fn allows_cut_after(classes: Classes, cleaned: [Char], at: Int) -> Bool {
+  last = signs(classes, cleaned).get(at) else return false
+  if last.class is :virama { return false }
+  next = signs(classes, cleaned).get(at + 1) else return true
+  not (next.is_joined or is_trailing(next.class)) and not (last.char == '\r' and next.char == '\n')
+}
+
+// If the best cut isn't after a later span, it's at the end of this one or before its start.
+pub proof fn tries_span(
+  classes: Classes,
+  cleaned: [Char],
+  limit: Int,
+  room: Int,
+  places: [Span],
+  at: Int,
+) {
+  spec read = cleaned[..min(room + 1, cleaned.size)]
+  spec best = best_cut(classes, cleaned, limit, cleaned.size)
+  spec end = places[at].end
+
+  require is_balanced(classes, cleaned, []), is_room(classes, cleaned, limit, room)
+  require are_spans_of(places, classes, read), are_exact(places, classes, read)
+  require 0 <= at < places.size, visible(classes, cleaned[..best]).size <= at + 1
+
+  claim if end <= room and allows_cut_after(classes, cleaned, at) {
+    best == end
+  } else {
+    visible(classes, cleaned[..best]).size <= at
+  }
+
+  fits_within_room(classes, cleaned, limit, room, best)
+  fits_within_room(classes, cleaned, limit, room, end)
+  prove if visible(classes, cleaned[..best]).size == at + 1 { best == end }
+  if end <= room and allows_cut_after(classes, cleaned, at) {
+    prove is_cut(classes, cleaned, end)
+    leaves_no_later_cut(classes, cleaned, limit, end, cleaned.size)
+  }
+}
+
+pub proof fn best_is_within_room(classes: Classes, cleaned: [Char], limit: Int, room: Int) {
+  spec best = best_cut(classes, cleaned, limit, cleaned.size)
+
+  require is_balanced(classes, cleaned, []), is_room(classes, cleaned, limit, room)
+
+  claim best <= room and (best == 0 or visible(classes, cleaned[..best]).size > 0)
+
+  fits_within_room(classes, cleaned, limit, room, best)
 }
 
 proof fn closers_are_not_seen_ahead(
