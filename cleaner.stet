@@ -8,7 +8,8 @@ import ./policy { Policy }
 import ./proofs/nesting { closers_for, lasting, paired, role_of }
 import ./proofs/pass
 import ./proofs/report { entries_of }
-import ./proofs/terms { awaited_by, filled_depth }
+import ./proofs/terms { awaited_by, filled_depth, starts_with_flag_tags }
+import ./regions
 import ./rules
 import ./scopes { Kind, Role, Scopes }
 
@@ -52,6 +53,11 @@ fn look_ahead(chars: [Char], classes: Classes) -> (List<Class>, List<Ahead>) {
   // line break, so none lasts past one.
   var filled: Size = 0
   for at in reverse 0..chars.size {
+    invariant char_classes.size == chars.size
+    invariant every later in at..chars.size {
+      char_classes[later] == pass.class_of(classes, chars[later])
+    }
+
     invariant ahead == pass.ahead_at(classes, chars, at)
     invariant filled == filled_depth(classes, awaited_by(classes, chars[..at]), chars[at..])
 
@@ -60,7 +66,10 @@ fn look_ahead(chars: [Char], classes: Classes) -> (List<Class>, List<Ahead>) {
     prove item == pass.first_item(classes, chars[at..])
     char_classes[at] = item.class
     filled = if item.class.fills_scope() { depths[at] } else { min(filled, depths[at]) }
-    ahead = ahead.preceded_by(item, 0 < depths[at] <= filled)
+    has_flag_tags =
+      item.class is :flag_tag and regions.starts_with_code(chars[at..], char_classes[at..])
+    prove has_flag_tags == starts_with_flag_tags(classes, chars[at..])
+    ahead = ahead.preceded_by(item, 0 < depths[at] <= filled, has_flag_tags)
   }
 
   (char_classes, aheads)

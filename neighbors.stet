@@ -5,7 +5,6 @@
 
 import ./class { Class, Item }
 import ./limits { Tally }
-import ./regions { CodeEnd }
 import ./scopes
 
 // The start and the end of the text count as line breaks.
@@ -48,9 +47,9 @@ pub data Ahead {
   has_override: Bool = false,
   // Whether the rest of the line has any right-to-left text.
   has_right_to_left: Bool = false,
-  // If the last tags of a region's code and a `flag_end` come straight away, which tags they are.
-  // They are kept or removed together.
-  flag_tags: CodeEnd? = none,
+  // Whether the tags of a region's code and an end tag come straight away. They are kept or removed
+  // together.
+  has_flag_tags: Bool = false,
 }
 
 // Returns what is behind once `item` has been kept. `ahead` is what comes after it.
@@ -66,7 +65,7 @@ pub fn Behind.then(self, item: Item, ahead: Ahead) -> Behind {
     tally: @tally.then(item),
     has_right_to_left: class.is_right_to_left or (@has_right_to_left and class is not :line_break),
     is_in_flag: match class {
-      :black_flag => ahead.flag_tags is some(:whole)
+      :black_flag => ahead.has_flag_tags
       :flag_tag => @is_in_flag
       else => false
     },
@@ -74,8 +73,8 @@ pub fn Behind.then(self, item: Item, ahead: Ahead) -> Behind {
 }
 
 // Returns what is ahead from one character earlier, where that character is `item`. The caller
-// works out `fills_scope`, since what a closer ends depends on the text before it.
-pub fn Ahead.preceded_by(self, item: Item, fills_scope: Bool) -> Ahead {
+// works out `fills_scope` and `has_flag_tags`, since they depend on more of the text than that.
+pub fn Ahead.preceded_by(self, item: Item, fills_scope: Bool, has_flag_tags: Bool) -> Ahead {
   class = item.class
   is_base = not class.is_hidden and not class.is_mark()
   is_filled_opener = @fills_scope and scopes.is_opener(item.char)
@@ -94,10 +93,6 @@ pub fn Ahead.preceded_by(self, item: Item, fills_scope: Bool) -> Ahead {
     has_embedding_or_isolate: class.is_hidden and (@has_embedding_or_isolate or is_other_opener),
     has_override: class.is_hidden and (@has_override or is_override),
     has_right_to_left: class.is_right_to_left or (@has_right_to_left and class is not :line_break),
-    flag_tags: match class {
-      :flag_end => :empty
-      :flag_tag if @flag_tags is some(rest) => rest.preceded_by(item.char)
-      else => none
-    },
+    has_flag_tags,
   }
 }

@@ -9,7 +9,7 @@ import ../policy { Policy }
 import ../rules
 import ../scopes { Kind }
 import ./report { Entry }
-import ./terms { awaited_after, awaited_by, fills_pair }
+import ./terms { awaited_after, awaited_by, fills_pair, starts_with_flag_tags }
 
 pub spec data Scope { kind: Kind, is_kept: Bool }
 
@@ -37,7 +37,7 @@ pub spec fn ahead_of(classes: Classes, awaited: [Char], chars: [Char]) -> Ahead 
   if chars.size == 0 { return Ahead {} }
   item = first_item(classes, chars)
   ahead_of(classes, awaited_after(awaited, item), chars[1..])
-    .preceded_by(item, fills_pair(classes, awaited, chars))
+    .preceded_by(item, fills_pair(classes, awaited, chars), starts_with_flag_tags(classes, chars))
 }
 
 // What is ahead once `count` characters of a whole text have been read.

@@ -4,13 +4,13 @@
 import ../classes { Classes }
 import ../neighbors { Ahead, Behind, line_break }
 import ../policy { Policy }
-import ./codes
+import ../rules
 import ./context { ahead_is_right, is_behind }
 import ./pass {
   Scope, ahead_of, ahead_of_first, class_of, closer, first_item, ends_before, keeps, open_after,
   output,
 }
-import ./purposes { Side, end_of, is_well_placed }
+import ./purposes { Side, end_of, is_well_placed, place_of }
 import ./terms { Limited, awaited_by, is_flag, is_within_limit }
 import ./twice
 
@@ -33,6 +33,32 @@ spec fn knows_gap(behind: Behind, side: Side) -> Bool {
   (side.has_control or not behind.has_control)
     and side.has_boundary == (behind.tally.count(:word_boundary) > 0)
     and side.cluster_controls == behind.tally.count(:cluster_control)
+}
+
+// The pass has written `whole[..at]`, and keeps `whole[at]` when it sees `ahead`.
+proof fn keeps_in_a_good_place(
+  policy: Policy,
+  classes: Classes,
+  behind: Behind,
+  open: [Scope],
+  ahead: Ahead,
+  whole: [Char],
+  flag: (Int, Int),
+  at: Int,
+) {
+  spec item = first_item(classes, whole[at..])
+  spec place = place_of(classes, whole, at)
+
+  require 0 <= at < whole.size, keeps(policy, behind, open, item, ahead)
+  require behind.last == if at == 0 { line_break } else { first_item(classes, whole[at - 1..]) }
+  require is_behind(behind, place.before), knows_gap(behind, place.before)
+  require knows_flag(policy, classes, behind, whole, at, flag.0, flag.1)
+  require ahead.visible == place.after.visible
+  require if item.class is :direction_mark and behind.tally.has_room(:opener) {
+    place.after.has_control or not rules.has_allowed_opener(ahead, policy)
+  }
+
+  claim is_well_placed(classes, whole, at)
 }
 
 // The pass has written `whole[..from]`, and has `chars` left to read.
@@ -84,9 +110,10 @@ pub proof fn all_are_well_placed(
       due = awaited_by(classes, whole[..at + 1])
       twice.sees_the_same_ahead(policy, classes, next, next_open, rest, due)
       ahead_is_right(classes, due, tail)
+      prove first_item(classes, whole[at..]) == item
+      keeps_in_a_good_place(policy, classes, behind, open, ahead, whole, flag, at)
     } else if policy.emoji and item.class is :black_flag and next.is_in_flag {
-      twice.keeps_a_whole_flag(policy, classes, next, next_open, rest, [])
-      codes.sees_just_the_flags(classes, [], whole, from)
+      twice.keeps_a_whole_flag(policy, classes, next, next_open, rest)
       prove is_flag(classes, whole, from, from + 7)
       started = (from, from + 7)
       all_are_well_placed(policy, classes, next, next_open, rest, whole, from + 1, started, at)

@@ -3,12 +3,13 @@
 import ../classes { Classes }
 import ../neighbors { Behind }
 import ../policy { Policy }
-import ./codes
 import ./context { state_at }
 import ./pass {
   Scope, ahead_at, ahead_of, ahead_of_first, class_of, cleaned, closers_of, first_item, output,
 }
-import ./terms { awaited_by, from_visible, is_allowed_selector, is_flag, is_intact, visible }
+import ./terms {
+  awaited_by, from_visible, is_allowed_selector, is_flag, is_intact, starts_with_flag_tags, visible,
+}
 
 proof fn skips_what_was_written(classes: Classes, written: [Char], rest: [Char]) {
   require rest.size > 0, not class_of(classes, rest[0]).is_hidden
@@ -58,7 +59,7 @@ pub proof fn keeps_selector(policy: Policy, classes: Classes, chars: [Char], at:
 }
 
 // `chars` starts with `count` tags and an end tag.
-proof fn copies_tags(
+pub proof fn copies_tags(
   policy: Policy,
   classes: Classes,
   behind: Behind,
@@ -88,6 +89,6 @@ pub proof fn keeps_flag(policy: Policy, classes: Classes, chars: [Char], start: 
   awaited = awaited_by(classes, chars[..start + 1])
   behind = state.behind.then(first_item(classes, chars[start..]), ahead_of(classes, awaited, tags))
   finds_its_place(policy, classes, chars, start)
-  codes.sees_just_the_flags(classes, awaited, chars, start)
+  prove starts_with_flag_tags(classes, tags)
   copies_tags(policy, classes, behind, state.open, tags, end - start - 2)
 }

@@ -288,6 +288,14 @@ pub spec fn is_flag(classes: Classes, chars: [Char], start: Int, end: Int) -> Bo
     and every at in start + 1..end - 1 { class_of(classes, chars[at]) is :flag_tag }
 }
 
+// Whether `chars` starts with what has to follow such a black flag.
+pub spec fn starts_with_flag_tags(classes: Classes, chars: [Char]) -> Bool {
+  chars.size > 5
+    and is_region_code(chars[..5])
+    and class_of(classes, chars[5]) is :flag_end
+    and every at in 0..5 { class_of(classes, chars[at]) is :flag_tag }
+}
+
 pub spec fn is_region_code(tags: [Char]) -> Bool {
   tags == ['\u{e0067}', '\u{e0062}', '\u{e0065}', '\u{e006e}', '\u{e0067}']  // gbeng
     or tags == ['\u{e0067}', '\u{e0062}', '\u{e0073}', '\u{e0063}', '\u{e0074}']  // gbsct

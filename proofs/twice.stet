@@ -12,7 +12,8 @@ import ./pass {
   Scope, ahead_of, ahead_of_first, closer, closers_of, first_item, ends_before, keeps, open_after,
   output,
 }
-import ./terms { awaited_after }
+import ./sequences
+import ./terms { awaited_after, starts_with_flag_tags }
 
 // The joiner that a non-joiner's purpose may depend on is sure to be kept.
 spec fn keeps_next_joiner(policy: Policy, behind: Behind, first: Ahead, second: Ahead) -> Bool {
@@ -89,20 +90,13 @@ pub proof fn keeps_a_whole_flag(
   behind: Behind,
   open: [Scope],
   chars: [Char],
-  awaited: [Char],
 ) {
-  spec tags = ahead_of(classes, closers_of(open), chars).flag_tags
+  require policy.emoji, behind.is_in_flag, behind.last.class is not :flag_end
+  require starts_with_flag_tags(classes, chars)
 
-  require policy.emoji, behind.is_in_flag, behind.last.class is not :flag_end, tags is not none
-  decreases chars.size
+  claim starts_with_flag_tags(classes, output(policy, classes, behind, open, chars))
 
-  claim ahead_of(classes, awaited, output(policy, classes, behind, open, chars)).flag_tags == tags
-
-  item = first_item(classes, chars)
-  if item.class is :flag_tag {
-    next = behind.then(item, ahead_of_first(classes, open, chars))
-    keeps_a_whole_flag(policy, classes, next, open, chars[1..], awaited)
-  }
+  sequences.copies_tags(policy, classes, behind, open, chars, 5)
 }
 
 proof fn makes_no_new_flag(
@@ -111,18 +105,17 @@ proof fn makes_no_new_flag(
   behind: Behind,
   open: [Scope],
   chars: [Char],
-  awaited: [Char],
 ) {
   require not (policy.emoji and behind.is_in_flag)
   decreases (chars.size, open.size)
-  claim ahead_of(classes, awaited, output(policy, classes, behind, open, chars)).flag_tags is none
+  claim first_item(classes, output(policy, classes, behind, open, chars)).class is not :flag_tag
 
   item = first_item(classes, chars)
   if ends_before(open, item) {
-    makes_no_new_flag(policy, classes, behind, open[..open.size - 1], chars, awaited)
+    makes_no_new_flag(policy, classes, behind, open[..open.size - 1], chars)
   } else if chars.size > 0 {
     next_open = open_after(open, item.char, false)
-    makes_no_new_flag(policy, classes, behind, next_open, chars[1..], awaited)
+    makes_no_new_flag(policy, classes, behind, next_open, chars[1..])
   }
 }
 
@@ -188,9 +181,9 @@ pub proof fn changes_nothing(
       keeps_again(policy, behind, open, item, ahead, second)
       if item.class is :black_flag {
         if policy.emoji and next.is_in_flag {
-          keeps_a_whole_flag(policy, classes, next, next_open, rest, due)
+          keeps_a_whole_flag(policy, classes, next, next_open, rest)
         } else {
-          makes_no_new_flag(policy, classes, next, next_open, rest, due)
+          makes_no_new_flag(policy, classes, next, next_open, rest)
         }
       }
 
