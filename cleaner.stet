@@ -3,6 +3,7 @@
 import ./class { Class, Item }
 import ./classes { Classes }
 import ./decision { Decision, Reason }
+import ./limits
 import ./neighbors { Ahead, Behind, line_break }
 import ./policy { Policy }
 import ./proofs/nesting { closers_for, lasting, paired, role_of }
@@ -10,7 +11,6 @@ import ./proofs/pass
 import ./proofs/report { entries_of }
 import ./proofs/terms { awaited_by, filled_depth, starts_with_flag_tags }
 import ./regions
-import ./rules
 import ./scopes { Kind, Role, Scopes }
 
 pub data Outcome { kept: List<Char>, decisions: List<Decision> }
@@ -184,8 +184,7 @@ inline fn Cleaner.advance_scopes(edit self, next: Item) -> Role {
 fn Cleaner.pop_was_kept(edit self) -> Bool { @kept_openers.remove(@kept_openers.size - 1) }
 
 fn Cleaner.judge(edit self, item: Item, ahead: Ahead, policy: Policy) -> Reason {
-  verdict = rules.judge(item, @behind, ahead, policy)
-  (reason, stands) = @behind.tally.judge(item, verdict, @behind.last, @last_standing)
+  (reason, stands) = limits.judge(item, @behind, ahead, policy, @last_standing)
   if stands { @last_standing = item }
   reason
 }

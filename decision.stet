@@ -28,10 +28,6 @@ pub table Reason  | action: Action | explanation: Str {
   left_open       | :added         | "a direction control was left open"
 }
 
-// What the rules make of a hidden character, before limits.stet has its say. `is_wanted` is whether
-// it would have a purpose that the policy allows if no run had a limit.
-pub data Verdict { reason: Reason, is_wanted: Bool }
-
 pub data Decision {
   // Where the character starts in the text that was passed in, in bytes. For one that was added,
   // it's where it was put.

@@ -2,7 +2,10 @@
 // the others get. Real text needs only a few, and a longer run could carry a message.
 
 import ./class { Item }
-import ./decision { Reason, Verdict }
+import ./decision { Reason }
+import ./neighbors { Ahead, Behind }
+import ./policy { Policy }
+import ./rules
 import ./scopes
 
 // `parts_copies` affects only reasons. It says whether one that's over its limit still counts as
@@ -52,19 +55,23 @@ pub fn Tally.then(self, item: Item) -> Tally {
   Tally { counts }
 }
 
-// Returns a hidden character's final reason, given the rules' verdict, and whether it stands
-// between its neighbors even if it's removed. `last_standing` is the last character that did, or
-// was kept.
-pub fn Tally.judge(
-  self,
+// Returns the reason for any hidden character but a closer, and whether it stands between its
+// neighbors even if it's removed. `last_standing` is the last character that did, or that was kept.
+pub fn judge(
   item: Item,
-  verdict: Verdict,
-  last_kept: Item,
+  behind: Behind,
+  ahead: Ahead,
+  policy: Policy,
   last_standing: Item,
 ) -> (Reason, Bool) {
-  reason = if repeats(item, last_kept) { Reason.repeated } else { verdict.reason }
-  if verdict.is_wanted and limit_on(item) is some(limit) and not @has_room(limit) {
-    would_stay = reason.action is :kept or (limit.parts_copies and not repeats(item, last_standing))
+  repeats_kept = repeats(item, behind.last)
+  repeats_standing = repeats(item, last_standing)
+  if repeats_kept and repeats_standing { return (:repeated, true) }
+
+  verdict = rules.judge(item, behind, ahead, policy)
+  reason = if repeats_kept { Reason.repeated } else { verdict.reason }
+  if verdict.is_wanted and limit_on(item) is some(limit) and not behind.tally.has_room(limit) {
+    would_stay = reason.action is :kept or (limit.parts_copies and not repeats_standing)
     return (if would_stay { :no_purpose } else { reason }, limit.parts_copies)
   }
 

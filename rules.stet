@@ -1,13 +1,17 @@
 // Judges a hidden character by its neighbors. limits.stet then removes repeats and long runs.
 
 import ./class { Class, Item }
-import ./decision { Reason, Verdict }
+import ./decision { Reason }
 import ./neighbors { Ahead, Behind }
 import ./policy { Policy }
 import ./scopes
 
+// What the rules make of a hidden character, before limits.stet has its say. `is_wanted` is whether
+// it would have a purpose that the policy allows if no run had a limit.
+pub data Verdict { reason: Reason, is_wanted: Bool }
+
 // Judges any hidden character but the closer of a direction control.
-pub inline fn judge(item: Item, behind: Behind, ahead: Ahead, policy: Policy) -> Verdict {
+pub fn judge(item: Item, behind: Behind, ahead: Ahead, policy: Policy) -> Verdict {
   reason = judge_context(item, behind, ahead, policy)
 
   // A non-joiner may have lost its purpose only because the joiner after it is over the limit.
@@ -16,7 +20,7 @@ pub inline fn judge(item: Item, behind: Behind, ahead: Ahead, policy: Policy) ->
   Verdict { reason, is_wanted }
 }
 
-inline fn judge_context(item: Item, behind: Behind, ahead: Ahead, policy: Policy) -> Reason {
+fn judge_context(item: Item, behind: Behind, ahead: Ahead, policy: Policy) -> Reason {
   if scopes.is_opener(item.char) { return judge_opener(item.char, behind, ahead, policy) }
   if item.class is :direction_mark { return judge_mark(behind, ahead, policy) }
   if purpose(item.class, behind, ahead, policy) is some(reason) { return reason }

@@ -4,9 +4,9 @@
 import ../class { Class, Item }
 import ../classes { Classes }
 import ../decision { Reason }
+import ../limits
 import ../neighbors { Ahead, Behind, line_break }
 import ../policy { Policy }
-import ../rules
 import ../scopes { Kind }
 import ./report { Entry }
 import ./terms { awaited_after, awaited_by, fills_pair, starts_with_flag_tags }
@@ -72,21 +72,11 @@ pub spec fn ends_before(open: [Scope], next: Item) -> Bool {
         and open.count(scope => scope.kind is :isolate) > 0))
 }
 
-// What the rules and the limits make of any hidden character but a closer.
-spec fn judged(
-  policy: Policy,
-  behind: Behind,
-  standing: Item,
-  item: Item,
-  ahead: Ahead,
-) -> (Reason, Bool) {
-  behind.tally.judge(item, rules.judge(item, behind, ahead, policy), behind.last, standing)
-}
-
 pub spec fn keeps(policy: Policy, behind: Behind, open: [Scope], item: Item, ahead: Ahead) -> Bool {
   if not item.class.is_hidden { return true }
   match scopes.control(item.char) {
-    none | some(:opens(_)) => judged(policy, behind, behind.last, item, ahead).0.action is :kept
+    none | some(:opens(_)) =>
+      limits.judge(item, behind, ahead, policy, behind.last).0.action is :kept
     some(:closes(kind)) => open.size > 0 and open[open.size - 1] == Scope { kind, is_kept: true }
   }
 }
@@ -162,7 +152,7 @@ pub spec fn reason_for(
   }
 
   match scopes.control(item.char) {
-    none | some(:opens(_)) => judged(policy, behind, standing, item, ahead).0
+    none | some(:opens(_)) => limits.judge(item, behind, ahead, policy, standing).0
     some(:closes(kind)) if open.size == 0 or open[open.size - 1].kind != kind => :closes_nothing
     some(:closes(_)) => if open[open.size - 1].is_kept { :ends_direction } else { :opener_removed }
   }
@@ -206,7 +196,7 @@ pub spec fn State.reporting(self, char: Char, reason: Reason) -> State {
 
 spec fn State.stands(self, item: Item, ahead: Ahead, policy: Policy) -> Bool {
   scopes.control(item.char) is not some(:closes(_))
-    and judged(policy, @behind, @last_standing, item, ahead).1
+    and limits.judge(item, @behind, ahead, policy, @last_standing).1
 }
 
 pub spec fn State.reading(self, item: Item, ahead: Ahead, policy: Policy) -> State {
