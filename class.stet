@@ -70,10 +70,11 @@ pub table Class            | is_hidden: Bool | is_letter: Bool | is_right_to_lef
   // A tag that can be part of a region's code, and the tag that ends the code.
   flag_tag                 | true            | false           | false
   flag_end                 | true            | false           | false
-  // LRM, RLM and ALM. Unlike a direction control, a mark leaves nothing open.
+  // LRM, RLM and ALM. Unlike a direction control, these leave nothing open.
   direction_mark           | true            | false           | false
 }
 
+// Whether it's a combining mark. In a name, "mark" by itself never means a direction mark.
 pub fn Class.is_mark(self) -> Bool { self is :accent | :script_mark | :virama | :keycap }
 
 // Whether it's drawn as part of the visible character before it.
@@ -107,8 +108,8 @@ pub fn Class.joins_next(self) -> Bool { self is :dual_joining_letter | :mongolia
 // Whether it would join a cursive letter that came before it.
 pub fn Class.joins_previous(self) -> Bool { @joins_next() or self is :right_joining_letter }
 
-// Whether a pair of direction controls around it has something to act on. A mark counts, since one
-// that was let out of its isolate would act on the rest of the line.
+// Whether a pair of direction controls around it has something to act on. A direction mark counts,
+// since one that was let out of its isolate would act on the rest of the line.
 pub fn Class.fills_scope(self) -> Bool {
   self is :direction_mark or not (@is_hidden or self is :line_break)
 }

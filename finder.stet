@@ -32,26 +32,26 @@ pub fn find(cleaned: [Char], phrases: [Str], policy: Policy, classes: Classes) -
     searching.are_occurrences(text, kept_signs_of_each(policy, classes, phrases), text.size)
   }
 
-  patterns = phrases.map(
+  phrase_tokens = phrases.map(
     phrase => tokens.read(cleaner.run(phrase.char_list(), policy, classes).kept, classes)
   )
-  scan(tokens.read(cleaned, classes), patterns)
+  scan(tokens.read(cleaned, classes), phrase_tokens)
 }
 
-fn scan(text: [Token], patterns: [List<Token>]) -> List<Hit> {
-  claim found_of(result) == winners(signs_of(text), signs_of_each(patterns), text.size)
+fn scan(text: [Token], phrases: [List<Token>]) -> List<Hit> {
+  claim found_of(result) == winners(signs_of(text), signs_of_each(phrases), text.size)
 
-  if patterns.is_empty() { return [] }
-  index = Trie.new(patterns)
+  if phrases.is_empty() { return [] }
+  index = Trie.new(phrases)
   var hits = List<Hit>(), free_from = 0, line = 1, column = 1
   for start in 0..text.size {
     // The hits so far are the matches that start before here.
-    invariant found_of(hits) == winners(signs_of(text), signs_of_each(patterns), start)
+    invariant found_of(hits) == winners(signs_of(text), signs_of_each(phrases), start)
     invariant free_from == (hits.last()?.end else 0)
     invariant (line, column) == line_and_column(signs_of(text), start)
 
-    if start >= free_from and longest_at(text, start, patterns, index) is some(phrase) {
-      free_from = start + patterns[phrase].size
+    if start >= free_from and longest_at(text, start, phrases, index) is some(phrase) {
+      free_from = start + phrases[phrase].size
       hits.push(Hit { phrase, start, end: free_from, line, column })
     }
 
@@ -67,28 +67,28 @@ fn scan(text: [Token], patterns: [List<Token>]) -> List<Hit> {
 }
 
 // Returns the longest phrase that matches at `start`, or the first of them in a tie.
-fn longest_at(text: [Token], start: Size, patterns: [List<Token>], index: Trie) -> Size? {
-  spec phrases = signs_of_each(patterns)
+fn longest_at(text: [Token], start: Size, phrases: [List<Token>], index: Trie) -> Size? {
+  spec wanted = signs_of_each(phrases)
   spec seen = signs_of(text)
 
-  proved require start < text.size, is_trie_of(index, patterns)
-  claim result == winner_at(seen, start, phrases)
+  proved require start < text.size, is_trie_of(index, phrases)
+  claim result == winner_at(seen, start, wanted)
 
   var leader = index.root, best: Size? = none
   for at in start..text.size {
-    invariant leader < patterns.size and leader_of(index, patterns, text[start..at]) == leader
+    invariant leader < phrases.size and leader_of(index, phrases, text[start..at]) == leader
 
     // `best` beats every phrase that ends by here.
-    invariant wins_within(seen, start, phrases, best, at - start)
+    invariant wins_within(seen, start, wanted, best, at - start)
 
-    proof prefixes.meets_all(index, patterns, text, start, at + 1, best)
-    leader = index.next(patterns, leader, at - start, text[at]) else break
-    prove leader_of(index, patterns, text[start..at + 1]) == leader
-    if start + patterns[leader].size == at + 1 and may_match(text, start, at + 1) { best = leader }
+    proof prefixes.meets_all(index, phrases, text, start, at + 1, best)
+    leader = index.next(phrases, leader, at - start, text[at]) else break
+    prove leader_of(index, phrases, text[start..at + 1]) == leader
+    if start + phrases[leader].size == at + 1 and may_match(text, start, at + 1) { best = leader }
   }
 
-  prove wins_within(seen, start, phrases, best, text.size - start)
-  proof searching.has_one_winner(seen, start, phrases, best else 0)
+  prove wins_within(seen, start, wanted, best, text.size - start)
+  proof searching.has_one_winner(seen, start, wanted, best else 0)
   best
 }
 

@@ -6,9 +6,9 @@ import ./invisibles { Classes, Policy, annotate, clean, replace, search, shorten
 import ./neighbors { Behind }
 import ./proofs/cuts { best_cut, cut_to, is_fitting_cut }
 import ./proofs/decisions
-import ./proofs/joiners
+import ./proofs/keeping
 import ./proofs/leftovers
-import ./proofs/marks
+import ./proofs/direction_marks
 import ./proofs/occurrences { found_by, kept_signs, kept_signs_of_each, occurs_at, splits_flag }
 import ./proofs/pairs
 import ./proofs/pass { class_of }
@@ -16,7 +16,7 @@ import ./proofs/purposes { is_kept_up_to_limit, is_well_placed, place_of }
 import ./proofs/reasons
 import ./proofs/removal
 import ./proofs/report {
-  Entry, edited, encoded, entries_of, hidden_places, judged_places, marks_from,
+  Entry, edited, encoded, entries_of, hidden_places, judged_places, direction_marks_from,
 }
 import ./proofs/runs
 import ./proofs/safety
@@ -26,7 +26,7 @@ import ./proofs/shortening
 import ./proofs/terms {
   Limited, has_content_first, has_no_override, is_allowed_joiner, is_allowed_selector, is_balanced,
   is_control, is_emoji_part, is_flag, is_in_gap, is_intact, is_letter, is_mark, is_plain,
-  is_region_code, is_trailing, is_within_limit, looks_plain, shapes_its_neighbors, visible,
+  is_region_code, extends_previous, is_within_limit, looks_plain, shapes_its_neighbors, visible,
 }
 import ./proofs/twice
 
@@ -60,7 +60,7 @@ pub proof fn an_allowed_joiner_is_kept(text: Str, policy: Policy, classes: Class
 
   claim is_kept_up_to_limit(classes, chars, at, clean(text, policy, classes).text.char_list())
 
-  joiners.survives(policy, classes, Behind {}, [], chars, 0, at)
+  keeping.keeps_up_to_limit(policy, classes, Behind {}, [], chars, 0, at)
 }
 
 // The same goes for word boundaries, soft hyphens, script controls, direction marks and openers.
@@ -72,12 +72,12 @@ pub proof fn what_has_a_purpose_is_kept(text: Str, policy: Policy, classes: Clas
 
   claim is_kept_up_to_limit(classes, chars, at, clean(text, policy, classes).text.char_list())
 
-  joiners.survives(policy, classes, Behind {}, [], chars, 0, at)
+  keeping.keeps_up_to_limit(policy, classes, Behind {}, [], chars, 0, at)
 }
 
 // The law above lets a direction mark go after any four others. But those before a direction
 // control that's kept or added don't count.
-pub proof fn marks_are_counted_anew_after_a_control(
+pub proof fn direction_marks_are_counted_anew_after_a_control(
   text: Str,
   policy: Policy,
   classes: Classes,
@@ -88,18 +88,18 @@ pub proof fn marks_are_counted_anew_after_a_control(
   spec cleaned = clean(text, policy, classes)
   spec control = entries_of(cleaned.decisions)[decision]
 
-  require at < chars.size, place_of(classes, chars, at).is_allowed_mark(policy)
+  require at < chars.size, place_of(classes, chars, at).is_allowed_direction_mark(policy)
   require decision < cleaned.decisions.size, control.offset < encoded(chars[..at]).size
   require is_control(control.char), control.reason.action is not :removed
-  require marks_from(classes, chars[..at], control.offset) < 4
+  require direction_marks_from(classes, chars[..at], control.offset) < 4
 
   claim is_in_gap(classes, cleaned.text.char_list(), visible(classes, chars[..at]).size, chars[at])
 
-  marks.stays_after(policy, classes, chars, control, at)
+  direction_marks.stays_after(policy, classes, chars, control, at)
 }
 
 // The same from the text alone, for an opener that's sure to be kept.
-pub proof fn a_mark_stays_after_an_allowed_opener(
+pub proof fn a_direction_mark_stays_after_an_allowed_opener(
   text: Str,
   policy: Policy,
   classes: Classes,
@@ -110,9 +110,10 @@ pub proof fn a_mark_stays_after_an_allowed_opener(
   spec cleaned = clean(text, policy, classes)
   spec opener = place_of(classes, chars, opener_at)
 
-  require opener_at < at < chars.size, place_of(classes, chars, at).is_allowed_mark(policy)
+  require opener_at < at < chars.size,
+    place_of(classes, chars, at).is_allowed_direction_mark(policy)
   require opener.is_opener(), opener.has_purpose(policy), not opener.may_be_over_limit()
-  require marks_from(classes, chars[..at], encoded(chars[..opener_at]).size) < 4
+  require direction_marks_from(classes, chars[..at], encoded(chars[..opener_at]).size) < 4
 
   claim is_in_gap(classes, cleaned.text.char_list(), visible(classes, chars[..at]).size, chars[at])
 
@@ -124,7 +125,7 @@ pub proof fn a_mark_stays_after_an_allowed_opener(
 
   reasons.explains(policy, classes, chars, opener_at)
   decisions.offsets_rise(chars, opener_at, at)
-  marks.stays_after(policy, classes, chars, control, at)
+  direction_marks.stays_after(policy, classes, chars, control, at)
 }
 
 pub proof fn a_character_keeps_its_selector(text: Str, policy: Policy, classes: Classes, at: Size) {
@@ -395,7 +396,7 @@ pub proof fn nothing_hides_a_phrase_without_emoji(
 
   require index < phrases.size, start < end <= seen.size, seen[start..end] == wanted
   require every c in wanted { not is_emoji_part(class_of(classes, c)) }
-  require end == seen.size or not is_trailing(class_of(classes, seen[end]))
+  require end == seen.size or not extends_previous(class_of(classes, seen[end]))
   require not splits_flag(classes, seen, start), not splits_flag(classes, seen, end)
 
   claim any found in found_by(classes, text.char_list(), search(text, phrases, policy, classes)) {
@@ -506,7 +507,7 @@ pub proof fn a_cut_breaks_no_mark_flag_or_line_end(
 
   require limit >= 0, 0 < count < seen.size
 
-  claim not is_trailing(class_of(classes, seen[count]))
+  claim not extends_previous(class_of(classes, seen[count]))
   claim class_of(classes, seen[count - 1]) is not :virama
   claim not (seen[count - 1] == '\r' and seen[count] == '\n')
   claim not splits_flag(classes, seen, count)

@@ -6,7 +6,7 @@ import ./finder { Hit }
 import ./neighbors { line_break }
 import ./proofs/occurrences { are_in_order, with_replaced }
 import ./proofs/searching { found_of }
-import ./proofs/splicing { controls_are_hidden, cuts_alike }
+import ./proofs/splicing { controls_are_hidden, slices_alike }
 import ./proofs/terms { visible }
 import ./scopes { Scopes }
 import ./spans { Span }
@@ -33,7 +33,7 @@ pub fn splice(cleaned: [Char], hits: [Hit], replacement: [Char], classes: Classe
 
     Span { start, end } = hit.span(places)
     prove passed <= hit.start
-    proof cuts_alike(classes, cleaned, copied, start)
+    proof slices_alike(classes, cleaned, copied, start)
     spliced.extend(cleaned[copied..start])
     prove visible(classes, spliced) == with_replaced(seen[..hit.start], all[..at], shown)
     spliced.extend(inserted)
@@ -44,7 +44,7 @@ pub fn splice(cleaned: [Char], hits: [Hit], replacement: [Char], classes: Classe
     spec passed = hit.end
   }
 
-  proof cuts_alike(classes, cleaned, copied, cleaned.size)
+  proof slices_alike(classes, cleaned, copied, cleaned.size)
   spliced.extend(cleaned[copied..])
   spliced
 }

@@ -22,7 +22,7 @@ pub fn judge(item: Item, behind: Behind, ahead: Ahead, policy: Policy) -> Verdic
 
 fn judge_context(item: Item, behind: Behind, ahead: Ahead, policy: Policy) -> Reason {
   if scopes.is_opener(item.char) { return judge_opener(item.char, behind, ahead, policy) }
-  if item.class is :direction_mark { return judge_mark(behind, ahead, policy) }
+  if item.class is :direction_mark { return judge_direction_mark(behind, ahead, policy) }
   if purpose(item.class, behind, ahead, policy) is some(reason) { return reason }
   if purpose(item.class, behind, ahead, Policy.lenient()) is none {
     :no_purpose
@@ -37,9 +37,9 @@ fn judge_opener(opener: Char, behind: Behind, ahead: Ahead, policy: Policy) -> R
   judge_line(behind, ahead, policy)
 }
 
-// Letters have a direction of their own, so a mark inside a word can only split it. One beside a
-// direction control is at the edge of that control's text, where it can matter.
-fn judge_mark(behind: Behind, ahead: Ahead, policy: Policy) -> Reason {
+// Letters have a direction of their own, so a direction mark inside a word can only split it. One
+// beside a direction control is at the edge of that control's text, where it can matter.
+fn judge_direction_mark(behind: Behind, ahead: Ahead, policy: Policy) -> Reason {
   has_opener = has_allowed_opener(ahead, policy) and behind.tally.has_room(:opener)
   if is_in_word(behind, ahead) and not (behind.has_control or has_opener) { return :no_purpose }
   judge_line(behind, ahead, policy)

@@ -13,71 +13,71 @@ pub data Edge { leader: Size, size: Size, token: Token }
 // `root` leads the empty prefix. `forks` has the new leader for each edge that leaves the old one.
 pub data Trie { root: Size, forks: Map<Edge, Size> }
 
-pub fn Trie.new(patterns: [List<Token>]) -> Trie {
-  require patterns.size > 0
-  claim is_trie_of(result, patterns)
+pub fn Trie.new(phrases: [List<Token>]) -> Trie {
+  require phrases.size > 0
+  claim is_trie_of(result, phrases)
 
-  order = shortest_first(patterns)
+  order = shortest_first(phrases)
   var trie = Trie { root: order[0], forks: Map() }
   for at, phrase in order {
     // No leader comes later in the order than the phrase that was added last.
-    invariant every _, leader in trie.forks { at > 0 and leads(patterns, leader, order[at - 1]) }
-    invariant every added in order[..at] { is_reached(trie, patterns, added) }
+    invariant every _, leader in trie.forks { at > 0 and leads(phrases, leader, order[at - 1]) }
+    invariant every added in order[..at] { is_reached(trie, phrases, added) }
 
-    trie.add(patterns, phrase)
+    trie.add(phrases, phrase)
   }
 
   trie
 }
 
-fn shortest_first(patterns: [List<Token>]) -> List<Size> {
-  claim result.size == patterns.size
-  claim every phrase in result { phrase < patterns.size }
-  claim every phrase in 0..patterns.size { result.has(phrase) }
+fn shortest_first(phrases: [List<Token>]) -> List<Size> {
+  claim result.size == phrases.size
+  claim every phrase in result { phrase < phrases.size }
+  claim every phrase in 0..phrases.size { result.has(phrase) }
   claim every later in 0..result.size {
-    every earlier in 0..=later { leads(patterns, result[earlier], result[later]) }
+    every earlier in 0..=later { leads(phrases, result[earlier], result[later]) }
   }
 
-  var phrases = List.filled_by(patterns.size, phrase => Size(phrase))
-  phrases.sort_by_int(phrase => patterns[phrase].size)  // Ties keep their order.
-  phrases
+  var order = List.filled_by(phrases.size, phrase => Size(phrase))
+  order.sort_by_int(phrase => phrases[phrase].size)  // Ties keep their order.
+  order
 }
 
 // The phrase only becomes the leader of the prefixes that had none, so it has to come in its turn.
-fn Trie.add(edit self, patterns: [List<Token>], phrase: Size) {
-  proved require are_forks_of(self, patterns), leads(patterns, @root, phrase)
-  proved require every _, leader in @forks { leads(patterns, leader, phrase) }
+fn Trie.add(edit self, phrases: [List<Token>], phrase: Size) {
+  proved require are_forks_of(self, phrases), leads(phrases, @root, phrase)
+  proved require every _, leader in @forks { leads(phrases, leader, phrase) }
 
-  claim @root == old @root and are_forks_of(self, patterns)
-  claim every _, leader in @forks { leads(patterns, leader, phrase) }
-  claim is_reached(self, patterns, phrase)
-  claim every other in 0..patterns.size {
-    if is_reached(old self, patterns, other) { is_reached(self, patterns, other) }
+  claim @root == old @root and are_forks_of(self, phrases)
+  claim every _, leader in @forks { leads(phrases, leader, phrase) }
+  claim is_reached(self, phrases, phrase)
+  claim every other in 0..phrases.size {
+    if is_reached(old self, phrases, other) { is_reached(self, phrases, other) }
   } by {
-    prefixes.keeps_leader(old self, self, patterns, patterns[other])
+    prefixes.keeps_leader(old self, self, phrases, phrases[other])
   }
 
   var leader = @root
-  for size, token in patterns[phrase] {
-    invariant prefixes.extends(self, old self) and are_forks_of(self, patterns)
-    invariant every _, other in @forks { leads(patterns, other, phrase) }
-    invariant leads(patterns, leader, phrase)
-    invariant leader_of(self, patterns, patterns[phrase][..size]) == leader
+  for size, token in phrases[phrase] {
+    invariant prefixes.extends(self, old self) and are_forks_of(self, phrases)
+    invariant every _, other in @forks { leads(phrases, other, phrase) }
+    invariant leads(phrases, leader, phrase)
+    invariant leader_of(self, phrases, phrases[phrase][..size]) == leader
 
     spec before = self
-    proof prefixes.starts_its_leader(self, patterns, patterns[phrase][..size])
-    if patterns[leader].get(size) != token {
+    proof prefixes.starts_its_leader(self, phrases, phrases[phrase][..size])
+    if phrases[leader].get(size) != token {
       leader = @forks.get_or_insert(Edge { leader, size, token }, phrase)
     }
 
-    proof prefixes.keeps_leader(before, self, patterns, patterns[phrase][..size])
+    proof prefixes.keeps_leader(before, self, phrases, phrases[phrase][..size])
   }
 }
 
 // Returns a prefix's leader once `token` is added to it, or none if no phrase goes on that way.
-pub fn Trie.next(self, patterns: [List<Token>], leader: Size, size: Size, token: Token) -> Size? {
-  require leader < patterns.size
+pub fn Trie.next(self, phrases: [List<Token>], leader: Size, size: Size, token: Token) -> Size? {
+  require leader < phrases.size
 
-  if patterns[leader].get(size) == token { return leader }
+  if phrases[leader].get(size) == token { return leader }
   @forks.get(Edge { leader, size, token })
 }

@@ -25,7 +25,7 @@ fn main() {
   show("A file name in disguise", "photo\u{202e}gnp.exe")
   show("Persian, with a doubled non-joiner", "می\u{200c}\u{200c}خواهم")
   show("A joined emoji", "👩\u{200d}🚀")
-  show("A name whose direction control was cut off", "From \u{2067}דנה")
+  show("A name whose direction control was left open", "From \u{2067}דנה")
 
   // A blank Braille cell isn't hidden by Unicode's standards, but it can pass for nothing.
   var classes = Classes.standard()

@@ -6,7 +6,7 @@ import ../classes { Classes }
 import ./occurrences { signs }
 import ./pass { class_of }
 import ./report { encoded }
-import ./terms { awaited_by, is_trailing, visible }
+import ./terms { awaited_by, extends_previous, visible }
 
 pub spec fn is_attached(class: Class) -> Bool {
   class is :emoji_selector | :variant_selector | :ideograph_selector | :mongolian_selector
@@ -24,7 +24,8 @@ pub spec fn is_cut(classes: Classes, cleaned: [Char], at: Int) -> Bool {
   last = signs(classes, cleaned).get(count - 1) else return false
   if last.class is :virama { return false }
   next = signs(classes, cleaned).get(count) else return true
-  not (next.is_joined or is_trailing(next.class)) and not (last.char == '\r' and next.char == '\n')
+  not (next.is_joined or extends_previous(next.class))
+    and not (last.char == '\r' and next.char == '\n')
 }
 
 // The start of a text, with the closers that are due there, innermost first.

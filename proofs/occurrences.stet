@@ -8,7 +8,7 @@ import ../policy { Policy }
 import ./pass { class_of }
 import ./purposes { end_of }
 import ./report { encoded }
-import ./terms { is_emoji_part, is_trailing, visible }
+import ./terms { is_emoji_part, extends_previous, visible }
 
 // A visible character, whether it's joined to the one before it, and the tags after it. A joiner
 // joins two emoji, and the two letters of a country's flag need none.
@@ -73,7 +73,7 @@ pub spec fn occurs_at(text: [Sign], start: Int, phrase: [Sign]) -> Bool {
   0 <= start < end <= text.size
     and text[start..end] == phrase
     and not phrase[0].is_joined
-    and (end == text.size or not (text[end].is_joined or is_trailing(text[end].class)))
+    and (end == text.size or not (text[end].is_joined or extends_previous(text[end].class)))
 }
 
 // Whether a phrase is the longest of those that occur at `start`, and the first of that length.

@@ -157,7 +157,7 @@ pub spec fn Place.goes_by_neighbors(self) -> Bool {
   }
 }
 
-pub spec fn Place.is_allowed_mark(self, policy: Policy) -> Bool {
+pub spec fn Place.is_allowed_direction_mark(self, policy: Policy) -> Bool {
   @class is :direction_mark and @goes_by_neighbors() and @has_purpose(policy)
 }
 

@@ -32,7 +32,7 @@ pub spec fn hidden_places(classes: Classes, chars: [Char]) -> [(Int, Char)] {
 }
 
 // How many direction marks there are from the byte `offset` on.
-pub spec fn marks_from(classes: Classes, chars: [Char], offset: Int) -> Int {
+pub spec fn direction_marks_from(classes: Classes, chars: [Char], offset: Int) -> Int {
   hidden_places(classes, chars)
     .count(((at, c)) => at >= offset and class_of(classes, c) is :direction_mark)
 }
@@ -63,7 +63,7 @@ pub spec fn edited(text: [u8], entries: [Entry], removal: Removal) -> [u8] {
     + text[last.end()..]
 }
 
-// Whether the entries are in order, don't overlap, and never cut a character of the text in two.
+// Whether the entries are in order, don't overlap, and never split a character of the text.
 pub spec fn are_in_place(text: [u8], entries: [Entry]) -> Bool {
   (every entry in entries { is_edge(text, entry.offset) and is_edge(text, entry.end()) })
     and every at in 1..entries.size { entries[at - 1].end() <= entries[at].offset }

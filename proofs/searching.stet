@@ -24,8 +24,8 @@ pub spec fn signs_of(read: [Token]) -> [Sign] {
   })
 }
 
-pub spec fn signs_of_each(patterns: [List<Token>]) -> [[Sign]] {
-  patterns.map(pattern => signs_of(pattern))
+pub spec fn signs_of_each(phrases: [List<Token>]) -> [[Sign]] {
+  phrases.map(phrase => signs_of(phrase))
 }
 
 pub spec fn found_of(hits: [Hit]) -> [Found] {

@@ -14,7 +14,7 @@ import ./pass {
 import ./report { encoded }
 import ./safety
 import ./spanning { are_exact, are_spans_of }
-import ./terms { is_trailing, awaited_after, awaited_by, filled_depth, is_balanced, visible }
+import ./terms { extends_previous, awaited_after, awaited_by, filled_depth, is_balanced, visible }
 
 spec fn are_closers(chars: [Char]) -> Bool {
   every c in chars { c is '\u{202c}' | '\u{2069}' }
@@ -155,7 +155,8 @@ spec fn allows_cut_after(classes: Classes, cleaned: [Char], at: Int) -> Bool {
   last = signs(classes, cleaned).get(at) else return false
   if last.class is :virama { return false }
   next = signs(classes, cleaned).get(at + 1) else return true
-  not (next.is_joined or is_trailing(next.class)) and not (last.char == '\r' and next.char == '\n')
+  not (next.is_joined or extends_previous(next.class))
+    and not (last.char == '\r' and next.char == '\n')
 }
 
 // If the best cut isn't after a later span, it's at the end of this one or before its start.

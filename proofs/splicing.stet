@@ -1,11 +1,11 @@
-// Why cutting a text at a hit cuts its visible characters in the same place.
+// Why slicing a text at a hit slices its visible characters in the same place.
 
 import ../classes { Classes }
 import ../scopes
 import ./pass { class_of }
 import ./terms { visible }
 
-pub proof fn cuts_alike(classes: Classes, chars: [Char], from: Int, to: Int) {
+pub proof fn slices_alike(classes: Classes, chars: [Char], from: Int, to: Int) {
   spec start = visible(classes, chars[..from]).size
   spec end = visible(classes, chars[..to]).size
 

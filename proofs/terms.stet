@@ -167,8 +167,9 @@ pub spec fn is_right_to_left(class: Class) -> Bool {
 
 pub spec fn is_mark(class: Class) -> Bool { class is :accent | :script_mark | :virama | :keycap }
 
-// Whether it's drawn as one with the character before it.
-pub spec fn is_trailing(class: Class) -> Bool {
+// Whether it's a combining mark, a skin tone or a trailing character, each of which is drawn as one
+// with the character before it.
+pub spec fn extends_previous(class: Class) -> Bool {
   is_mark(class)
     or class is :skin_tone | :trailing_letter | :trailing_unspaced_letter | :trailing_cluster_part
 }

@@ -25,7 +25,7 @@ spec fn keeps_next_joiner(policy: Policy, behind: Behind, first: Ahead, second: 
     or not behind.tally.has_room(:joiner)
 }
 
-// So is the opener that a mark's purpose may depend on.
+// So is the opener that a direction mark's purpose may depend on.
 spec fn keeps_direction(policy: Policy, behind: Behind, first: Ahead, second: Ahead) -> Bool {
   if not (allows_direction(policy, behind, first) and behind.tally.has_room(:opener)) {
     return true

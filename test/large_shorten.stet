@@ -19,7 +19,11 @@ fn main() {
   check("one joined emoji", "a{"👩\u{200d}".repeat(200_000)}", "a")
   check("one conjunct", "a{"क\u{94d}".repeat(200_000)}", "a")
   check("one run of flags", "a{"🇪🇸".repeat(200_000)}", "a{"🇪🇸".repeat(124_999)}")
-  check("marks that lose their purpose", "{"!\u{200f}".repeat(300_000)}א", "!".repeat(250_000))
+  check(
+    "direction marks that lose their purpose",
+    "{"!\u{200f}".repeat(300_000)}א",
+    "!".repeat(250_000),
+  )
   check(
     "a deep nest",
     "א{"\u{2067}a".repeat(200_000)}",

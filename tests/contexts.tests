@@ -79,12 +79,12 @@ test "a joined emoji keeps its selectors" {
   expect cleaned(text) == text
 }
 
-test "a message in selectors is cut down to one selector" {
+test "a message in selectors is reduced to one selector" {
   expect cleaned("❤<VS16><VS15><VS1><VS17><VS16>") == "❤<VS16>"
   expect cleaned("葛<VS17>\u{e0101}<VS1>\u{e0102}") == "葛<VS17>"
 }
 
-test "a message in word boundaries is cut down to one boundary" {
+test "a message in word boundaries is reduced to one boundary" {
   message = "<ZWSP><WJ>".repeat(100)
   expect cleaned("ก{message}ข 🇺🇸{message}🇬🇧") == "ก<ZWSP>ข 🇺🇸<ZWSP>🇬🇧"
 }
@@ -100,7 +100,7 @@ test "a Mongolian selector goes if a kept joiner parts it from its letter" {
   expect reasons("\u{182d}<ZWJ>\u{180b}", policy) == [:shapes_letter, :no_purpose]
 }
 
-test "a message in cluster controls is cut down to as many as two notes can need" {
+test "a message in cluster controls is reduced to as many as two notes can need" {
   // A beam, a tie, a slur and a phrase all end, and then begin again.
   needed = "\u{1d174}\u{1d176}\u{1d178}\u{1d17a}\u{1d179}\u{1d177}\u{1d175}\u{1d173}"
   expect cleaned("\u{1d160}{needed.repeat(100)}\u{1d160}") == "\u{1d160}{needed}\u{1d160}"

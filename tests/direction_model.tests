@@ -12,7 +12,7 @@ const rle = '\u{202b}'
 const rli = '\u{2067}'
 const rlo = '\u{202e}'
 
-fn is_mark(c: Char) -> Bool { c is '\u{200e}' | '\u{200f}' }
+fn is_direction_mark(c: Char) -> Bool { c is '\u{200e}' | '\u{200f}' }
 
 fn is_visible(c: Char) -> Bool { c is 'א' | '!' }
 
@@ -37,7 +37,8 @@ fn scope_ends(line: [Char]) -> Map<Int, Int> {
 fn model(line: [Char]) -> Text {
   var wanted = scope_ends(line)
   wanted.retain(
-    (start, end) => line[start] != rlo and line[start..end].any(c => is_visible(c) or is_mark(c))
+    (start, end) => line[start] != rlo
+      and line[start..end].any(c => is_visible(c) or is_direction_mark(c))
   )
 
   var kept = List<Char>(), due = List<(Int, Char)>()
@@ -51,12 +52,12 @@ fn model(line: [Char]) -> Text {
     if wanted.get(at) is some(end) and gap.count(other => other == rle or other == rli) < 4 {
       kept.push(c)
       due.push((end, if c == rli { pdi } else { pdf }))
-    } else if is_mark(c) {
-      marks = gap.size - 1 - (gap.find_last_where(other => not is_mark(other)) else 0)
+    } else if is_direction_mark(c) {
+      marks = gap.size - 1 - (gap.find_last_where(other => not is_direction_mark(other)) else 0)
       next = at + (line[at..].find_where(is_visible) else (line.size - at))
       splits_word = gap[0] == 'א'
         and line.get(next) == 'א'
-        and gap[1..].all(is_mark)
+        and gap[1..].all(is_direction_mark)
         and not wanted.any((start, _) => at < start < next)
 
       if marks < 4 and kept.last() != c and not splits_word { kept.push(c) }

@@ -4,27 +4,27 @@ import ./helpers { cleaned, reasons, spell }
 
 const all_lines = Policy { direction: :all_lines }
 
-test "a mark stays in a line that has right-to-left text" {
+test "a direction mark stays in a line that has right-to-left text" {
   text = each("C++<LRM> א", "א C++<LRM>", "<RLM>(א)", "٨<RLM>/١", "א!<RLM><LRM>1")
   expect cleaned(text) == text
   expect reasons(text).all(reason => reason == :sets_direction)
   expect reasons(text, Policy.strict()).all(reason => reason == :not_allowed)
 }
 
-test "a mark in any other line stays only if the policy asks" {
+test "a direction mark in any other line stays only if the policy asks" {
   text = each("<LRM>555 0100", "א\n1<RLM>", "1<RLM>\rא")
   expect reasons(text) == [:left_to_right]
   expect cleaned(text, all_lines) == text
 }
 
-test "so a date that's alone in its line loses its marks by default" {
+test "so a date that's alone in its line loses its direction marks by default" {
   date = "8<RLM>/1<RLM>/2027"
   expect cleaned(date) == "8/1/2027"
   expect reasons(date) == [:left_to_right, :left_to_right]
   expect cleaned(date, all_lines) == date
 }
 
-test "a mark inside a word is removed" {
+test "a direction mark inside a word is removed" {
   expect cleaned("א<RLM>ב pass<LRM>word", all_lines) == "אב password"
   expect cleaned("می<ZWNJ><RLM>خواهم") == "می<ZWNJ>خواهم"
   expect reasons("א!<RLM><RLM>") == [:sets_direction, :repeated]
@@ -34,18 +34,18 @@ test "a direction mark doesn't part a letter from its point or accent" {
   expect cleaned("ש<RLM>\u{5b8}ל cafe<LRM>\u{301}") == "ש\u{5b8}ל cafe\u{301}"
 }
 
-test "a mark between letters stays if it keeps a word apart from a control's text" {
+test "a direction mark between letters stays if it keeps a word apart from a control's text" {
   text = each("א<LRM><RLE>ב<PDF><LRM>", "א a<RLM><LRI>b<PDI>c", "<LRE>a<PDF><LRM><RLM>b א")
   expect cleaned(text) == text
 }
 
-test "a mark inside a word goes if the control beside it does" {
+test "a direction mark inside a word goes if the control beside it does" {
   text = each("א<LRM><RLO>ב<PDF>", "א<RLO><LRM>ב<PDF>")
   expect cleaned(text) == "אב"
   expect cleaned(text, Policy { overrides: true }) == text
 }
 
-test "a mark at the end of a line stays inside its isolate" {
+test "a direction mark at the end of a line stays inside its isolate" {
   expect cleaned("א!?<RLI><RLM><PDI>") == "א!?<RLI><RLM><PDI>"
 }
 

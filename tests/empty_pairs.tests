@@ -19,7 +19,7 @@ test "an empty pair serves no purpose under any policy, in any line" (policy: Po
   }
 }
 
-test "an empty pair doesn't shelter a mark inside a word" {
+test "an empty pair doesn't shelter a direction mark inside a word" {
   text = "א pass<LRM><LRI><PDI>word"
   expect cleaned(text) == "א password"
   expect invisibles.annotate(spell(text)).text == "א pass[LRM][LRI][PDI]word"
@@ -39,7 +39,7 @@ test "an empty pair takes nothing else with it" {
   expect cleaned("א!<RLI><PDI><RLM>") == "א!<RLM>"
 }
 
-test "a mark fills a pair at any depth" {
+test "a direction mark fills a pair at any depth" {
   text = "א!<RLE><LRI><RLM><PDI><PDF>?"
   expect cleaned(text) == text
 }

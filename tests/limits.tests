@@ -31,7 +31,7 @@ test "four direction marks stay" {
   expect reasons(text) == times(4, :sets_direction) + times(896, :no_purpose)
 }
 
-test "the count of marks starts again only after a control that stays" {
+test "the count of direction marks starts again only after a control that stays" {
   four = "<LRM><RLM><LRM><RLM>"
   six = "{four}<LRM><RLM>"
   expect cleaned("א {six}<RLI>{six}<RLE>{six}<PDI>{six}")
@@ -48,7 +48,7 @@ test "four openers stay, each with its closer" {
   expect reasons(text) == times(4, :sets_direction) + times(96, :no_purpose) + times(4, :left_open)
 }
 
-test "openers count whether or not they nest, and a cut one takes its own closer" {
+test "openers count whether or not they nest, and an extra one takes its own closer" {
   pair = "<RLI><LRM><PDI>"
   expect cleaned("א{pair.repeat(5)}") == "א{pair.repeat(4)}<LRM>"
   expect reasons("א{pair.repeat(5)}")[12..] == [:no_purpose, :sets_direction, :opener_removed]
@@ -82,7 +82,7 @@ test "those three are counted by class, and a doubled one is still a repeat" {
   expect reasons("{before}{char}{char}{after}", Policy.lenient())[1] == :repeated
 }
 
-test "a joiner that a cut leaves doubled goes too, as it would in a second cleaning" {
+test "a joiner that a limit leaves doubled goes too, as it would in a second cleaning" {
   expect cleaned("a<SHY><ZWJ><SHY><ZWJ>b", Policy.lenient()) == "a<SHY><ZWJ>b"
 }
 
@@ -128,7 +128,7 @@ test "a non-joiner that lost its joiner gets its own reason, until it's over the
     == [:no_purpose, :not_allowed, :no_purpose]
 }
 
-test "the labeled version shows all that is cut" {
+test "the labeled version shows all that is over a limit" {
   expect invisibles.annotate(spell("{"<RLE>".repeat(5)}א{"<PDF>".repeat(5)}")).text
     == spell("{"<RLE>".repeat(4)}[RLE]א[PDF]{"<PDF>".repeat(4)}")
 }

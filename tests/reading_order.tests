@@ -93,7 +93,7 @@ fn reading_order(line: Str, base: Int) -> List<Bool> {
 
 // README.md names three kinds of thing that are removed even though they can reorder a line. One is
 // a direction mark inside a word, with no control beside it.
-fn has_mark_in_word(chars: [Char]) -> Bool {
+fn has_direction_mark_in_word(chars: [Char]) -> Bool {
   first = chars.find_where(is_letter) else return false
   last = chars.find_last_where(is_letter) else return false
   chars[first..last].split_where(is_letter)
@@ -112,7 +112,8 @@ fn without_empty_pairs(line: Str) -> Text {
 
 fn Pair.empty(self) -> Text { "{@opener}{@closer}" }
 
-// The third is the end of a run of more than four openers, or more than four alternating marks.
+// The third is the end of a run of more than four openers, or more than four alternating direction
+// marks.
 fn has_long_run(chars: [Char]) -> Bool {
   chars.split_where(is_visible)
       .any(gap => gap.count(c => Pair.all.any(pair => pair.opener == c)) > 4)
@@ -122,7 +123,10 @@ fn has_long_run(chars: [Char]) -> Bool {
 // A line that has an empty isolate has to read as it would without its empty pairs.
 fn is_reordered(line: Str) -> Bool {
   filled = without_empty_pairs(line)
-  if has_mark_in_word(filled.char_list()) or has_long_run(filled.char_list()) { return false }
+  if has_direction_mark_in_word(filled.char_list()) or has_long_run(filled.char_list()) {
+    return false
+  }
+
   expected = if filled.count("\u{2069}") < line.count("\u{2069}") { filled[..] } else { line }
   cleaned = invisibles.clean(line, Policy.lenient()).text
   [0, 1].any(base => reading_order(cleaned, base) != reading_order(expected, base))

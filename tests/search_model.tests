@@ -48,7 +48,7 @@ fn Model.see(self, text: Str) -> List<Seen> {
 fn splits_flag(text: [Seen], at: Size) -> Bool { text.get(at)?.ends_pair else false }
 
 // Whether it's drawn as part of the character before it.
-fn Model.trails(self, c: Char) -> Bool {
+fn Model.extends_previous(self, c: Char) -> Bool {
   class = @classes.of(c)
   class is :accent | :script_mark | :virama | :keycap | :skin_tone
     or class.name.starts_with("trailing")
@@ -65,7 +65,7 @@ fn Model.matches_at(self, text: [Seen], at: Size, phrase: [Seen]) -> Bool {
   }
 
   next = text.get(at + phrase.size) else return true
-  not @trails(next.char)
+  not @extends_previous(next.char)
 }
 
 fn Model.line_and_column(self, text: [Seen], at: Size) -> (Size, Size) {
@@ -216,7 +216,7 @@ fn Model.cuts(self, cleaned: Str) -> List<Text> {
     if @classes.of(last.char) is :virama { continue }
     if seen.get(at + 1) is some(next) {
       if (last.char, next.char) == ('\r', '\n') { continue }
-      if @trails(next.char) { continue }
+      if @extends_previous(next.char) { continue }
     }
 
     cuts.push(@balance(cleaned[..last.end]))

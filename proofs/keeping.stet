@@ -1,4 +1,5 @@
-// Why a joiner, or another character that goes by its neighbors, is kept in an allowed context.
+// Why a hidden character that goes by its neighbors is kept, up to its limit, where they give it a
+// purpose that the policy allows.
 
 import ../classes { Classes }
 import ../limits { limit_on }
@@ -44,9 +45,9 @@ pub proof fn is_kept_unless_surplus(
   ahead_is_right(classes, awaited_by(classes, chars[..at + 1]), chars[at + 1..])
 }
 
-// The pass has read as far as `from`. It writes the joiner at `at`, has just written it, or has
+// The pass has read as far as `from`. It writes the character at `at`, has just written it, or has
 // reached the limit by then.
-pub proof fn survives(
+pub proof fn keeps_up_to_limit(
   policy: Policy,
   classes: Classes,
   behind: Behind,
@@ -79,13 +80,21 @@ pub proof fn survives(
   if ends_before(open, item) {
     scope = open[open.size - 1]
     next = if scope.is_kept { behind.then(closer(scope.kind), Ahead {}) } else { behind }
-    survives(policy, classes, next, open[..open.size - 1], chars, from, at)
+    keeps_up_to_limit(policy, classes, next, open[..open.size - 1], chars, from, at)
   } else if from < at {
     ahead = ahead_of_first(classes, open, chars[from..])
     is_kept = keeps(policy, behind, open, item, ahead)
     next = if is_kept { behind.then(item, ahead) } else { behind }
     pass.awaits_one_more(classes, chars, from + 1)
-    survives(policy, classes, next, open_after(open, item.char, is_kept), chars, from + 1, at)
+    keeps_up_to_limit(
+      policy,
+      classes,
+      next,
+      open_after(open, item.char, is_kept),
+      chars,
+      from + 1,
+      at,
+    )
   } else {
     is_kept_unless_surplus(policy, classes, behind, open, chars, at)
   }

@@ -5,29 +5,29 @@ import ../classes { Classes }
 import ../policy { Policy }
 import ./context { state_at }
 import ./decisions
-import ./joiners
+import ./keeping
 import ./pass { State, class_of, cleaned, first_item, ends_before, last_state, output, state_after }
 import ./purposes { place_of }
-import ./report { Entry, encoded, marks_from }
+import ./report { Entry, encoded, direction_marks_from }
 import ./terms { is_control, is_in_gap, visible }
 
-// Once `control` has been reported, no more than `marks` are counted.
-spec fn counts_from(state: State, control: Entry, marks: Int) -> Bool {
+// Once `control` has been reported, no more than `most` direction marks are counted.
+spec fn counts_from(state: State, control: Entry, most: Int) -> Bool {
   not state.entries.has(control)
-    or (control.offset <= state.offset and state.behind.tally.count(:direction_mark) <= marks)
+    or (control.offset <= state.offset and state.behind.tally.count(:direction_mark) <= most)
 }
 
 spec fn knows_last(state: State) -> Bool {
   not state.behind.last.class.is_hidden or state.kept.last() == state.behind.last.char
 }
 
-proof fn closing_counts_no_mark(state: State, next: Item, control: Entry, marks: Int) {
+proof fn closing_counts_none(state: State, next: Item, control: Entry, most: Int) {
   spec closed = state.closed_before(next)
 
-  require marks >= 0
+  require most >= 0
   decreases state.open.size
 
-  claim if counts_from(state, control, marks) { counts_from(closed, control, marks) }
+  claim if counts_from(state, control, most) { counts_from(closed, control, most) }
   claim if knows_last(state) { knows_last(closed) }
   claim closed.offset == state.offset
   claim if closed.entries.has(control) {
@@ -35,7 +35,7 @@ proof fn closing_counts_no_mark(state: State, next: Item, control: Entry, marks:
   }
 
   if ends_before(state.open, next) {
-    closing_counts_no_mark(state.closing_one(), next, control, marks)
+    closing_counts_none(state.closing_one(), next, control, most)
   }
 }
 
@@ -45,15 +45,15 @@ proof fn counts_anew(policy: Policy, classes: Classes, chars: [Char], count: Int
   require 0 <= count <= chars.size, is_control(control.char), control.reason.action is not :removed
   decreases count
 
-  claim counts_from(state, control, marks_from(classes, chars[..count], control.offset))
+  claim counts_from(state, control, direction_marks_from(classes, chars[..count], control.offset))
   claim knows_last(state)
 
   if count > 0 {
     before = state_after(policy, classes, chars, count - 1)
-    marks = marks_from(classes, chars[..count - 1], control.offset)
+    most = direction_marks_from(classes, chars[..count - 1], control.offset)
     counts_anew(policy, classes, chars, count - 1, control)
     decisions.reports_so_far(policy, classes, chars, count - 1)
-    closing_counts_no_mark(before, first_item(classes, chars[count - 1..]), control, marks)
+    closing_counts_none(before, first_item(classes, chars[count - 1..]), control, most)
   }
 }
 
@@ -72,7 +72,7 @@ proof fn is_reported_in_time(
 
   claim state.entries.has(entry)
 
-  closing_counts_no_mark(state, first_item(classes, chars[count..]), entry, 0)
+  closing_counts_none(state, first_item(classes, chars[count..]), entry, 0)
   if count < chars.size {
     is_reported_in_time(policy, classes, chars, count + 1, entry)
   }
@@ -89,11 +89,11 @@ proof fn ends_in_gap(classes: Classes, written: [Char], rest: [Char], c: Char) {
 pub proof fn stays_after(policy: Policy, classes: Classes, chars: [Char], control: Entry, at: Int) {
   spec place = place_of(classes, chars, at)
 
-  require 0 <= at < chars.size, place.is_allowed_mark(policy)
+  require 0 <= at < chars.size, place.is_allowed_direction_mark(policy)
   require last_state(policy, classes, chars).entries.has(control)
   require is_control(control.char), control.reason.action is not :removed
   require control.offset < encoded(chars[..at]).size
-  require marks_from(classes, chars[..at], control.offset) < 4
+  require direction_marks_from(classes, chars[..at], control.offset) < 4
 
   claim is_in_gap(
     classes,
@@ -108,7 +108,7 @@ pub proof fn stays_after(policy: Policy, classes: Classes, chars: [Char], contro
   is_reported_in_time(policy, classes, chars, at, control)
   counts_anew(policy, classes, chars, at, control)
   context.behind_is_right(policy, classes, chars, at)
-  joiners.is_kept_unless_surplus(policy, classes, before.behind, before.open, chars, at)
+  keeping.is_kept_unless_surplus(policy, classes, before.behind, before.open, chars, at)
 
   // Either it's kept, or it repeats the one that just was.
   prove after.kept.last() == chars[at]
