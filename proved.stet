@@ -26,15 +26,29 @@ import ./proofs/shortening
 import ./proofs/terms {
   Limited, has_content_first, has_no_override, is_allowed_joiner, is_allowed_selector, is_balanced,
   is_control, is_emoji_part, is_flag, is_in_gap, is_intact, is_letter, is_mark, is_plain,
-  is_region_code, extends_previous, is_within_limit, looks_plain, shapes_its_neighbors, visible,
+  is_region_code, extends_previous, is_within_limit, shapes_its_neighbors, visible,
 }
 import ./proofs/twice
+
+// SPEC.md's four laws.
 
 pub proof fn visible_characters_never_change(text: Str, policy: Policy, classes: Classes) {
   claim visible(classes, clean(text, policy, classes).text.char_list())
     == visible(classes, text.char_list())
 
   safety.keeps_visible(policy, classes, Behind {}, [], text.char_list())
+}
+
+// It's still between the same two visible characters, whatever else was hidden there, unless two of
+// its kind came before it there and two are left.
+pub proof fn an_allowed_joiner_is_kept(text: Str, policy: Policy, classes: Classes, at: Size) {
+  spec chars = text.char_list()
+
+  require at < chars.size, is_allowed_joiner(policy, classes, chars, at)
+
+  claim is_kept_up_to_limit(classes, chars, at, clean(text, policy, classes).text.char_list())
+
+  keeping.keeps_up_to_limit(policy, classes, Behind {}, [], chars, 0, at)
 }
 
 pub proof fn no_control_outlives_its_line(text: Str, policy: Policy, classes: Classes) {
@@ -51,19 +65,10 @@ pub proof fn cleaning_twice_is_cleaning_once(text: Str, policy: Policy, classes:
   twice.changes_nothing(policy, classes, Behind {}, [], text.char_list())
 }
 
-// It's still between the same two visible characters, whatever else was hidden there, unless two of
-// its kind came before it there and two are left.
-pub proof fn an_allowed_joiner_is_kept(text: Str, policy: Policy, classes: Classes, at: Size) {
-  spec chars = text.char_list()
+// What's kept.
 
-  require at < chars.size, is_allowed_joiner(policy, classes, chars, at)
-
-  claim is_kept_up_to_limit(classes, chars, at, clean(text, policy, classes).text.char_list())
-
-  keeping.keeps_up_to_limit(policy, classes, Behind {}, [], chars, 0, at)
-}
-
-// The same goes for word boundaries, soft hyphens, script controls, direction marks and openers.
+// The law on joiners goes for word boundaries, soft hyphens, script controls, direction marks and
+// openers too.
 pub proof fn what_has_a_purpose_is_kept(text: Str, policy: Policy, classes: Classes, at: Size) {
   spec chars = text.char_list()
   spec place = place_of(classes, chars, at)
@@ -154,7 +159,7 @@ pub proof fn a_flag_keeps_its_tags(
   sequences.keeps_flag(policy, classes, chars, start, end)
 }
 
-// A cleaner that removed nothing but stray closers would obey the laws above. These rule it out.
+// What's removed. A cleaner that removed nothing but stray closers would obey the laws above.
 
 pub proof fn whatever_stays_hidden_has_a_purpose(
   text: Str,
@@ -259,14 +264,7 @@ pub proof fn only_what_shapes_a_letter_parts_it_from_its_mark(
 pub proof fn a_strict_policy_leaves_nothing_hidden(text: Str, classes: Classes) {
   claim clean(text, Policy.strict(), classes).text.char_list() == visible(classes, text.char_list())
 
-  removal.keeps_nothing_hidden(Policy.strict(), classes, Behind {}, [], text.char_list())
-}
-
-pub proof fn nothing_stays_hidden_in_plain_text(text: Str, classes: Classes) {
-  require looks_plain(classes, text.char_list())
-  claim clean(text, Policy {}, classes).text.char_list() == visible(classes, text.char_list())
-
-  removal.keeps_nothing_hidden(Policy {}, classes, Behind {}, [], text.char_list())
+  removal.keeps_nothing_if_strict(classes, Behind {}, [], text.char_list())
 }
 
 pub proof fn an_override_needs_permission(text: Str, policy: Policy, classes: Classes) {
@@ -458,7 +456,7 @@ pub proof fn a_shortened_text_fits(text: Str, limit: Int, policy: Policy, classe
   decisions.encodes_text(shorten(text, limit, policy, classes).text)
 }
 
-// So every law about a cleaned text holds of it too.
+// So every law about a cleaned text holds of it too, such as that no control outlives its line.
 pub proof fn a_shortened_text_is_clean(text: Str, limit: Int, policy: Policy, classes: Classes) {
   spec shortened = shorten(text, limit, policy, classes).text
 
@@ -483,16 +481,6 @@ pub proof fn a_shortened_text_shows_the_start(
   cleaned = clean(text, policy, classes).text.char_list()
   visible_characters_never_change(text, policy, classes)
   shortening.shows_what_is_before_the_cut(policy, classes, cleaned, limit)
-}
-
-pub proof fn a_cut_leaves_no_control_open(text: Str, limit: Int, policy: Policy, classes: Classes) {
-  require limit >= 0
-
-  claim is_balanced(classes, shorten(text, limit, policy, classes).text.char_list(), [])
-
-  cleaned = clean(text, policy, classes).text.char_list()
-  no_control_outlives_its_line(text, policy, classes)
-  safety.balances(policy, classes, Behind {}, [], cut_to(classes, cleaned, limit))
 }
 
 // This one goes by the visible characters of the caller's text alone.

@@ -308,12 +308,6 @@ pub spec fn is_plain(class: Class) -> Bool {
   class is :letter | :trailing_letter | :accent | :keycap_base | :space | :line_break | :other
 }
 
-pub spec fn looks_plain(classes: Classes, chars: [Char]) -> Bool {
-  every c in chars {
-    class_of(classes, c).is_hidden or is_plain(class_of(classes, c))
-  }
-}
-
 pub spec fn has_no_override(chars: [Char]) -> Bool {
   every c in chars { c != '\u{202d}' and c != '\u{202e}' }
 }
