@@ -4,7 +4,7 @@ import ./classes { Classes }
 import ./cleaner
 import ./policy { Policy }
 import ./proofs/occurrences {
-  are_in_order, kept_signs_of_each, line_and_column, occurs_at, signs, winner_at, winners, wins_at,
+  are_in_order, kept_signs_of_each, line_and_column, occurs_at, signs, winner_at, winners,
 }
 import ./proofs/prefixes { is_trie_of, leader_of, wins_within }
 import ./proofs/searching { found_of, signs_of, signs_of_each }

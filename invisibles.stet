@@ -21,7 +21,7 @@ import ./proofs/report { edited, entries_of }
 import ./proofs/safety
 import ./proofs/shortening
 import ./proofs/spanning
-import ./proofs/terms { is_balanced, visible }
+import ./proofs/terms { visible }
 import ./proofs/twice
 import ./replacer
 import ./shortener

@@ -6,9 +6,9 @@ import ./invisibles { Classes, Policy, annotate, clean, replace, search, shorten
 import ./neighbors { Behind }
 import ./proofs/cuts { best_cut, cut_to, is_fitting_cut }
 import ./proofs/decisions
+import ./proofs/direction_marks
 import ./proofs/keeping
 import ./proofs/leftovers
-import ./proofs/direction_marks
 import ./proofs/occurrences { found_by, kept_signs, kept_signs_of_each, occurs_at, splits_flag }
 import ./proofs/pairs
 import ./proofs/pass { class_of }
@@ -16,7 +16,7 @@ import ./proofs/purposes { is_kept_up_to_limit, is_well_placed, place_of }
 import ./proofs/reasons
 import ./proofs/removal
 import ./proofs/report {
-  Entry, edited, encoded, entries_of, hidden_places, judged_places, direction_marks_from,
+  Entry, direction_marks_from, edited, encoded, entries_of, hidden_places, judged_places,
 }
 import ./proofs/runs
 import ./proofs/safety
@@ -24,9 +24,9 @@ import ./proofs/searching
 import ./proofs/sequences
 import ./proofs/shortening
 import ./proofs/terms {
-  Limited, has_content_first, has_no_override, is_allowed_joiner, is_allowed_selector, is_balanced,
-  is_control, is_emoji_part, is_flag, is_in_gap, is_intact, is_letter, is_mark, is_plain,
-  is_region_code, extends_previous, is_within_limit, shapes_its_neighbors, visible,
+  Limited, extends_previous, has_content_first, has_no_override, is_allowed_joiner,
+  is_allowed_selector, is_balanced, is_control, is_emoji_part, is_flag, is_in_gap, is_intact,
+  is_letter, is_mark, is_plain, is_region_code, is_within_limit, shapes_its_neighbors, visible,
 }
 import ./proofs/twice
 

@@ -4,7 +4,7 @@ import ../class { Item }
 import ../classes { Classes }
 import ../neighbors { Ahead, Behind }
 import ../policy { Policy }
-import ./pass { State, ahead_of, class_of, first_item, ends_before, state_after }
+import ./pass { State, ahead_of, ends_before, first_item, state_after }
 import ./purposes { Side, end_of, start_of }
 import ./terms { awaited_after, first_visible, last_visible, visible }
 

@@ -6,9 +6,9 @@ import ../policy { Policy }
 import ./context { state_at }
 import ./decisions
 import ./keeping
-import ./pass { State, class_of, cleaned, first_item, ends_before, last_state, output, state_after }
+import ./pass { State, class_of, cleaned, ends_before, first_item, last_state, output, state_after }
 import ./purposes { place_of }
-import ./report { Entry, encoded, direction_marks_from }
+import ./report { Entry, direction_marks_from, encoded }
 import ./terms { is_control, is_in_gap, visible }
 
 // Once `control` has been reported, no more than `most` direction marks are counted.

@@ -7,8 +7,8 @@ import ../neighbors { Ahead, Behind }
 import ../policy { Policy }
 import ./context { ahead_is_right, describes }
 import ./pass {
-  Scope, ahead_at, ahead_of_first, class_of, closer, closers_of, first_item, ends_before, keeps,
-  open_after, output,
+  Scope, ahead_at, ahead_of_first, closer, closers_of, ends_before, first_item, keeps, open_after,
+  output,
 }
 import ./purposes { place_of }
 import ./runs { tallied }

@@ -2,13 +2,12 @@
 
 import ../class { Item }
 import ../classes { Classes }
-import ../decision { Reason }
 import ../neighbors { Ahead, Behind }
 import ../policy { Policy }
 import ./context { ahead_is_right, is_ahead, is_behind }
 import ./pairs { allows_direction }
 import ./pass {
-  Scope, ahead_of, ahead_of_first, class_of, closer, closers_of, first_item, ends_before, keeps,
+  Scope, ahead_of, ahead_of_first, class_of, closer, closers_of, ends_before, first_item, keeps,
   open_after, output, reason_for,
 }
 import ./purposes { Place, end_of, place_of }

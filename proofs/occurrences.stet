@@ -8,7 +8,7 @@ import ../policy { Policy }
 import ./pass { class_of }
 import ./purposes { end_of }
 import ./report { encoded }
-import ./terms { is_emoji_part, extends_previous, visible }
+import ./terms { extends_previous, is_emoji_part, visible }
 
 // A visible character, whether it's joined to the one before it, and the tags after it. A joiner
 // joins two emoji, and the two letters of a country's flag need none.

@@ -5,7 +5,7 @@ import ../neighbors { Ahead, Behind }
 import ../policy { Policy }
 import ../scopes
 import ./pass {
-  Scope, ahead_of, ahead_of_first, closer, closers_of, first_item, ends_before, keeps, open_after,
+  Scope, ahead_of, ahead_of_first, closer, closers_of, ends_before, first_item, keeps, open_after,
   output,
 }
 import ./terms { awaited_after, filled_depth, has_content_first }

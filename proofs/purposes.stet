@@ -7,7 +7,7 @@ import ../decision { Reason }
 import ../policy { Policy }
 import ./pass { class_of, first_item }
 import ./terms {
-  Limited, awaited_after, awaited_by, count_in_gap, fills_pair, is_cluster_part, is_flag, is_in_gap,
+  awaited_after, awaited_by, count_in_gap, fills_pair, is_cluster_part, is_flag, is_in_gap,
   is_letter, is_mark, is_right_to_left, is_unspaced, limited_kind, visible,
 }
 

@@ -2,13 +2,12 @@
 
 import ../class { Item }
 import ../classes { Classes }
-import ../decision { Reason }
 import ../neighbors { Ahead, Behind }
 import ../policy { Policy }
 import ./context { is_ahead, is_behind, state_at }
 import ./decisions
 import ./leftovers { keeps_for_a_purpose }
-import ./pass { Scope, State, ahead_at, first_item, ends_before, last_state, reason_for }
+import ./pass { Scope, State, ahead_at, ends_before, first_item, last_state, reason_for }
 import ./purposes { Place, place_of }
 import ./report { Entry, encoded }
 import ./terms { awaited_by }

@@ -3,12 +3,8 @@
 import ../classes { Classes }
 import ../neighbors { Ahead, Behind }
 import ../policy { Policy }
-import ../rules
-import ./pass {
-  Scope, ahead_of, ahead_of_first, closer, closers_of, first_item, ends_before, keeps, open_after,
-  output,
-}
-import ./terms { awaited_after, has_no_override, is_plain, visible }
+import ./pass { Scope, ahead_of_first, closer, ends_before, first_item, keeps, open_after, output }
+import ./terms { has_no_override, visible }
 
 pub proof fn keeps_nothing_if_strict(
   classes: Classes,

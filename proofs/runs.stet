@@ -6,10 +6,7 @@ import ../neighbors { Ahead, Behind, line_break }
 import ../policy { Policy }
 import ../rules
 import ./context { ahead_is_right, is_behind }
-import ./pass {
-  Scope, ahead_of, ahead_of_first, class_of, closer, first_item, ends_before, keeps, open_after,
-  output,
-}
+import ./pass { Scope, ahead_of_first, closer, ends_before, first_item, keeps, open_after, output }
 import ./purposes { Side, end_of, is_well_placed, place_of }
 import ./terms { Limited, awaited_by, is_flag, is_within_limit }
 import ./twice

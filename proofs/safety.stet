@@ -3,7 +3,7 @@
 import ../classes { Classes }
 import ../neighbors { Ahead, Behind }
 import ../policy { Policy }
-import ./pass { Scope, ahead_of_first, closer, first_item, ends_before, keeps, open_after, output }
+import ./pass { Scope, ahead_of_first, closer, ends_before, first_item, keeps, open_after, output }
 import ./terms { is_balanced, visible }
 
 pub proof fn keeps_visible(

@@ -7,8 +7,7 @@ import ../policy { Policy }
 import ../tokens { Token }
 import ./leftovers
 import ./occurrences {
-  Found, Sign, are_in_order, flag_letters_before, kept_signs, occurs_at, signs, splits_flag,
-  winner_at, winners, wins_at,
+  Found, Sign, are_in_order, kept_signs, occurs_at, signs, splits_flag, winner_at, winners, wins_at,
 }
 import ./pass { class_of }
 import ./purposes { end_of }

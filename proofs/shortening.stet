@@ -8,13 +8,13 @@ import ../spans { Span }
 import ./cuts { best_cut, closed, cut_to, is_cut, is_fitting_cut }
 import ./occurrences { signs }
 import ./pass {
-  Scope, ahead_of, ahead_of_first, closer, closers_of, first_item, ends_before, keeps, open_after,
+  Scope, ahead_of, ahead_of_first, closer, closers_of, ends_before, first_item, keeps, open_after,
   output,
 }
 import ./report { encoded }
 import ./safety
 import ./spanning { are_exact, are_spans_of }
-import ./terms { extends_previous, awaited_after, awaited_by, filled_depth, is_balanced, visible }
+import ./terms { awaited_after, awaited_by, extends_previous, filled_depth, is_balanced, visible }
 
 spec fn are_closers(chars: [Char]) -> Bool {
   every c in chars { c is '\u{202c}' | '\u{2069}' }

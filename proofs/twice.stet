@@ -1,7 +1,7 @@
 // Why a second cleaning changes nothing. At each character that the first pass wrote, the second
 // has the same text behind it, and sees enough of the same text ahead to keep that character.
 
-import ../class { Class, Item }
+import ../class { Item }
 import ../classes { Classes }
 import ../neighbors { Ahead, Behind }
 import ../policy { Policy }
@@ -9,7 +9,7 @@ import ../rules
 import ../scopes
 import ./pairs { allows_direction }
 import ./pass {
-  Scope, ahead_of, ahead_of_first, closer, closers_of, first_item, ends_before, keeps, open_after,
+  Scope, ahead_of, ahead_of_first, closer, closers_of, ends_before, first_item, keeps, open_after,
   output,
 }
 import ./sequences

@@ -1,7 +1,7 @@
 // The parts of a reason that the proofs leave open: those that depend on which other hidden
 // characters were kept, and the wording.
 
-import invisibles { Decision, Policy, Reason }
+import invisibles { Decision, Reason }
 
 import ./generated { all_texts }
 
