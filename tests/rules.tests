@@ -77,7 +77,7 @@ test "the rules hold under any policy and classes" (
   }
 }
 
-test "both calls use the default policy unless they're given one" {
+test "clean and annotate use the default policy unless they're given one" {
   // Every field of a policy decides about something here.
   text = "❤\u{fe0f} ب\u{200c}ب क्\u{200d} c\u{200d}t ∩\u{fe00} ᠭ\u{180b} ก\u{200b}ข"
     + " a\u{ad}b \u{202e}c\u{200f}\n\u{200f}"
