@@ -1,3 +1,5 @@
+import ./tests/helpers { every_char }
+
 test class_of {
   'a'         => :letter
   'é'         => :letter
@@ -38,10 +40,9 @@ test class_of {
 }
 
 test "the hidden characters are the ignorable ones, the controls and the annotation marks" {
-  for code in 0..=0x10ffff {
-    c = Char.of(u32(code)) else continue
+  for c in every_char() {
     is_control = unicode.category(c) is :control and not c.is_space()
-    is_annotation_mark = 0xfff9 <= code <= 0xfffb
+    is_annotation_mark = c is '\u{fff9}'..='\u{fffb}'
     expect class_of(c).is_hidden
       == (unicode.is_default_ignorable(c) or is_control or is_annotation_mark)
   }

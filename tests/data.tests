@@ -5,7 +5,7 @@
 import invisibles { Class, Classes }
 import unicode
 
-import ./helpers { tags }
+import ./helpers { every_char, tags }
 
 const icu_properties: [u8] = embed "reference/properties.txt"
 
@@ -47,12 +47,7 @@ fn letters_of(scripts: Str) -> Set<Int> { having(scripts).intersection(having("L
 
 fn members(wanted: [Class]) -> Set<Int> {
   classes = Classes.standard()
-  var codes = Set<Int>()
-  for code in 0..=0x10ffff {
-    if Char.of(u32(code)) is some(c) and wanted.has(classes.of(c)) { codes.add(code) }
-  }
-
-  codes
+  Set.of(every_char().filter(c => wanted.has(classes.of(c))).map(c => Int(c)))
 }
 
 // Names the code points that only `a` has, so that a failure is short enough to read.

@@ -59,7 +59,7 @@ test "the caller's classes can add a flag or an end tag, but not a code" {
 test "tags need a flag of their own" {
   code = "{tags("gbsct")}{end}"
   expect cleaned("a{code}😀{code}") == "a😀"
-  expect cleaned("🏴{code}{code}{end}") == "🏴{code}"
+  expect cleaned("{flag("gbsct")}{code}{end}") == flag("gbsct")
 }
 
 test "flag letters that were kept apart stay apart" {

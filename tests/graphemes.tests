@@ -5,17 +5,12 @@ import invisibles { Classes, Policy }
 import unicode
 
 import ./generated { hidden_chars, visible_chars }
+import ./helpers { every_char }
 
 // Returns each visible character that Unicode takes as part of `base` when it comes next.
 fn continuations(base: Str) -> List<Char> {
   classes = Classes.standard()
-  var found = List<Char>()
-  for code in 0..=0x10ffff {
-    c = Char.of(u32(code)) else continue
-    if unicode.grapheme_count("{base}{c}") == 1 and not classes.of(c).is_hidden { found.push(c) }
-  }
-
-  found
+  every_char().filter(c => unicode.grapheme_count("{base}{c}") == 1 and not classes.of(c).is_hidden)
 }
 
 fn is_split(base: Str, next: Char) -> Bool {

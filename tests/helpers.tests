@@ -1,4 +1,5 @@
-// Tests write a hidden character by its name, as in "a<ZWJ>b", so that a reader can see it.
+// What the tests share. They write a hidden character by its name, as in "a<ZWJ>b", so that a
+// reader can see it.
 
 import invisibles { Policy, Reason }
 
@@ -54,3 +55,13 @@ pub fn tags(ascii: Str) -> Text {
 
 // Returns a black flag, with the tags that spell `code` and the end tag.
 pub fn flag(code: Str) -> Text { "🏴{tags(code)}\u{e007f}" }
+
+// Returns every code point but the surrogates, which aren't characters.
+pub fn every_char() -> List<Char> {
+  var all = List<Char>()
+  for code in 0..=0x10ffff {
+    if Char.of(u32(code)) is some(c) { all.push(c) }
+  }
+
+  all
+}

@@ -1,6 +1,6 @@
 import invisibles { Classes, Policy }
 
-import ./helpers { name_hidden, spell, tags }
+import ./helpers { every_char, name_hidden, spell, tags }
 
 fn annotated(named: Str, policy: Policy = Policy {}) -> Text {
   name_hidden(invisibles.annotate(spell(named), policy).text)
@@ -52,8 +52,7 @@ test "selectors are numbered, and a character with no short name has its code" {
 test "each hidden character has its own label, in printable ASCII" {
   classes = Classes.standard()
   var seen = Set<Text>()
-  for code in 0..=0x10ffff {
-    c = Char.of(u32(code)) else continue
+  for c in every_char() {
     if not classes.of(c).is_hidden { continue }
     label = invisibles.label(c)
     expect label.bytes.all(byte => byte is ' '..='~') and not seen.has(label)

@@ -2,7 +2,7 @@
 
 import invisibles { Classes, Policy }
 
-import ./helpers { name_hidden, spell, tags }
+import ./helpers { flag, name_hidden, spell }
 
 fn replaced(named: Str, phrases: [Str], replacement: Str, policy: Policy = Policy {}) -> Text {
   name_hidden(invisibles.replace(spell(named), phrases, spell(replacement), policy).text)
@@ -46,7 +46,7 @@ test "where two phrases overlap, the rest of the later one is left" {
 test "a match takes its selector or its tags with it" {
   expect replaced("I ❤<ZWSP><VS16> cafe<ZWSP>\u{301}", ["❤", "cafe"], "☺") == "I ☺ cafe\u{301}"
 
-  scotland = "🏴{tags("gbsct")}\u{e007f}"
+  scotland = flag("gbsct")
   expect replaced(scotland, [scotland], "🏴") == "🏴"
 }
 

@@ -2,7 +2,7 @@
 
 import invisibles { Classes, Policy, Shortened }
 
-import ./helpers { flag, name_hidden, spell, tags }
+import ./helpers { flag, name_hidden, spell }
 
 // Returns what's left of a text that has to be too long.
 fn cut(
@@ -75,8 +75,8 @@ test "so does a kept selector, and a flag's tags" {
   expect cut("a❤<VS16>b", 6) == "a"
   expect cut("a❤<VS16>b", 7) == "a❤<VS16>"
 
-  england = "🏴{tags("gbeng")}\u{e007f}"
-  scotland = "🏴{tags("gbsct")}\u{e007f}"
+  england = flag("gbeng")
+  scotland = flag("gbsct")
   expect cut(england + scotland, 55) == england
   expect cut(england + scotland, 27) == ""
 }

@@ -1,4 +1,8 @@
-fn cleaned(text: Str) -> Text { clean(text).text }
+// The first examples of cleaning. Each kind of hidden character that can stay has its own file.
+
+import invisibles { Classes, Decision, Report, clean }
+
+import ./helpers { cleaned }
 
 test "text with nothing hidden comes back as it was" {
   text = each("", "plain", "a\tb\r\nc\u{a0}d\u{2028}", "e\u{301} 日本語 😀")
