@@ -6,12 +6,12 @@ import ./proofs/cuts { best_cut }
 import ./proofs/nesting { closers_for }
 import ./proofs/pass { class_of }
 import ./proofs/report { encoded }
-import ./proofs/shortening { is_room }
+import ./proofs/shortening { allows_cut_after, is_room }
 import ./proofs/spanning { has_nothing_adrift }
 import ./proofs/terms { awaited_by, is_balanced, visible }
 import ./scopes { Scopes }
 import ./spans
-import ./tokens { Token }
+import ./tokens
 
 // Both closers take this many bytes.
 const closer_size = 3
@@ -24,7 +24,7 @@ pub fn last_cut(cleaned: [Char], limit: Int, classes: Classes) -> Size {
 
   room = count_that_fits(cleaned, limit, classes)
   proof shortening.best_is_within_room(classes, cleaned, limit, room)
-  text = tokens.read(cleaned, classes)
+  may_cut_after = allowed_cuts(cleaned, room + 1, classes)
 
   // One more character shows whether the last span runs past the room.
   places = spans.find(cleaned.first_items(room + 1), classes)
@@ -33,7 +33,7 @@ pub fn last_cut(cleaned: [Char], limit: Int, classes: Classes) -> Size {
       <= at
 
     proof shortening.tries_span(classes, cleaned, limit, room, places, at)
-    if span.end <= room and may_cut_after(text, at) { return span.end }
+    if span.end <= room and may_cut_after[at] { return span.end }
   }
 
   0
@@ -59,8 +59,16 @@ fn count_that_fits(cleaned: [Char], limit: Int, classes: Classes) -> Size {
   cleaned.size
 }
 
-fn may_cut_after(text: [Token], at: Size) -> Bool {
-  tokens.may_end_at(text, at + 1)
-    and text[at].class is not :virama
-    and not tokens.starts_cr_lf(text, at)
+// Says whether a cut may fall after each of the first `count` visible characters. Tokens take a lot
+// of memory, so they're gone before the spans are found.
+fn allowed_cuts(cleaned: [Char], count: Size, classes: Classes) -> List<Bool> {
+  claim result.size == min(count, visible(classes, cleaned).size)
+  claim every at, is_allowed in result { is_allowed == allows_cut_after(classes, cleaned, at) }
+
+  text = tokens.read(cleaned, classes)
+  List.filled_by(min(count, text.size), at => {
+    tokens.may_end_at(text, at + 1)
+      and text[at].class is not :virama
+      and not tokens.starts_cr_lf(text, at)
+  })
 }

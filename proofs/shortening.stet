@@ -151,7 +151,7 @@ proof fn fits_within_room(classes: Classes, chars: [Char], limit: Int, room: Int
 }
 
 // What the visible characters have to be, for a cut to fall after the one at `at`.
-spec fn allows_cut_after(classes: Classes, cleaned: [Char], at: Int) -> Bool {
+pub spec fn allows_cut_after(classes: Classes, cleaned: [Char], at: Int) -> Bool {
   last = signs(classes, cleaned).get(at) else return false
   if last.class is :virama { return false }
   next = signs(classes, cleaned).get(at + 1) else return true
