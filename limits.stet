@@ -8,8 +8,12 @@ import ./policy { Policy }
 import ./rules
 import ./scopes
 
-// `parts_copies` affects only reasons. It says whether one that's over its limit still counts as
-// standing between its neighbors, so that the later of them isn't said to repeat the earlier.
+// A copy of the character that was just kept is `:repeated`. Any other that's over its limit gets
+// `:no_purpose`, unless the rules remove it anyway, and then it gets their reason.
+//
+// `parts_copies` affects only reasons. It says whether one that's over its limit still stands
+// between its neighbors. If so, and the later one is a copy of the earlier and over its own limit,
+// that one gets `:no_purpose` too, since it repeated nothing in the text.
 pub table Limit       | most: u8 | parts_copies: Bool {
   joiner              | 2        | true
   non_joiner          | 2        | true

@@ -2,8 +2,8 @@
 # Proves and releases programs that add the package. The package's own proof doesn't show that they
 # can be, since a user's release proves some of its claims again, from only the code that it calls.
 #
-# It tries each call alone, all of them together, and the README's examples. With --every-mix, it
-# tries every set of the calls.
+# It tries each call alone, all of them together, and the README's examples, of which the first has
+# to print what the README shows. With --every-mix, it tries every set of the calls.
 set -eu
 
 calls=(
@@ -61,7 +61,12 @@ program "$all" \
   '  }' \
   '}' | release
 
+{ printf 'must only panic explicitly\n\n'; program 1; } | release
+
 for example in $(seq "$(grep -c '^```stet' "$package/README.md")"); do
   awk -v wanted="$example" '/^```/ { is_in = /stet/ && ++seen == wanted; next } is_in' \
     "$package/README.md" | release
+  if ((example == 1)); then
+    out/main | diff - <(awk '/^```/ { is_in = /text/; next } is_in' "$package/README.md")
+  fi
 done
