@@ -55,12 +55,7 @@ fn bytes_between(chars: [Char], start: Size, end: Size) -> Size {
   claim result == encoded(chars[..end]).size - encoded(chars[..start]).size
 
   var bytes = 0
-  for at in start..end {
-    invariant bytes == encoded(chars[..at]).size - encoded(chars[..start]).size
-    invariant 0 <= bytes <= 4 * (at - start)
-
-    bytes += chars[at].utf8_size()
-  }
+  for at in start..end { bytes += chars[at].utf8_size() }
 
   bytes
 }

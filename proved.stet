@@ -478,9 +478,7 @@ pub proof fn a_shortened_text_shows_the_start(
   claim visible(classes, shorten(text, limit, policy, classes).text.char_list())
     .is_prefix_of(visible(classes, text.char_list()))
 
-  cleaned = clean(text, policy, classes).text.char_list()
   visible_characters_never_change(text, policy, classes)
-  shortening.shows_what_is_before_the_cut(policy, classes, cleaned, limit)
 }
 
 // This one goes by the visible characters of the caller's text alone.

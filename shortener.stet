@@ -23,15 +23,11 @@ pub fn last_cut(cleaned: [Char], limit: Int, classes: Classes) -> Size {
   claim result == best_cut(classes, cleaned, limit, cleaned.size)
 
   room = count_that_fits(cleaned, limit, classes)
-  proof shortening.best_is_within_room(classes, cleaned, limit, room)
   may_cut_after = allowed_cuts(cleaned, room + 1, classes)
 
   // One more character shows whether the last span runs past the room.
   places = spans.find(cleaned.first_items(room + 1), classes)
   for at, span in reverse places {
-    invariant visible(classes, cleaned[..best_cut(classes, cleaned, limit, cleaned.size)]).size
-      <= at
-
     proof shortening.tries_span(classes, cleaned, limit, room, places, at)
     if span.end <= room and may_cut_after[at] { return span.end }
   }

@@ -20,7 +20,6 @@ pub fn find(chars: [Char], classes: Classes, decisions: [Decision] = []) -> List
   var spans = List<Span>(), offset = 0
   for at, char in chars {
     invariant 0 <= offset <= 4 * at and are_spans_of(spans, classes, chars[..at])
-    invariant if is_clean { are_exact(spans, classes, chars[..at]) }
 
     class = classes.of(char)
     prove class == class_of(classes, char)

@@ -64,24 +64,11 @@ pub spec fn paired(kinds: [Kind], kept: [Bool]) -> [Scope] {
   paired(kinds, kept[..kept.size - 1]) + [Scope { kind, is_kept }]
 }
 
-proof fn has_the_same_isolates(kinds: [Kind], kept: [Bool]) {
-  require kept.size <= kinds.size
-  decreases kept.size
-  claim paired(kinds, kept).count(scope => scope.kind is :isolate)
-    == kinds[..kept.size].count(kind => kind is :isolate)
-
-  if kept.size > 0 { has_the_same_isolates(kinds, kept[..kept.size - 1]) }
-}
-
 // The pass goes on ending scopes until just those that last are left.
 pub proof fn ends_the_same_scopes(kinds: [Kind], kept: [Bool], next: Item) {
   require lasting(kinds, next) <= kept.size <= kinds.size
   decreases kinds.size
   claim pass.ends_before(paired(kinds, kept), next) == (lasting(kinds, next) < kept.size)
 
-  has_the_same_isolates(kinds, kept)
-  if kept.size < kinds.size {
-    ends_the_same_scopes(kinds[..kinds.size - 1], kept, next)
-    prove paired(kinds[..kinds.size - 1], kept) == paired(kinds, kept)
-  }
+  if kept.size < kinds.size { ends_the_same_scopes(kinds[..kinds.size - 1], kept, next) }
 }

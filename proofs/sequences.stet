@@ -7,9 +7,7 @@ import ./context { state_at }
 import ./pass {
   Scope, ahead_at, ahead_of, ahead_of_first, class_of, cleaned, closers_of, first_item, output,
 }
-import ./terms {
-  awaited_by, from_visible, is_allowed_selector, is_flag, is_intact, starts_with_flag_tags, visible,
-}
+import ./terms { awaited_by, from_visible, is_allowed_selector, is_flag, is_intact, visible }
 
 proof fn skips_what_was_written(classes: Classes, written: [Char], rest: [Char]) {
   require rest.size > 0, not class_of(classes, rest[0]).is_hidden
@@ -89,6 +87,5 @@ pub proof fn keeps_flag(policy: Policy, classes: Classes, chars: [Char], start: 
   awaited = awaited_by(classes, chars[..start + 1])
   behind = state.behind.then(first_item(classes, chars[start..]), ahead_of(classes, awaited, tags))
   finds_its_place(policy, classes, chars, start)
-  prove starts_with_flag_tags(classes, tags)
   copies_tags(policy, classes, behind, state.open, tags, end - start - 2)
 }

@@ -125,7 +125,6 @@ proof fn closed_size_rises(classes: Classes, chars: [Char], earlier: Int, later:
   if earlier < later {
     closed_size_rises(classes, chars, earlier, later - 1)
     rest_can_be_swapped(classes, chars, later - 1, [])
-    pass.awaits_one_more(classes, chars, later - 1)
   }
 }
 
@@ -183,22 +182,9 @@ pub proof fn tries_span(
   }
 
   fits_within_room(classes, cleaned, limit, room, best)
-  fits_within_room(classes, cleaned, limit, room, end)
-  prove if visible(classes, cleaned[..best]).size == at + 1 { best == end }
   if end <= room and allows_cut_after(classes, cleaned, at) {
-    prove is_cut(classes, cleaned, end)
     leaves_no_later_cut(classes, cleaned, limit, end, cleaned.size)
   }
-}
-
-pub proof fn best_is_within_room(classes: Classes, cleaned: [Char], limit: Int, room: Int) {
-  spec best = best_cut(classes, cleaned, limit, cleaned.size)
-
-  require is_balanced(classes, cleaned, []), is_room(classes, cleaned, limit, room)
-
-  claim best <= room and (best == 0 or visible(classes, cleaned[..best]).size > 0)
-
-  fits_within_room(classes, cleaned, limit, room, best)
 }
 
 proof fn closers_are_not_seen_ahead(
@@ -214,7 +200,6 @@ proof fn closers_are_not_seen_ahead(
 
   next = awaited_after(awaited, first_item(classes, chars + closers))
   if chars.size > 0 {
-    prove (chars + closers)[1..] == chars[1..] + closers
     closers_are_not_seen_ahead(classes, next, chars[1..], closers)
   } else if closers.size > 0 {
     closers_are_not_seen_ahead(classes, next, [], closers[1..])
@@ -282,8 +267,9 @@ proof fn adds_no_closer(
   decreases chars.size
   claim byte_count(output(policy, classes, behind, open, chars)) <= byte_count(chars)
 
-  // The pass only adds a closer for a scope that's left open.
   item = first_item(classes, chars)
+
+  // The pass only adds a closer for a scope that's left open.
   prove not ends_before(open, item)
   if chars.size > 0 {
     ahead = ahead_of_first(classes, open, chars)
