@@ -45,6 +45,33 @@ fn check_links() {
   if matches != expected { panic("the matches are wrong") }
 }
 
+fn check_hidden_messages() {
+  tag = "\u{e0061}"
+  lines = "Please read this.{tag.repeat(60)}\n".repeat(50_000)
+  reads = check("tags in each line", lines, ["read"], "Please * this.\n".repeat(50_000))
+  expected = List.filled_by(50_000, at => Match {
+    phrase: 0,
+    start: 258 * at + 7,
+    end: 258 * at + 11,
+    line: at + 1,
+    column: 8,
+  })
+
+  if reads != expected { panic("the matches are wrong") }
+
+  flag = "🏴{tag.repeat(2_500_000)}\u{e007f}"
+  if not check("a phrase in tags", flag, ["a"], "🏴").is_empty() { panic("a tag matched") }
+  check_only_match(check("a long run of tags", flag, ["🏴"], "*"), 4)
+
+  selectors = "a{"\u{fe00}\u{e0100}".repeat(1_500_000)}b"
+  check_only_match(check("a long run of selectors", selectors, ["ab"], "*"), 10_500_002)
+}
+
+fn check_only_match(matches: [Match], end: Size) {
+  expected = Match { phrase: 0, start: 0, end, line: 1, column: 1 }
+  if matches != [expected] { panic("the matches are wrong") }
+}
+
 fn main() {
   matches =
     check("many matches", "pass\u{200b}word ".repeat(count), ["password"], "* ".repeat(count))
@@ -73,4 +100,5 @@ fn main() {
   _ = check("many phrases", words.join("").repeat(100), words, "*".repeat(count))
 
   check_links()
+  check_hidden_messages()
 }

@@ -2,7 +2,7 @@
 
 import invisibles { Classes, Policy }
 
-import ./helpers { flag, name_hidden, spell }
+import ./helpers { flag, name_hidden, spell, tags }
 
 fn replaced(named: Str, phrases: [Str], replacement: Str, policy: Policy = Policy {}) -> Text {
   name_hidden(invisibles.replace(spell(named), phrases, spell(replacement), policy).text)
@@ -48,6 +48,14 @@ test "a match takes its selector or its tags with it" {
 
   scotland = flag("gbsct")
   expect replaced(scotland, [scotland], "🏴") == "🏴"
+}
+
+test "no selector or tag is left after a replacement, whether it was kept or removed" {
+  expect replaced(each("❤<VS16><VS16><VS15>!", "❤<ZWSP><VS16>!"), ["❤"], "*") == "*!"
+  expect replaced("a<VS16>!", ["a"], "*") == "*!"
+
+  scotland = flag("gbsct")
+  expect replaced("{scotland}{tags("a").repeat(60)}!", [scotland], "*") == "*!"
 }
 
 test "a country's flag is replaced whole or not at all" {

@@ -106,6 +106,16 @@ test "one does end before a voicing mark that the caller calls a letter" {
   expect found("ｶﾞｽ", ["ｶ"], classes: classes) == ["#0 0..3 1:1"]
 }
 
+test "a match takes in no selector or tag that's removed, unless a kept one follows" {
+  expect found("❤<VS16><VS16><VS15>!", ["❤"]) == ["#0 0..6 1:1"]
+  expect found("❤<ZWSP><VS16>!", ["❤"]) == ["#0 0..9 1:1"]
+  expect found("❤<VS1><VS16>!", ["❤"]) == ["#0 0..9 1:1"]
+  expect found("a<VS16>!", ["a"]) == ["#0 0..1 1:1"]
+
+  scotland = flag("gbsct")
+  expect found("{scotland}{tags("a").repeat(60)}!", [scotland]) == ["#0 0..28 1:1"]
+}
+
 test "the earliest match wins, then the longest, then the first listed" {
   expect found("aaaaa", ["aa"]) == ["#0 0..2 1:1", "#0 2..4 1:3"]
   expect found("abcd", ["bcd", "ab"]) == ["#1 0..2 1:1"]
