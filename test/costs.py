@@ -1,0 +1,51 @@
+#!/usr/bin/env python3
+# Checks what the calls cost, as `stet eval --cost` counts it. It reads no clock, so it gives the
+# same answer on every run, however busy the machine is.
+
+import re
+import subprocess
+import sys
+from collections import namedtuple
+
+Cost = namedtuple("Cost", "work heap")
+
+calls = {
+    "clean": "invisibles.clean(text).text.size",
+    "search": "invisibles.search(text, [phrase]).size",
+    "replace": 'invisibles.replace(text, [phrase], "*").text.size',
+}
+
+
+# Returns the cost of each case, which is a call's name, a phrase and a Stet expression for a text.
+def measure(cases):
+    lines = [
+        f"fn {name}_in(text: Str, phrase: Str) -> Int {{ _ = phrase; {call} }}"
+        for name, call in calls.items()
+    ]
+    lines += [f'{name}_in({text}, "{phrase}")' for name, phrase, text in cases]
+    command = ["stet", "eval", "tests/generated.tests", "--cost", "--for", "10m"]
+    ran = subprocess.run(command, input="\n".join(lines), capture_output=True, encoding="utf-8")
+    counts = re.findall(r"=> \d+\n +cost: (\d+) units of work, and (\d+) bytes", ran.stdout)
+    if ran.returncode != 0 or len(counts) != len(cases):
+        sys.exit(f"not every case was counted:\n{ran.stdout}{ran.stderr}")
+    return {case: Cost(int(work), int(heap)) for case, (work, heap) in zip(cases, counts)}
+
+
+# Where nearly everything is removed, there's little left to search once the text is cleaned.
+# Replacing cleans that little again.
+def check_hidden_messages():
+    messages = [
+        ("read", r'("Please read this." + "\u{e0061}".repeat(60) + "\n").repeat(1000)'),
+        ("🏴", r'"🏴" + "\u{e0061}".repeat(60_000) + "\u{e007f}"'),
+        ("ab", r'"a" + "\u{fe00}\u{e0100}".repeat(30_000) + "b"'),
+    ]
+    costs = measure([(name, *message) for name in calls for message in messages])
+    for name, most in [("search", 1.5), ("replace", 1.7)]:
+        for phrase, text in messages:
+            ratio = costs[name, phrase, text].work / costs["clean", phrase, text].work
+            if ratio > most:
+                yield f"{name} does {ratio:.2f} times the work of cleaning {text}"
+
+
+problems = [*check_hidden_messages()]
+sys.exit("\n".join(problems) or 0)
