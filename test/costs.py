@@ -11,8 +11,10 @@ Cost = namedtuple("Cost", "work heap")
 
 calls = {
     "clean": "invisibles.clean(text).text.size",
+    "annotate": "invisibles.annotate(text).text.size",
     "search": "invisibles.search(text, [phrase]).size",
     "replace": 'invisibles.replace(text, [phrase], "*").text.size',
+    "shorten": "invisibles.shorten(text, invisibles.clean(text).text.size - 1).text.size",
 }
 
 
@@ -39,7 +41,8 @@ def check_hidden_messages():
         ("🏴", r'"🏴" + "\u{e0061}".repeat(60_000) + "\u{e007f}"'),
         ("ab", r'"a" + "\u{fe00}\u{e0100}".repeat(30_000) + "b"'),
     ]
-    costs = measure([(name, *message) for name in calls for message in messages])
+    names = ["clean", "search", "replace"]
+    costs = measure([(name, *message) for name in names for message in messages])
     for name, most in [("search", 1.5), ("replace", 1.7)]:
         for phrase, text in messages:
             ratio = costs[name, phrase, text].work / costs["clean", phrase, text].work
@@ -47,5 +50,31 @@ def check_hidden_messages():
                 yield f"{name} does {ratio:.2f} times the work of cleaning {text}"
 
 
-problems = [*check_hidden_messages()]
+# Returns each hidden character that the tests draw from, as Stet spells it.
+def hidden_chars():
+    with open("tests/generated.tests", encoding="utf-8") as file:
+        listed = re.search(r"const hidden_chars.*?\]", file.read(), re.DOTALL)[0]
+    return re.findall(r"\\u\{\w+\}", listed) or sys.exit("no hidden characters were found")
+
+
+# No call does more work for each character of a long text than of a short one, whatever is hidden
+# in it and whether that's kept or removed. Even one binary search for each character breaks this.
+def check_growth():
+    short, long = 128, 2048
+    units = [r"🏴\u{e0067}\u{e0062}\u{e0073}\u{e0063}\u{e0074}\u{e007f}"]
+    for hidden in hidden_chars():
+        units += [hidden, f"❤{hidden}", f"葛{hidden}∩{hidden}ᠠ{hidden}ب{hidden}"]
+
+    def case(name, unit, count):
+        return (name, "❤", f'"❤" + "{unit}".repeat({count})')
+
+    pairs = [(name, unit) for name in calls for unit in units]
+    costs = measure([case(*pair, count) for pair in pairs for count in [short, long]])
+    for name, unit in pairs:
+        before, after = (costs[case(name, unit, count)].work / count for count in [short, long])
+        if after > 1.01 * before:
+            yield f"{name}'s work for each {unit} grows from {before:.0f} to {after:.0f}"
+
+
+problems = [*check_hidden_messages(), *check_growth()]
 sys.exit("\n".join(problems) or 0)
