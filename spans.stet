@@ -17,7 +17,7 @@ pub fn find(chars: [Char], classes: Classes, decisions: [Decision] = []) -> List
   claim are_spans_of(result, classes, chars)
   claim if is_clean { are_exact(result, classes, chars) }
 
-  var spans = List<Span>(), offset = 0
+  var spans = List<Span>(), offset = 0, next = 0
   for at, char in chars {
     invariant 0 <= offset <= 4 * at and are_spans_of(spans, classes, chars[..at])
 
@@ -25,18 +25,16 @@ pub fn find(chars: [Char], classes: Classes, decisions: [Decision] = []) -> List
     prove class == class_of(classes, char)
     if not class.is_hidden {
       spans.push(Span { start: at, end: at + 1 })
-    } else if class.is_selector_or_tag() and not is_removed(decisions, offset) {
-      if edit spans.last() is some(span) { span.end = at + 1 }
+    } else if class.is_selector_or_tag() {
+      // The decisions are in order, so each is passed only once. No closer is added before a
+      // selector or a tag, so the first decision at its offset is its own.
+      while next < decisions.size and decisions[next].offset < offset { next += 1 }
+      is_removed = next < decisions.size and decisions[next].action() is :removed
+      if not is_removed and edit spans.last() is some(span) { span.end = at + 1 }
     }
 
     offset += char.utf8_size()
   }
 
   spans
-}
-
-// No closer is added before a selector or a tag, so the first decision at its offset is its own.
-fn is_removed(decisions: [Decision], offset: Int) -> Bool {
-  made = decisions.get(decisions.partition_point(other => other.offset < offset)) else return false
-  made.action() is :removed
 }
