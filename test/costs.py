@@ -76,5 +76,20 @@ def check_growth():
             yield f"{name}'s work for each {unit} grows from {before:.0f} to {after:.0f}"
 
 
-problems = [*check_hidden_messages(), *check_growth()]
+# A limit is the most bytes of heap that a call may hold for each copy of a unit. A list doubles its
+# room as it grows, so the limits hold only for this number of copies.
+def check_memory():
+    count = 20_000
+    rows = [
+        ("search", r"a\u{fe00}", "a", 173),
+        ("replace", r"a\u{fe00}", "a", 173),
+        ("shorten", r"❤\u{fe0f}", "❤", 84),
+    ]
+    limits = {(name, phrase, f'"{unit}".repeat({count})'): most for name, unit, phrase, most in rows}
+    for (name, phrase, text), cost in measure(limits).items():
+        if cost.heap > limits[name, phrase, text] * count:
+            yield f"{name} holds {cost.heap / count:.1f} bytes for each copy in {text}"
+
+
+problems = [*check_hidden_messages(), *check_growth(), *check_memory()]
 sys.exit("\n".join(problems) or 0)
