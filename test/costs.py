@@ -9,6 +9,8 @@ from collections import namedtuple
 
 Cost = namedtuple("Cost", "work heap")
 
+scotland = r"🏴\u{e0067}\u{e0062}\u{e0073}\u{e0063}\u{e0074}\u{e007f}"
+
 calls = {
     "clean": "invisibles.clean(text).text.size",
     "annotate": "invisibles.annotate(text).text.size",
@@ -61,7 +63,7 @@ def hidden_chars():
 # in it and whether that's kept or removed. Even one binary search for each character breaks this.
 def check_growth():
     short, long = 128, 2048
-    units = [r"🏴\u{e0067}\u{e0062}\u{e0073}\u{e0063}\u{e0074}\u{e007f}"]
+    units = [scotland]
     for hidden in hidden_chars():
         units += [hidden, f"❤{hidden}", f"葛{hidden}∩{hidden}ᠠ{hidden}ب{hidden}"]
 
@@ -81,11 +83,19 @@ def check_growth():
 def check_memory():
     count = 20_000
     rows = [
-        ("search", r"a\u{fe00}", "a", 173),
-        ("replace", r"a\u{fe00}", "a", 173),
-        ("shorten", r"❤\u{fe0f}", "❤", 84),
+        # A unit, a phrase, and a limit for each of `calls` in turn.
+        ("a", "a", [26, 26, 137, 137, 40]),
+        (r"The quick brown fox.\n", "fox", [509, 509, 975, 975, 805]),
+        (r"a\u{fe00}", "a", [71, 71, 173, 173, 71]),
+        (r"❤\u{fe0f}", "❤", [80, 80, 190, 190, 84]),
+        (r"א\u{2067}a\u{2069}", "a", [156, 156, 310, 310, 166]),
+        (scotland, scotland, [311, 311, 564, 564, 340]),
     ]
-    limits = {(name, phrase, f'"{unit}".repeat({count})'): most for name, unit, phrase, most in rows}
+    limits = {
+        (name, phrase, f'"{unit}".repeat({count})'): most
+        for unit, phrase, row in rows
+        for name, most in zip(calls, row, strict=True)
+    }
     for (name, phrase, text), cost in measure(limits).items():
         if cost.heap > limits[name, phrase, text] * count:
             yield f"{name} holds {cost.heap / count:.1f} bytes for each copy in {text}"
