@@ -28,6 +28,7 @@ pub fn locate(hits: [Hit], chars: [Char], decisions: [Decision], classes: Classe
 
   places = spans.find(chars, classes, decisions)
   var matches = List<Match>(), passed = 0, offset = 0
+  matches.reserve(hits.size)
   for at, hit in hits {
     invariant found_by(classes, chars, matches) == found_of(hits[..at])
     invariant passed == if at == 0 { 0 } else { places[hits[at - 1].end - 1].end }

@@ -18,6 +18,9 @@ pub fn find(chars: [Char], classes: Classes, decisions: [Decision] = []) -> List
   claim if is_clean { are_exact(result, classes, chars) }
 
   var spans = List<Span>(), offset = 0, next = 0
+
+  // Each hidden character has a decision, so this leaves room for about as many as are visible.
+  spans.reserve(max(chars.size - decisions.size, 0))
   for at, char in chars {
     invariant 0 <= offset <= 4 * at and are_spans_of(spans, classes, chars[..at])
 
