@@ -6,7 +6,7 @@ pub module
 
 import ./class
 import ./classes as class_sets
-import ./cleaner
+import ./cleaner { Outcome }
 import ./decision
 import ./finder
 import ./labels
@@ -126,14 +126,14 @@ pub fn replace(
   claim terminates
 
   chars = text.char_list()
-  outcome = cleaner.run(chars, policy, classes)
-  hits = finder.find(outcome.kept, phrases, policy, classes)
+  Outcome { kept, decisions } = take cleaner.run(chars, policy, classes)
+  hits = finder.find(kept, phrases, policy, classes)
   proof safety.keeps_visible(policy, classes, Behind {}, [], chars)
-  spliced = replacer.splice(outcome.kept, hits, replacement.char_list(), classes)
-  Replaced {
-    text: clean_again(spliced, policy, classes),
-    matches: matching.locate(hits, chars, outcome.decisions, classes),
-  }
+
+  // The matches come first, so that `chars` and `decisions` are freed before the new text is built.
+  matches = matching.locate(hits, chars, decisions, classes)
+  spliced = replacer.splice(kept, hits, replacement.char_list(), classes)
+  Replaced { text: clean_again(spliced, policy, classes), matches }
 }
 
 // Returns the cleaned text if it fits in `limit` bytes, or else as much of its start as does. The
@@ -160,7 +160,8 @@ pub fn shorten(
   claim never panics
   claim terminates
 
-  kept = cleaner.run(text.char_list(), policy, classes).kept
+  // Taking the outcome apart frees its decisions, which a borrow of `kept` would hold to the end.
+  Outcome { kept, .. } = take cleaner.run(text.char_list(), policy, classes)
   whole = Text.from_chars(kept)
   if whole.size <= limit { return Shortened { text: whole, was_too_long: false } }
   proof safety.balances(policy, classes, Behind {}, [], text.char_list())
