@@ -1,5 +1,7 @@
 // Finds the last place to cut a cleaned text that fits a limit and breaks nothing.
 
+import bitset { BitSet }
+
 import ./class { Item }
 import ./classes { Classes }
 import ./proofs/cuts { best_cut }
@@ -29,7 +31,7 @@ pub fn last_cut(cleaned: [Char], limit: Int, classes: Classes) -> Size {
   places = spans.find(cleaned.first_items(room + 1), classes)
   for at, span in reverse places {
     proof shortening.tries_span(classes, cleaned, limit, room, places, at)
-    if span.end <= room and may_cut_after[at] { return span.end }
+    if span.end <= room and may_cut_after.has(at) { return span.end }
   }
 
   0
@@ -55,16 +57,21 @@ fn count_that_fits(cleaned: [Char], limit: Int, classes: Classes) -> Size {
   cleaned.size
 }
 
-// Says whether a cut may fall after each of the first `count` visible characters. Tokens take a lot
-// of memory, so they're gone before the spans are found.
-fn allowed_cuts(cleaned: [Char], count: Size, classes: Classes) -> List<Bool> {
-  claim result.size == min(count, visible(classes, cleaned).size)
-  claim every at, is_allowed in result { is_allowed == allows_cut_after(classes, cleaned, at) }
+// Returns those of the first `count` visible characters that a cut may fall after. Tokens take a
+// lot of memory, so only a bit is kept for each, and they're gone before the spans are found.
+fn allowed_cuts(cleaned: [Char], count: Size, classes: Classes) -> BitSet {
+  claim every at: Int {
+    result.has(at) == (at < count and allows_cut_after(classes, cleaned, at))
+  }
 
   text = tokens.read(cleaned, classes)
-  List.filled_by(min(count, text.size), at => {
-    tokens.may_end_at(text, at + 1)
+  var allowed = BitSet.new()
+  for at in 0..min(count, text.size) {
+    is_allowed = tokens.may_end_at(text, at + 1)
       and text[at].class is not :virama
       and not tokens.starts_cr_lf(text, at)
-  })
+    if is_allowed { allowed.add(at) }
+  }
+
+  allowed
 }
