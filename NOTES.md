@@ -20,6 +20,8 @@
 7. A shortened text is never over its limit.
 8. A program that adds the package can be released, whichever calls it makes, unless it says
    `must not panic`.
+9. For given phrases and replacement, a hidden character costs no more work in a long text than in a
+   short one, whether it's kept or removed.
 
 ## Other rules
 These are the ones that neither SPEC.md nor README.md gives.

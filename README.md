@@ -296,7 +296,8 @@ These are proved too:
   over its limit. After a lenient cleaning, a well-formed line reads in the same order unless it has
   an empty isolate, a direction mark inside a word or a run over a limit. The lines in that test
   have no digits, brackets or first-strong isolates.
-- **Speed is only tested,** on texts of millions of characters and on long lists of similar phrases.
+- **Speed and memory are only tested.** The tests time texts of millions of characters and long
+  lists of similar phrases, and count each call's work and memory on smaller texts.
 - **Releasing a program that adds the package is only tested,** for each of the calls.
 
 ## Working on the package
@@ -309,7 +310,7 @@ this page leaves out.
 |-|-|-|
 | tests/ | Tests of the public calls, by topic. Each `*_model.tests` compares a call with a slow model. helpers.tests, generated.tests and model.tests hold what they share. | `stet test` |
 | A .tests file beside a module | Tests of that module's private parts. | `stet test` |
-| test/ | Programs that time large texts, and a script that releases users' programs and runs this page's first example. | `stet test --scripts` |
+| test/ | Programs that time large texts, a Python script that counts the calls' work and memory, and a script that releases users' programs and runs this page's first example. | `stet test --scripts` |
 | slow/ | A script that takes too long to run for every change. It releases a program for every set of the calls. | `slow/release_every_mix.sh` |
 
 A change has to pass `stet prove --thorough`, and then `stet test --thorough --scripts`.
