@@ -19,7 +19,7 @@ pub fn find(chars: [Char], classes: Classes, decisions: [Decision] = []) -> List
 
   var spans = List<Span>(), offset = 0, next = 0
 
-  // Each hidden character has a decision, so this leaves room for about as many as are visible.
+  // A character that has a decision is hidden, so it needs no room. This is only an estimate.
   spans.reserve(max(chars.size - decisions.size, 0))
   for at, char in chars {
     invariant 0 <= offset <= 4 * at and are_spans_of(spans, classes, chars[..at])
